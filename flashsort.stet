@@ -2,10 +2,15 @@
 
 pub module
 
+import ./src/books
 import ./src/flash as storage
 
+pub type Flash = storage.Flash
 pub type Count = storage.Count
-
 pub type Positive = storage.Positive
 
-pub type Flash = storage.Flash
+pub type Layout = books.Layout
+pub type BookList = books.BookList
+pub type BookCount = books.BookCount
+pub type StoreError = books.StoreError
+pub type NotOnFlash = books.NotOnFlash
