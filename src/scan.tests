@@ -1,0 +1,30 @@
+import ./samples { Bench, dirty_memory, plain_sort, small }
+
+type Few = Int where 1 <= it <= 5
+
+fn Bench.scan(edit self, region_pages: Positive) {
+  regions = @books.page_count().ceil_div(region_pages)
+  var memory = dirty_memory(memory_needed(@books, regions))
+  scan(edit @flash, edit memory, @books, @target, region_pages)
+}
+
+test "a scan sorts, and writes each output page once" (keys: List<u8>, per_page: Few, region: Few) {
+  var bench = Bench(keys, per_page)
+  bench.scan(region)
+  expect bench.target.load(edit bench.flash) == plain_sort(small, bench.records)
+
+  // The input's pages were each written once too, when it was stored.
+  for page in 0..bench.flash.page_count() { expect bench.flash.times_written(page) == 1 }
+}
+
+test "a region is read once at the start, and once for each key that it has" {
+  var bench = Bench([0xff, 0, 0xff, 0, 5, 5, 5, 5, 3, 2, 1], 2)
+  bench.scan(2)
+  expect bench.flash.reads == 2 * (1 + 2) + 2 * (1 + 1) + 2 * (1 + 3)
+}
+
+test "a page that's still in the buffer isn't read again" {
+  var bench = Bench([2, 1, 4, 3], 2)
+  bench.scan(1)
+  expect bench.flash.reads == 4
+}
