@@ -1,0 +1,106 @@
+// The plans, and the passes that each one makes in a given amount of memory.
+
+import ./books { BookList }
+import ./flash { Flash, Positive }
+import ./index { entry_size }
+import ./merge
+import ./runs
+import ./scan
+
+// Each pass at least halves the runs, so after this many the largest list has at most two left.
+pub const max_ordinary_passes = 30
+
+pub type OrdinaryPasses = Size where it <= max_ordinary_passes
+
+// `scan` rereads regions of the list, and writes only the output. `merge` writes sorted runs, and
+// merges them with a buffer for each. `mixed(n)` begins as `merge` does, but after n passes of
+// merging it takes as many runs at once as it can remember keys for, and rereads their pages.
+pub type Plan = scan | merge | mixed(OrdinaryPasses)
+
+// A pass writes the whole list once. A scan has the pages of a region, and write_runs those of a
+// run.
+pub type Pass = scan(Positive) | write_runs(Positive) | merge(merge.Pass)
+
+pub fn Pass.run(self, edit flash: Flash, edit memory: [u8], source: BookList, target: BookList) {
+  match self {
+    :scan(region_pages) => scan.scan(edit flash, edit memory, source, target, region_pages)
+    :write_runs(run_pages) => runs.write_runs(edit flash, edit memory, source, target, run_pages)
+    :merge(pass) => merge.merge(edit flash, edit memory, source, target, pass)
+  }
+}
+
+// Returns the plan's passes, or none if it doesn't fit in the memory.
+pub fn schedule(books: BookList, memory_size: Size, plan: Plan) -> List<Pass>? {
+  if books.count == 0 { return [] }
+
+  match plan {
+    :scan => [:scan(try smallest_region(books, memory_size))]
+    :merge => merge_schedule(books, memory_size, none)
+    :mixed(ordinary_passes) => merge_schedule(books, memory_size, ordinary_passes)
+  }
+}
+
+fn merge_schedule(books: BookList, memory_size: Size, ordinary_passes: Int?) -> List<Pass>? {
+  var run_pages = try longest_run(books, memory_size)
+  var passes: List<Pass> = [:write_runs(run_pages)]
+  while run_pages < books.page_count() {
+    may_reread = ordinary_passes is some(limit) and passes.size > limit
+    pass = try widest_merge(books, memory_size, run_pages, may_reread)
+    passes.push(:merge(pass))
+    run_pages *= pass.fan_in
+  }
+
+  passes
+}
+
+fn smallest_region(books: BookList, memory_size: Size) -> Positive? {
+  regions = (memory_size - scan.memory_needed(books, 0)) / entry_size(books.layout.key_size)
+  if regions < 1 { return none }
+  books.page_count().ceil_div(regions)
+}
+
+fn longest_run(books: BookList, memory_size: Size) -> Positive? {
+  if books.byte_count() <= memory_size { return books.page_count() }
+  Positive.of(memory_size / books.buffer_size())
+}
+
+fn widest_merge(
+  books: BookList,
+  memory_size: Size,
+  run_pages: Positive,
+  may_reread: Bool,
+) -> merge.Pass? {
+  buffer_size = books.buffer_size()
+  entry = entry_size(books.layout.key_size)
+  room = memory_size - buffer_size  // One page is for the output.
+  most_runs = if may_reread { (room - buffer_size) / entry } else { room / (buffer_size + entry) }
+  fan_in = min(most_runs, books.page_count().ceil_div(run_pages))
+  if fan_in < 2 { return none }
+
+  // Whatever the index leaves goes to buffers, since each one saves rereading a run.
+  merge.Pass { run_pages, fan_in, buffers: min(fan_in, (room - fan_in * entry) / buffer_size) }
+}
+
+// Makes the passes, and returns the sorted list. That's on new pages, and no others are left
+// behind.
+pub fn carry_out(
+  edit flash: Flash,
+  edit memory: [u8],
+  books: BookList,
+  passes: [Pass],
+) -> BookList {
+  sorted = books.on_new_pages(edit flash)
+  pages_to_keep = flash.page_count()
+  scratch = if passes.size > 1 { books.on_new_pages(edit flash) } else { sorted }
+
+  // The passes write to the two lists by turns, so that the last one writes to `sorted`.
+  var source = books
+  for number, pass in passes {
+    target = if (passes.size - number) % 2 == 1 { sorted } else { scratch }
+    pass.run(edit flash, edit memory, source, target)
+    source = target
+  }
+
+  flash.keep_pages(pages_to_keep)
+  sorted
+}

@@ -1,0 +1,52 @@
+import ./books { Layout, max_books }
+import ./samples { Bench, dirty_memory, plain_sort, small }
+
+type Few = Int where 1 <= it <= 5
+
+// It has 100 pages of 400 bytes, and an index entry takes 20.
+const library = BookList {
+  layout: Layout { record_size: 100, key_start: 0, key_size: 16 },
+  count: 400,
+  page_size: 400,
+}
+
+fn merging(run_pages: Positive, fan_in: Positive, buffers: Positive) -> Pass {
+  :merge(merge.Pass { run_pages, fan_in, buffers })
+}
+
+test "a scan has as many regions as the index can hold" {
+  expect schedule(library, 835, :scan) is none
+  expect schedule(library, 836, :scan) == [:scan(100)]
+  expect schedule(library, 1600, :scan) == [:scan(3)]
+  expect schedule(library, 2816, :scan) == [:scan(1)]
+}
+
+test "an ordinary merge needs a page and an entry for each run, and a page for the output" {
+  expect schedule(library, 1239, :merge) is none
+  expect schedule(library, 1240, :merge)?.size == 7
+  expect schedule(library, 2500, :merge) == [:write_runs(6), merging(6, 5, 5), merging(30, 4, 4)]
+}
+
+test "a list that fits in memory takes one pass" {
+  expect schedule(library, 40_000, :merge) == [:write_runs(100)]
+  expect schedule(BookList { ..library, count: 2 }, 200, :merge) == [:write_runs(1)]
+}
+
+test "a mixture shares buffers once its ordinary passes are done" {
+  expect schedule(library, 839, :mixed(0)) is none
+  expect schedule(library, 1600, :mixed(0)) == [:write_runs(4), merging(4, 25, 1)]
+  expect schedule(library, 1600, :mixed(1)) == [:write_runs(4), merging(4, 2, 2), merging(8, 13, 2)]
+}
+
+test "a mixture with the most ordinary passes is an ordinary merge, even of the largest list" {
+  largest = BookList { ..library, count: max_books, page_size: 100 }
+  expect schedule(largest, 340, :mixed(max_ordinary_passes)) == schedule(largest, 340, :merge)
+}
+
+test "every plan that fits gives the stable order" (keys: List<u8>, per_page: Few, size: u8) {
+  var bench = Bench(keys, per_page), memory = dirty_memory(size)
+  passes = schedule(bench.books, size, each(Plan.scan, :merge, :mixed(0), :mixed(1))) else return
+  sorted = carry_out(edit bench.flash, edit memory, bench.books, passes)
+  expect sorted.load(edit bench.flash) == plain_sort(small, bench.records)
+  expect bench.flash.page_count() == sorted.first_page + sorted.page_count()
+}
