@@ -1,0 +1,64 @@
+// What a plan will cost, and which plan is cheapest.
+//
+// An estimate is a ceiling. Its writes are exact, and so are the reads of an ordinary merge.
+// Rereads depend on the keys, so it assumes the worst that the list's size and its different keys
+// allow.
+
+import ./books { BookList, max_books }
+import ./flash { Count }
+import ./plan { Pass, Plan, schedule }
+
+// The energy that one page takes, in any unit.
+pub data Prices { per_read: Count, per_write: Count }
+
+pub data Job {
+  books: BookList,
+  prices: Prices,
+  // The most different keys that the list can have. Only estimates use it, so a wrong number can
+  // cost energy, but can't spoil the order.
+  distinct_keys: Size = max_books,
+}
+
+// An i128 holds the energy of any counts at any prices.
+pub data Cost { reads: Count, writes: Count, energy: i128 }
+
+pub fn Prices.cost(self, reads: Count, writes: Count) -> Cost {
+  Cost { reads, writes, energy: i128(reads) * @per_read + i128(writes) * @per_write }
+}
+
+// Returns the most that a plan can cost, or none if it doesn't fit in the memory.
+pub fn Job.estimate(self, memory_size: Size, plan: Plan) -> Cost? {
+  passes = try schedule(@books, memory_size, plan)
+
+  // Every pass reads and writes each page once, besides what it rereads.
+  pages = passes.size * @books.page_count()
+  @prices.cost(pages + passes.sum(pass => @rereads(pass)), pages)
+}
+
+fn Job.rereads(self, pass: Pass) -> Int {
+  per_page = @books.books_per_page()
+  match pass {
+    :scan(region_pages) => sum_parts(@books.count, region_pages * per_page, region_books => {
+      @visits(region_books) * region_books.ceil_div(per_page)
+    })
+    :write_runs(_) => 0
+    :merge(merging) => {
+      run_books = merging.run_pages * per_page
+      sum_parts(@books.count, merging.fan_in * run_books, group_books => {
+        // A run that's alone in the last buffer keeps its page there.
+        sharing_books = group_books - (merging.buffers - 1) * run_books
+        if sharing_books <= run_books { return 0 }
+        sum_parts(sharing_books, run_books, books => @visits(books))
+      })
+    }
+  }
+}
+
+// A region or a run is visited at most once for each different key that it has.
+fn Job.visits(self, books: Int) -> Int { min(books, @distinct_keys) }
+
+// Divides `total` into parts of `part_size` and a remainder, and adds up what each one costs.
+fn sum_parts(total: Int, part_size: Int, cost_of: fn(Int) -> Int) -> Int {
+  whole_parts = total / part_size
+  cost_of(total % part_size) + if whole_parts > 0 { whole_parts * cost_of(part_size) } else { 0 }
+}

@@ -1,0 +1,65 @@
+import ./books { Layout }
+import ./plan { carry_out }
+import ./samples { Bench, dirty_memory }
+
+type Few = Int where 1 <= it <= 5
+
+const prices = Prices { per_read: 2, per_write: 50 }
+
+// It has 100 pages of 400 bytes.
+const library = BookList {
+  layout: Layout { record_size: 100, key_start: 0, key_size: 16 },
+  count: 400,
+  page_size: 400,
+}
+
+fn Bench.cost_of(edit self, memory_size: Size, plan: Plan) -> Cost? {
+  passes = try schedule(@books, memory_size, plan)
+  var memory = dirty_memory(memory_size)
+  stored = @flash.writes
+  _ = carry_out(edit @flash, edit memory, @books, passes)
+  prices.cost(@flash.reads, @flash.writes - stored)
+}
+
+test "estimates agree with sums worked by hand" {
+  job = Job { books: library, prices }
+
+  // There are 33 regions of three pages and 12 books, and one of a single page.
+  expect job.estimate(1600, :scan)?.reads == 100 + 33 * 3 * 12 + 4
+  expect Job { ..job, distinct_keys: 5 }.estimate(1600, :scan)?.reads == 100 + 33 * 3 * 5 + 4
+
+  // There are 25 runs, which take five passes to merge in twos.
+  expect job.estimate(1600, :merge) == Cost { reads: 600, writes: 600, energy: 31_200 }
+  expect job.estimate(1600, :mixed(0)) == Cost { reads: 600, writes: 200, energy: 11_200 }
+  expect job.estimate(1200, :merge) is none
+}
+
+test "no plan costs more than its estimate" (keys: List<u8>, per_page: Few, size: u8) {
+  plan = each(Plan.scan, :merge, :mixed(0), :mixed(1))
+  spread = each(3, 256)
+  few_keys = keys.map(key => u8(Int(key) % spread))
+  var bench = Bench(few_keys, per_page)
+  job = Job { books: bench.books, prices, distinct_keys: Set.of(few_keys).size }
+  estimated = job.estimate(size, plan) else return
+  actual = try bench.cost_of(size, plan)
+  expect actual.writes == estimated.writes and actual.reads <= estimated.reads
+  if plan is :merge { expect actual == estimated }
+}
+
+test "a list whose keys take turns between its parts costs the whole estimate" {
+  // Each of the four parts has two pages, and the keys 0 to 7. The memory has no room to spare.
+  var bench = Bench(List.filled_by(32, at => u8(at % 8)), 4)
+  job = Job { books: bench.books, prices, distinct_keys: 8 }
+  expect bench.cost_of(45, :scan) == job.estimate(45, :scan)
+
+  // These are three runs of three pages, which share one buffer.
+  var runs = Bench(List.filled_by(36, at => u8(at % 6)), 4)
+  expect runs.cost_of(39, :mixed(0))
+    == Job { books: runs.books, prices, distinct_keys: 6 }.estimate(39, :mixed(0))
+}
+
+test "the dearest scan of the largest list doesn't overflow" {
+  books = BookList { ..library, count: max_books, page_size: 100 }
+  job = Job { books, prices: Prices { per_read: Int.max_value(), per_write: Int.max_value() } }
+  expect job.estimate(236, :scan)?.energy == i128((1 << 62) + (1 << 32)) * Int.max_value()
+}
