@@ -6,7 +6,7 @@
 
 import ./books { BookList, max_books }
 import ./flash { Count }
-import ./plan { Pass, Plan, schedule }
+import ./plan { Pass, Plan, max_ordinary_passes, schedule }
 
 // The energy that one page takes, in any unit.
 pub data Prices { per_read: Count, per_write: Count }
@@ -34,6 +34,43 @@ pub fn Job.estimate(self, memory_size: Size, plan: Plan) -> Cost? {
   pages = passes.size * @books.page_count()
   @prices.cost(pages + passes.sum(pass => @rereads(pass)), pages)
 }
+
+pub data Quote { plan: Plan, cost: Cost }
+
+// Returns the plan with the lowest estimate among those that fit, or none if none does.
+pub fn Job.cheapest(self, memory_size: Size) -> Quote? {
+  claim if result is some(chosen) { @estimate(memory_size, chosen.plan) == chosen.cost }
+  claim every plan: Plan { is_no_worse(result, @estimate(memory_size, plan)) }
+
+  var best: Quote? = none
+  best = cheaper(best, :scan, @estimate(memory_size, :scan))
+  best = cheaper(best, :merge, @estimate(memory_size, :merge))
+  for passes in 0..max_ordinary_passes + 1 {
+    invariant every plan: Plan {
+      (plan is :mixed(later) and later >= passes) or is_no_worse(best, @estimate(memory_size, plan))
+    }
+
+    invariant if best is some(held) { @estimate(memory_size, held.plan) == held.cost }
+
+    best = cheaper(best, :mixed(passes), @estimate(memory_size, :mixed(passes)))
+  }
+
+  best
+}
+
+// If the other plan fits, then some plan was chosen, and its estimate is no higher.
+pub spec fn is_no_worse(choice: Quote?, other: Cost?) -> Bool {
+  other_cost = other else return true
+  choice is some(chosen) and chosen.cost.energy <= other_cost.energy
+}
+
+// Writes also wear the flash out, so they settle a tie in energy.
+fn cheaper(best: Quote?, plan: Plan, estimate: Cost?) -> Quote? {
+  cost = estimate else return best
+  if best is some(held) and held.cost.rank() <= cost.rank() { best } else { Quote { plan, cost } }
+}
+
+fn Cost.rank(self) -> (i128, Int, Int) { (@energy, @writes, @reads) }
 
 fn Job.rereads(self, pass: Pass) -> Int {
   per_page = @books.books_per_page()

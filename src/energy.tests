@@ -63,3 +63,32 @@ test "the dearest scan of the largest list doesn't overflow" {
   job = Job { books, prices: Prices { per_read: Int.max_value(), per_write: Int.max_value() } }
   expect job.estimate(236, :scan)?.energy == i128((1 << 62) + (1 << 32)) * Int.max_value()
 }
+
+fn priced(books: BookList, per_read: Count, per_write: Count) -> Job {
+  Job { books, prices: Prices { per_read, per_write } }
+}
+
+test "as writes get dearer, the choice moves from merging to a mixture and then to scanning" {
+  books = BookList { ..library, count: 6400, page_size: 1600 }
+  expect priced(books, 1, 1).cheapest(6500)?.plan == :merge
+  expect priced(books, 1, 10).cheapest(6500)?.plan == :mixed(0)
+  expect priced(books, 1, 200).cheapest(6500)?.plan == :scan
+}
+
+test "few different keys make scanning cheaper" {
+  job = priced(library, 1, 3)
+  expect job.cheapest(1600)?.plan == :mixed(0)
+  expect Job { ..job, distinct_keys: 2 }.cheapest(1600)?.plan == :scan
+}
+
+test "a tie in energy goes to the plan with the fewest writes, and then the fewest reads" {
+  expect priced(library, 1, 0).cheapest(1600)?.plan == :mixed(0)
+  expect priced(library, 0, 0).cheapest(1600)?.plan == :scan
+  expect priced(library, 0, 0).cheapest(40_000)?.plan == :merge
+}
+
+test "a plan that doesn't fit is never chosen" {
+  job = priced(library, 1, 1)
+  expect job.cheapest(836)?.plan == :scan
+  expect job.cheapest(835) is none
+}
