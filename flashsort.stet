@@ -2,15 +2,85 @@
 
 pub module
 
-import ./src/books
+import ./src/books as book_lists
+import ./src/energy
 import ./src/flash as storage
+import ./src/plan as plans
 
 pub type Flash = storage.Flash
 pub type Count = storage.Count
 pub type Positive = storage.Positive
 
-pub type Layout = books.Layout
-pub type BookList = books.BookList
-pub type BookCount = books.BookCount
-pub type StoreError = books.StoreError
-pub type NotOnFlash = books.NotOnFlash
+pub type Layout = book_lists.Layout
+pub type BookList = book_lists.BookList
+pub type BookCount = book_lists.BookCount
+pub type StoreError = book_lists.StoreError
+pub type NotOnFlash = book_lists.NotOnFlash
+
+pub type Plan = plans.Plan
+pub type OrdinaryPasses = plans.OrdinaryPasses
+
+pub type Job = energy.Job
+pub type Prices = energy.Prices
+pub type Cost = energy.Cost
+pub type Quote = energy.Quote
+
+pub data Report { sorted: BookList, plan: Plan, estimated: Cost, actual: Cost }
+
+// `needed` is the fewest bytes with which the same call would succeed.
+pub data TooLittleMemory { needed: Int }
+
+TooLittleMemory is Shown {
+  fn text(self) -> Text { "the sort needs at least {@needed} bytes of memory" }
+}
+
+// Sorts the job's books onto new pages, by the plan with the lowest estimate among those that fit
+// in `memory`. Books with equal keys stay in their order. What `memory` holds is overwritten.
+pub fn sort(edit flash: Flash, edit memory: [u8], job: Job) -> Report
+    fails TooLittleMemory | NotOnFlash {
+  claim fails == (not job.books.is_on(old flash) or job.cheapest(memory.size) is none)
+  claim if fails { identical(flash, old flash) }
+  claim if succeeds { is_exact(result.actual, old flash, flash, job.prices) }
+  claim if succeeds { job.estimate(memory.size, result.plan) == result.estimated }
+  claim if succeeds {
+    every plan: Plan {
+      if job.estimate(memory.size, plan) is some(cost) { result.estimated.energy <= cost.energy }
+    }
+  }
+
+  if not job.books.is_on(flash) { fail NotOnFlash {} }
+  quote = job.cheapest(memory.size) else {
+    // No mixture fits in less than both of these.
+    needed = min(Plan.scan.least_memory(job.books), Plan.merge.least_memory(job.books))
+    fail TooLittleMemory { needed }
+  }
+
+  sort_with_plan(edit flash, edit memory, job, quote.plan)
+}
+
+// Sorts as `sort` does, but by a plan of the caller's choice.
+pub fn sort_with_plan(edit flash: Flash, edit memory: [u8], job: Job, plan: Plan) -> Report
+    fails TooLittleMemory | NotOnFlash {
+  claim fails == (not job.books.is_on(old flash) or job.estimate(memory.size, plan) is none)
+  claim if fails { identical(flash, old flash) }
+  claim if succeeds { is_exact(result.actual, old flash, flash, job.prices) }
+  claim if succeeds {
+    result.plan == plan and job.estimate(memory.size, plan) == result.estimated
+  }
+
+  if not job.books.is_on(flash) { fail NotOnFlash {} }
+  passes = plans.schedule(job.books, memory.size, plan)
+    else fail TooLittleMemory { needed: plan.least_memory(job.books) }
+
+  (reads, writes) = (flash.reads, flash.writes)
+  sorted = plans.carry_out(edit flash, edit memory, job.books, passes)
+  actual = job.prices.cost(flash.reads - reads, flash.writes - writes)
+  Report { sorted, plan, estimated: energy.estimate_passes(job, passes), actual }
+}
+
+// Whether a cost is what the flash counted between two moments, at these prices.
+spec fn is_exact(cost: Cost, before: Flash, after: Flash, prices: Prices) -> Bool {
+  cost.reads == after.reads - before.reads
+    and cost.writes == after.writes - before.writes
+    and cost.energy == cost.reads * prices.per_read + cost.writes * prices.per_write
+}

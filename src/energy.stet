@@ -28,11 +28,13 @@ pub fn Prices.cost(self, reads: Count, writes: Count) -> Cost {
 
 // Returns the most that a plan can cost, or none if it doesn't fit in the memory.
 pub fn Job.estimate(self, memory_size: Size, plan: Plan) -> Cost? {
-  passes = try schedule(@books, memory_size, plan)
+  estimate_passes(self, try schedule(@books, memory_size, plan))
+}
 
+pub fn estimate_passes(job: Job, passes: [Pass]) -> Cost {
   // Every pass reads and writes each page once, besides what it rereads.
-  pages = passes.size * @books.page_count()
-  @prices.cost(pages + passes.sum(pass => @rereads(pass)), pages)
+  pages = passes.size * job.books.page_count()
+  job.prices.cost(pages + passes.sum(pass => job.rereads(pass)), pages)
 }
 
 pub data Quote { plan: Plan, cost: Cost }

@@ -40,6 +40,17 @@ pub fn schedule(books: BookList, memory_size: Size, plan: Plan) -> List<Pass>? {
   }
 }
 
+// The smallest memory that the plan fits in.
+pub fn Plan.least_memory(self, books: BookList) -> Int {
+  if books.count == 0 { return 0 }
+
+  match self {
+    :scan => scan.memory_needed(books, regions: 1)
+    :mixed(0) => min(books.byte_count(), merge.memory_needed(books, fan_in: 2, buffers: 1))
+    :merge | :mixed(_) => min(books.byte_count(), merge.memory_needed(books, fan_in: 2, buffers: 2))
+  }
+}
+
 fn merge_schedule(books: BookList, memory_size: Size, ordinary_passes: Int?) -> List<Pass>? {
   var run_pages = try longest_run(books, memory_size)
   var passes: List<Pass> = [:write_runs(run_pages)]

@@ -50,3 +50,11 @@ test "every plan that fits gives the stable order" (keys: List<u8>, per_page: Fe
   expect sorted.load(edit bench.flash) == plain_sort(small, bench.records)
   expect bench.flash.page_count() == sorted.first_page + sorted.page_count()
 }
+
+test "a plan fits exactly when the memory is at least its least" {
+  plan = each(Plan.scan, :merge, :mixed(0), :mixed(1), :mixed(2))
+  books = BookList { ..library, count: each(0, 1, 4, 5, 8, 9, 12, 13, 400) }
+  for size in 0..2000 {
+    expect (schedule(books, size, plan) is not none) == (size >= plan.least_memory(books))
+  }
+}

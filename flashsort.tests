@@ -1,0 +1,118 @@
+import random
+import ./src/samples { dirty_memory, plain_sort, records_with, small }
+
+const prices = Prices { per_read: 3, per_write: 70 }
+const some_plans: List<Plan> = [:scan, :merge, :mixed(0), :mixed(1), :mixed(2)]
+
+// Everything that's on the flash. Reading it from a copy leaves the counts alone.
+fn image_of(flash: Flash) -> List<u8> {
+  var twin = copy flash, image = List.filled(flash.page_count() * flash.page_size, u8(0))
+  for page in 0..flash.page_count() { twin.read(page, edit image.chunk(page, flash.page_size)) }
+  image
+}
+
+// Expects all that a sort promises, given the flash before and after it.
+fn expect_sound(report: Report, job: Job, records: [u8], before: Flash, edit after: Flash) {
+  reads = after.reads - before.reads
+  writes = after.writes - before.writes
+  energy = reads * job.prices.per_read + writes * job.prices.per_write
+  expect report.actual == Cost { reads, writes, energy }
+  expect writes == report.estimated.writes and reads <= report.estimated.reads
+  if report.plan is :merge { expect report.actual == report.estimated }
+
+  pages = job.books.page_count()
+  expect report.sorted.first_page == before.page_count()
+  expect after.page_count() == before.page_count() + pages
+  expect image_of(after).starts_with(image_of(before))
+  if report.plan is :scan {
+    expect writes == pages
+    for page in before.page_count()..after.page_count() { expect after.times_written(page) == 1 }
+  }
+
+  expect report.sorted.load(edit after) == plain_sort(job.books.layout, records)
+}
+
+test "every plan keeps every rule, for any layout and memory" (seed: u64) {
+  var rng = random.new(seed)
+  key_size = 1 + rng.below(20)
+  key_start = rng.below(3)
+  layout = Layout { record_size: key_start + key_size + rng.below(4), key_start, key_size }
+
+  // The keys are drawn from a pool, and are mostly 0xff, so many tie or nearly do.
+  pool = List.filled_by(1 + rng.below(40), _ => {
+    List.filled_by(key_size, _ => if rng.below(key_size) < 2 { u8(rng.below(256)) } else { 0xff })
+  })
+
+  count = rng.below(120)
+  var records = List.filled_by(count * layout.record_size, _ => u8(rng.below(256)))
+  for number in 0..count {
+    edit record = records.chunk(number, layout.record_size)
+    record[key_start..key_start + key_size].copy_from(pool[rng.below(pool.size)])
+  }
+
+  // The list has neighbors on both sides.
+  var before = Flash.new(layout.record_size + rng.below(5 * layout.record_size))
+  before.write(before.add_pages(1), "<")
+  books = BookList.store(edit before, layout, records)
+  before.write(before.add_pages(1), ">")
+
+  job = Job { books, prices, distinct_keys: pool.size }
+  spare = rng.below(4 * before.page_size)
+  for plan in some_plans {
+    var flash = copy before, memory = dirty_memory(plan.least_memory(books) + spare)
+    report = sort_with_plan(edit flash, edit memory, job, plan)
+    expect_sound(report, job, records, before, edit flash)
+  }
+}
+
+test "the sort takes the lowest estimate, or says how much memory it needs" (
+  keys: List<u8>,
+  size: u8,
+  per_read: u8,
+  per_write: u16,
+) {
+  records = records_with(keys)
+  var before = Flash.new(each(3, 16))
+  books = BookList.store(edit before, small, records)
+  job = Job { books, prices: Prices { per_read, per_write } }
+  estimates = some_plans.filter_map(plan => job.estimate(size, plan))
+
+  var flash = copy before, memory = dirty_memory(size)
+  report = sort(edit flash, edit memory, job) catch TooLittleMemory(refusal) {
+    expect estimates.is_empty() and flash.reads == 0 and flash.writes == before.writes
+    expect job.cheapest(refusal.needed - 1) is none and job.cheapest(refusal.needed) is not none
+    return
+  }
+
+  expect estimates.all(cost => report.estimated.energy <= cost.energy)
+  expect_sound(report, job, records, before, edit flash)
+}
+
+test "understating the different keys spoils the estimate, but not the order" {
+  records = records_with(List.filled_by(60, at => u8(at * 7 % 60)))
+  var flash = Flash.new(12), memory = dirty_memory(48)
+  job = Job { books: BookList.store(edit flash, small, records), prices, distinct_keys: each(0, 1) }
+  report = sort(edit flash, edit memory, job)
+  expect report.actual.energy > report.estimated.energy
+  expect report.sorted.load(edit flash) == plain_sort(small, records)
+}
+
+test "an empty list takes no memory and no energy" {
+  var flash = Flash.new(12), memory = List<u8>()
+  job = Job { books: BookList.store(edit flash, small, ""), prices }
+  expect sort(edit flash, edit memory, job).actual == Cost { reads: 0, writes: 0, energy: 0 }
+}
+
+test "a plan that doesn't fit is refused, even if another would" {
+  var flash = Flash.new(12), memory = dirty_memory(36)
+  job = Job { books: BookList.store(edit flash, small, dirty_memory(90)), prices }
+  expect sort_with_plan(edit flash, edit memory, job, :merge) fails TooLittleMemory { needed: 46 }
+  expect sort(edit flash, edit memory, job) succeeds
+}
+
+test "a list that isn't on the flash is refused" {
+  var flash = Flash.new(12), memory = dirty_memory(100)
+  job = Job { books: BookList { layout: small, count: 1, page_size: 12 }, prices }
+  expect sort(edit flash, edit memory, job) fails NotOnFlash {}
+  expect sort_with_plan(edit flash, edit memory, job, :scan) fails NotOnFlash {}
+}
