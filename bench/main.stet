@@ -1,0 +1,71 @@
+// Times each plan on a list of random books, and checks that they all give the plain sort's order.
+//
+// Its arguments are the number of books and the pages of memory, and then the plans to time, if not
+// all three.
+
+import flashsort { BookList, Flash, Job, Layout, Plan, Prices }
+import random
+
+const page_size = 4096
+const layout = Layout { record_size: 128, key_start: 8, key_size: 32 }
+const plans = [("scan", Plan.scan), ("merge", Plan.merge), ("mixed", Plan.mixed(0))]
+
+// A key has 12 bytes that all share, and then a number. About a third of the books tie with
+// another.
+fn make_records(count: Size) -> List<u8> {
+  var rng = random.new(1), records = List.filled(count * layout.record_size, u8(' '))
+  for number in 0..count {
+    records.store_be64(number * layout.record_size, u64(number))
+    records.store_be64(number * layout.record_size + 20, u64(rng.below(2 * count)))
+  }
+
+  records
+}
+
+fn plain_sort(records: [u8]) -> List<u8> {
+  var books = records.chunks(layout.record_size).list(), sorted = List<u8>()
+  books.sort_by(book => book[layout.key_start..][..layout.key_size])
+  for book in books { sorted.extend(book) }
+  sorted
+}
+
+fn usage() -> u8 {
+  Log.line("usage: bench BOOKS MEMORY_PAGES [scan] [merge] [mixed]")
+  2
+}
+
+fn main() -> u8 {
+  arguments = Env.args()
+  [count_text, pages_text, ..] = arguments else return usage()
+  count = Size.of(count_text.to_int() else return usage()) else return usage()
+  memory_pages = Size.of(pages_text.to_int() else return usage()) else return usage()
+  names = arguments[2..]
+  if not names.all(name => plans.any(plan => name == plan.0)) { return usage() }
+
+  records = make_records(count)
+  expected = plain_sort(records)
+  var flash = Flash.new(page_size), memory = List.filled(memory_pages * page_size, u8(0))
+  books = BookList.store(edit flash, layout, records)
+  job = Job { books, prices: Prices { per_read: 1, per_write: 40 } }
+
+  for (name, plan) in plans {
+    if not names.is_empty() and not names.any(wanted => wanted == name) { continue }
+
+    start = Clock.monotonic()
+    report = flashsort.sort_with_plan(edit flash, edit memory, job, plan)
+    elapsed = Clock.monotonic() - start
+    Console.print(
+      "{name}: {elapsed.ms()} ms, energy {report.actual.energy} of {report.estimated.energy}"
+    )
+
+    if report.sorted.load(edit flash) != expected
+        or report.actual.energy > report.estimated.energy {
+      Log.line("{name} gave the wrong order, or cost more than its estimate")
+      return 1
+    }
+
+    flash.keep_pages(report.sorted.first_page)
+  }
+
+  0
+}

@@ -1,0 +1,9 @@
+#!/bin/sh
+# Sorts lists of a real size with the optimized code. The benchmark fails if an order is wrong, or
+# if a plan costs more than its estimate.
+set -e
+
+stet build bench/main.stet -o tmp/bench
+tmp/bench 50000 4
+tmp/bench 1000000 4 merge mixed
+tmp/bench 200000 10000
