@@ -42,6 +42,7 @@ pub fn sort(edit flash: Flash, edit memory: [u8], job: Job) -> Report
   claim if fails { identical(flash, old flash) }
   claim if succeeds { is_exact(result.actual, old flash, flash, job.prices) }
   claim if succeeds { job.estimate(memory.size, result.plan) == result.estimated }
+  claim before storage.Flash.write(_, page, _) { page >= old flash.page_count() }
   claim if succeeds {
     every plan: Plan {
       if job.estimate(memory.size, plan) is some(cost) { result.estimated.energy <= cost.energy }
@@ -66,6 +67,16 @@ pub fn sort_with_plan(edit flash: Flash, edit memory: [u8], job: Job, plan: Plan
   claim if succeeds { is_exact(result.actual, old flash, flash, job.prices) }
   claim if succeeds {
     result.plan == plan and job.estimate(memory.size, plan) == result.estimated
+  }
+
+  claim before storage.Flash.write(_, page, _) { page >= old flash.page_count() }
+
+  // A scan has no pages but the output's, and writes them in order, so it writes none twice.
+  claim before storage.Flash.write(device, page, _) {
+    if plan is :scan {
+      device.page_count() == old flash.page_count() + job.books.page_count()
+        and page == old flash.page_count() + device.writes - old flash.writes
+    }
   }
 
   if not job.books.is_on(flash) { fail NotOnFlash {} }

@@ -22,6 +22,8 @@ pub type Plan = scan | merge | mixed(OrdinaryPasses)
 pub type Pass = scan(Positive) | write_runs(Positive) | merge(merge.Pass)
 
 pub fn Pass.run(self, edit flash: Flash, edit memory: [u8], source: BookList, target: BookList) {
+  claim never allocates
+
   match self {
     :scan(region_pages) => scan.scan(edit flash, edit memory, source, target, region_pages)
     :write_runs(run_pages) => runs.write_runs(edit flash, edit memory, source, target, run_pages)
@@ -31,12 +33,29 @@ pub fn Pass.run(self, edit flash: Flash, edit memory: [u8], source: BookList, ta
 
 // Returns the plan's passes, or none if it doesn't fit in the memory.
 pub fn schedule(books: BookList, memory_size: Size, plan: Plan) -> List<Pass>? {
+  claim if result is some(passes) {
+    every pass in passes { pass.fits(books, memory_size) }
+  }
+
   if books.count == 0 { return [] }
 
   match plan {
     :scan => [:scan(try smallest_region(books, memory_size))]
     :merge => merge_schedule(books, memory_size, none)
     :mixed(ordinary_passes) => merge_schedule(books, memory_size, ordinary_passes)
+  }
+}
+
+// Whether the memory has room for all of a pass's buffers and its index.
+pub spec fn Pass.fits(self, books: BookList, memory_size: Size) -> Bool {
+  page = books.buffer_size()
+  key = books.layout.key_size
+  match self {
+    :scan(region_pages) => {
+      2 * page + key + books.page_count().ceil_div(region_pages) * (key + 4) <= memory_size
+    }
+    :write_runs(run_pages) => min(run_pages * page, books.byte_count()) <= memory_size
+    :merge(pass) => (pass.buffers + 1) * page + pass.fan_in * (key + 4) <= memory_size
   }
 }
 

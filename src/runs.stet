@@ -41,6 +41,9 @@ fn sort_in_place(layout: Layout, edit records: [u8]) {
 // Exchanging the left side's tail with the right side's head leaves two merges of half the size, so
 // the recursion is at most 31 calls deep.
 fn merge_in_place(layout: Layout, edit records: [u8], start: Int, middle: Int, end: Int) {
+  require 0 <= start <= middle <= end
+  decreases end - start
+
   if start == middle or middle == end or not is_less(layout, records, middle, middle - 1) { return }
 
   // Finds the tail `cut..middle` that belongs in the second half.
