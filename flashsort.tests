@@ -116,3 +116,9 @@ test "a list that isn't on the flash is refused" {
   expect sort(edit flash, edit memory, job) fails NotOnFlash {}
   expect sort_with_plan(edit flash, edit memory, job, :scan) fails NotOnFlash {}
 }
+
+test "a refusal says what's wrong" {
+  expect "{TooLittleMemory { needed: 46 }}" == "the sort needs at least 46 bytes of memory"
+  expect "{NotOnFlash {}}" == "the book list's pages aren't on this flash"
+  expect "{StoreError.too_many_books}" == "a list can have at most 2147483648 books"
+}
