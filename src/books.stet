@@ -27,8 +27,11 @@ pub fn BookList.books_per_page(self) -> Positive { @page_size / @layout.record_s
 
 pub fn BookList.page_count(self) -> Size { @count.ceil_div(@books_per_page()) }
 
-// The size of all the records together.
-pub fn BookList.byte_count(self) -> Int { @count * @layout.record_size }
+// The size of all the records together. A list that's only estimated can be too large for an Int.
+pub fn BookList.byte_count(self) -> i128 { i128(@count) * @layout.record_size }
+
+// The position of a page's first book. Past the last page, it's the end of the list.
+internal fn BookList.start_of(self, page: Int) -> Int { min(page * @books_per_page(), @count) }
 
 // The memory that it takes to hold the records of a full page.
 internal fn BookList.buffer_size(self) -> Positive { @books_per_page() * @layout.record_size }
@@ -92,7 +95,7 @@ internal fn BookList.on_new_pages(self, edit flash: Flash) -> BookList {
 pub fn BookList.load(self, edit flash: Flash) -> List<u8> fails NotOnFlash {
   if not @is_on(flash) { fail NotOnFlash {} }
 
-  var records = List.filled(@byte_count(), u8(0))
+  var records = List.filled(Int(@byte_count()), u8(0))
   @read_pages(edit flash, 0, edit records)
   records
 }

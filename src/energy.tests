@@ -64,6 +64,25 @@ test "the dearest scan of the largest list doesn't overflow" {
   expect job.estimate(236, :scan)?.energy == i128((1 << 62) + (1 << 32)) * Int.max_value()
 }
 
+test "a list of more bytes than an Int can count still has estimates" {
+  layout = Layout { record_size: 1 << 40, key_start: 0, key_size: 1 }
+  books = BookList { layout, count: max_books, page_size: 1 << 40 }
+  expect books.byte_count() == i128(1) << 71
+  expect Plan.merge.least_memory(books) == (3 << 40) + 10
+
+  // There are 2^28 runs of eight books, and the index has room for them all.
+  quote = try Job { books, prices }.cheapest(1 << 43)
+  expect quote.plan == :scan and quote.cost.writes == max_books
+  expect Job { books, prices }.estimate(1 << 43, :mixed(0))?.writes == 2 * max_books
+}
+
+// The sizes of real lists never reach the ends of their types' ranges.
+test "any job has estimates, in any memory" (job: Job, memory_size: Size, plan: Plan) {
+  fits = memory_size >= plan.least_memory(job.books)
+  expect (job.estimate(memory_size, plan) is not none) == fits
+  if fits { expect job.cheapest(memory_size) is not none }
+}
+
 fn priced(books: BookList, per_read: Count, per_write: Count) -> Job {
   Job { books, prices: Prices { per_read, per_write } }
 }

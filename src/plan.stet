@@ -65,9 +65,14 @@ pub fn Plan.least_memory(self, books: BookList) -> Int {
 
   match self {
     :scan => scan.memory_needed(books, regions: 1)
-    :mixed(0) => min(books.byte_count(), merge.memory_needed(books, fan_in: 2, buffers: 1))
-    :merge | :mixed(_) => min(books.byte_count(), merge.memory_needed(books, fan_in: 2, buffers: 2))
+    :mixed(0) => least_to_merge(books, buffers: 1)
+    :merge | :mixed(_) => least_to_merge(books, buffers: 2)
   }
+}
+
+// It takes room to merge two runs, unless the whole list is smaller than that.
+fn least_to_merge(books: BookList, buffers: Int) -> Int {
+  Int(min(books.byte_count(), merge.memory_needed(books, fan_in: 2, buffers: buffers)))
 }
 
 fn merge_schedule(books: BookList, memory_size: Size, ordinary_passes: Int?) -> List<Pass>? {

@@ -15,9 +15,9 @@ pub fn write_runs(
   runs: BookList,
   run_pages: Positive,
 ) {
-  buffer_size = books.buffer_size()
   for page in 0..books.page_count() by run_pages {
-    edit load = memory[..min(run_pages * buffer_size, books.byte_count() - page * buffer_size)]
+    count = books.start_of(page + run_pages) - books.start_of(page)
+    edit load = memory[..count * books.layout.record_size]
     books.read_pages(edit flash, page, edit load)
     sort_in_place(books.layout, edit load)
     runs.write_pages(edit flash, page, load)

@@ -89,7 +89,7 @@ inline fn Scanner.visit(
   var has_next = false
   for page in region..min(region + @region_pages, @books.page_count()) {
     @reader.fetch(edit flash, edit input, page)
-    used = min(input.size, @books.byte_count() - page * input.size)
+    used = (@books.start_of(page + 1) - @books.start_of(page)) * layout.record_size
     for at in 0..used by layout.record_size {
       key = layout.key(input, at)
 
