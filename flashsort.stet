@@ -5,7 +5,7 @@ pub module
 import ./src/books as book_lists
 import ./src/energy
 import ./src/flash as storage
-import ./src/plan as plans
+import ./src/plan as plans { any_plan_fits }
 
 pub type Flash = storage.Flash
 pub type Count = storage.Count
@@ -39,6 +39,11 @@ TooLittleMemory is Shown {
 pub fn sort(edit flash: Flash, edit memory: [u8], job: Job) -> Report
     fails TooLittleMemory | NotOnFlash {
   claim fails == (not job.books.is_on(old flash) or job.cheapest(memory.size) is none)
+  claim (fails NotOnFlash) == not job.books.is_on(old flash)
+  claim if fails TooLittleMemory { needed } {
+    every size: Size { (size >= needed) == any_plan_fits(job.books, size) }
+  }
+
   claim if fails { identical(flash, old flash) }
   claim if succeeds { is_exact(result.actual, old flash, flash, job.prices) }
   claim if succeeds { job.estimate(memory.size, result.plan) == result.estimated }
@@ -63,6 +68,11 @@ pub fn sort(edit flash: Flash, edit memory: [u8], job: Job) -> Report
 pub fn sort_with_plan(edit flash: Flash, edit memory: [u8], job: Job, plan: Plan) -> Report
     fails TooLittleMemory | NotOnFlash {
   claim fails == (not job.books.is_on(old flash) or job.estimate(memory.size, plan) is none)
+  claim (fails NotOnFlash) == not job.books.is_on(old flash)
+  claim if fails TooLittleMemory { needed } {
+    every size: Size { (size >= needed) == plan.fits(job.books, size) }
+  }
+
   claim if fails { identical(flash, old flash) }
   claim if succeeds { is_exact(result.actual, old flash, flash, job.prices) }
   claim if succeeds {

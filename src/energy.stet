@@ -6,7 +6,7 @@
 
 import ./books { BookList, max_books }
 import ./flash { Count }
-import ./plan { Pass, Plan, max_ordinary_passes, schedule }
+import ./plan { Pass, Plan, any_plan_fits, max_ordinary_passes, schedule }
 
 // The energy that one page takes, in any unit.
 pub data Prices { per_read: Count, per_write: Count }
@@ -28,6 +28,8 @@ pub fn Prices.cost(self, reads: Count, writes: Count) -> Cost {
 
 // Returns the most that a plan can cost, or none if it doesn't fit in the memory.
 pub fn Job.estimate(self, memory_size: Size, plan: Plan) -> Cost? {
+  claim (result is not none) == plan.fits(@books, memory_size)
+
   estimate_passes(self, try schedule(@books, memory_size, plan))
 }
 
@@ -41,6 +43,7 @@ pub data Quote { plan: Plan, cost: Cost }
 
 // Returns the plan with the lowest estimate among those that fit, or none if none does.
 pub fn Job.cheapest(self, memory_size: Size) -> Quote? {
+  claim (result is not none) == any_plan_fits(@books, memory_size)
   claim if result is some(chosen) { @estimate(memory_size, chosen.plan) == chosen.cost }
   claim every plan: Plan { is_no_worse(result, @estimate(memory_size, plan)) }
 

@@ -1,7 +1,7 @@
 // The plans, and the passes that each one makes in a given amount of memory.
 
 import ./books { BookList }
-import ./flash { Flash, Positive }
+import ./flash { Count, Flash, Positive }
 import ./index { entry_size }
 import ./merge
 import ./runs
@@ -37,6 +37,8 @@ pub fn schedule(books: BookList, memory_size: Size, plan: Plan) -> List<Pass>? {
     every pass in passes { pass.fits(books, memory_size) }
   }
 
+  claim (result is not none) == plan.fits(books, memory_size)
+
   if books.count == 0 { return [] }
 
   match plan {
@@ -59,8 +61,26 @@ pub spec fn Pass.fits(self, books: BookList, memory_size: Size) -> Bool {
   }
 }
 
+// Whether the memory has room for the smallest passes that the plan could make: a scan of one
+// region, a single run, or merges of two runs. Only `mixed(0)` may share a buffer from the start.
+pub spec fn Plan.fits(self, books: BookList, memory_size: Size) -> Bool {
+  if books.count == 0 { return true }
+  if self is :scan {
+    return Pass.scan(books.page_count()).fits(books, memory_size)
+  }
+
+  narrowest = merge.Pass { run_pages: 1, fan_in: 2, buffers: if self is :mixed(0) { 1 } else { 2 } }
+  books.byte_count() <= memory_size or Pass.merge(narrowest).fits(books, memory_size)
+}
+
+pub spec fn any_plan_fits(books: BookList, memory_size: Size) -> Bool {
+  any plan: Plan { plan.fits(books, memory_size) }
+}
+
 // The smallest memory that the plan fits in.
-pub fn Plan.least_memory(self, books: BookList) -> Int {
+pub fn Plan.least_memory(self, books: BookList) -> Count {
+  claim every size: Size { @fits(books, size) == (size >= result) }
+
   if books.count == 0 { return 0 }
 
   match self {
@@ -76,9 +96,26 @@ fn least_to_merge(books: BookList, buffers: Int) -> Int {
 }
 
 fn merge_schedule(books: BookList, memory_size: Size, ordinary_passes: Int?) -> List<Pass>? {
+  spec least_buffers = if ordinary_passes == 0 { 1 } else { 2 }
+
+  proved require books.count > 0, (ordinary_passes else 0) >= 0
+  claim (result is not none)
+    == (books.byte_count() <= memory_size
+      or merge.memory_needed(books, 2, least_buffers) <= memory_size)
+  claim if result is some(passes) {
+    every pass in passes { pass.fits(books, memory_size) }
+  }
+
   var run_pages = try longest_run(books, memory_size)
   var passes: List<Pass> = [:write_runs(run_pages)]
   while run_pages < books.page_count() {
+    invariant passes.size >= 1, every pass in passes { pass.fits(books, memory_size) }
+    invariant if passes.size == 1 {
+      (run_pages >= books.page_count()) == (books.byte_count() <= memory_size)
+    } else {
+      merge.memory_needed(books, 2, least_buffers) <= memory_size
+    }
+
     may_reread = ordinary_passes is some(limit) and passes.size > limit
     pass = try widest_merge(books, memory_size, run_pages, may_reread)
     passes.push(:merge(pass))
@@ -89,12 +126,24 @@ fn merge_schedule(books: BookList, memory_size: Size, ordinary_passes: Int?) -> 
 }
 
 fn smallest_region(books: BookList, memory_size: Size) -> Positive? {
+  proved require books.count > 0
+  claim (result is not none) == Plan.scan.fits(books, memory_size)
+  claim if result is some(pages) { Pass.scan(pages).fits(books, memory_size) }
+
   regions = (memory_size - scan.memory_needed(books, 0)) / entry_size(books.layout.key_size)
   if regions < 1 { return none }
   books.page_count().ceil_div(regions)
 }
 
 fn longest_run(books: BookList, memory_size: Size) -> Positive? {
+  proved require books.count > 0
+  claim (result is not none) == (min(books.byte_count(), books.buffer_size()) <= memory_size)
+  claim if result is some(pages) {
+    Pass.write_runs(pages).fits(books, memory_size)
+      and pages <= books.page_count()
+      and (pages == books.page_count()) == (books.byte_count() <= memory_size)
+  }
+
   if books.byte_count() <= memory_size { return books.page_count() }
   Positive.of(memory_size / books.buffer_size())
 }
@@ -105,6 +154,11 @@ fn widest_merge(
   run_pages: Positive,
   may_reread: Bool,
 ) -> merge.Pass? {
+  proved require run_pages < books.page_count()
+  claim (result is not none)
+    == (merge.memory_needed(books, 2, if may_reread { 1 } else { 2 }) <= memory_size)
+  claim if result is some(pass) { Pass.merge(pass).fits(books, memory_size) }
+
   buffer_size = books.buffer_size()
   entry = entry_size(books.layout.key_size)
   room = memory_size - buffer_size  // One page is for the output.
