@@ -7,6 +7,8 @@ import ./src/energy
 import ./src/flash as storage
 import ./src/plan as plans { any_plan_fits }
 
+pub type Page = storage.Page
+
 pub type Flash = storage.Flash
 pub type Count = storage.Count
 pub type Positive = storage.Positive

@@ -1,5 +1,9 @@
 // Simulated flash: numbered pages, and a count of every read and write.
 
+must only panic explicitly
+
+import ./chunks { chunk_is_at, chunks_of, chunks_of_joined, chunks_of_part, one_chunk_changes }
+
 const erased: u8 = 0xff
 
 pub type Positive = Size where it >= 1
@@ -8,10 +12,31 @@ pub type Count = Int where it >= 0
 // It has as many pages as have been added, so a sort never runs out of room.
 pub type Flash {
   pub readonly page_size: Positive,
-  pub readonly reads: Count = 0,
-  pub readonly writes: Count = 0,
+  pub readonly reads: Size = 0,
+  pub readonly writes: Size = 0,
   bytes: List<u8> = [],
-  writes_by_page: List<Count> = [],
+  writes_by_page: List<Size> = [],
+}
+  claim @bytes.size == @writes_by_page.size * @page_size
+
+pub spec data Page { bytes: [u8], times_written: Int }
+
+// All that the flash holds, as claims see it.
+pub spec fn Flash.pages(self) -> [Page] {
+  opaque
+
+  claim result.size == @page_count()
+  claim every page in result { page.bytes.size == @page_size }
+
+  pages_of(@bytes, @page_size, @writes_by_page)
+}
+
+spec fn pages_of(bytes: [u8], page_size: Int, writes_by_page: [Int]) -> [Page] {
+  require page_size >= 1, bytes.size == writes_by_page.size * page_size
+
+  contents = chunks_of(bytes, page_size)
+  range_list(0, writes_by_page.size)
+    .map(page => Page { bytes: contents[page], times_written: writes_by_page[page] })
 }
 
 pub fn Flash.new(page_size: Positive) -> Flash { Flash { page_size } }
@@ -21,22 +46,31 @@ pub fn Flash.page_count(self) -> Size { @writes_by_page.size }
 // How often a page has been written since it was added.
 pub fn Flash.times_written(self, page: Size) -> Count {
   require page < @page_count()
+  claim result == @pages()[page].times_written
 
   @writes_by_page[page]
 }
 
 // Adds erased pages at the end, and returns the number of the first.
 pub fn Flash.add_pages(edit self, count: Size) -> Size {
+  claim result == (old self).page_count() and @page_count() == result + count
+  claim @pages()[..result] == (old self).pages()
+  claim every page in result..result + count { @pages()[page].times_written == 0 }
+
   first_page = @page_count()
-  @bytes.grow_by(count * @page_size, erased)
+  size = count.checked_mul(@page_size) else panic("the simulated flash can't be that large")
+  @bytes.grow_by(size, erased)
   @writes_by_page.grow_by(count, 0)
+  proof chunks_of_part(@bytes, @page_size, 0, first_page)
   first_page
 }
 
 // Gives up all but the first `count` pages.
 pub fn Flash.keep_pages(edit self, count: Size) {
   require count <= @page_count()
+  claim @pages() == (old self).pages()[..count]
 
+  proof chunks_of_part(@bytes, @page_size, 0, count)
   @bytes.truncate(count * @page_size)
   @writes_by_page.truncate(count)
 }
@@ -45,7 +79,9 @@ pub fn Flash.keep_pages(edit self, count: Size) {
 pub fn Flash.read(edit self, page: Size, edit buffer: [u8]) {
   require page < @page_count(), buffer.size <= @page_size
   claim @reads == old @reads + 1 and @writes == old @writes
+  claim @pages() == (old self).pages() and buffer == @pages()[page].bytes[..buffer.size]
 
+  proof chunk_is_at(@bytes, @page_size, page)
   buffer.copy_from(@bytes.chunk(page, @page_size)[..buffer.size])
   @reads += 1
 }
@@ -54,10 +90,18 @@ pub fn Flash.read(edit self, page: Size, edit buffer: [u8]) {
 pub fn Flash.write(edit self, page: Size, contents: [u8]) {
   require page < @page_count(), contents.size <= @page_size
   claim @writes == old @writes + 1 and @reads == old @reads
+  claim @pages() == (old self).pages().with_item_at(page, Page {
+    bytes: contents + repeated_byte(erased, @page_size - contents.size),
+    times_written: (old self).pages()[page].times_written + 1,
+  })
 
+  proof chunk_is_at(@bytes, @page_size, page)
   edit target = @bytes.chunk(page, @page_size)
   target[..contents.size].copy_from(contents)
   target[contents.size..].fill(erased)
   @writes_by_page[page] += 1
   @writes += 1
+
+  spec written = contents + repeated_byte(erased, @page_size - contents.size)
+  proof one_chunk_changes(old @bytes, @bytes, @page_size, page, written)
 }
