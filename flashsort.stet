@@ -6,6 +6,9 @@ import ./src/books as book_lists
 import ./src/energy
 import ./src/flash as storage
 import ./src/plan as plans { any_plan_fits }
+import ./src/order
+
+pub type Book = order.Book
 
 pub type Page = storage.Page
 

@@ -1,6 +1,12 @@
 // How a book list lies on flash: records of one size, as many to a page as fit whole.
 
-import ./flash { Flash, Positive }
+must only panic explicitly
+
+part proofs/books
+
+import ./chunks { chunk_is_at, chunks_of, chunks_of_joined, chunks_of_part }
+import ./flash { Flash, Page, Positive }
+import ./order { Book }
 
 // A record's position has to fit in four bytes of an index entry, and the reads of the worst scan,
 // which grow as the square of the count, in an Int.
@@ -12,11 +18,36 @@ pub type BookCount = Size where it <= max_books
 pub data Layout { record_size: Positive, key_start: Size, key_size: Positive }
   where key_start + key_size <= record_size
 
-// The key of the record that begins at byte `at`.
-internal inline fn Layout.key(self, bytes: [u8], at: Int) -> [u8] {
-  from bytes
+// The books whose records lie end to end in these bytes.
+pub spec fn Layout.books_in(self, bytes: [u8]) -> [Book] {
+  opaque
 
-  bytes[at + @key_start..][..@key_size]
+  claim result.size == bytes.size / @record_size
+
+  chunks_of(bytes, @record_size).map(record => {
+    Book { key: big_endian(record[@key_start..@key_start + @key_size]), bytes: record }
+  })
+}
+
+// The record at this position among those that lie end to end in `bytes`.
+internal inline fn Layout.record(self, bytes: [u8], position: Int) -> [u8] {
+  from bytes
+  proved require 0 <= position < @books_in(bytes).size
+  claim result.size == @record_size and @books_in(result) == [@books_in(bytes)[position]]
+
+  proof chunk_is_at(bytes, @record_size, position)
+  proof books_in_part(self, bytes, position, position + 1)
+  bytes[position * @record_size..][..@record_size]
+}
+
+internal inline fn Layout.key(self, bytes: [u8], position: Int) -> [u8] {
+  from bytes
+  proved require 0 <= position < @books_in(bytes).size
+  claim result.size == @key_size and big_endian(result) == @books_in(bytes)[position].key
+
+  proof chunk_is_at(bytes, @record_size, position)
+  proof unfold @books_in(bytes)
+  bytes[position * @record_size + @key_start..][..@key_size]
 }
 
 // A list that fills consecutive pages. This only says where it is, and holds none of its records.
@@ -31,7 +62,17 @@ pub fn BookList.page_count(self) -> Size { @count.ceil_div(@books_per_page()) }
 pub fn BookList.byte_count(self) -> i128 { i128(@count) * @layout.record_size }
 
 // The position of a page's first book. Past the last page, it's the end of the list.
-internal fn BookList.start_of(self, page: Int) -> Int { min(page * @books_per_page(), @count) }
+pub spec fn BookList.start_of(self, page: Int) -> Int { min(page * @books_per_page(), @count) }
+
+// The number of books on the list's own pages `first..end`.
+internal inline fn BookList.count_on(self, first: Int, end: Int) -> Int {
+  proved require 0 <= first < end <= @page_count()
+  claim result == @start_of(end) - @start_of(first)
+  claim 1 <= result <= (end - first) * @books_per_page()
+
+  proof page_range(self, first, end)
+  min(end * @books_per_page(), @count) - first * @books_per_page()
+}
 
 // The memory that it takes to hold the records of a full page.
 internal fn BookList.buffer_size(self) -> Positive { @books_per_page() * @layout.record_size }
@@ -40,19 +81,156 @@ pub fn BookList.is_on(self, flash: Flash) -> Bool {
   @page_size == flash.page_size and @first_page + @page_count() <= flash.page_count()
 }
 
-// Fills `records` from the list's own page number `page` onward.
-internal fn BookList.read_pages(self, edit flash: Flash, page: Int, edit records: [u8]) {
-  size = @buffer_size()
-  for number in 0..records.size.ceil_div(size) {
-    flash.read(@first_page + page + number, edit records.chunk_up_to(number, size))
+// The books that the list has on a flash with these pages.
+pub spec fn BookList.on(self, pages: [Page]) -> [Book] {
+  opaque
+
+  claim result.size == @count
+
+  range_list(0, @count).map(position => @book_on(pages, position))
+}
+
+spec fn BookList.book_on(self, pages: [Page], position: Int) -> Book {
+  missing = Book { key: 0, bytes: [] }
+  page = pages.get(@first_page + position / @books_per_page()) else return missing
+  @layout.books_in(page.bytes).get(position % @books_per_page()) else missing
+}
+
+// Whether `buffer` begins with the books on one page of a list that has `all`.
+pub spec fn BookList.is_page_in(self, buffer: [u8], page: Int, all: [Book]) -> Bool {
+  0 <= @start_of(page) < @start_of(page + 1) <= all.size
+    and all[@start_of(page)..@start_of(page + 1)].is_prefix_of(@layout.books_in(buffer))
+}
+
+// Whether the list's own pages `first..end` have each been written once and now hold `books`, and
+// no other page of the flash has been written.
+pub spec fn BookList.is_written(
+  self,
+  before: [Page],
+  after: [Page],
+  first: Int,
+  end: Int,
+  books: [Book],
+) -> Bool {
+  opaque
+
+  claim if result {
+    after.size == before.size and books.size == @start_of(end) - @start_of(first)
+  }
+
+  0 <= first <= end
+    and after.size == before.size
+    and (every page in 0..before.size {
+      if @first_page + first <= page < @first_page + end {
+        after[page].times_written == before[page].times_written + 1
+      } else {
+        after[page] == before[page]
+      }
+    })
+    and @on(after)[@start_of(first)..@start_of(end)] == books
+}
+
+// Whether two lists have no page in common.
+pub spec fn BookList.is_apart_from(self, other: BookList) -> Bool {
+  @first_page + @page_count() <= other.first_page
+    or other.first_page + other.page_count() <= @first_page
+}
+
+// Fills `buffer` from the list's own page number `page`.
+internal inline fn BookList.read_page(self, edit flash: Flash, page: Int, edit buffer: [u8]) {
+  proved require @is_on(flash), 0 <= page < @page_count(), buffer.size <= @page_size
+  proved require (@start_of(page + 1) - @start_of(page)) * @layout.record_size <= buffer.size
+  claim flash.reads == old flash.reads + 1 and flash.pages() == (old flash).pages()
+  claim @is_page_in(buffer, page, @on(flash.pages()))
+
+  flash.read(@first_page + page, edit buffer)
+  proof page_holds(self, flash.pages(), page, buffer)
+}
+
+internal inline fn BookList.write_page(self, edit flash: Flash, page: Int, records: [u8]) {
+  proved require @is_on(flash), 0 <= page < @page_count()
+  proved require records.size == (@start_of(page + 1) - @start_of(page)) * @layout.record_size
+  claim flash.writes == old flash.writes + 1
+  claim @is_written((old flash).pages(), flash.pages(), page, page + 1, @layout.books_in(records))
+
+  proof page_range(self, page, page + 1)
+  flash.write(@first_page + page, records)
+  proof page_holds(self, flash.pages(), page, records)
+  proof unfold @is_written(
+    (old flash).pages(),
+    flash.pages(),
+    page,
+    page + 1,
+    @layout.books_in(records),
+  )
+}
+
+// Fills `records` from the list's own pages `first..end`.
+internal fn BookList.read_pages(self, edit flash: Flash, first: Int, end: Int, edit records: [u8]) {
+  spec all = @on((old flash).pages())
+
+  proved require @is_on(flash), 0 <= first <= end <= @page_count()
+  proved require records.size == (@start_of(end) - @start_of(first)) * @layout.record_size
+  claim flash.reads == old flash.reads + end - first and flash.pages() == (old flash).pages()
+  claim @layout.books_in(records) == all[@start_of(first)..@start_of(end)]
+
+  var at = 0
+  for page in first..end {
+    invariant flash.reads == old flash.reads + page - first
+    invariant flash.pages() == (old flash).pages()
+    invariant at == (@start_of(page) - @start_of(first)) * @layout.record_size
+    invariant 0 <= at <= records.size
+    invariant @layout.books_in(records[..at]) == all[@start_of(first)..@start_of(page)]
+
+    proof page_within(self, first, page, end)
+    spec done = records[..at]
+    next = at + @count_on(page, page + 1) * @layout.record_size
+    @read_page(edit flash, page, edit records[at..next])
+    prove records[..next] == done + records[at..next]
+    proof books_in_joined(@layout, done, records[at..next], @start_of(page) - @start_of(first))
+    at = next
   }
 }
 
-// Writes `records` to the list's own page number `page` onward.
-internal fn BookList.write_pages(self, edit flash: Flash, page: Int, records: [u8]) {
-  size = @buffer_size()
-  for number in 0..records.size.ceil_div(size) {
-    flash.write(@first_page + page + number, records.chunk_up_to(number, size))
+// Writes `records` to the list's own pages `first..end`.
+internal fn BookList.write_pages(self, edit flash: Flash, first: Int, end: Int, records: [u8]) {
+  spec before = (old flash).pages()
+
+  proved require @is_on(flash), 0 <= first <= end <= @page_count()
+  proved require records.size == (@start_of(end) - @start_of(first)) * @layout.record_size
+  claim flash.writes == old flash.writes + end - first
+  claim @is_written(before, flash.pages(), first, end, @layout.books_in(records))
+
+  proof nothing_is_written(self, before, first)
+  var at = 0
+  for page in first..end {
+    invariant flash.writes == old flash.writes + page - first
+    invariant at == (@start_of(page) - @start_of(first)) * @layout.record_size
+    invariant 0 <= at <= records.size
+    invariant @is_written(before, flash.pages(), first, page, @layout.books_in(records[..at]))
+
+    proof page_within(self, first, page, end)
+    spec so_far = flash.pages()
+    next = at + @count_on(page, page + 1) * @layout.record_size
+    @write_page(edit flash, page, records[at..next])
+    proof {
+      (done, more) = (records[..at], records[at..next])
+      prove records[..next] == done + more
+      books_in_joined(@layout, done, more, @start_of(page) - @start_of(first))
+      written_in_turn(
+        self,
+        before,
+        so_far,
+        flash.pages(),
+        first,
+        page,
+        page + 1,
+        @layout.books_in(done),
+        @layout.books_in(more),
+      )
+    }
+
+    at = next
   }
 }
 
@@ -77,12 +255,23 @@ NotOnFlash is Shown {
 // Writes records, which are given end to end, to new pages.
 pub fn BookList.store(edit flash: Flash, layout: Layout, records: [u8]) -> BookList
     fails StoreError {
+  claim fails
+    == (layout.record_size > flash.page_size
+      or records.size % layout.record_size != 0
+      or records.size / layout.record_size > max_books)
+  claim if fails { identical(flash, old flash) }
+  claim if succeeds { result.layout == layout and result.is_on(flash) }
+  claim if succeeds { result.on(flash.pages()) == layout.books_in(records) }
+  claim (old flash).pages().is_prefix_of(flash.pages())
+
   if layout.record_size > flash.page_size { fail :record_larger_than_page }
   if records.size % layout.record_size != 0 { fail :partial_record }
   count = BookCount.of(records.size / layout.record_size) else fail :too_many_books
 
   books = BookList { layout, count, page_size: flash.page_size }.on_new_pages(edit flash)
-  books.write_pages(edit flash, 0, records)
+  spec blank = flash.pages()
+  books.write_pages(edit flash, 0, books.page_count(), records)
+  proof all_written(books, blank, flash.pages(), layout.books_in(records))
   books
 }
 
@@ -93,9 +282,16 @@ internal fn BookList.on_new_pages(self, edit flash: Flash) -> BookList {
 
 // Reads all the records, end to end.
 pub fn BookList.load(self, edit flash: Flash) -> List<u8> fails NotOnFlash {
+  claim fails == not @is_on(old flash)
+  claim flash.pages() == (old flash).pages()
+  claim if succeeds {
+    result.size == @byte_count() and @layout.books_in(result) == @on(flash.pages())
+  }
+
   if not @is_on(flash) { fail NotOnFlash {} }
 
+  proof fits_on_its_pages(self)
   var records = List.filled(Int(@byte_count()), u8(0))
-  @read_pages(edit flash, 0, edit records)
+  @read_pages(edit flash, 0, @page_count(), edit records)
   records
 }

@@ -63,8 +63,8 @@ fn Merger.merge_group(
     edit input = inputs.chunk(min(run, last_buffer), output.size)
     if run >= last_buffer { @shared_reader.fetch(edit flash, edit input, page) }
 
-    var at = position % per_page * layout.record_size
-    @writer.add(edit flash, edit output, input[at..][..layout.record_size])
+    var slot = position % per_page
+    @writer.add(edit flash, edit output, layout.record(input, slot))
 
     run_end = min((first_page + (run + 1) * @pass.run_pages) * per_page, @runs.count)
     if position + 1 == run_end {
@@ -72,13 +72,13 @@ fn Merger.merge_group(
       continue
     }
 
-    at += layout.record_size
-    if at == input.size {
+    slot += 1
+    if slot == per_page {
       @load(edit flash, edit input, run, page + 1)
-      at = 0
+      slot = 0
     }
 
-    index.replace_first(edit entries, layout.key(input, at), position + 1)
+    index.replace_first(edit entries, layout.key(input, slot), position + 1)
   }
 
   @writer.flush(edit flash, output)
@@ -87,7 +87,7 @@ fn Merger.merge_group(
 // Reads a page of a run for the first time.
 fn Merger.load(edit self, edit flash: Flash, edit input: [u8], run: Int, page: Int) {
   if run < @pass.buffers - 1 {
-    flash.read(@runs.first_page + page, edit input)
+    @runs.read_page(edit flash, page, edit input)
   } else {
     @shared_reader.fetch(edit flash, edit input, page)
   }

@@ -10,7 +10,7 @@ pub fn Reader.new(books: BookList) -> Reader { Reader { books } }
 
 pub inline fn Reader.fetch(edit self, edit flash: Flash, edit buffer: [u8], page: Int) {
   if @held == page { return }
-  flash.read(@books.first_page + page, edit buffer)
+  @books.read_page(edit flash, page, edit buffer)
   @held = page
 }
 

@@ -16,11 +16,11 @@ pub fn write_runs(
   run_pages: Positive,
 ) {
   for page in 0..books.page_count() by run_pages {
-    count = books.start_of(page + run_pages) - books.start_of(page)
-    edit load = memory[..count * books.layout.record_size]
-    books.read_pages(edit flash, page, edit load)
+    end = min(page + run_pages, books.page_count())
+    edit load = memory[..books.count_on(page, end) * books.layout.record_size]
+    books.read_pages(edit flash, page, end, edit load)
     sort_in_place(books.layout, edit load)
-    runs.write_pages(edit flash, page, load)
+    runs.write_pages(edit flash, page, end, load)
   }
 }
 
@@ -66,6 +66,5 @@ fn merge_in_place(layout: Layout, edit records: [u8], start: Int, middle: Int, e
 }
 
 inline fn is_less(layout: Layout, records: [u8], a: Int, b: Int) -> Bool {
-  size = layout.record_size
-  keys.compare(layout.key(records, a * size), layout.key(records, b * size)) is :less
+  keys.compare(layout.key(records, a), layout.key(records, b)) is :less
 }

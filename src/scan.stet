@@ -89,16 +89,15 @@ inline fn Scanner.visit(
   var has_next = false
   for page in region..min(region + @region_pages, @books.page_count()) {
     @reader.fetch(edit flash, edit input, page)
-    used = (@books.start_of(page + 1) - @books.start_of(page)) * layout.record_size
-    for at in 0..used by layout.record_size {
-      key = layout.key(input, at)
+    for slot in 0..@books.count_on(page, page + 1) {
+      key = layout.key(input, slot)
 
       // Few keys are below the best so far, so this test is easy to predict, and comes first.
       if has_next and keys.compare(key, next_key) is not :less { continue }
 
       match if wanted is some(current) { keys.compare(key, current) } else { :greater } {
         :less => {}
-        :same => @writer.add(edit flash, edit output, input[at..][..layout.record_size])
+        :same => @writer.add(edit flash, edit output, layout.record(input, slot))
         :greater => {
           next_key.copy_from(key)
           has_next = true

@@ -1,0 +1,157 @@
+part of books
+
+pub proof fn books_in_part(layout: Layout, bytes: [u8], start: Int, end: Int) {
+  spec size = layout.record_size
+
+  require 0 <= start <= end <= layout.books_in(bytes).size
+
+  claim 0 <= start * size <= end * size <= bytes.size
+  claim layout.books_in(bytes[start * size..end * size]) == layout.books_in(bytes)[start..end]
+
+  chunks_of_part(bytes, size, start, end)
+  unfold layout.books_in(bytes)
+  unfold layout.books_in(bytes[start * size..end * size])
+}
+
+pub proof fn books_in_joined(layout: Layout, front: [u8], back: [u8], count: Int) {
+  require front.size == count * layout.record_size
+  claim layout.books_in(front).size == count
+  claim layout.books_in(front + back) == layout.books_in(front) + layout.books_in(back)
+
+  chunks_of_joined(front, back, layout.record_size, count)
+  unfold layout.books_in(front)
+  unfold layout.books_in(back)
+  unfold layout.books_in(front + back)
+}
+
+// Where some pages begin and end. Every page has books, and all but the last are full.
+pub proof fn page_range(books: BookList, first: Int, end: Int) {
+  spec per_page = books.books_per_page()
+
+  require 0 <= first < end <= books.page_count()
+
+  claim books.start_of(first) == first * per_page
+  claim 0 <= books.start_of(first) < books.start_of(end) <= books.count
+  claim end * per_page < books.count + per_page
+  claim (books.start_of(end) == books.count) == (end == books.page_count())
+  claim books.start_of(end) - books.start_of(first) <= (end - first) * per_page
+  claim books.buffer_size() <= books.page_size
+  claim (books.start_of(end) - books.start_of(first)) * books.layout.record_size
+    <= (end - first) * books.buffer_size()
+}
+
+proof fn page_within(books: BookList, first: Int, page: Int, end: Int) {
+  spec (start, size) = (books.start_of(first), books.layout.record_size)
+
+  require 0 <= first <= page < end <= books.page_count()
+
+  claim 0 <= start <= books.start_of(page) < books.start_of(page + 1) <= books.start_of(end)
+  claim (books.start_of(page + 1) - start) * size <= (books.start_of(end) - start) * size
+  claim 0 < (books.start_of(page + 1) - books.start_of(page)) * size <= books.page_size
+
+  page_range(books, page, page + 1)
+}
+
+pub proof fn fits_on_its_pages(books: BookList) {
+  claim books.start_of(books.page_count()) == books.count
+  claim books.byte_count() <= books.page_count() * books.page_size
+
+  if books.count > 0 { page_range(books, 0, books.page_count()) }
+}
+
+// The start of a page is enough to hold its books.
+proof fn page_holds(books: BookList, pages: [Page], page: Int, buffer: [u8]) {
+  spec (start, end) = (books.start_of(page), books.start_of(page + 1))
+
+  require 0 <= page < books.page_count(), books.first_page + page < pages.size
+  require buffer.is_prefix_of(pages[books.first_page + page].bytes)
+  require (end - start) * books.layout.record_size <= buffer.size
+
+  claim books.is_page_in(buffer, page, books.on(pages))
+
+  page_range(books, page, page + 1)
+  whole = pages[books.first_page + page].bytes
+  books_in_part(books.layout, buffer, 0, end - start)
+  books_in_part(books.layout, whole, 0, end - start)
+  prove books.layout.books_in(buffer)[..end - start] == books.layout.books_in(whole)[..end - start]
+  prove every slot in 0..end - start {
+    books.on(pages)[start + slot] == books.layout.books_in(whole)[slot]
+  } by {
+    index_splits(page, slot, books.books_per_page())
+    unfold books.on(pages)
+  }
+}
+
+// The books on some pages depend on nothing else.
+pub proof fn same_pages_same_books(books: BookList, a: [Page], b: [Page], end: Int) {
+  require 0 <= end,
+    every page in books.first_page..books.first_page + end { a.get(page) == b.get(page) }
+  claim books.on(a)[..books.start_of(end)] == books.on(b)[..books.start_of(end)]
+
+  prove every position in 0..books.start_of(end) {
+    books.on(a)[position] == books.on(b)[position]
+  } by {
+    quotient_bound(position, books.books_per_page(), end)
+    unfold books.on(a)
+    unfold books.on(b)
+  }
+}
+
+pub proof fn nothing_is_written(books: BookList, pages: [Page], page: Int) {
+  require page >= 0
+  claim books.is_written(pages, pages, page, page, [])
+
+  unfold books.is_written(pages, pages, page, page, [])
+}
+
+pub proof fn written_in_turn(
+  books: BookList,
+  a: [Page],
+  b: [Page],
+  c: [Page],
+  first: Int,
+  middle: Int,
+  end: Int,
+  front: [Book],
+  back: [Book],
+) {
+  require books.is_written(a, b, first, middle, front), books.is_written(b, c, middle, end, back)
+  claim books.is_written(a, c, first, end, front + back)
+
+  unfold books.is_written(a, b, first, middle, front)
+  unfold books.is_written(b, c, middle, end, back)
+  unfold books.is_written(a, c, first, end, front + back)
+  same_pages_same_books(books, b, c, middle)
+}
+
+// Writing one list leaves another alone.
+pub proof fn written_apart(
+  books: BookList,
+  before: [Page],
+  after: [Page],
+  first: Int,
+  end: Int,
+  written: [Book],
+  other: BookList,
+) {
+  require books.is_written(before, after, first, end, written), end <= books.page_count()
+  require other.is_apart_from(books)
+  claim other.on(after) == other.on(before)
+
+  unfold books.is_written(before, after, first, end, written)
+  same_pages_same_books(other, before, after, other.page_count())
+  fits_on_its_pages(other)
+}
+
+pub proof fn all_written(books: BookList, before: [Page], after: [Page], written: [Book]) {
+  require books.is_written(before, after, 0, books.page_count(), written)
+  require books.first_page + books.page_count() <= before.size
+  claim books.on(after) == written
+  claim after[..books.first_page] == before[..books.first_page]
+  claim every page in books.first_page..books.first_page + books.page_count() {
+    after[page].times_written == before[page].times_written + 1
+  }
+
+  unfold books.is_written(before, after, 0, books.page_count(), written)
+  fits_on_its_pages(books)
+}
