@@ -136,6 +136,19 @@ pub spec fn BookList.is_apart_from(self, other: BookList) -> Bool {
     or other.first_page + other.page_count() <= @first_page
 }
 
+// Whether a pass can read this list and write `target`, which is another of the same shape.
+pub spec fn BookList.can_pass_to(self, target: BookList, flash: Flash) -> Bool {
+  target == BookList { ..self, first_page: target.first_page }
+    and @is_on(flash)
+    and target.is_on(flash)
+    and @is_apart_from(target)
+}
+
+// Whether each of the list's pages has been written once, and no other page has.
+pub spec fn BookList.is_all_written(self, before: [Page], after: [Page]) -> Bool {
+  @is_written(before, after, 0, @page_count(), @on(after))
+}
+
 // Fills `buffer` from the list's own page number `page`.
 internal inline fn BookList.read_page(self, edit flash: Flash, page: Int, edit buffer: [u8]) {
   proved require @is_on(flash), 0 <= page < @page_count(), buffer.size <= @page_size

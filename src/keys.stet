@@ -8,7 +8,10 @@ pub type Order = less | same | greater
 pub inline fn compare(a: [u8], b: [u8]) -> Order {
   require a.size == b.size
   claim result == if a < b { Order.less } else if a == b { :same } else { :greater }
+  claim (result is :less) == (big_endian(a) < big_endian(b))
+  claim (result is :same) == (big_endian(a) == big_endian(b))
 
+  proof big_endian_order(a, b)
   size = a.size
   if size < 8 {
     for at in 0..size {

@@ -3,9 +3,14 @@
 // A load is sorted in place. An index or a second buffer would be quicker, but the room for it
 // would shorten the runs, and so could cost a whole pass of writes.
 
-import ./books { BookList, Layout }
+must only panic explicitly
+
+part proofs/runs
+
+import ./books as lists { BookList, Layout }
 import ./flash { Flash, Positive }
 import ./keys
+import ./order { Book, is_sorted, is_sorted_in_runs, is_stable_sort }
 
 // Writes the list to `runs`, with each stretch of `run_pages` pages sorted.
 pub fn write_runs(
@@ -15,25 +20,98 @@ pub fn write_runs(
   runs: BookList,
   run_pages: Positive,
 ) {
-  for page in 0..books.page_count() by run_pages {
+  spec before = (old flash).pages()
+  spec given = books.on(before)
+  spec run_size = run_pages * books.books_per_page()
+
+  proved require books.can_pass_to(runs, flash)
+  proved require min(run_pages * books.buffer_size(), books.byte_count()) <= memory.size
+  claim runs.is_all_written(before, flash.pages())
+  claim is_sorted_in_runs(runs.on(flash.pages()), given, run_size)
+  claim flash.reads == old flash.reads + books.page_count()
+  claim flash.writes == old flash.writes + books.page_count()
+
+  spec var done: [Book] = []
+  proof lists.nothing_is_written(runs, before, 0)
+  proof order.short_runs_are_sorted(done, run_size)
+  var page = 0
+  while page < books.page_count() {
+    invariant 0 <= page <= books.page_count()
+    invariant page == books.page_count() or page % run_pages == 0
+    invariant flash.reads == old flash.reads + page and flash.writes == old flash.writes + page
+    invariant runs.is_written(before, flash.pages(), 0, page, done)
+    invariant is_sorted_in_runs(done, given[..books.start_of(page)], run_size)
+
     end = min(page + run_pages, books.page_count())
+    proof lists.page_range(books, page, end)
+    proof lists.run_of_pages(books, page, run_pages)
+    proof lists.written_apart(runs, before, flash.pages(), 0, page, done, books)
+    spec so_far = flash.pages()
+
     edit load = memory[..books.count_on(page, end) * books.layout.record_size]
     books.read_pages(edit flash, page, end, edit load)
     sort_in_place(books.layout, edit load)
     runs.write_pages(edit flash, page, end, load)
+
+    spec run = books.layout.books_in(load)
+    proof {
+      (start, stop) = (books.start_of(page), books.start_of(end))
+      lists.written_in_turn(runs, before, so_far, flash.pages(), 0, page, end, done, run)
+      order.add_run(done, given[..start], run, given[start..stop], run_size)
+      prove given[..stop] == given[..start] + given[start..stop]
+    }
+
+    spec done = done + run
+    page = end
   }
+
+  proof lists.all_written(runs, before, flash.pages(), done)
 }
 
 // A stable merge sort that needs no buffer.
 fn sort_in_place(layout: Layout, edit records: [u8]) {
+  spec given = layout.books_in(old records)
+
+  claim is_stable_sort(layout.books_in(records), given)
+
   count = records.size / layout.record_size
   var width = 1
+  proof order.short_runs_are_sorted(given, 1)
   while width < count {
-    for start in 0..count - width by 2 * width {
-      merge_in_place(layout, edit records, start, start + width, min(start + 2 * width, count))
-    }
+    invariant width >= 1 and is_sorted_in_runs(layout.books_in(records), given, width)
 
+    spec before = layout.books_in(records)
+    merge_pairs(layout, edit records, width)
+    proof order.ties_kept_in_turn(layout.books_in(records), before, given)
     width *= 2
+  }
+
+  proof order.run_is_sorted(layout.books_in(records), width, 0, count)
+}
+
+// Merges each two neighboring runs of `width` records.
+inline fn merge_pairs(layout: Layout, edit records: [u8], width: Int) {
+  spec given = layout.books_in(old records)
+
+  proved require 1 <= width < given.size, order.has_sorted_runs(given, width)
+  claim is_sorted_in_runs(layout.books_in(records), given, 2 * width)
+
+  count = records.size / layout.record_size
+  var start = 0
+  spec var pairs = 0
+  proof order.short_runs_are_sorted([], 2 * width)
+  while start < count {
+    invariant pairs >= 0 and start == min(2 * pairs * width, count) and 0 <= start
+    invariant is_sorted_in_runs(layout.books_in(records)[..start], given[..start], 2 * width)
+    invariant layout.books_in(records)[start..] == given[start..]
+
+    (middle, end) = (min(start + width, count), min(start + 2 * width, count))
+    spec before = layout.books_in(records)
+    proof pair_is_ready(before, given, width, pairs)
+    merge_in_place(layout, edit records, start, middle, end)
+    proof pair_is_merged(layout.books_in(records), before, given, width, pairs)
+    start = end
+    spec pairs += 1
   }
 }
 
@@ -41,16 +119,28 @@ fn sort_in_place(layout: Layout, edit records: [u8]) {
 // Exchanging the left side's tail with the right side's head leaves two merges of half the size, so
 // the recursion is at most 31 calls deep.
 fn merge_in_place(layout: Layout, edit records: [u8], start: Int, middle: Int, end: Int) {
-  require 0 <= start <= middle <= end
-  decreases end - start
+  spec given = layout.books_in(old records)
 
-  if start == middle or middle == end or not is_less(layout, records, middle, middle - 1) { return }
+  require 0 <= start <= middle <= end
+  proved require end <= given.size, is_sorted(given[start..middle]), is_sorted(given[middle..end])
+  decreases end - start
+  claim is_sorted_within(layout.books_in(records), given, start, end)
+
+  if start == middle or middle == end or not is_less(layout, records, middle, middle - 1) {
+    proof already_merged(given, start, middle, end)
+    return
+  }
 
   // Finds the tail `cut..middle` that belongs in the second half.
   half = (start + end) / 2
   mirror = half + middle
   var cut = max(start, mirror - end), limit = min(middle, half)
   while cut < limit {
+    invariant max(start, mirror - end) <= cut <= limit <= min(middle, half)
+    invariant cut == max(start, mirror - end) or given[cut - 1].key <= given[mirror - cut].key
+    invariant limit == min(middle, half) or given[mirror - 1 - limit].key < given[limit].key
+    decreases limit - cut
+
     probe = (cut + limit) / 2
     if is_less(layout, records, mirror - 1 - probe, probe) {
       limit = probe
@@ -59,12 +149,45 @@ fn merge_in_place(layout: Layout, edit records: [u8], start: Int, middle: Int, e
     }
   }
 
-  size = layout.record_size
-  records[cut * size..(mirror - cut) * size].rotate_left((middle - cut) * size)
+  exchange(layout, edit records, cut, middle, mirror - cut)
+  spec split = layout.books_in(records)
+  proof halves_are_ready(given, split, start, cut, middle, mirror - cut, end)
   merge_in_place(layout, edit records, start, cut, half)
+  spec halfway = layout.books_in(records)
+  prove halfway[half..mirror - cut] == split[half..mirror - cut]
+  prove halfway[mirror - cut..end] == split[mirror - cut..end]
   merge_in_place(layout, edit records, half, mirror - cut, end)
+  proof halves_are_merged(
+    given,
+    split,
+    halfway,
+    layout.books_in(records),
+    start,
+    cut,
+    middle,
+    mirror - cut,
+    end,
+  )
+}
+
+// Puts the records `middle..end` in front of the records `start..middle`.
+inline fn exchange(layout: Layout, edit records: [u8], start: Int, middle: Int, end: Int) {
+  spec given = layout.books_in(old records)
+
+  proved require 0 <= start <= middle <= end <= given.size
+  claim layout.books_in(records) == exchanged(given, start, middle, end)
+
+  size = layout.record_size
+  proof exchange_by_bytes(layout, records, start, middle, end)
+  records[start * size..end * size].rotate_left((middle - start) * size)
+  prove records == exchanged(old records, start * size, middle * size, end * size)
 }
 
 inline fn is_less(layout: Layout, records: [u8], a: Int, b: Int) -> Bool {
+  spec books = layout.books_in(records)
+
+  proved require 0 <= a < books.size, 0 <= b < books.size
+  claim result == (books[a].key < books[b].key)
+
   keys.compare(layout.key(records, a), layout.key(records, b)) is :less
 }

@@ -40,6 +40,20 @@ pub proof fn page_range(books: BookList, first: Int, end: Int) {
     <= (end - first) * books.buffer_size()
 }
 
+// Runs of whole pages begin at multiples of their size.
+pub proof fn run_of_pages(books: BookList, page: Int, run_pages: Int) {
+  spec run_size = run_pages * books.books_per_page()
+
+  require run_pages >= 1, 0 <= page < books.page_count(), page % run_pages == 0
+
+  claim run_size >= 1 and books.start_of(page) == page / run_pages * run_size
+  claim books.start_of(page) % run_size == 0 and (page + run_pages) % run_pages == 0
+
+  page_range(books, page, page + 1)
+  index_splits(page / run_pages, 0, run_size)
+  index_splits(page / run_pages + 1, 0, run_pages)
+}
+
 proof fn page_within(books: BookList, first: Int, page: Int, end: Int) {
   spec (start, size) = (books.start_of(first), books.layout.record_size)
 

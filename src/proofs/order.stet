@@ -47,28 +47,6 @@ pub proof fn ties_kept_in_parts(a: [Book], b: [Book], given_a: [Book], given_b: 
   unfold keeps_ties(a + b, given_a + given_b)
 }
 
-// Whether a list has only been rearranged within `start..end`, and without reordering a tie.
-pub spec fn is_rearranged(after: [Book], before: [Book], start: Int, end: Int) -> Bool {
-  0 <= start <= end <= before.size
-    and after.size == before.size
-    and after[..start] == before[..start]
-    and after[end..] == before[end..]
-    and keeps_ties(after[start..end], before[start..end])
-}
-
-pub proof fn widen(after: [Book], before: [Book], start: Int, end: Int, low: Int, high: Int) {
-  require is_rearranged(after, before, start, end), 0 <= low <= start, end <= high <= before.size
-  claim is_rearranged(after, before, low, high)
-
-  (front, back) = (before[low..start], before[end..high])
-  keeps_own_ties(front)
-  keeps_own_ties(back)
-  ties_kept_in_parts(front, after[start..end], front, before[start..end])
-  ties_kept_in_parts(front + after[start..end], back, front + before[start..end], back)
-  prove after[low..high] == front + after[start..end] + back
-  prove before[low..high] == front + before[start..end] + back
-}
-
 // Two stretches can change places if no key is in both.
 pub proof fn exchange_keeps_ties(high: [Book], low: [Book], limit: Int) {
   require every book in high { book.key >= limit }, every book in low { book.key < limit }
