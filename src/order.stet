@@ -61,3 +61,10 @@ pub spec fn has_sorted_runs(books: [Book], run_size: Int) -> Bool {
 pub spec fn is_sorted_in_runs(runs: [Book], given: [Book], run_size: Int) -> Bool {
   run_size >= 1 and has_sorted_runs(runs, run_size) and keeps_ties(runs, given)
 }
+
+// A place in the stable order: a key, and a position in the list that settles ties.
+pub spec data Entry { key: Int, position: Int }
+
+pub spec fn Entry.is_before(self, other: Entry) -> Bool {
+  @key < other.key or (@key == other.key and @position < other.position)
+}
