@@ -21,7 +21,7 @@ pub fn merge(edit flash: Flash, edit memory: [u8], runs: BookList, merged: BookL
   output_at = pass.buffers * runs.buffer_size()
   entries_at = output_at + runs.buffer_size()
 
-  var merger = Merger { runs, pass, shared_reader: Reader(runs), writer: Writer(merged) }
+  var merger = Merger { runs, pass, shared_reader: Reader(runs), writer: Writer(merged, flash) }
   for first_page in 0..runs.page_count() by pass.fan_in * pass.run_pages {
     merger.merge_group(
       edit flash,
@@ -31,6 +31,8 @@ pub fn merge(edit flash: Flash, edit memory: [u8], runs: BookList, merged: BookL
       first_page,
     )
   }
+
+  merger.writer.finish(edit flash, memory[output_at..entries_at])
 }
 
 type Merger { runs: BookList, pass: Pass, shared_reader: Reader, writer: Writer }
@@ -80,8 +82,6 @@ fn Merger.merge_group(
 
     index.replace_first(edit entries, layout.key(input, slot), position + 1)
   }
-
-  @writer.flush(edit flash, output)
 }
 
 // Reads a page of a run for the first time.

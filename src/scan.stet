@@ -27,7 +27,13 @@ pub fn scan(
   key_at = 2 * output_at
   entries_at = key_at + books.layout.key_size
 
-  var scanner = Scanner { books, region_pages, reader: Reader(books), writer: Writer(sorted) }
+  var scanner = Scanner {
+    books,
+    region_pages,
+    reader: Reader(books),
+    writer: Writer(sorted, flash),
+  }
+
   scanner.run(
     edit flash,
     edit memory[..output_at],
@@ -71,7 +77,7 @@ fn Scanner.run(
     }
   }
 
-  @writer.flush(edit flash, output)
+  @writer.finish(edit flash, output)
 }
 
 // Outputs the region's records that have the key `wanted`, and puts its smallest greater key in
