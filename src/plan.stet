@@ -84,7 +84,7 @@ pub fn Plan.least_memory(self, books: BookList) -> Count {
   if books.count == 0 { return 0 }
 
   match self {
-    :scan => scan.memory_needed(books, regions: 1)
+    :scan => Int(scan.memory_needed(books, regions: 1))
     :mixed(0) => least_to_merge(books, buffers: 1)
     :merge | :mixed(_) => least_to_merge(books, buffers: 2)
   }
@@ -130,7 +130,7 @@ fn smallest_region(books: BookList, memory_size: Size) -> Positive? {
   claim (result is not none) == Plan.scan.fits(books, memory_size)
   claim if result is some(pages) { Pass.scan(pages).fits(books, memory_size) }
 
-  regions = (memory_size - scan.memory_needed(books, 0)) / entry_size(books.layout.key_size)
+  regions = (memory_size - Int(scan.memory_needed(books, 0))) / entry_size(books.layout.key_size)
   if regions < 1 { return none }
   books.page_count().ceil_div(regions)
 }

@@ -4,16 +4,22 @@
 // output. A visit to the first region in the index outputs its records with that key, and finds the
 // key that comes next there.
 
-import ./books { BookList }
+must only panic explicitly
+
+part proofs/scan
+
+import ./books as lists { BookList }
 import ./flash { Flash, Positive }
 import ./index { Index, entry_size }
 import ./keys
+import ./order { Book, Entry, is_stable_sort, with_key }
 import ./pages { Reader, Writer }
+import ./progress { place_of, sorted_before }
 
 // The memory holds an input page, an output page, a region's next key and then the index.
-pub fn memory_needed(books: BookList, regions: Int) -> Int {
+pub fn memory_needed(books: BookList, regions: Size) -> i128 {
   key_size = books.layout.key_size
-  2 * books.buffer_size() + key_size + regions * entry_size(key_size)
+  i128(regions) * entry_size(key_size) + 2 * books.buffer_size() + key_size
 }
 
 pub fn scan(
@@ -23,6 +29,14 @@ pub fn scan(
   sorted: BookList,
   region_pages: Positive,
 ) {
+  spec before = (old flash).pages()
+
+  proved require books.can_pass_to(sorted, flash)
+  proved require memory_needed(books, books.page_count().ceil_div(region_pages)) <= memory.size
+  claim sorted.is_all_written(before, flash.pages())
+  claim is_stable_sort(sorted.on(flash.pages()), books.on(before))
+  claim flash.writes == old flash.writes + books.page_count()
+
   output_at = books.buffer_size()
   key_at = 2 * output_at
   entries_at = key_at + books.layout.key_size
@@ -41,6 +55,8 @@ pub fn scan(
     edit memory[key_at..entries_at],
     edit memory[entries_at..],
   )
+
+  scanner.writer.finish(edit flash, memory[output_at..key_at])
 }
 
 type Scanner { books: BookList, region_pages: Positive, reader: Reader, writer: Writer }
@@ -53,16 +69,47 @@ fn Scanner.run(
   edit next_key: [u8],
   edit entries: [u8],
 ) {
+  spec regions = (old self).regions(old flash)
+
+  proved require @is_ready(flash, input, output), @writer.added == []
+  proved require next_key.size == @books.layout.key_size
+  proved require @books.page_count().ceil_div(@region_pages) * entry_size(@books.layout.key_size)
+    <= entries.size
+  claim @is_ready(flash, input, output) and is_stable_sort(@writer.added, regions.all)
+
   // An entry's position is the first page of its region.
   var index = Index(@books.layout.key_size)
-  for region in 0..@books.page_count() by @region_pages {
-    if @visit(edit flash, edit input, edit output, region, none, edit next_key) {
-      index.add(edit entries, next_key, region)
+  spec var last = Entry { key: -1, position: @books.page_count() }
+  proof begin_index(regions, last)
+  var next_region = 0
+  while next_region < @books.page_count() {
+    invariant @is_ready(flash, input, output) and @regions(flash) == regions and @writer.added == []
+    invariant next_region >= 0 and next_region % @region_pages == 0
+    invariant index.is_in(entries) and index.size * @region_pages <= next_region
+    invariant regions.has_heads(index.held(entries), last, next_region)
+
+    spec held = index.held(entries)
+    proof region_has_room(regions, next_region, index.size)
+    if @visit(edit flash, edit input, edit output, next_region, none, edit next_key) {
+      index.add(edit entries, next_key, next_region)
     }
+
+    proof add_head(regions, held, index.held(entries), last, next_region)
+    next_region += @region_pages
   }
 
+  proof begin_output(regions, index.held(entries), last, next_region)
   while index.size > 0 {
+    spec left = @books.count - @writer.added.size
+
+    invariant @is_ready(flash, input, output) and @regions(flash) == regions
+    invariant index.is_in(entries) and regions.is_at(last, index.held(entries), @writer.added)
+    invariant left >= 0
+    decreases left
+
     region = index.first_position(entries)
+    spec (held, added) = (index.held(entries), @writer.added[..])
+    proof first_is_next(regions, last, held, added)
     if @visit(
       edit flash,
       edit input,
@@ -75,9 +122,12 @@ fn Scanner.run(
     } else {
       index.remove_first(edit entries)
     }
+
+    proof visit_first(regions, last, held, added, index.held(entries))
+    spec last = held[0]
   }
 
-  @writer.finish(edit flash, output)
+  proof all_are_visited(regions, last, index.held(entries), @writer.added)
 }
 
 // Outputs the region's records that have the key `wanted`, and puts its smallest greater key in
@@ -91,11 +141,42 @@ inline fn Scanner.visit(
   wanted: [u8]?,
   edit next_key: [u8],
 ) -> Bool {
+  spec regions = (old self).regions(old flash)
+  spec floor = if wanted is some(key) { big_endian(key) } else { -1 }
+
+  proved require @is_ready(flash, input, output), 0 <= region < @books.page_count()
+  proved require next_key.size == @books.layout.key_size
+  proved require if wanted is some(key) { key.size == next_key.size }
+  proved require wanted is none
+    or @writer.added.size + with_key(regions.books_in(region), floor).size <= @books.count
+  claim @is_ready(flash, input, output) and @regions(flash) == regions
+  claim @writer.added == old @writer.added + with_key(regions.books_in(region), floor)
+  claim if wanted is none { @writer.added == old @writer.added }
+  claim is_found(result, next_key, regions.books_in(region), floor)
+
   layout = @books.layout
   var has_next = false
+  spec start = @books.start_of(region)
+  spec end = @books.start_of(regions.end_of(region))
+  proof lists.page_range(@books, region, regions.end_of(region))
   for page in region..min(region + @region_pages, @books.page_count()) {
+    spec seen = regions.all[start..@books.start_of(page)]
+
+    invariant @is_ready(flash, input, output) and @regions(flash) == regions
+    invariant @writer.added == old @writer.added + with_key(seen, floor)
+    invariant is_found(has_next, next_key, seen, floor)
+
+    proof lists.page_within(@books, region, page, regions.end_of(region))
     @reader.fetch(edit flash, edit input, page)
     for slot in 0..@books.count_on(page, page + 1) {
+      spec position = @books.start_of(page) + slot
+
+      invariant @is_ready(flash, input, output) and @regions(flash) == regions
+      invariant @writer.added == old @writer.added + with_key(regions.all[start..position], floor)
+      invariant is_found(has_next, next_key, regions.all[start..position], floor)
+
+      proof one_more_book(regions.all, start, position, end, floor)
+      prove layout.books_in(input)[slot] == regions.all[position]
       key = layout.key(input, slot)
 
       // Few keys are below the best so far, so this test is easy to predict, and comes first.

@@ -4,7 +4,7 @@ type Few = Int where 1 <= it <= 5
 
 fn Bench.scan(edit self, region_pages: Positive) {
   regions = @books.page_count().ceil_div(region_pages)
-  var memory = dirty_memory(memory_needed(@books, regions))
+  var memory = dirty_memory(Int(memory_needed(@books, regions)))
   scan(edit @flash, edit memory, @books, @target, region_pages)
 }
 

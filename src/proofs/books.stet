@@ -54,7 +54,7 @@ pub proof fn run_of_pages(books: BookList, page: Int, run_pages: Int) {
   index_splits(page / run_pages + 1, 0, run_pages)
 }
 
-proof fn page_within(books: BookList, first: Int, page: Int, end: Int) {
+pub proof fn page_within(books: BookList, first: Int, page: Int, end: Int) {
   spec (start, size) = (books.start_of(first), books.layout.record_size)
 
   require 0 <= first <= page < end <= books.page_count()
