@@ -4,38 +4,92 @@
 // over share the last one. The index still has each run's smallest remaining key, so a run's page
 // is reread when its turn comes. That spends reads to merge many more runs for the same writes.
 
-import ./books { BookList }
+must only panic explicitly
+
+part proofs/merge
+
+import ./books as lists { BookList }
+import ./chunks { chunk_is_at, chunks_of, one_chunk_changes }
 import ./flash { Flash, Positive }
 import ./index { Index, entry_size }
+import ./order { Book, Entry, has_sorted_runs, is_sorted_in_runs, is_stable_sort }
 import ./pages { Reader, Writer }
+import ./progress { place_of, sorted_before }
 
 // Merges each `fan_in` neighboring runs, of `run_pages` pages each, through `buffers` input pages.
 pub data Pass { run_pages: Positive, fan_in: Positive, buffers: Positive }
 
+// Whether the list has as many pages as the pass takes for a run, and as it takes runs.
+pub spec fn Pass.suits(self, books: BookList) -> Bool {
+  @run_pages <= books.page_count() and @fan_in <= books.page_count()
+}
+
 // The memory holds the input pages, an output page and then the index.
-pub fn memory_needed(books: BookList, fan_in: Int, buffers: Int) -> Int {
-  (buffers + 1) * books.buffer_size() + fan_in * entry_size(books.layout.key_size)
+pub fn memory_needed(books: BookList, fan_in: Size, buffers: Size) -> i128 {
+  i128(buffers + 1) * books.buffer_size() + i128(fan_in) * entry_size(books.layout.key_size)
 }
 
 pub fn merge(edit flash: Flash, edit memory: [u8], runs: BookList, merged: BookList, pass: Pass) {
+  spec before = (old flash).pages()
+  spec given = runs.on(before)
+  spec group_size = pass.fan_in * pass.run_pages * runs.books_per_page()
+
+  proved require runs.can_pass_to(merged, flash), pass.suits(runs)
+  proved require memory_needed(runs, pass.fan_in, pass.buffers) <= memory.size
+  proved require has_sorted_runs(given, pass.run_pages * runs.books_per_page())
+  claim merged.is_all_written(before, flash.pages())
+  claim is_sorted_in_runs(merged.on(flash.pages()), given, group_size)
+  claim flash.writes == old flash.writes + runs.page_count()
+
   output_at = pass.buffers * runs.buffer_size()
   entries_at = output_at + runs.buffer_size()
 
   var merger = Merger { runs, pass, shared_reader: Reader(runs), writer: Writer(merged, flash) }
-  for first_page in 0..runs.page_count() by pass.fan_in * pass.run_pages {
-    merger.merge_group(
-      edit flash,
-      edit memory[..output_at],
-      edit memory[output_at..entries_at],
-      edit memory[entries_at..],
-      first_page,
-    )
-  }
+  proof index_splits(pass.buffers, 0, runs.buffer_size())
+  merger.run(
+    edit flash,
+    edit memory[..output_at],
+    edit memory[output_at..entries_at],
+    edit memory[entries_at..],
+  )
 
   merger.writer.finish(edit flash, memory[output_at..entries_at])
 }
 
 type Merger { runs: BookList, pass: Pass, shared_reader: Reader, writer: Writer }
+
+fn Merger.run(
+  edit self,
+  edit flash: Flash,
+  edit inputs: [u8],
+  edit output: [u8],
+  edit entries: [u8],
+) {
+  spec runs = old @runs
+  spec pass = old @pass
+  spec given = runs.on((old flash).pages())
+  spec group_size = pass.fan_in * pass.run_pages * runs.books_per_page()
+
+  proved require @is_ready(flash, inputs, output), @writer.added == [], pass.suits(runs)
+  proved require pass.fan_in * entry_size(runs.layout.key_size) <= entries.size
+  proved require has_sorted_runs(given, pass.run_pages * runs.books_per_page())
+  claim @is_ready(flash, inputs, output) and is_sorted_in_runs(@writer.added, given, group_size)
+
+  var first_page = 0
+  proof product_grows(pass.fan_in, pass.run_pages, lists.max_books, lists.max_books)
+  proof order.short_runs_are_sorted([], group_size)
+  while first_page < @runs.page_count() {
+    invariant @is_ready(flash, inputs, output) and runs.on(flash.pages()) == given
+    invariant first_page >= 0 and first_page % (pass.fan_in * pass.run_pages) == 0
+    invariant is_sorted_in_runs(@writer.added, given[..runs.start_of(first_page)], group_size)
+
+    spec (group, done) = (@group(flash, first_page), @writer.added[..])
+    proof group_is_valid(group)
+    @merge_group(edit flash, edit inputs, edit output, edit entries, first_page)
+    proof add_group(group, done, @writer.added)
+    first_page += @pass.fan_in * @pass.run_pages
+  }
+}
 
 fn Merger.merge_group(
   edit self,
@@ -45,50 +99,120 @@ fn Merger.merge_group(
   edit entries: [u8],
   first_page: Int,
 ) {
+  spec group = (old self).group(old flash, first_page)
+  spec done = (old self).writer.added[..]
+
+  proved require @is_ready(flash, inputs, output), group.is_valid(), done.size == group.start()
+  proved require @pass.fan_in * entry_size(@runs.layout.key_size) <= entries.size
+  claim @is_ready(flash, inputs, output) and @runs.on(flash.pages()) == group.all
+  claim done.is_prefix_of(@writer.added)
+    and is_stable_sort(@writer.added[done.size..], group.books())
+
   layout = @runs.layout
   per_page = @runs.books_per_page()
-  last_buffer = @pass.buffers - 1
 
   // An entry's position is that of its run's next record in the list.
   var index = Index(layout.key_size)
+  spec var cursor = Entry { key: -1, position: group.start() }
+  proof begin_index(group, @buffers_in(inputs))
   for run in 0..min(@pass.fan_in, (@runs.page_count() - first_page).ceil_div(@pass.run_pages)) {
+    invariant @is_ready(flash, inputs, output) and @runs.on(flash.pages()) == group.all
+    invariant index.is_in(entries) and index.size == run
+    invariant group.has_heads(index.held(entries), cursor, group.run_start(run))
+    invariant group.has_pages(index.held(entries), @buffers_in(inputs))
+
+    spec (held, buffers) = (index.held(entries), @buffers_in(inputs))
+    proof run_begins(group, run)
     page = first_page + run * @pass.run_pages
-    edit input = inputs.chunk(min(run, last_buffer), output.size)
-    @load(edit flash, edit input, run, page)
-    index.add(edit entries, layout.key(input, 0), page * per_page)
+    @load(edit flash, edit inputs, run, page)
+    index.add(edit entries, layout.key(@buffer(inputs, run), 0), page * per_page)
+    proof add_head(group, run, held, buffers, index.held(entries), @buffers_in(inputs))
   }
 
+  spec var merged: [Book] = []
+  proof begin_output(group, index.held(entries))
   while index.size > 0 {
-    position = index.first_position(entries)
-    page = position / per_page
-    run = (page - first_page) / @pass.run_pages
-    edit input = inputs.chunk(min(run, last_buffer), output.size)
-    if run >= last_buffer { @shared_reader.fetch(edit flash, edit input, page) }
+    spec left = group.books().size - merged.size
 
-    var slot = position % per_page
-    @writer.add(edit flash, edit output, layout.record(input, slot))
+    invariant @is_ready(flash, inputs, output) and @runs.on(flash.pages()) == group.all
+    invariant index.is_in(entries) and group.is_at(cursor, index.held(entries), merged)
+    invariant group.has_pages(index.held(entries), @buffers_in(inputs))
+    invariant @writer.added == done + merged and left >= 0
+    decreases left
+
+    position = index.first_position(entries)
+    spec (held, buffers) = (index.held(entries), @buffers_in(inputs))
+    proof first_is_next(group, cursor, held, merged)
+    proof locate(group, position)
+    proof first_has_page(group, held, buffers)
+    (page, slot) = (position / per_page, position % per_page)
+    run = (page - first_page) / @pass.run_pages
+    if run >= @pass.buffers - 1 { @load(edit flash, edit inputs, run, page) }
+    prove layout.books_in(@buffers_in(inputs)[group.buffer_of(position)])[slot]
+      == group.all[position]
+    @writer.add(edit flash, edit output, layout.record(@buffer(inputs, run), slot))
 
     run_end = min((first_page + (run + 1) * @pass.run_pages) * per_page, @runs.count)
     if position + 1 == run_end {
       index.remove_first(edit entries)
-      continue
+    } else {
+      is_page_done = slot + 1 == per_page
+      if is_page_done { @load(edit flash, edit inputs, run, page + 1) }
+      prove group.has_book(@buffers_in(inputs), position + 1)
+      next_key = layout.key(@buffer(inputs, run), if is_page_done { 0 } else { slot + 1 })
+      prove big_endian(next_key) == group.all[position + 1].key
+      index.replace_first(edit entries, next_key, position + 1)
     }
 
-    slot += 1
-    if slot == per_page {
-      @load(edit flash, edit input, run, page + 1)
-      slot = 0
-    }
-
-    index.replace_first(edit entries, layout.key(input, slot), position + 1)
+    proof take_first(group, cursor, held, merged, index.held(entries))
+    proof pages_are_kept(
+      group,
+      cursor,
+      held,
+      merged,
+      buffers,
+      index.held(entries),
+      @buffers_in(inputs),
+    )
+    spec cursor = Entry { key: held[0].key, position: position + 1 }
+    spec merged = merged + [group.all[position]]
   }
+
+  proof all_are_taken(group, cursor, index.held(entries), merged)
 }
 
-// Reads a page of a run for the first time.
-fn Merger.load(edit self, edit flash: Flash, edit input: [u8], run: Int, page: Int) {
+// Has the run's buffer hold a page. The runs that share one only read it if it isn't there.
+inline fn Merger.load(edit self, edit flash: Flash, edit inputs: [u8], run: Int, page: Int) {
+  spec all = (old self).runs.on((old flash).pages())
+  spec number = min(run, (old self).pass.buffers - 1)
+
+  proved require @can_read(flash, inputs), run >= 0, 0 <= page < @runs.page_count()
+  claim @can_read(flash, inputs) and flash.pages() == (old flash).pages()
+  claim @buffers_in(inputs)
+    == @buffers_in(old inputs).with_item_at(number, @buffers_in(inputs)[number])
+  claim @runs.is_page_in(@buffers_in(inputs)[number], page, all)
+
+  size = @runs.buffer_size()
+  proof chunk_is_at(inputs, size, number)
+  proof lists.page_range(@runs, page, page + 1)
+  edit input = inputs.chunk(min(run, @pass.buffers - 1), size)
   if run < @pass.buffers - 1 {
     @runs.read_page(edit flash, page, edit input)
   } else {
     @shared_reader.fetch(edit flash, edit input, page)
   }
+
+  spec loaded = input[..]
+  proof one_chunk_changes(old inputs, inputs, size, number, loaded)
+}
+
+inline fn Merger.buffer(self, inputs: [u8], run: Int) -> [u8] {
+  spec number = min(run, @pass.buffers - 1)
+
+  from inputs
+  proved require run >= 0, @buffers_in(inputs).size == @pass.buffers
+  claim result == @buffers_in(inputs)[number]
+
+  proof chunk_is_at(inputs, @runs.buffer_size(), number)
+  inputs.chunk(min(run, @pass.buffers - 1), @runs.buffer_size())
 }

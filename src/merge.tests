@@ -8,7 +8,7 @@ fn bench_of_runs(keys: [u8], per_page: Int, run_pages: Int) -> Bench {
 }
 
 fn Bench.merge(edit self, pass: Pass) {
-  var memory = dirty_memory(memory_needed(@books, pass.fan_in, pass.buffers))
+  var memory = dirty_memory(Int(memory_needed(@books, pass.fan_in, pass.buffers)))
   merge(edit @flash, edit memory, @books, @target, pass)
 }
 

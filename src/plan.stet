@@ -91,7 +91,7 @@ pub fn Plan.least_memory(self, books: BookList) -> Count {
 }
 
 // It takes room to merge two runs, unless the whole list is smaller than that.
-fn least_to_merge(books: BookList, buffers: Int) -> Int {
+fn least_to_merge(books: BookList, buffers: Size) -> Int {
   Int(min(books.byte_count(), merge.memory_needed(books, fan_in: 2, buffers: buffers)))
 }
 
