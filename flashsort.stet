@@ -5,6 +5,7 @@ pub module
 import ./src/books as book_lists
 import ./src/energy
 import ./src/flash as storage
+import ./src/order { is_stable_sort }
 import ./src/plan as plans { any_plan_fits }
 import ./src/order
 
@@ -50,6 +51,9 @@ pub fn sort(edit flash: Flash, edit memory: [u8], job: Job) -> Report
   }
 
   claim if fails { identical(flash, old flash) }
+  claim if succeeds { has_sorted(result.sorted, job.books, old flash, flash) }
+  claim if succeeds { only_adds(result.sorted, old flash, flash) }
+  claim if succeeds and result.plan is :scan { only_writes_once(result.sorted, old flash, flash) }
   claim if succeeds { is_exact(result.actual, old flash, flash, job.prices) }
   claim if succeeds { job.estimate(memory.size, result.plan) == result.estimated }
   claim before storage.Flash.write(_, page, _) { page >= old flash.page_count() }
@@ -79,6 +83,9 @@ pub fn sort_with_plan(edit flash: Flash, edit memory: [u8], job: Job, plan: Plan
   }
 
   claim if fails { identical(flash, old flash) }
+  claim if succeeds { has_sorted(result.sorted, job.books, old flash, flash) }
+  claim if succeeds { only_adds(result.sorted, old flash, flash) }
+  claim if succeeds and result.plan is :scan { only_writes_once(result.sorted, old flash, flash) }
   claim if succeeds { is_exact(result.actual, old flash, flash, job.prices) }
   claim if succeeds {
     result.plan == plan and job.estimate(memory.size, plan) == result.estimated
@@ -102,6 +109,29 @@ pub fn sort_with_plan(edit flash: Flash, edit memory: [u8], job: Job, plan: Plan
   sorted = plans.carry_out(edit flash, edit memory, job.books, passes)
   actual = job.prices.cost(flash.reads - reads, flash.writes - writes)
   Report { sorted, plan, estimated: energy.estimate_passes(job, passes), actual }
+}
+
+// Whether `sorted` has the books that `books` had, each once and in the stable order.
+spec fn has_sorted(sorted: BookList, books: BookList, before: Flash, after: Flash) -> Bool {
+  sorted.layout == books.layout
+    and sorted.is_on(after)
+    and is_stable_sort(sorted.on(after.pages()), books.on(before.pages()))
+}
+
+// Whether the earlier pages are all there, with the same bytes and wear, and the list's pages are
+// the only others.
+spec fn only_adds(sorted: BookList, before: Flash, after: Flash) -> Bool {
+  before.pages().is_prefix_of(after.pages())
+    and sorted.first_page == before.page_count()
+    and after.page_count() == before.page_count() + sorted.page_count()
+}
+
+// Whether each of the list's pages has been written once, and there were no other writes.
+spec fn only_writes_once(sorted: BookList, before: Flash, after: Flash) -> Bool {
+  after.writes - before.writes == sorted.page_count()
+    and every page in sorted.first_page..sorted.first_page + sorted.page_count() {
+      after.pages().get(page)?.times_written == 1
+    }
 }
 
 // Whether a cost is what the flash counted between two moments, at these prices.

@@ -149,6 +149,11 @@ pub spec fn BookList.is_all_written(self, before: [Page], after: [Page]) -> Bool
   @is_written(before, after, 0, @page_count(), @on(after))
 }
 
+// Whether `page` is the one to write now, if the list has been written in order since `start`.
+pub spec fn BookList.is_next_page(self, start: Flash, now: Flash, page: Int) -> Bool {
+  now.page_count() == start.page_count() and 0 <= page - @first_page == now.writes - start.writes
+}
+
 // Fills `buffer` from the list's own page number `page`.
 internal inline fn BookList.read_page(self, edit flash: Flash, page: Int, edit buffer: [u8]) {
   proved require @is_on(flash), 0 <= page < @page_count(), buffer.size <= @page_size

@@ -40,6 +40,7 @@ pub fn merge(edit flash: Flash, edit memory: [u8], runs: BookList, merged: BookL
   claim merged.is_all_written(before, flash.pages())
   claim is_sorted_in_runs(merged.on(flash.pages()), given, group_size)
   claim flash.writes == old flash.writes + runs.page_count()
+  claim before Flash.write(device, page, _) { merged.is_next_page(old flash, device, page) }
 
   output_at = pass.buffers * runs.buffer_size()
   entries_at = output_at + runs.buffer_size()
@@ -115,7 +116,9 @@ fn Merger.merge_group(
   var index = Index(layout.key_size)
   spec var cursor = Entry { key: -1, position: group.start() }
   proof begin_index(group, @buffers_in(inputs))
-  for run in 0..min(@pass.fan_in, (@runs.page_count() - first_page).ceil_div(@pass.run_pages)) {
+  run_count = min(@pass.fan_in, (@runs.page_count() - first_page).ceil_div(@pass.run_pages))
+  prove run_count == group.run_count() and run_count >= 1
+  for run in 0..run_count {
     invariant @is_ready(flash, inputs, output) and @runs.on(flash.pages()) == group.all
     invariant index.is_in(entries) and index.size == run
     invariant group.has_heads(index.held(entries), cursor, group.run_start(run))

@@ -1,9 +1,12 @@
 // The plans, and the passes that each one makes in a given amount of memory.
 
-import ./books { BookList }
+must only panic explicitly
+
+import ./books as lists { BookList }
 import ./flash { Count, Flash, Positive }
 import ./index { entry_size }
 import ./merge
+import ./order { Book, is_sorted_in_runs, is_stable_sort }
 import ./runs
 import ./scan
 
@@ -22,22 +25,79 @@ pub type Plan = scan | merge | mixed(OrdinaryPasses)
 pub type Pass = scan(Positive) | write_runs(Positive) | merge(merge.Pass)
 
 pub fn Pass.run(self, edit flash: Flash, edit memory: [u8], source: BookList, target: BookList) {
+  spec before = (old flash).pages()
+  spec given = source.on(before)
+
+  proved require source.can_pass_to(target, flash), @fits(source, memory.size), @suits(source)
+  proved require if self is :merge(pass) {
+    order.has_sorted_runs(given, pass.run_pages * source.books_per_page())
+  }
+
   claim never allocates
+  claim before Flash.write(device, page, _) { target.is_next_page(old flash, device, page) }
+  claim target.is_all_written(before, flash.pages())
+  claim is_sorted_in_runs(
+    target.on(flash.pages()),
+    given,
+    @sorted_pages(source) * source.books_per_page(),
+  )
+  claim flash.writes == old flash.writes + source.page_count()
 
   match self {
     :scan(region_pages) => scan.scan(edit flash, edit memory, source, target, region_pages)
     :write_runs(run_pages) => runs.write_runs(edit flash, edit memory, source, target, run_pages)
     :merge(pass) => merge.merge(edit flash, edit memory, source, target, pass)
   }
+
+  proof if self is :scan(_) {
+    order.one_run(target.on(flash.pages()), given, source.page_count() * source.books_per_page())
+  }
+}
+
+// The pages in each of the sorted runs that the pass writes.
+spec fn Pass.sorted_pages(self, books: BookList) -> Int {
+  match self {
+    :scan(_) => books.page_count()
+    :write_runs(run_pages) => run_pages
+    :merge(pass) => pass.fan_in * pass.run_pages
+  }
+}
+
+// Whether the list is long enough for the pass.
+pub spec fn Pass.suits(self, books: BookList) -> Bool {
+  match self {
+    :scan(pages) | :write_runs(pages) => pages <= books.page_count()
+    :merge(pass) => pass.suits(books)
+  }
+}
+
+// Whether each pass fits, and each merge takes the runs that the pass before it wrote.
+spec fn can_run(passes: [Pass], books: BookList, memory_size: Size) -> Bool {
+  every number, pass in passes {
+    pass.fits(books, memory_size) and pass.suits(books) and match pass {
+      :scan(_) => passes.size == 1
+      :write_runs(_) => number == 0
+      :merge(merging) => number > 0 and merging.run_pages == passes[number - 1].sorted_pages(books)
+    }
+  }
+}
+
+// Whether the passes can run in the memory, and end with the whole list in one run.
+pub spec fn is_schedule(passes: [Pass], books: BookList, memory_size: Size) -> Bool {
+  can_run(passes, books, memory_size)
+    and passes.size <= max_ordinary_passes + 2
+    and if passes.last() is some(last) {
+      last.sorted_pages(books) >= books.page_count()
+    } else {
+      books.count == 0
+    }
 }
 
 // Returns the plan's passes, or none if it doesn't fit in the memory.
 pub fn schedule(books: BookList, memory_size: Size, plan: Plan) -> List<Pass>? {
-  claim if result is some(passes) {
-    every pass in passes { pass.fits(books, memory_size) }
-  }
-
   claim (result is not none) == plan.fits(books, memory_size)
+  claim if result is some(passes) { is_schedule(passes, books, memory_size) }
+  claim if result is some(passes) and plan is :scan { passes.size <= 1 }
 
   if books.count == 0 { return [] }
 
@@ -92,6 +152,8 @@ pub fn Plan.least_memory(self, books: BookList) -> Count {
 
 // It takes room to merge two runs, unless the whole list is smaller than that.
 fn least_to_merge(books: BookList, buffers: Size) -> Int {
+  require buffers <= 2
+
   Int(min(books.byte_count(), merge.memory_needed(books, fan_in: 2, buffers: buffers)))
 }
 
@@ -102,14 +164,14 @@ fn merge_schedule(books: BookList, memory_size: Size, ordinary_passes: Int?) -> 
   claim (result is not none)
     == (books.byte_count() <= memory_size
       or merge.memory_needed(books, 2, least_buffers) <= memory_size)
-  claim if result is some(passes) {
-    every pass in passes { pass.fits(books, memory_size) }
-  }
+  claim if result is some(passes) { is_schedule(passes, books, memory_size) }
 
   var run_pages = try longest_run(books, memory_size)
   var passes: List<Pass> = [:write_runs(run_pages)]
   while run_pages < books.page_count() {
-    invariant passes.size >= 1, every pass in passes { pass.fits(books, memory_size) }
+    invariant 1 <= passes.size <= max_ordinary_passes + 2 and 1 << (passes.size - 1) <= run_pages
+    invariant can_run(passes, books, memory_size) and passes[0] is :write_runs(_)
+    invariant passes[passes.size - 1].sorted_pages(books) == run_pages
     invariant if passes.size == 1 {
       (run_pages >= books.page_count()) == (books.byte_count() <= memory_size)
     } else {
@@ -128,7 +190,9 @@ fn merge_schedule(books: BookList, memory_size: Size, ordinary_passes: Int?) -> 
 fn smallest_region(books: BookList, memory_size: Size) -> Positive? {
   proved require books.count > 0
   claim (result is not none) == Plan.scan.fits(books, memory_size)
-  claim if result is some(pages) { Pass.scan(pages).fits(books, memory_size) }
+  claim if result is some(pages) {
+    Pass.scan(pages).fits(books, memory_size) and pages <= books.page_count()
+  }
 
   regions = (memory_size - Int(scan.memory_needed(books, 0))) / entry_size(books.layout.key_size)
   if regions < 1 { return none }
@@ -157,7 +221,14 @@ fn widest_merge(
   proved require run_pages < books.page_count()
   claim (result is not none)
     == (merge.memory_needed(books, 2, if may_reread { 1 } else { 2 }) <= memory_size)
-  claim if result is some(pass) { Pass.merge(pass).fits(books, memory_size) }
+  claim if result is some(pass) {
+    Pass.merge(pass).fits(books, memory_size) and pass.suits(books)
+  }
+
+  claim if result is some(pass) {
+    pass.run_pages == run_pages
+      and 2 * run_pages <= pass.fan_in * run_pages < 2 * books.page_count()
+  }
 
   buffer_size = books.buffer_size()
   entry = entry_size(books.layout.key_size)
@@ -178,18 +249,66 @@ pub fn carry_out(
   books: BookList,
   passes: [Pass],
 ) -> BookList {
+  spec before = (old flash).pages()
+  spec given = books.on(before)
+
+  proved require books.is_on(flash), is_schedule(passes, books, memory.size)
+  claim result == BookList { ..books, first_page: (old flash).page_count() }
+  claim before.is_prefix_of(flash.pages())
+    and flash.page_count() == before.size + books.page_count()
+  claim is_stable_sort(result.on(flash.pages()), given)
+  claim flash.writes == old flash.writes + passes.size * books.page_count()
+  claim if passes.size <= 1 {
+    every page in flash.pages()[before.size..] { page.times_written == 1 }
+  }
+
   sorted = books.on_new_pages(edit flash)
   pages_to_keep = flash.page_count()
   scratch = if passes.size > 1 { books.on_new_pages(edit flash) } else { sorted }
 
   // The passes write to the two lists by turns, so that the last one writes to `sorted`.
   var source = books
+  spec blank = flash.pages()
+  proof lists.all_pages_same(books, before, blank)
+  proof order.short_runs_are_sorted(given, 1)
   for number, pass in passes {
+    spec run_size = if number == 0 {
+      1
+    } else {
+      passes[number - 1].sorted_pages(books) * books.books_per_page()
+    }
+
+    invariant source
+      == if number == 0 {
+        books
+      } else if (passes.size - number) % 2 == 0 {
+        sorted
+      } else {
+        scratch
+      }
+
+    invariant before.is_prefix_of(flash.pages()) and flash.page_count() == blank.size
+    invariant is_sorted_in_runs(source.on(flash.pages()), given, run_size)
+    invariant flash.writes == old flash.writes + number * books.page_count()
+    invariant if passes.size <= 1 {
+      every page in before.size..pages_to_keep { flash.pages()[page].times_written == number }
+    }
+
+    spec so_far = flash.pages()
     target = if (passes.size - number) % 2 == 1 { sorted } else { scratch }
     pass.run(edit flash, edit memory, source, target)
+    proof lists.all_written(target, so_far, flash.pages(), target.on(flash.pages()))
+    proof order.ties_kept_in_turn(target.on(flash.pages()), source.on(so_far), given)
     source = target
   }
 
+  spec with_scratch = flash.pages()
+  proof if passes.last() is some(last) {
+    run_size = last.sorted_pages(books) * books.books_per_page()
+    order.run_is_sorted(sorted.on(with_scratch), run_size, 0, books.count)
+  }
+
   flash.keep_pages(pages_to_keep)
+  proof lists.all_pages_same(sorted, flash.pages(), with_scratch)
   sorted
 }

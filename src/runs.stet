@@ -30,6 +30,7 @@ pub fn write_runs(
   claim is_sorted_in_runs(runs.on(flash.pages()), given, run_size)
   claim flash.reads == old flash.reads + books.page_count()
   claim flash.writes == old flash.writes + books.page_count()
+  claim before Flash.write(device, page, _) { runs.is_next_page(old flash, device, page) }
 
   spec var done: [Book] = []
   proof lists.nothing_is_written(runs, before, 0)

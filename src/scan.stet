@@ -36,6 +36,7 @@ pub fn scan(
   claim sorted.is_all_written(before, flash.pages())
   claim is_stable_sort(sorted.on(flash.pages()), books.on(before))
   claim flash.writes == old flash.writes + books.page_count()
+  claim before Flash.write(device, page, _) { sorted.is_next_page(old flash, device, page) }
 
   output_at = books.buffer_size()
   key_at = 2 * output_at

@@ -111,6 +111,15 @@ pub proof fn same_pages_same_books(books: BookList, a: [Page], b: [Page], end: I
   }
 }
 
+// Pages that come after a list make no difference to it.
+pub proof fn all_pages_same(books: BookList, fewer: [Page], more: [Page]) {
+  require fewer.is_prefix_of(more), books.first_page + books.page_count() <= fewer.size
+  claim books.on(fewer) == books.on(more)
+
+  same_pages_same_books(books, fewer, more, books.page_count())
+  fits_on_its_pages(books)
+}
+
 pub proof fn nothing_is_written(books: BookList, pages: [Page], page: Int) {
   require page >= 0
   claim books.is_written(pages, pages, page, page, [])

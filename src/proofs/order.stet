@@ -125,3 +125,10 @@ pub proof fn add_run(runs: [Book], given: [Book], run: [Book], more: [Book], run
   unfold has_sorted_runs(runs, run_size)
   unfold has_sorted_runs(runs + run, run_size)
 }
+
+pub proof fn one_run(sorted: [Book], given: [Book], run_size: Int) {
+  require is_stable_sort(sorted, given), run_size >= 1
+  claim is_sorted_in_runs(sorted, given, run_size)
+
+  unfold has_sorted_runs(sorted, run_size)
+}
