@@ -6,11 +6,12 @@
 
 must only panic explicitly
 
-part proofs/scan
+part proofs/scan, proofs/scan_reads
 
 import ./books as lists { BookList }
 import ./flash { Flash, Positive }
 import ./index { Index, entry_size }
+import ./key_counts { key_after, key_count, keys_above }
 import ./keys
 import ./order { Book, Entry, is_stable_sort, with_key }
 import ./pages { Reader, Writer }
@@ -20,6 +21,19 @@ import ./progress { place_of, sorted_before }
 pub fn memory_needed(books: BookList, regions: Size) -> i128 {
   key_size = books.layout.key_size
   i128(regions) * entry_size(key_size) + 2 * books.buffer_size() + key_size
+}
+
+// The most pages that are read again in a scan of `count` books with this many different keys. A
+// region is visited once for each key that it has.
+pub spec fn most_rereads(count: Int, per_page: Int, region_pages: Int, key_limit: Int) -> Int {
+  require per_page >= 1, region_pages >= 1, key_limit >= 0
+  decreases count
+  claim result >= 0
+
+  if count <= 0 { return 0 }
+  region_books = min(count, region_pages * per_page)
+  min(region_books, key_limit) * region_books.ceil_div(per_page)
+    + most_rereads(count - region_books, per_page, region_pages, key_limit)
 }
 
 pub fn scan(
@@ -36,6 +50,9 @@ pub fn scan(
   claim sorted.is_all_written(before, flash.pages())
   claim is_stable_sort(sorted.on(flash.pages()), books.on(before))
   claim flash.writes == old flash.writes + books.page_count()
+  claim flash.reads - old flash.reads
+    <= books.page_count()
+      + most_rereads(books.count, books.books_per_page(), region_pages, key_count(books.on(before)))
   claim before Flash.write(device, page, _) { sorted.is_next_page(old flash, device, page) }
 
   output_at = books.buffer_size()
@@ -77,6 +94,7 @@ fn Scanner.run(
   proved require @books.page_count().ceil_div(@region_pages) * entry_size(@books.layout.key_size)
     <= entries.size
   claim @is_ready(flash, input, output) and is_stable_sort(@writer.added, regions.all)
+  claim flash.reads - old flash.reads <= regions.reads_from(0)
 
   // An entry's position is the first page of its region.
   var index = Index(@books.layout.key_size)
@@ -88,6 +106,8 @@ fn Scanner.run(
     invariant next_region >= 0 and next_region % @region_pages == 0
     invariant index.is_in(entries) and index.size * @region_pages <= next_region
     invariant regions.has_heads(index.held(entries), last, next_region)
+    invariant flash.reads - old flash.reads + regions.reads_owed(index.held(entries))
+      <= regions.reads_from(0) - regions.reads_from(next_region)
 
     spec held = index.held(entries)
     proof region_has_room(regions, next_region, index.size)
@@ -96,6 +116,7 @@ fn Scanner.run(
     }
 
     proof add_head(regions, held, index.held(entries), last, next_region)
+    proof first_visit_is_paid(regions, next_region, held, index.held(entries))
     next_region += @region_pages
   }
 
@@ -105,6 +126,8 @@ fn Scanner.run(
 
     invariant @is_ready(flash, input, output) and @regions(flash) == regions
     invariant index.is_in(entries) and regions.is_at(last, index.held(entries), @writer.added)
+    invariant flash.reads - old flash.reads + regions.reads_owed(index.held(entries))
+      <= regions.reads_from(0)
     invariant left >= 0
     decreases left
 
@@ -125,6 +148,7 @@ fn Scanner.run(
     }
 
     proof visit_first(regions, last, held, added, index.held(entries))
+    proof visit_is_paid(regions, held, index.held(entries))
     spec last = held[0]
   }
 
@@ -154,6 +178,7 @@ inline fn Scanner.visit(
   claim @writer.added == old @writer.added + with_key(regions.books_in(region), floor)
   claim if wanted is none { @writer.added == old @writer.added }
   claim is_found(result, next_key, regions.books_in(region), floor)
+  claim flash.reads - old flash.reads <= regions.end_of(region) - region
 
   layout = @books.layout
   var has_next = false
@@ -166,6 +191,7 @@ inline fn Scanner.visit(
     invariant @is_ready(flash, input, output) and @regions(flash) == regions
     invariant @writer.added == old @writer.added + with_key(seen, floor)
     invariant is_found(has_next, next_key, seen, floor)
+    invariant flash.reads - old flash.reads <= page - region
 
     proof lists.page_within(@books, region, page, regions.end_of(region))
     @reader.fetch(edit flash, edit input, page)

@@ -24,23 +24,6 @@ spec fn Regions.books_in(self, region: Int) -> [Book] {
   @all.slice(@list.start_of(region), @list.start_of(@end_of(region))) else []
 }
 
-// The smallest of the books' keys that's greater than `floor`.
-spec fn key_after(books: [Book], floor: Int) -> Int? {
-  opaque
-
-  claim every book in books {
-    book.key <= floor or (result is some(key) and key <= book.key)
-  }
-
-  claim if result is some(key) {
-    key > floor and any book in books { book.key == key }
-  }
-
-  last = books.last() else return none
-  least = key_after(books[..books.size - 1], floor)
-  if last.key > floor and last.key < (least else last.key + 1) { last.key } else { least }
-}
-
 spec fn is_found(has_next: Bool, next_key: [u8], books: [Book], floor: Int) -> Bool {
   if key_after(books, floor) is some(key) {
     has_next and key == big_endian(next_key)
