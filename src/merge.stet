@@ -6,12 +6,13 @@
 
 must only panic explicitly
 
-part proofs/merge
+part proofs/merge, proofs/merge_reads
 
 import ./books as lists { BookList }
 import ./chunks { chunk_is_at, chunks_of, one_chunk_changes }
 import ./flash { Flash, Positive }
 import ./index { Index, entry_size }
+import ./key_counts { key_count, keys_above }
 import ./order { Book, Entry, has_sorted_runs, is_sorted_in_runs, is_stable_sort }
 import ./pages { Reader, Writer }
 import ./progress { place_of, sorted_before }
@@ -29,6 +30,37 @@ pub fn memory_needed(books: BookList, fan_in: Size, buffers: Size) -> i128 {
   i128(buffers + 1) * books.buffer_size() + i128(fan_in) * entry_size(books.layout.key_size)
 }
 
+// The most pages that are read again in merging `count` books with this many different keys.
+pub spec fn Pass.most_rereads(self, count: Int, per_page: Int, key_limit: Int) -> Int {
+  require per_page >= 1, key_limit >= 0
+  decreases count
+  claim 0 <= result <= max(count, 0)
+
+  if count <= 0 { return 0 }
+  group_books = min(count, @fan_in * (@run_pages * per_page))
+  @group_rereads(group_books, @run_pages * per_page, key_limit)
+    + @most_rereads(count - group_books, per_page, key_limit)
+}
+
+// Only the runs that share the last buffer are reread, and only if there are several.
+pub spec fn Pass.group_rereads(self, count: Int, run_size: Int, key_limit: Int) -> Int {
+  require run_size >= 1, key_limit >= 0
+  claim 0 <= result <= max(count, 0)
+
+  sharing = count - (@buffers - 1) * run_size
+  if sharing <= run_size { 0 } else { most_turns(sharing, run_size, key_limit) }
+}
+
+// A run has one turn for each key that it has.
+pub spec fn most_turns(count: Int, run_size: Int, key_limit: Int) -> Int {
+  require run_size >= 1, key_limit >= 0
+  decreases count
+  claim 0 <= result <= max(count, 0)
+
+  if count <= 0 { return 0 }
+  min(min(count, run_size), key_limit) + most_turns(count - run_size, run_size, key_limit)
+}
+
 pub fn merge(edit flash: Flash, edit memory: [u8], runs: BookList, merged: BookList, pass: Pass) {
   spec before = (old flash).pages()
   spec given = runs.on(before)
@@ -40,6 +72,8 @@ pub fn merge(edit flash: Flash, edit memory: [u8], runs: BookList, merged: BookL
   claim merged.is_all_written(before, flash.pages())
   claim is_sorted_in_runs(merged.on(flash.pages()), given, group_size)
   claim flash.writes == old flash.writes + runs.page_count()
+  claim flash.reads - old flash.reads
+    <= runs.page_count() + pass.most_rereads(runs.count, runs.books_per_page(), key_count(given))
   claim before Flash.write(device, page, _) { merged.is_next_page(old flash, device, page) }
 
   output_at = pass.buffers * runs.buffer_size()
@@ -75,6 +109,7 @@ fn Merger.run(
   proved require pass.fan_in * entry_size(runs.layout.key_size) <= entries.size
   proved require has_sorted_runs(given, pass.run_pages * runs.books_per_page())
   claim @is_ready(flash, inputs, output) and is_sorted_in_runs(@writer.added, given, group_size)
+  claim flash.reads - old flash.reads <= reads_from(runs, given, pass, 0)
 
   var first_page = 0
   proof product_grows(pass.fan_in, pass.run_pages, lists.max_books, lists.max_books)
@@ -83,11 +118,14 @@ fn Merger.run(
     invariant @is_ready(flash, inputs, output) and runs.on(flash.pages()) == given
     invariant first_page >= 0 and first_page % (pass.fan_in * pass.run_pages) == 0
     invariant is_sorted_in_runs(@writer.added, given[..runs.start_of(first_page)], group_size)
+    invariant flash.reads - old flash.reads
+      <= reads_from(runs, given, pass, 0) - reads_from(runs, given, pass, first_page)
 
     spec (group, done) = (@group(flash, first_page), @writer.added[..])
     proof group_is_valid(group)
     @merge_group(edit flash, edit inputs, edit output, edit entries, first_page)
     proof add_group(group, done, @writer.added)
+    proof group_is_paid(group)
     first_page += @pass.fan_in * @pass.run_pages
   }
 }
@@ -108,6 +146,7 @@ fn Merger.merge_group(
   claim @is_ready(flash, inputs, output) and @runs.on(flash.pages()) == group.all
   claim done.is_prefix_of(@writer.added)
     and is_stable_sort(@writer.added[done.size..], group.books())
+  claim flash.reads - old flash.reads <= group.reads_from(0)
 
   layout = @runs.layout
   per_page = @runs.books_per_page()
@@ -123,13 +162,19 @@ fn Merger.merge_group(
     invariant index.is_in(entries) and index.size == run
     invariant group.has_heads(index.held(entries), cursor, group.run_start(run))
     invariant group.has_pages(index.held(entries), @buffers_in(inputs))
+    invariant group.has_shared_page(index.held(entries), @shared_reader.held)
+    invariant flash.reads - old flash.reads + group.reads_owed(index.held(entries))
+      <= group.reads_from(0) - group.reads_from(run)
 
     spec (held, buffers) = (index.held(entries), @buffers_in(inputs))
+    spec shared_page = @shared_reader.held
     proof run_begins(group, run)
     page = first_page + run * @pass.run_pages
     @load(edit flash, edit inputs, run, page)
     index.add(edit entries, layout.key(@buffer(inputs, run), 0), page * per_page)
     proof add_head(group, run, held, buffers, index.held(entries), @buffers_in(inputs))
+    proof run_is_paid(group, run, held, index.held(entries))
+    proof share_new_run(group, run, held, shared_page, index.held(entries), @shared_reader.held)
   }
 
   spec var merged: [Book] = []
@@ -140,12 +185,17 @@ fn Merger.merge_group(
     invariant @is_ready(flash, inputs, output) and @runs.on(flash.pages()) == group.all
     invariant index.is_in(entries) and group.is_at(cursor, index.held(entries), merged)
     invariant group.has_pages(index.held(entries), @buffers_in(inputs))
+    invariant group.has_shared_page(index.held(entries), @shared_reader.held)
+    invariant flash.reads - old flash.reads + group.reads_owed(index.held(entries))
+      <= group.reads_from(0)
     invariant @writer.added == done + merged and left >= 0
     decreases left
 
     position = index.first_position(entries)
     spec (held, buffers) = (index.held(entries), @buffers_in(inputs))
+    spec shared_page = @shared_reader.held
     proof first_is_next(group, cursor, held, merged)
+    proof first_has_shared_page(group, held, shared_page)
     proof locate(group, position)
     proof first_has_page(group, held, buffers)
     (page, slot) = (position / per_page, position % per_page)
@@ -177,6 +227,16 @@ fn Merger.merge_group(
       index.held(entries),
       @buffers_in(inputs),
     )
+    proof book_is_paid(group, held, index.held(entries))
+    proof shared_page_is_kept(
+      group,
+      cursor,
+      held,
+      merged,
+      shared_page,
+      index.held(entries),
+      @shared_reader.held,
+    )
     spec cursor = Entry { key: held[0].key, position: position + 1 }
     spec merged = merged + [group.all[position]]
   }
@@ -194,6 +254,12 @@ inline fn Merger.load(edit self, edit flash: Flash, edit inputs: [u8], run: Int,
   claim @buffers_in(inputs)
     == @buffers_in(old inputs).with_item_at(number, @buffers_in(inputs)[number])
   claim @runs.is_page_in(@buffers_in(inputs)[number], page, all)
+  claim if run < @pass.buffers - 1 {
+    flash.reads == old flash.reads + 1 and @shared_reader.held == old @shared_reader.held
+  } else {
+    flash.reads == old flash.reads + Int(old @shared_reader.held != page)
+      and @shared_reader.held == page
+  }
 
   size = @runs.buffer_size()
   proof chunk_is_at(inputs, size, number)
