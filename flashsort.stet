@@ -2,11 +2,15 @@
 
 pub module
 
+must only panic explicitly
+
 import ./src/books as book_lists
 import ./src/energy
 import ./src/flash as storage
+import ./src/key_counts { key_count }
 import ./src/order { is_stable_sort }
 import ./src/plan as plans { any_plan_fits }
+import ./src/key_counts { key_count }
 import ./src/order
 
 pub type Book = order.Book
@@ -55,6 +59,7 @@ pub fn sort(edit flash: Flash, edit memory: [u8], job: Job) -> Report
   claim if succeeds { only_adds(result.sorted, old flash, flash) }
   claim if succeeds and result.plan is :scan { only_writes_once(result.sorted, old flash, flash) }
   claim if succeeds { is_exact(result.actual, old flash, flash, job.prices) }
+  claim if succeeds { keeps_to_estimate(result, job, old flash) }
   claim if succeeds { job.estimate(memory.size, result.plan) == result.estimated }
   claim before storage.Flash.write(_, page, _) { page >= old flash.page_count() }
   claim if succeeds {
@@ -87,6 +92,7 @@ pub fn sort_with_plan(edit flash: Flash, edit memory: [u8], job: Job, plan: Plan
   claim if succeeds { only_adds(result.sorted, old flash, flash) }
   claim if succeeds and result.plan is :scan { only_writes_once(result.sorted, old flash, flash) }
   claim if succeeds { is_exact(result.actual, old flash, flash, job.prices) }
+  claim if succeeds { keeps_to_estimate(result, job, old flash) }
   claim if succeeds {
     result.plan == plan and job.estimate(memory.size, plan) == result.estimated
   }
@@ -107,6 +113,11 @@ pub fn sort_with_plan(edit flash: Flash, edit memory: [u8], job: Job, plan: Plan
 
   (reads, writes) = (flash.reads, flash.writes)
   sorted = plans.carry_out(edit flash, edit memory, job.books, passes)
+  spec distinct_keys = key_count(job.books.on((old flash).pages()))
+  proof if distinct_keys <= job.distinct_keys {
+    plans.more_keys_more_reads(passes, job.books, distinct_keys, job.distinct_keys)
+  }
+
   actual = job.prices.cost(flash.reads - reads, flash.writes - writes)
   Report { sorted, plan, estimated: energy.estimate_passes(job, passes), actual }
 }
@@ -139,4 +150,14 @@ spec fn is_exact(cost: Cost, before: Flash, after: Flash, prices: Prices) -> Boo
   cost.reads == after.reads - before.reads
     and cost.writes == after.writes - before.writes
     and cost.energy == cost.reads * prices.per_read + cost.writes * prices.per_write
+}
+
+// Whether the writes are as estimated, and the reads and the energy are no higher, unless the job
+// understates the different keys.
+spec fn keeps_to_estimate(report: Report, job: Job, before: Flash) -> Bool {
+  report.actual.writes == report.estimated.writes
+    and if key_count(job.books.on(before.pages())) <= job.distinct_keys {
+      report.actual.reads <= report.estimated.reads
+        and report.actual.energy <= report.estimated.energy
+    }
 }

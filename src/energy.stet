@@ -4,9 +4,15 @@
 // Rereads depend on the keys, so it assumes the worst that the list's size and its different keys
 // allow.
 
-import ./books { BookList, max_books }
+must only panic explicitly
+
+part proofs/energy
+
+import ./books as lists { BookList, max_books }
 import ./flash { Count }
-import ./plan { Pass, Plan, any_plan_fits, max_ordinary_passes, schedule }
+import ./merge
+import ./plan { Pass, Plan, any_plan_fits, can_follow, max_ordinary_passes, most_reads, schedule }
+import ./scan
 
 // The energy that one page takes, in any unit.
 pub data Prices { per_read: Count, per_write: Count }
@@ -22,6 +28,10 @@ pub data Job {
 // An i128 holds the energy of any counts at any prices.
 pub data Cost { reads: Count, writes: Count, energy: i128 }
 
+pub spec fn Cost.is_at(self, prices: Prices) -> Bool {
+  @energy == @reads * prices.per_read + @writes * prices.per_write
+}
+
 pub fn Prices.cost(self, reads: Count, writes: Count) -> Cost {
   Cost { reads, writes, energy: i128(reads) * @per_read + i128(writes) * @per_write }
 }
@@ -29,14 +39,28 @@ pub fn Prices.cost(self, reads: Count, writes: Count) -> Cost {
 // Returns the most that a plan can cost, or none if it doesn't fit in the memory.
 pub fn Job.estimate(self, memory_size: Size, plan: Plan) -> Cost? {
   claim (result is not none) == plan.fits(@books, memory_size)
+  claim if result is some(cost) { cost.is_at(@prices) }
 
   estimate_passes(self, try schedule(@books, memory_size, plan))
 }
 
 pub fn estimate_passes(job: Job, passes: [Pass]) -> Cost {
+  proved require can_follow(passes, job.books)
+  claim result.reads == most_reads(passes, job.books, job.distinct_keys)
+  claim result.writes == passes.size * job.books.page_count() and result.is_at(job.prices)
+
   // Every pass reads and writes each page once, besides what it rereads.
   pages = passes.size * job.books.page_count()
-  job.prices.cost(pages + passes.sum(pass => job.rereads(pass)), pages)
+  var reads = pages
+  for number, pass in passes {
+    invariant reads
+      == pages + passes[..number].sum(done => done.most_rereads(job.books, job.distinct_keys))
+    invariant 0 <= reads <= pages + number * if passes.size == 1 { 1 << 62 } else { max_books }
+
+    reads += job.rereads(pass)
+  }
+
+  job.prices.cost(reads, pages)
 }
 
 pub data Quote { plan: Plan, cost: Cost }
@@ -78,29 +102,67 @@ fn cheaper(best: Quote?, plan: Plan, estimate: Cost?) -> Quote? {
 fn Cost.rank(self) -> (i128, Int, Int) { (@energy, @writes, @reads) }
 
 fn Job.rereads(self, pass: Pass) -> Int {
-  per_page = @books.books_per_page()
+  proved require pass.suits(@books)
+  claim result == pass.most_rereads(@books, @distinct_keys)
+  claim 0 <= result <= if pass is :scan(_) { 1 << 62 } else { max_books }
+
   match pass {
-    :scan(region_pages) => sum_parts(@books.count, region_pages * per_page, region_books => {
-      @visits(region_books) * region_books.ceil_div(per_page)
-    })
+    :scan(region_pages) => @scan_rereads(region_pages)
     :write_runs(_) => 0
-    :merge(merging) => {
-      run_books = merging.run_pages * per_page
-      sum_parts(@books.count, merging.fan_in * run_books, group_books => {
-        // A run that's alone in the last buffer keeps its page there.
-        sharing_books = group_books - (merging.buffers - 1) * run_books
-        if sharing_books <= run_books { return 0 }
-        sum_parts(sharing_books, run_books, books => @visits(books))
-      })
-    }
+    :merge(merging) => @merge_rereads(merging)
   }
+}
+
+fn Job.scan_rereads(self, region_pages: Int) -> Int {
+  proved require 1 <= region_pages <= @books.page_count()
+  claim result
+    == scan.most_rereads(@books.count, @books.books_per_page(), region_pages, @distinct_keys)
+  claim 0 <= result <= 1 << 62
+
+  per_page = @books.books_per_page()
+  proof lists.page_range(@books, 0, region_pages)
+  proof regions_add_up(@books.count, per_page, region_pages, @distinct_keys)
+  proof product_grows(@books.count, @books.count, max_books, max_books)
+  sum_parts(@books.count, region_pages * per_page, region_books => @region_rereads(region_books))
+}
+
+fn Job.region_rereads(self, region_books: Int) -> Int {
+  proved require 0 <= region_books <= max_books
+  claim result == region_rereads(region_books, @books.books_per_page(), @distinct_keys)
+
+  @visits(region_books) * region_books.ceil_div(@books.books_per_page())
+}
+
+fn Job.merge_rereads(self, pass: merge.Pass) -> Int {
+  proved require pass.suits(@books)
+  claim result == pass.most_rereads(@books.count, @books.books_per_page(), @distinct_keys)
+
+  run_books = pass.run_pages * @books.books_per_page()
+  proof group_is_small(pass, @books)
+  proof groups_add_up(pass, @books.count, @books.books_per_page(), @distinct_keys)
+  sum_parts(
+    @books.count,
+    pass.fan_in * run_books,
+    group_books => @group_rereads(pass, run_books, group_books),
+  )
+}
+
+fn Job.group_rereads(self, pass: merge.Pass, run_books: Int, group_books: Int) -> Int {
+  proved require run_books >= 1, group_books >= 0, pass.buffers * run_books <= Int.max_value()
+  claim result == pass.group_rereads(group_books, run_books, @distinct_keys)
+
+  // A run that's alone in the last buffer keeps its page there.
+  sharing_books = group_books - (pass.buffers - 1) * run_books
+  if sharing_books <= run_books { return 0 }
+  proof turns_add_up(sharing_books, run_books, @distinct_keys)
+  sum_parts(sharing_books, run_books, books => @visits(books))
 }
 
 // A region or a run is visited at most once for each different key that it has.
 fn Job.visits(self, books: Int) -> Int { min(books, @distinct_keys) }
 
 // Divides `total` into parts of `part_size` and a remainder, and adds up what each one costs.
-fn sum_parts(total: Int, part_size: Int, cost_of: fn(Int) -> Int) -> Int {
+inline fn sum_parts(total: Int, part_size: Int, cost_of: fn(Int) -> Int) -> Int {
   whole_parts = total / part_size
   cost_of(total % part_size) + if whole_parts > 0 { whole_parts * cost_of(part_size) } else { 0 }
 }

@@ -20,9 +20,11 @@ import ./progress { place_of, sorted_before }
 // Merges each `fan_in` neighboring runs, of `run_pages` pages each, through `buffers` input pages.
 pub data Pass { run_pages: Positive, fan_in: Positive, buffers: Positive }
 
-// Whether the list has as many pages as the pass takes for a run, and as it takes runs.
+// Whether the pass asks for no more than a list of this length can use.
 pub spec fn Pass.suits(self, books: BookList) -> Bool {
-  @run_pages <= books.page_count() and @fan_in <= books.page_count()
+  @run_pages <= books.page_count()
+    and @buffers <= @fan_in <= books.page_count()
+    and @fan_in * @run_pages < 2 * books.page_count()
 }
 
 // The memory holds the input pages, an output page and then the index.
@@ -72,7 +74,8 @@ pub fn merge(edit flash: Flash, edit memory: [u8], runs: BookList, merged: BookL
   claim merged.is_all_written(before, flash.pages())
   claim is_sorted_in_runs(merged.on(flash.pages()), given, group_size)
   claim flash.writes == old flash.writes + runs.page_count()
-  claim flash.reads - old flash.reads
+  claim 0
+    <= flash.reads - old flash.reads
     <= runs.page_count() + pass.most_rereads(runs.count, runs.books_per_page(), key_count(given))
   claim before Flash.write(device, page, _) { merged.is_next_page(old flash, device, page) }
 
@@ -109,10 +112,9 @@ fn Merger.run(
   proved require pass.fan_in * entry_size(runs.layout.key_size) <= entries.size
   proved require has_sorted_runs(given, pass.run_pages * runs.books_per_page())
   claim @is_ready(flash, inputs, output) and is_sorted_in_runs(@writer.added, given, group_size)
-  claim flash.reads - old flash.reads <= reads_from(runs, given, pass, 0)
+  claim 0 <= flash.reads - old flash.reads <= reads_from(runs, given, pass, 0)
 
   var first_page = 0
-  proof product_grows(pass.fan_in, pass.run_pages, lists.max_books, lists.max_books)
   proof order.short_runs_are_sorted([], group_size)
   while first_page < @runs.page_count() {
     invariant @is_ready(flash, inputs, output) and runs.on(flash.pages()) == given
@@ -146,7 +148,7 @@ fn Merger.merge_group(
   claim @is_ready(flash, inputs, output) and @runs.on(flash.pages()) == group.all
   claim done.is_prefix_of(@writer.added)
     and is_stable_sort(@writer.added[done.size..], group.books())
-  claim flash.reads - old flash.reads <= group.reads_from(0)
+  claim 0 <= flash.reads - old flash.reads <= group.reads_from(0)
 
   layout = @runs.layout
   per_page = @runs.books_per_page()

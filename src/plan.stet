@@ -2,9 +2,12 @@
 
 must only panic explicitly
 
+part proofs/plan
+
 import ./books as lists { BookList }
 import ./flash { Count, Flash, Positive }
 import ./index { entry_size }
+import ./key_counts { key_count }
 import ./merge
 import ./order { Book, is_sorted_in_runs, is_stable_sort }
 import ./runs
@@ -42,6 +45,9 @@ pub fn Pass.run(self, edit flash: Flash, edit memory: [u8], source: BookList, ta
     @sorted_pages(source) * source.books_per_page(),
   )
   claim flash.writes == old flash.writes + source.page_count()
+  claim 0
+    <= flash.reads - old flash.reads
+    <= source.page_count() + @most_rereads(source, key_count(given))
 
   match self {
     :scan(region_pages) => scan.scan(edit flash, edit memory, source, target, region_pages)
@@ -51,6 +57,18 @@ pub fn Pass.run(self, edit flash: Flash, edit memory: [u8], source: BookList, ta
 
   proof if self is :scan(_) {
     order.one_run(target.on(flash.pages()), given, source.page_count() * source.books_per_page())
+  }
+}
+
+// The most pages that the pass reads again, if the list has this many different keys.
+pub spec fn Pass.most_rereads(self, books: BookList, key_limit: Int) -> Int {
+  require key_limit >= 0
+
+  match self {
+    :scan(region_pages) =>
+      scan.most_rereads(books.count, books.books_per_page(), region_pages, key_limit)
+    :write_runs(_) => 0
+    :merge(pass) => pass.most_rereads(books.count, books.books_per_page(), key_limit)
   }
 }
 
@@ -71,10 +89,10 @@ pub spec fn Pass.suits(self, books: BookList) -> Bool {
   }
 }
 
-// Whether each pass fits, and each merge takes the runs that the pass before it wrote.
-spec fn can_run(passes: [Pass], books: BookList, memory_size: Size) -> Bool {
-  every number, pass in passes {
-    pass.fits(books, memory_size) and pass.suits(books) and match pass {
+// Whether each pass suits the list, and each merge takes the runs that the pass before it wrote.
+pub spec fn can_follow(passes: [Pass], books: BookList) -> Bool {
+  passes.size <= max_ordinary_passes + 2 and every number, pass in passes {
+    pass.suits(books) and match pass {
       :scan(_) => passes.size == 1
       :write_runs(_) => number == 0
       :merge(merging) => number > 0 and merging.run_pages == passes[number - 1].sorted_pages(books)
@@ -82,10 +100,10 @@ spec fn can_run(passes: [Pass], books: BookList, memory_size: Size) -> Bool {
   }
 }
 
-// Whether the passes can run in the memory, and end with the whole list in one run.
+// Whether the passes fit in the memory, and end with the whole list in one run.
 pub spec fn is_schedule(passes: [Pass], books: BookList, memory_size: Size) -> Bool {
-  can_run(passes, books, memory_size)
-    and passes.size <= max_ordinary_passes + 2
+  can_follow(passes, books)
+    and (every pass in passes { pass.fits(books, memory_size) })
     and if passes.last() is some(last) {
       last.sorted_pages(books) >= books.page_count()
     } else {
@@ -170,7 +188,8 @@ fn merge_schedule(books: BookList, memory_size: Size, ordinary_passes: Int?) -> 
   var passes: List<Pass> = [:write_runs(run_pages)]
   while run_pages < books.page_count() {
     invariant 1 <= passes.size <= max_ordinary_passes + 2 and 1 << (passes.size - 1) <= run_pages
-    invariant can_run(passes, books, memory_size) and passes[0] is :write_runs(_)
+    invariant can_follow(passes, books) and passes[0] is :write_runs(_)
+    invariant every pass in passes { pass.fits(books, memory_size) }
     invariant passes[passes.size - 1].sorted_pages(books) == run_pages
     invariant if passes.size == 1 {
       (run_pages >= books.page_count()) == (books.byte_count() <= memory_size)
@@ -226,8 +245,7 @@ fn widest_merge(
   }
 
   claim if result is some(pass) {
-    pass.run_pages == run_pages
-      and 2 * run_pages <= pass.fan_in * run_pages < 2 * books.page_count()
+    pass.run_pages == run_pages and 2 * run_pages <= pass.fan_in * run_pages
   }
 
   buffer_size = books.buffer_size()
@@ -239,6 +257,13 @@ fn widest_merge(
 
   // Whatever the index leaves goes to buffers, since each one saves rereading a run.
   merge.Pass { run_pages, fan_in, buffers: min(fan_in, (room - fan_in * entry) / buffer_size) }
+}
+
+// Every pass reads each page once, besides what it rereads.
+pub spec fn most_reads(passes: [Pass], books: BookList, key_limit: Int) -> Int {
+  require key_limit >= 0
+
+  passes.size * books.page_count() + passes.sum(pass => pass.most_rereads(books, key_limit))
 }
 
 // Makes the passes, and returns the sorted list. That's on new pages, and no others are left
@@ -258,6 +283,7 @@ pub fn carry_out(
     and flash.page_count() == before.size + books.page_count()
   claim is_stable_sort(result.on(flash.pages()), given)
   claim flash.writes == old flash.writes + passes.size * books.page_count()
+  claim 0 <= flash.reads - old flash.reads <= most_reads(passes, books, key_count(given))
   claim if passes.size <= 1 {
     every page in flash.pages()[before.size..] { page.times_written == 1 }
   }
@@ -290,6 +316,7 @@ pub fn carry_out(
     invariant before.is_prefix_of(flash.pages()) and flash.page_count() == blank.size
     invariant is_sorted_in_runs(source.on(flash.pages()), given, run_size)
     invariant flash.writes == old flash.writes + number * books.page_count()
+    invariant flash.reads - old flash.reads <= most_reads(passes[..number], books, key_count(given))
     invariant if passes.size <= 1 {
       every page in before.size..pages_to_keep { flash.pages()[page].times_written == number }
     }
@@ -299,6 +326,10 @@ pub fn carry_out(
     pass.run(edit flash, edit memory, source, target)
     proof lists.all_written(target, so_far, flash.pages(), target.on(flash.pages()))
     proof order.ties_kept_in_turn(target.on(flash.pages()), source.on(so_far), given)
+    proof order.has_every_book_once(source.on(so_far), given)
+    proof key_counts.fewer_keys(source.on(so_far), given, -1)
+    proof more_keys_more_rereads(pass, books, key_count(source.on(so_far)), key_count(given))
+    prove passes[..number + 1] == passes[..number] + [pass]
     source = target
   }
 

@@ -50,7 +50,8 @@ pub fn scan(
   claim sorted.is_all_written(before, flash.pages())
   claim is_stable_sort(sorted.on(flash.pages()), books.on(before))
   claim flash.writes == old flash.writes + books.page_count()
-  claim flash.reads - old flash.reads
+  claim 0
+    <= flash.reads - old flash.reads
     <= books.page_count()
       + most_rereads(books.count, books.books_per_page(), region_pages, key_count(books.on(before)))
   claim before Flash.write(device, page, _) { sorted.is_next_page(old flash, device, page) }
@@ -94,7 +95,7 @@ fn Scanner.run(
   proved require @books.page_count().ceil_div(@region_pages) * entry_size(@books.layout.key_size)
     <= entries.size
   claim @is_ready(flash, input, output) and is_stable_sort(@writer.added, regions.all)
-  claim flash.reads - old flash.reads <= regions.reads_from(0)
+  claim 0 <= flash.reads - old flash.reads <= regions.reads_from(0)
 
   // An entry's position is the first page of its region.
   var index = Index(@books.layout.key_size)
@@ -178,7 +179,7 @@ inline fn Scanner.visit(
   claim @writer.added == old @writer.added + with_key(regions.books_in(region), floor)
   claim if wanted is none { @writer.added == old @writer.added }
   claim is_found(result, next_key, regions.books_in(region), floor)
-  claim flash.reads - old flash.reads <= regions.end_of(region) - region
+  claim 0 <= flash.reads - old flash.reads <= regions.end_of(region) - region
 
   layout = @books.layout
   var has_next = false

@@ -1,0 +1,89 @@
+// The passes' ceilings go through a list part by part. An estimate multiplies instead.
+
+part of energy
+
+proof fn one_part_fewer(count: Int, size: Int) {
+  require 1 <= size <= count
+  claim (count - size) / size == count / size - 1 and (count - size) % size == count % size
+
+  division_is_unique(count - size, size, count / size - 1, count % size)
+}
+
+spec fn region_rereads(books: Int, per_page: Int, key_limit: Int) -> Int {
+  require books >= 0, per_page >= 1, key_limit >= 0
+  claim 0 <= result <= books * books
+
+  min(books, key_limit) * books.ceil_div(per_page)
+}
+
+proof fn regions_add_up(count: Int, per_page: Int, region_pages: Int, key_limit: Int) {
+  spec size = region_pages * per_page
+  spec total = scan.most_rereads(count, per_page, region_pages, key_limit)
+
+  require count >= 0, per_page >= 1, region_pages >= 1, key_limit >= 0
+  decreases count
+
+  claim total
+    == region_rereads(count % size, per_page, key_limit)
+      + count / size * region_rereads(size, per_page, key_limit)
+  claim total <= count * count
+  claim 0 <= count / size * region_rereads(size, per_page, key_limit) <= total
+
+  if count >= size {
+    one_part_fewer(count, size)
+    regions_add_up(count - size, per_page, region_pages, key_limit)
+    mul_nonnegative(size, count - size)
+  } else {
+    division_is_unique(count, size, 0, count)
+  }
+}
+
+proof fn groups_add_up(pass: merge.Pass, count: Int, per_page: Int, key_limit: Int) {
+  spec run_size = pass.run_pages * per_page
+  spec size = pass.fan_in * run_size
+
+  require count >= 0, per_page >= 1, key_limit >= 0
+  decreases count
+
+  claim pass.most_rereads(count, per_page, key_limit)
+    == pass.group_rereads(count % size, run_size, key_limit)
+      + count / size * pass.group_rereads(size, run_size, key_limit)
+
+  if count >= size {
+    one_part_fewer(count, size)
+    groups_add_up(pass, count - size, per_page, key_limit)
+  } else {
+    division_is_unique(count, size, 0, count)
+  }
+}
+
+proof fn turns_add_up(count: Int, size: Int, key_limit: Int) {
+  require count >= 0, size >= 1, key_limit >= 0
+  decreases count
+  claim merge.most_turns(count, size, key_limit)
+    == min(count % size, key_limit) + count / size * min(size, key_limit)
+
+  if count >= size {
+    one_part_fewer(count, size)
+    turns_add_up(count - size, size, key_limit)
+  } else {
+    division_is_unique(count, size, 0, count)
+  }
+}
+
+proof fn group_is_small(pass: merge.Pass, books: BookList) {
+  spec per_page = books.books_per_page()
+  spec run_size = pass.run_pages * per_page
+
+  require pass.suits(books)
+
+  claim 1
+    <= run_size
+    <= pass.buffers * run_size
+    <= pass.fan_in * run_size
+    <= 2 * (books.count + per_page)
+
+  lists.page_range(books, 0, books.page_count())
+  mul_monotonic(pass.fan_in * pass.run_pages, 2 * books.page_count(), per_page)
+  mul_monotonic(pass.buffers, pass.fan_in, run_size)
+}
