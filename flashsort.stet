@@ -48,6 +48,7 @@ TooLittleMemory is Shown {
 // in `memory`. Books with equal keys stay in their order. What `memory` holds is overwritten.
 pub fn sort(edit flash: Flash, edit memory: [u8], job: Job) -> Report
     fails TooLittleMemory | NotOnFlash {
+  claim terminates
   claim fails == (not job.books.is_on(old flash) or job.cheapest(memory.size) is none)
   claim (fails NotOnFlash) == not job.books.is_on(old flash)
   claim if fails TooLittleMemory { needed } {
@@ -81,6 +82,7 @@ pub fn sort(edit flash: Flash, edit memory: [u8], job: Job) -> Report
 // Sorts as `sort` does, but by a plan of the caller's choice.
 pub fn sort_with_plan(edit flash: Flash, edit memory: [u8], job: Job, plan: Plan) -> Report
     fails TooLittleMemory | NotOnFlash {
+  claim terminates
   claim fails == (not job.books.is_on(old flash) or job.estimate(memory.size, plan) is none)
   claim (fails NotOnFlash) == not job.books.is_on(old flash)
   claim if fails TooLittleMemory { needed } {

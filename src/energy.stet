@@ -38,6 +38,8 @@ pub fn Prices.cost(self, reads: Count, writes: Count) -> Cost {
 
 // Returns the most that a plan can cost, or none if it doesn't fit in the memory.
 pub fn Job.estimate(self, memory_size: Size, plan: Plan) -> Cost? {
+  claim never panics
+  claim terminates
   claim (result is not none) == plan.fits(@books, memory_size)
   claim if result is some(cost) { cost.is_at(@prices) }
 
@@ -67,6 +69,8 @@ pub data Quote { plan: Plan, cost: Cost }
 
 // Returns the plan with the lowest estimate among those that fit, or none if none does.
 pub fn Job.cheapest(self, memory_size: Size) -> Quote? {
+  claim never panics
+  claim terminates
   claim (result is not none) == any_plan_fits(@books, memory_size)
   claim if result is some(chosen) { @estimate(memory_size, chosen.plan) == chosen.cost }
   claim every plan: Plan { is_no_worse(result, @estimate(memory_size, plan)) }

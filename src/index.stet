@@ -51,10 +51,18 @@ pub inline fn Index.first_position(self, entries: [u8]) -> Int {
   require @size > 0
   proved require @is_in(entries)
   claim result == held[0].position
+
+  @position(entries, 0)
+}
+
+pub proof fn first_is_least(index: Index, entries: [u8]) {
+  spec held = index.held(entries)
+
+  require index.size > 0, index.is_in(entries)
+
   claim every entry in held { not entry.is_before(held[0]) }
 
-  proof first_is_least(held)
-  @position(entries, 0)
+  root_is_least(held)
 }
 
 pub fn Index.add(edit self, edit entries: [u8], key: [u8], position: Int) {

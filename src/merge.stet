@@ -11,7 +11,7 @@ part proofs/merge, proofs/merge_reads
 import ./books as lists { BookList }
 import ./chunks { chunk_is_at, chunks_of, one_chunk_changes }
 import ./flash { Flash, Positive }
-import ./index { Index, entry_size }
+import ./index { Index, entry_size, first_is_least }
 import ./key_counts { key_count, keys_above }
 import ./order { Book, Entry, has_sorted_runs, is_sorted_in_runs, is_stable_sort }
 import ./pages { Reader, Writer }
@@ -26,6 +26,9 @@ pub spec fn Pass.suits(self, books: BookList) -> Bool {
     and @buffers <= @fan_in <= books.page_count()
     and @fan_in * @run_pages < 2 * books.page_count()
 }
+
+// The number of runs in a group that begins this many pages from the end of the list.
+fn Pass.run_count(self, pages_left: Int) -> Int { min(@fan_in, pages_left.ceil_div(@run_pages)) }
 
 // The memory holds the input pages, an output page and then the index.
 pub fn memory_needed(books: BookList, fan_in: Size, buffers: Size) -> i128 {
@@ -113,6 +116,7 @@ fn Merger.run(
   proved require has_sorted_runs(given, pass.run_pages * runs.books_per_page())
   claim @is_ready(flash, inputs, output) and is_sorted_in_runs(@writer.added, given, group_size)
   claim 0 <= flash.reads - old flash.reads <= reads_from(runs, given, pass, 0)
+  claim before Flash.write(device, page, _) { (old self).writer.is_next_page(device, page) }
 
   var first_page = 0
   proof order.short_runs_are_sorted([], group_size)
@@ -149,6 +153,7 @@ fn Merger.merge_group(
   claim done.is_prefix_of(@writer.added)
     and is_stable_sort(@writer.added[done.size..], group.books())
   claim 0 <= flash.reads - old flash.reads <= group.reads_from(0)
+  claim before Flash.write(device, page, _) { (old self).writer.is_next_page(device, page) }
 
   layout = @runs.layout
   per_page = @runs.books_per_page()
@@ -157,9 +162,7 @@ fn Merger.merge_group(
   var index = Index(layout.key_size)
   spec var cursor = Entry { key: -1, position: group.start() }
   proof begin_index(group, @buffers_in(inputs))
-  run_count = min(@pass.fan_in, (@runs.page_count() - first_page).ceil_div(@pass.run_pages))
-  prove run_count == group.run_count() and run_count >= 1
-  for run in 0..run_count {
+  for run in 0..@pass.run_count(@runs.page_count() - first_page) {
     invariant @is_ready(flash, inputs, output) and @runs.on(flash.pages()) == group.all
     invariant index.is_in(entries) and index.size == run
     invariant group.has_heads(index.held(entries), cursor, group.run_start(run))
@@ -196,6 +199,7 @@ fn Merger.merge_group(
     position = index.first_position(entries)
     spec (held, buffers) = (index.held(entries), @buffers_in(inputs))
     spec shared_page = @shared_reader.held
+    proof first_is_least(index, entries)
     proof first_is_next(group, cursor, held, merged)
     proof first_has_shared_page(group, held, shared_page)
     proof locate(group, position)

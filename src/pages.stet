@@ -52,6 +52,7 @@ pub fn Writer.new(books: BookList, flash: Flash) -> Writer {
 // Whether the flash and the buffer are as the writer left them.
 pub spec fn Writer.is_ready(self, flash: Flash, buffer: [u8]) -> Bool {
   @books.is_on(flash)
+    and flash.page_count() == @start.page_count()
     and buffer.size == @books.buffer_size()
     and @has_counted(flash)
     and @holds_its_books(flash.pages(), buffer)
@@ -59,6 +60,10 @@ pub spec fn Writer.is_ready(self, flash: Flash, buffer: [u8]) -> Bool {
 
 pub spec fn Writer.has_counted(self, flash: Flash) -> Bool {
   flash.writes == @start.writes + @next_page
+}
+
+pub spec fn Writer.is_next_page(self, flash: Flash, page: Int) -> Bool {
+  @books.is_next_page(@start, flash, page)
 }
 
 // The books so far are on the pages that it has written, and then in the buffer.

@@ -10,7 +10,7 @@ part proofs/scan, proofs/scan_reads
 
 import ./books as lists { BookList }
 import ./flash { Flash, Positive }
-import ./index { Index, entry_size }
+import ./index { Index, entry_size, first_is_least }
 import ./key_counts { key_after, key_count, keys_above }
 import ./keys
 import ./order { Book, Entry, is_stable_sort, with_key }
@@ -96,6 +96,7 @@ fn Scanner.run(
     <= entries.size
   claim @is_ready(flash, input, output) and is_stable_sort(@writer.added, regions.all)
   claim 0 <= flash.reads - old flash.reads <= regions.reads_from(0)
+  claim before Flash.write(device, page, _) { (old self).writer.is_next_page(device, page) }
 
   // An entry's position is the first page of its region.
   var index = Index(@books.layout.key_size)
@@ -134,6 +135,7 @@ fn Scanner.run(
 
     region = index.first_position(entries)
     spec (held, added) = (index.held(entries), @writer.added[..])
+    proof first_is_least(index, entries)
     proof first_is_next(regions, last, held, added)
     if @visit(
       edit flash,
@@ -180,6 +182,7 @@ inline fn Scanner.visit(
   claim if wanted is none { @writer.added == old @writer.added }
   claim is_found(result, next_key, regions.books_in(region), floor)
   claim 0 <= flash.reads - old flash.reads <= regions.end_of(region) - region
+  claim before Flash.write(device, page, _) { (old self).writer.is_next_page(device, page) }
 
   layout = @books.layout
   var has_next = false

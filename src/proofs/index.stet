@@ -171,14 +171,14 @@ proof fn last_takes_first_place(heap: [Entry]) {
   prove heap[1..] == heap[1..last] + [heap[last]]
 }
 
-proof fn first_is_least(heap: [Entry]) {
+proof fn root_is_least(heap: [Entry]) {
   require heap.size > 0, is_heap(heap)
   decreases heap.size
   claim every entry in heap { not entry.is_before(heap[0]) }
 
   if heap.size > 1 {
     heap_without_last(heap)
-    first_is_least(heap[..heap.size - 1])
+    root_is_least(heap[..heap.size - 1])
     prove not heap[heap.size - 1].is_before(heap[(heap.size - 2) / 2]) by { unfold is_heap(heap) }
   }
 }

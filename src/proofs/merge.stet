@@ -60,7 +60,7 @@ spec fn Group.is_valid(self) -> Bool {
 spec fn Group.run_count(self) -> Int {
   require 0 <= @first_page < @list.page_count()
 
-  min(@pass.fan_in, (@list.page_count() - @first_page).ceil_div(@pass.run_pages))
+  @pass.run_count(@list.page_count() - @first_page)
 }
 
 spec fn Group.run_start(self, run: Int) -> Int {
