@@ -76,7 +76,7 @@ pub fn Index.add(edit self, edit entries: [u8], key: [u8], position: Int) {
 
   proof quotient_bound(entries.size, entry_size(@key_size), @size + 1)
   var slot = @size
-  @size += 1
+  @size = slot + 1
   spec var heap = expected
   proof begin_to_rise(heap)
   while slot > 0 {

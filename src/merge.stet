@@ -97,7 +97,14 @@ pub fn merge(edit flash: Flash, edit memory: [u8], runs: BookList, merged: BookL
   merger.writer.finish(edit flash, memory[output_at..entries_at])
 }
 
-type Merger { runs: BookList, pass: Pass, shared_reader: Reader, writer: Writer }
+type Merger {
+  runs: BookList,
+  pass: Pass,
+  shared_reader: Reader,
+  writer: Writer,
+  // The group's books that come before this have been output.
+  cursor: ProofOnly<Entry> = proof_only(Entry { key: -1, position: 0 }),
+}
 
 fn Merger.run(
   edit self,
@@ -153,101 +160,148 @@ fn Merger.merge_group(
   claim done.is_prefix_of(@writer.added)
     and is_stable_sort(@writer.added[done.size..], group.books())
   claim 0 <= flash.reads - old flash.reads <= group.reads_from(0)
+  claim terminates
+  claim before Flash.write(device, page, _) { (old self).writer.is_next_page(device, page) }
+
+  // An entry's position is that of its run's next record in the list.
+  var index = Index(@runs.layout.key_size)
+  proof begin_index(group, @buffers_in(inputs))
+  for run in 0..@pass.run_count(@runs.page_count() - first_page) {
+    spec state = @state(index, inputs, entries)
+
+    invariant @is_ready(flash, inputs, output) and @runs.on(flash.pages()) == group.all
+    invariant index.is_in(entries) and group.has_begun(run, state)
+    invariant 0
+      <= flash.reads - old flash.reads
+      <= group.reads_from(0) - group.reads_from(run) - group.reads_owed(state.held)
+
+    @begin_run(edit flash, edit inputs, edit entries, edit index, first_page, run)
+  }
+
+  @cursor = proof_only(Entry { key: -1, position: group.start() })
+  proof begin_output(group, index.held(entries))
+  while index.size > 0 {
+    spec state = @state(index, inputs, entries)
+    spec left = group.end() - @writer.added.size
+
+    invariant @is_ready(flash, inputs, output) and @runs.on(flash.pages()) == group.all
+    invariant done.is_prefix_of(@writer.added) and left >= 0
+    invariant index.is_in(entries) and group.has_reached(@cursor, state, @writer.added)
+    invariant 0
+      <= flash.reads - old flash.reads
+      <= group.reads_from(0) - group.reads_owed(state.held)
+    decreases left
+
+    @output_first(edit flash, edit inputs, edit output, edit entries, edit index, first_page)
+  }
+
+  proof all_are_taken(group, @cursor, index.held(entries), @writer.added[done.size..])
+}
+
+// Reads the first page of one of the group's runs, and adds its first book to the index.
+fn Merger.begin_run(
+  edit self,
+  edit flash: Flash,
+  edit inputs: [u8],
+  edit entries: [u8],
+  edit index: Index,
+  first_page: Int,
+  run: Int,
+) {
+  spec group = (old self).group(old flash, first_page)
+  spec before = (old self).state(old index, old inputs, old entries)
+
+  proved require @can_read(flash, inputs), @has_room(index, entries), index.is_in(entries)
+  proved require group.is_valid(), 0 <= run < group.run_count(), group.has_begun(run, before)
+  claim @can_read(flash, inputs) and flash.pages() == (old flash).pages()
+  claim index.is_in(entries) and group.has_begun(run + 1, @state(index, inputs, entries))
+  claim 0
+    <= flash.reads - old flash.reads
+    <= group.reads_from(run)
+      - group.reads_from(run + 1)
+      + group.reads_owed(before.held)
+      - group.reads_owed(index.held(entries))
+
+  proof run_begins(group, run)
+  page = first_page + run * @pass.run_pages
+  @load(edit flash, edit inputs, run, page)
+  index.add(edit entries, @runs.layout.key(@buffer(inputs, run), 0), page * @runs.books_per_page())
+
+  proof {
+    after = @state(index, inputs, entries)
+    add_head(group, run, before.held, before.buffers, after.held, after.buffers)
+    share_new_run(group, run, before.held, before.shared_page, after.held, after.shared_page)
+    run_is_paid(group, run, before.held, after.held)
+  }
+}
+
+// Outputs the index's first book, and puts the next one of its run in its place.
+fn Merger.output_first(
+  edit self,
+  edit flash: Flash,
+  edit inputs: [u8],
+  edit output: [u8],
+  edit entries: [u8],
+  edit index: Index,
+  first_page: Int,
+) {
+  spec group = (old self).group(old flash, first_page)
+  spec before = (old self).state(old index, old inputs, old entries)
+
+  proved require @is_ready(flash, inputs, output), @has_room(index, entries), index.is_in(entries)
+  proved require index.size > 0, group.has_reached(@cursor, before, @writer.added)
+  claim @is_ready(flash, inputs, output) and @runs.on(flash.pages()) == group.all
+  claim index.is_in(entries)
+    and group.has_reached(@cursor, @state(index, inputs, entries), @writer.added)
+  claim (old @writer.added).is_prefix_of(@writer.added)
+  claim old @writer.added.size < @writer.added.size <= group.end()
+  claim 0
+    <= flash.reads - old flash.reads
+    <= group.reads_owed(before.held) - group.reads_owed(index.held(entries))
   claim before Flash.write(device, page, _) { (old self).writer.is_next_page(device, page) }
 
   layout = @runs.layout
   per_page = @runs.books_per_page()
-
-  // An entry's position is that of its run's next record in the list.
-  var index = Index(layout.key_size)
-  spec var cursor = Entry { key: -1, position: group.start() }
-  proof begin_index(group, @buffers_in(inputs))
-  for run in 0..@pass.run_count(@runs.page_count() - first_page) {
-    invariant @is_ready(flash, inputs, output) and @runs.on(flash.pages()) == group.all
-    invariant index.is_in(entries) and index.size == run
-    invariant group.has_heads(index.held(entries), cursor, group.run_start(run))
-    invariant group.has_pages(index.held(entries), @buffers_in(inputs))
-    invariant group.has_shared_page(index.held(entries), @shared_reader.held)
-    invariant flash.reads - old flash.reads + group.reads_owed(index.held(entries))
-      <= group.reads_from(0) - group.reads_from(run)
-
-    spec (held, buffers) = (index.held(entries), @buffers_in(inputs))
-    spec shared_page = @shared_reader.held
-    proof run_begins(group, run)
-    page = first_page + run * @pass.run_pages
-    @load(edit flash, edit inputs, run, page)
-    index.add(edit entries, layout.key(@buffer(inputs, run), 0), page * per_page)
-    proof add_head(group, run, held, buffers, index.held(entries), @buffers_in(inputs))
-    proof run_is_paid(group, run, held, index.held(entries))
-    proof share_new_run(group, run, held, shared_page, index.held(entries), @shared_reader.held)
+  position = index.first_position(entries)
+  spec merged = @writer.added[group.start()..]
+  proof {
+    first_is_least(index, entries)
+    first_is_next(group, @cursor, before.held, merged)
+    first_has_page(group, before.held, before.buffers)
+    first_has_shared_page(group, before.held, before.shared_page)
+    locate(group, position)
   }
 
-  spec var merged: [Book] = []
-  proof begin_output(group, index.held(entries))
-  while index.size > 0 {
-    spec left = group.books().size - merged.size
+  (page, slot) = (position / per_page, position % per_page)
+  run = (page - first_page) / @pass.run_pages
+  if run >= @pass.buffers - 1 { @load(edit flash, edit inputs, run, page) }
+  prove layout.books_in(@buffers_in(inputs)[group.buffer_of(position)])[slot] == group.all[position]
+  @writer.add(edit flash, edit output, layout.record(@buffer(inputs, run), slot))
 
-    invariant @is_ready(flash, inputs, output) and @runs.on(flash.pages()) == group.all
-    invariant index.is_in(entries) and group.is_at(cursor, index.held(entries), merged)
-    invariant group.has_pages(index.held(entries), @buffers_in(inputs))
-    invariant group.has_shared_page(index.held(entries), @shared_reader.held)
-    invariant flash.reads - old flash.reads + group.reads_owed(index.held(entries))
-      <= group.reads_from(0)
-    invariant @writer.added == done + merged and left >= 0
-    decreases left
-
-    position = index.first_position(entries)
-    spec (held, buffers) = (index.held(entries), @buffers_in(inputs))
-    spec shared_page = @shared_reader.held
-    proof first_is_least(index, entries)
-    proof first_is_next(group, cursor, held, merged)
-    proof first_has_shared_page(group, held, shared_page)
-    proof locate(group, position)
-    proof first_has_page(group, held, buffers)
-    (page, slot) = (position / per_page, position % per_page)
-    run = (page - first_page) / @pass.run_pages
-    if run >= @pass.buffers - 1 { @load(edit flash, edit inputs, run, page) }
-    prove layout.books_in(@buffers_in(inputs)[group.buffer_of(position)])[slot]
-      == group.all[position]
-    @writer.add(edit flash, edit output, layout.record(@buffer(inputs, run), slot))
-
-    run_end = min((first_page + (run + 1) * @pass.run_pages) * per_page, @runs.count)
-    if position + 1 == run_end {
-      index.remove_first(edit entries)
-    } else {
-      is_page_done = slot + 1 == per_page
-      if is_page_done { @load(edit flash, edit inputs, run, page + 1) }
-      prove group.has_book(@buffers_in(inputs), position + 1)
-      next_key = layout.key(@buffer(inputs, run), if is_page_done { 0 } else { slot + 1 })
-      prove big_endian(next_key) == group.all[position + 1].key
-      index.replace_first(edit entries, next_key, position + 1)
-    }
-
-    proof take_first(group, cursor, held, merged, index.held(entries))
-    proof pages_are_kept(
-      group,
-      cursor,
-      held,
-      merged,
-      buffers,
-      index.held(entries),
-      @buffers_in(inputs),
-    )
-    proof book_is_paid(group, held, index.held(entries))
-    proof shared_page_is_kept(
-      group,
-      cursor,
-      held,
-      merged,
-      shared_page,
-      index.held(entries),
-      @shared_reader.held,
-    )
-    spec cursor = Entry { key: held[0].key, position: position + 1 }
-    spec merged = merged + [group.all[position]]
+  run_end = min((first_page + (run + 1) * @pass.run_pages) * per_page, @runs.count)
+  if position + 1 == run_end {
+    index.remove_first(edit entries)
+  } else {
+    is_page_done = slot + 1 == per_page
+    if is_page_done { @load(edit flash, edit inputs, run, page + 1) }
+    prove group.has_book(@buffers_in(inputs), position + 1)
+    next_key = layout.key(@buffer(inputs, run), if is_page_done { 0 } else { slot + 1 })
+    prove big_endian(next_key) == group.all[position + 1].key
+    index.replace_first(edit entries, next_key, position + 1)
   }
 
-  proof all_are_taken(group, cursor, index.held(entries), merged)
+  proof {
+    (held, after) = (before.held, @state(index, inputs, entries))
+    prove @writer.added[group.start()..] == merged + [group.all[position]]
+    take_first(group, @cursor, held, merged, after.held)
+    pages_are_kept(group, @cursor, held, merged, before.buffers, after.held, after.buffers)
+    shared_page_is_kept(
+      group, @cursor, held, merged, before.shared_page, after.held, after.shared_page,
+    )
+    book_is_paid(group, held, after.held)
+  }
+
+  @cursor = proof_only(Entry { key: before.held[0].key, position: position + 1 })
 }
 
 // Has the run's buffer hold a page. The runs that share one only read it if it isn't there.

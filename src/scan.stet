@@ -96,6 +96,7 @@ fn Scanner.run(
     <= entries.size
   claim @is_ready(flash, input, output) and is_stable_sort(@writer.added, regions.all)
   claim 0 <= flash.reads - old flash.reads <= regions.reads_from(0)
+  claim terminates
   claim before Flash.write(device, page, _) { (old self).writer.is_next_page(device, page) }
 
   // An entry's position is the first page of its region.

@@ -14,6 +14,22 @@ spec fn Merger.is_ready(self, flash: Flash, inputs: [u8], output: [u8]) -> Bool 
     and @writer.is_ready(flash, output)
 }
 
+spec fn Merger.has_room(self, index: Index, entries: [u8]) -> Bool {
+  index.key_size == @runs.layout.key_size
+    and @pass.fan_in * entry_size(index.key_size) <= entries.size
+}
+
+// What the merge has in memory, apart from its output.
+spec data State { held: [Entry], buffers: [[u8]], shared_page: Int? }
+
+spec fn Merger.state(self, index: Index, inputs: [u8], entries: [u8]) -> State {
+  State {
+    held: index.held(entries),
+    buffers: @buffers_in(inputs),
+    shared_page: @shared_reader.held,
+  }
+}
+
 // The runs that are merged into one. Positions are in the whole list, which has the books `all`.
 spec data Group { list: BookList, all: [Book], pass: Pass, first_page: Int }
   where all.size == list.count
@@ -133,6 +149,22 @@ spec fn Group.has_pages(self, held: [Entry], buffers: [[u8]]) -> Bool {
   every entry in held {
     @run_of(entry.position) >= @pass.buffers - 1 or @has_book(buffers, entry.position)
   }
+}
+
+// Whether the runs before this one have their first books in the index.
+spec fn Group.has_begun(self, run: Int, state: State) -> Bool {
+  state.held.size == run
+    and @has_heads(state.held, Entry { key: -1, position: @start() }, @run_start(run))
+    and @has_pages(state.held, state.buffers)
+    and @has_shared_page(state.held, state.shared_page)
+}
+
+// `output` is that of the whole pass, so it begins with the earlier groups.
+spec fn Group.has_reached(self, cursor: Entry, state: State, output: [Book]) -> Bool {
+  0 <= @start() <= output.size
+    and @is_at(cursor, state.held, output[@start()..])
+    and @has_pages(state.held, state.buffers)
+    and @has_shared_page(state.held, state.shared_page)
 }
 
 spec fn differ_only_at(after: [[u8]], before: [[u8]], number: Int) -> Bool {
