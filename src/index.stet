@@ -58,11 +58,11 @@ pub inline fn Index.first_position(self, entries: [u8]) -> Int {
 pub proof fn first_is_least(index: Index, entries: [u8]) {
   spec held = index.held(entries)
 
-  require index.size > 0, index.is_in(entries)
+  require index.is_in(entries)
 
   claim every entry in held { not entry.is_before(held[0]) }
 
-  root_is_least(held)
+  if index.size > 0 { root_is_least(held) }
 }
 
 pub fn Index.add(edit self, edit entries: [u8], key: [u8], position: Int) {

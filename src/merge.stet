@@ -160,7 +160,6 @@ fn Merger.merge_group(
   claim done.is_prefix_of(@writer.added)
     and is_stable_sort(@writer.added[done.size..], group.books())
   claim 0 <= flash.reads - old flash.reads <= group.reads_from(0)
-  claim terminates
   claim before Flash.write(device, page, _) { (old self).writer.is_next_page(device, page) }
 
   // An entry's position is that of its run's next record in the list.
@@ -180,21 +179,26 @@ fn Merger.merge_group(
 
   @cursor = proof_only(Entry { key: -1, position: group.start() })
   proof begin_output(group, index.held(entries))
-  while index.size > 0 {
+  proof group_in_pages(group)
+  end_page = min(first_page + @pass.fan_in * @pass.run_pages, @runs.page_count())
+  for taken in 0..@runs.count_on(first_page, end_page) {
     spec state = @state(index, inputs, entries)
-    spec left = group.end() - @writer.added.size
 
     invariant @is_ready(flash, inputs, output) and @runs.on(flash.pages()) == group.all
-    invariant done.is_prefix_of(@writer.added) and left >= 0
+    invariant done.is_prefix_of(@writer.added) and @writer.added.size == done.size + taken
     invariant index.is_in(entries) and group.has_reached(@cursor, state, @writer.added)
     invariant 0
       <= flash.reads - old flash.reads
       <= group.reads_from(0) - group.reads_owed(state.held)
-    decreases left
+
+    proof if index.size == 0 {
+      all_are_taken(group, @cursor, [], @writer.added[done.size..])
+    }
 
     @output_first(edit flash, edit inputs, edit output, edit entries, edit index, first_page)
   }
 
+  proof first_is_least(index, entries)
   proof all_are_taken(group, @cursor, index.held(entries), @writer.added[done.size..])
 }
 
@@ -254,7 +258,7 @@ fn Merger.output_first(
   claim index.is_in(entries)
     and group.has_reached(@cursor, @state(index, inputs, entries), @writer.added)
   claim (old @writer.added).is_prefix_of(@writer.added)
-  claim old @writer.added.size < @writer.added.size <= group.end()
+  claim @writer.added.size == old @writer.added.size + 1
   claim 0
     <= flash.reads - old flash.reads
     <= group.reads_owed(before.held) - group.reads_owed(index.held(entries))

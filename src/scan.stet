@@ -96,7 +96,6 @@ fn Scanner.run(
     <= entries.size
   claim @is_ready(flash, input, output) and is_stable_sort(@writer.added, regions.all)
   claim 0 <= flash.reads - old flash.reads <= regions.reads_from(0)
-  claim terminates
   claim before Flash.write(device, page, _) { (old self).writer.is_next_page(device, page) }
 
   // An entry's position is the first page of its region.
@@ -124,16 +123,16 @@ fn Scanner.run(
   }
 
   proof begin_output(regions, index.held(entries), last, next_region)
-  while index.size > 0 {
-    spec left = @books.count - @writer.added.size
 
+  // Each visit outputs at least one book.
+  for visits in 0..@books.count {
     invariant @is_ready(flash, input, output) and @regions(flash) == regions
     invariant index.is_in(entries) and regions.is_at(last, index.held(entries), @writer.added)
     invariant flash.reads - old flash.reads + regions.reads_owed(index.held(entries))
       <= regions.reads_from(0)
-    invariant left >= 0
-    decreases left
+    invariant @writer.added.size >= visits
 
+    if index.size == 0 { break }
     region = index.first_position(entries)
     spec (held, added) = (index.held(entries), @writer.added[..])
     proof first_is_least(index, entries)
@@ -156,6 +155,7 @@ fn Scanner.run(
     spec last = held[0]
   }
 
+  proof first_is_least(index, entries)
   proof all_are_visited(regions, last, index.held(entries), @writer.added)
 }
 

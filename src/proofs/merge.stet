@@ -189,6 +189,21 @@ proof fn group_is_valid(group: Group) {
   unfold group.is_valid()
 }
 
+proof fn group_in_pages(group: Group) {
+  spec end_page =
+    min(group.first_page + group.pass.fan_in * group.pass.run_pages, group.list.page_count())
+
+  require group.is_valid()
+
+  claim group.first_page < end_page
+  claim group.start() == group.list.start_of(group.first_page)
+    and group.end() == group.list.start_of(end_page)
+
+  lists.page_range(group.list, group.first_page, end_page)
+  unfold group.start()
+  unfold group.end()
+}
+
 proof fn add_group(group: Group, done: [Book], more: [Book]) {
   spec pages = group.pass.fan_in * group.pass.run_pages
   spec size = pages * group.list.books_per_page()
@@ -580,9 +595,11 @@ proof fn pages_are_kept(
 }
 
 proof fn all_are_taken(group: Group, cursor: Entry, held: [Entry], output: [Book]) {
-  require group.is_at(cursor, held, output), held.size == 0
-  claim is_stable_sort(output, group.books())
+  require group.is_at(cursor, held, output), held.size == 0 or output.size >= group.books().size
+  require every entry in held { not entry.is_before(held[0]) }
+  claim held.size == 0 and is_stable_sort(output, group.books())
 
+  if held.size > 0 { first_is_next(group, cursor, held, output) }
   unfold group.is_at(cursor, held, output)
   prove every at in 0..group.books().size {
     place_of(group.books(), at).is_before(group.within(cursor))

@@ -252,9 +252,11 @@ proof fn visit_first(regions: Regions, last: Entry, held: [Entry], output: [Book
 }
 
 proof fn all_are_visited(regions: Regions, last: Entry, held: [Entry], output: [Book]) {
-  require regions.is_at(last, held, output), held.size == 0
-  claim is_stable_sort(output, regions.all)
+  require regions.is_at(last, held, output), held.size == 0 or output.size >= regions.all.size
+  require every entry in held { not entry.is_before(held[0]) }
+  claim held.size == 0 and is_stable_sort(output, regions.all)
 
+  if held.size > 0 { first_is_next(regions, last, held, output) }
   unfold regions.is_at(last, held, output)
   prove every at in 0..regions.all.size {
     place_of(regions.all, at).is_before(regions.cursor_after(last))
