@@ -54,9 +54,19 @@ internal inline fn Layout.key(self, bytes: [u8], position: Int) -> [u8] {
 pub data BookList { layout: Layout, count: BookCount, page_size: Positive, first_page: Size = 0 }
   where layout.record_size <= page_size
 
-pub fn BookList.books_per_page(self) -> Positive { @page_size / @layout.record_size }
+pub fn BookList.books_per_page(self) -> Positive {
+  // They fit whole, and one more wouldn't.
+  claim result * @layout.record_size <= @page_size < (result + 1) * @layout.record_size
 
-pub fn BookList.page_count(self) -> Size { @count.ceil_div(@books_per_page()) }
+  @page_size / @layout.record_size
+}
+
+pub fn BookList.page_count(self) -> Size {
+  // They hold all the books, and one fewer wouldn't.
+  claim (result - 1) * @books_per_page() < @count <= result * @books_per_page()
+
+  @count.ceil_div(@books_per_page())
+}
 
 // The size of all the records together. A list that's only estimated can be too large for an Int.
 pub fn BookList.byte_count(self) -> i128 { i128(@count) * @layout.record_size }

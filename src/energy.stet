@@ -91,10 +91,14 @@ pub fn Job.cheapest(self, memory_size: Size) -> Quote? {
   best
 }
 
-// If the other plan fits, then some plan was chosen, and its estimate is no higher.
+// If the other plan fits, then some plan was chosen, and its estimate is no higher. A tie in
+// energy goes to the fewest writes, and then the fewest reads.
 pub spec fn is_no_worse(choice: Quote?, other: Cost?) -> Bool {
   other_cost = other else return true
-  choice is some(chosen) and chosen.cost.energy <= other_cost.energy
+  cost = choice?.cost else return false
+  if cost.energy != other_cost.energy { return cost.energy < other_cost.energy }
+  if cost.writes != other_cost.writes { return cost.writes < other_cost.writes }
+  cost.reads <= other_cost.reads
 }
 
 // Writes also wear the flash out, so they settle a tie in energy.

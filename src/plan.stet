@@ -115,7 +115,16 @@ pub spec fn is_schedule(passes: [Pass], books: BookList, memory_size: Size) -> B
 pub fn schedule(books: BookList, memory_size: Size, plan: Plan) -> List<Pass>? {
   claim (result is not none) == plan.fits(books, memory_size)
   claim if result is some(passes) { is_schedule(passes, books, memory_size) }
-  claim if result is some(passes) and plan is :scan { passes.size <= 1 }
+  claim if result is some(passes) {
+    every number, pass in passes {
+      (pass is :scan(_)) == (plan is :scan)
+        and pass.fills(
+          books,
+          memory_size,
+          may_reread: plan is :mixed(ordinary) and number > ordinary,
+        )
+    }
+  }
 
   if books.count == 0 { return [] }
 
@@ -136,6 +145,30 @@ pub spec fn Pass.fits(self, books: BookList, memory_size: Size) -> Bool {
     }
     :write_runs(run_pages) => min(run_pages * page, books.byte_count()) <= memory_size
     :merge(pass) => (pass.buffers + 1) * page + pass.fan_in * (key + 4) <= memory_size
+  }
+}
+
+// Whether no smaller region, longer run or wider merge would fit, nor another buffer. A merge that
+// may not reread has a buffer for each run.
+spec fn Pass.fills(self, books: BookList, memory_size: Size, may_reread: Bool) -> Bool {
+  if not @suits(books) { return false }
+
+  match self {
+    :scan(pages) => pages == 1 or not Pass.scan(pages - 1).fits(books, memory_size)
+    :write_runs(pages) =>
+      pages == books.page_count() or not Pass.write_runs(pages + 1).fits(books, memory_size)
+    :merge(pass) => {
+      wider = merge.Pass {
+        ..pass,
+        fan_in: pass.fan_in + 1,
+        buffers: if may_reread { 1 } else { pass.fan_in + 1 },
+      }
+
+      roomier = merge.Pass { ..pass, buffers: pass.buffers + 1 }
+      (@sorted_pages(books) >= books.page_count() or not Pass.merge(wider).fits(books, memory_size))
+        and (pass.buffers == pass.fan_in
+          or (may_reread and not Pass.merge(roomier).fits(books, memory_size)))
+    }
   }
 }
 
@@ -183,6 +216,7 @@ fn merge_schedule(books: BookList, memory_size: Size, ordinary_passes: Int?) -> 
     == (books.byte_count() <= memory_size
       or merge.memory_needed(books, 2, least_buffers) <= memory_size)
   claim if result is some(passes) { is_schedule(passes, books, memory_size) }
+  claim if result is some(passes) { are_merges(passes, books, memory_size, ordinary_passes) }
 
   var run_pages = try longest_run(books, memory_size)
   var passes: List<Pass> = [:write_runs(run_pages)]
@@ -190,6 +224,7 @@ fn merge_schedule(books: BookList, memory_size: Size, ordinary_passes: Int?) -> 
     invariant 1 <= passes.size <= max_ordinary_passes + 2 and 1 << (passes.size - 1) <= run_pages
     invariant can_follow(passes, books) and passes[0] is :write_runs(_)
     invariant every pass in passes { pass.fits(books, memory_size) }
+    invariant are_merges(passes, books, memory_size, ordinary_passes)
     invariant passes[passes.size - 1].sorted_pages(books) == run_pages
     invariant if passes.size == 1 {
       (run_pages >= books.page_count()) == (books.byte_count() <= memory_size)
@@ -206,11 +241,27 @@ fn merge_schedule(books: BookList, memory_size: Size, ordinary_passes: Int?) -> 
   passes
 }
 
+spec fn are_merges(
+  passes: [Pass],
+  books: BookList,
+  memory_size: Size,
+  ordinary_passes: Int?,
+) -> Bool {
+  every number, pass in passes {
+    pass is not :scan(_)
+      and pass.fills(
+        books,
+        memory_size,
+        may_reread: ordinary_passes is some(limit) and number > limit,
+      )
+  }
+}
+
 fn smallest_region(books: BookList, memory_size: Size) -> Positive? {
   proved require books.count > 0
   claim (result is not none) == Plan.scan.fits(books, memory_size)
   claim if result is some(pages) {
-    Pass.scan(pages).fits(books, memory_size) and pages <= books.page_count()
+    Pass.scan(pages).fits(books, memory_size) and Pass.scan(pages).fills(books, memory_size, false)
   }
 
   regions = (memory_size - Int(scan.memory_needed(books, 0))) / entry_size(books.layout.key_size)
@@ -223,7 +274,7 @@ fn longest_run(books: BookList, memory_size: Size) -> Positive? {
   claim (result is not none) == (min(books.byte_count(), books.buffer_size()) <= memory_size)
   claim if result is some(pages) {
     Pass.write_runs(pages).fits(books, memory_size)
-      and pages <= books.page_count()
+      and Pass.write_runs(pages).fills(books, memory_size, false)
       and (pages == books.page_count()) == (books.byte_count() <= memory_size)
   }
 
@@ -241,7 +292,8 @@ fn widest_merge(
   claim (result is not none)
     == (merge.memory_needed(books, 2, if may_reread { 1 } else { 2 }) <= memory_size)
   claim if result is some(pass) {
-    Pass.merge(pass).fits(books, memory_size) and pass.suits(books)
+    Pass.merge(pass).fits(books, memory_size)
+      and Pass.merge(pass).fills(books, memory_size, may_reread)
   }
 
   claim if result is some(pass) {
