@@ -29,7 +29,13 @@ fn expect_sound(report: Report, job: Job, records: [u8], before: Flash, edit aft
     for page in before.page_count()..after.page_count() { expect after.times_written(page) == 1 }
   }
 
-  expect report.sorted.load(edit after) == plain_sort(job.books.layout, records)
+  sorted = plain_sort(job.books.layout, records)
+  expect report.sorted.load(edit after) == sorted
+
+  // Nothing that was in the memory ends up in the spare bytes of a page.
+  var fresh = Flash.new(after.page_size)
+  _ = BookList.store(edit fresh, job.books.layout, sorted)
+  expect image_of(after) == image_of(before) + image_of(fresh)
 }
 
 test "every plan keeps every rule, for any layout and memory" (seed: u64) {
@@ -86,6 +92,22 @@ test "the sort takes the lowest estimate, or says how much memory it needs" (
 
   expect estimates.all(cost => report.estimated.energy <= cost.energy)
   expect_sound(report, job, records, before, edit flash)
+}
+
+test "a sorted list can be sorted by another key, whose ties keep the first key's order" (
+  keys: List<u8>,
+) {
+  by_tag = Layout { ..small, key_start: 2 }
+  records = records_with(keys.map(key => key % 4))
+  var flash = Flash.new(10), memory = dirty_memory(40)
+  books = BookList.store(edit flash, by_tag, records)
+  first = sort_with_plan(edit flash, edit memory, Job { books, prices }, each(some_plans))
+
+  // The second sort reuses the pages that the first gave back.
+  before = copy flash
+  job = Job { books: BookList { ..first.sorted, layout: small }, prices }
+  second = sort_with_plan(edit flash, edit memory, job, each(some_plans))
+  expect_sound(second, job, plain_sort(by_tag, records), before, edit flash)
 }
 
 test "understating the different keys spoils the estimate, but not the order" {

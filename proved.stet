@@ -1,0 +1,88 @@
+// Claims about several calls, in terms of the bytes that a caller stores and loads.
+
+import ./flashsort { BookList, Flash, Job, Layout, Plan, Positive, Prices }
+import ./src/books as lists
+import ./src/chunks { chunk_is_at }
+import ./src/order { is_stable_sort }
+
+// Storing records, sorting them and loading the result gives each record once, in the stable order.
+pub fn sort_records(
+  page_size: Positive,
+  layout: Layout,
+  records: [u8],
+  edit memory: [u8],
+  plan: Plan,
+) -> List<u8> {
+  spec given = layout.books_in(records)
+
+  claim never fails lists.NotOnFlash
+  claim if succeeds {
+    result.size == records.size and records.size % layout.record_size == 0
+  }
+
+  claim if succeeds { is_stable_sort(layout.books_in(result), given) }
+  claim if succeeds { is_permutation(layout.books_in(result), given) }
+
+  var flash = Flash.new(page_size)
+  books = BookList.store(edit flash, layout, records)
+  job = Job { books, prices: Prices { per_read: 1, per_write: 1 } }
+  sorted = flashsort.sort_with_plan(edit flash, edit memory, job, plan).sorted.load(edit flash)
+  proof order.has_every_book_once(layout.books_in(sorted), given)
+  sorted
+}
+
+// Any two plans give the same bytes, even with different memory.
+pub fn plans_agree(
+  page_size: Positive,
+  layout: Layout,
+  records: [u8],
+  edit memory: [u8],
+  plan: Plan,
+  edit other_memory: [u8],
+  other_plan: Plan,
+) -> Bool {
+  claim if succeeds { result }
+
+  a = sort_records(page_size, layout, records, edit memory, plan)
+  b = sort_records(page_size, layout, records, edit other_memory, other_plan)
+  proof order.stable_order_is_unique(
+    layout.books_in(a),
+    layout.books_in(b),
+    layout.books_in(records),
+  )
+  proof same_books_same_bytes(layout, a, b)
+  a == b
+}
+
+// The books that claims speak of are the records themselves, and their keys are ordered as bytes.
+pub proof fn books_are_records(layout: Layout, bytes: [u8], a: Int, b: Int) {
+  spec books = layout.books_in(bytes)
+  spec key_a = books[a].bytes[layout.key_start..][..layout.key_size]
+  spec key_b = books[b].bytes[layout.key_start..][..layout.key_size]
+
+  require 0 <= a < books.size, 0 <= b < books.size
+
+  claim books[a].bytes == bytes[a * layout.record_size..][..layout.record_size]
+  claim (books[a].key < books[b].key) == (key_a < key_b)
+  claim (books[a].key == books[b].key) == (key_a == key_b)
+
+  chunk_is_at(bytes, layout.record_size, a)
+  chunk_is_at(bytes, layout.record_size, b)
+  unfold layout.books_in(bytes)
+  big_endian_order(key_a, key_b)
+}
+
+proof fn same_books_same_bytes(layout: Layout, a: [u8], b: [u8]) {
+  require a.size == b.size,
+    a.size % layout.record_size == 0,
+    layout.books_in(a) == layout.books_in(b)
+  claim a == b
+
+  prove every at in 0..a.size { a[at] == b[at] } by {
+    position = at / layout.record_size
+    quotient_bound(at, layout.record_size, a.size / layout.record_size)
+    books_are_records(layout, a, position, position)
+    books_are_records(layout, b, position, position)
+    prove layout.books_in(a)[position].bytes[at % layout.record_size] == a[at]
+  }
+}
