@@ -2,7 +2,6 @@
 
 import ./flashsort { BookList, Flash, Job, Layout, Plan, Positive, Prices }
 import ./src/books as lists
-import ./src/chunks { chunk_is_at }
 import ./src/order { is_stable_sort }
 
 // Storing records, sorting them and loading the result gives each record once, in the stable order.
@@ -66,9 +65,6 @@ pub proof fn books_are_records(layout: Layout, bytes: [u8], a: Int, b: Int) {
   claim (books[a].key < books[b].key) == (key_a < key_b)
   claim (books[a].key == books[b].key) == (key_a == key_b)
 
-  chunk_is_at(bytes, layout.record_size, a)
-  chunk_is_at(bytes, layout.record_size, b)
-  unfold layout.books_in(bytes)
   big_endian_order(key_a, key_b)
 }
 
@@ -80,9 +76,6 @@ proof fn same_books_same_bytes(layout: Layout, a: [u8], b: [u8]) {
 
   prove every at in 0..a.size { a[at] == b[at] } by {
     position = at / layout.record_size
-    quotient_bound(at, layout.record_size, a.size / layout.record_size)
     books_are_records(layout, a, position, position)
-    books_are_records(layout, b, position, position)
-    prove layout.books_in(a)[position].bytes[at % layout.record_size] == a[at]
   }
 }

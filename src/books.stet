@@ -4,7 +4,7 @@ must only panic explicitly
 
 part proofs/books
 
-import ./chunks { chunk_is_at, chunks_of, chunks_of_joined, chunks_of_part }
+import ./chunks { chunks_of, chunks_of_joined, chunks_of_part }
 import ./flash { Flash, Page, Positive }
 import ./order { Book }
 
@@ -35,8 +35,6 @@ internal inline fn Layout.record(self, bytes: [u8], position: Int) -> [u8] {
   proved require 0 <= position < @books_in(bytes).size
   claim result.size == @record_size and @books_in(result) == [@books_in(bytes)[position]]
 
-  proof chunk_is_at(bytes, @record_size, position)
-  proof books_in_part(self, bytes, position, position + 1)
   bytes[position * @record_size..][..@record_size]
 }
 
@@ -45,8 +43,6 @@ internal inline fn Layout.key(self, bytes: [u8], position: Int) -> [u8] {
   proved require 0 <= position < @books_in(bytes).size
   claim result.size == @key_size and big_endian(result) == @books_in(bytes)[position].key
 
-  proof chunk_is_at(bytes, @record_size, position)
-  proof unfold @books_in(bytes)
   bytes[position * @record_size + @key_start..][..@key_size]
 }
 
@@ -80,7 +76,6 @@ internal inline fn BookList.count_on(self, first: Int, end: Int) -> Int {
   claim result == @start_of(end) - @start_of(first)
   claim 1 <= result <= (end - first) * @books_per_page()
 
-  proof page_range(self, first, end)
   min(end * @books_per_page(), @count) - first * @books_per_page()
 }
 
@@ -184,13 +179,6 @@ internal inline fn BookList.write_page(self, edit flash: Flash, page: Int, recor
   proof page_range(self, page, page + 1)
   flash.write(@first_page + page, records)
   proof page_holds(self, flash.pages(), page, records)
-  proof unfold @is_written(
-    (old flash).pages(),
-    flash.pages(),
-    page,
-    page + 1,
-    @layout.books_in(records),
-  )
 }
 
 // Fills `records` from the list's own pages `first..end`.
@@ -204,17 +192,11 @@ internal fn BookList.read_pages(self, edit flash: Flash, first: Int, end: Int, e
 
   var at = 0
   for page in first..end {
-    invariant flash.reads == old flash.reads + page - first
-    invariant flash.pages() == (old flash).pages()
-    invariant at == (@start_of(page) - @start_of(first)) * @layout.record_size
-    invariant 0 <= at <= records.size
     invariant @layout.books_in(records[..at]) == all[@start_of(first)..@start_of(page)]
 
-    proof page_within(self, first, page, end)
     spec done = records[..at]
     next = at + @count_on(page, page + 1) * @layout.record_size
     @read_page(edit flash, page, edit records[at..next])
-    prove records[..next] == done + records[at..next]
     proof books_in_joined(@layout, done, records[at..next], @start_of(page) - @start_of(first))
     at = next
   }
@@ -229,21 +211,23 @@ internal fn BookList.write_pages(self, edit flash: Flash, first: Int, end: Int, 
   claim flash.writes == old flash.writes + end - first
   claim @is_written(before, flash.pages(), first, end, @layout.books_in(records))
 
-  proof nothing_is_written(self, before, first)
   var at = 0
   for page in first..end {
-    invariant flash.writes == old flash.writes + page - first
+    // `at` is where this page's records begin.
     invariant at == (@start_of(page) - @start_of(first)) * @layout.record_size
-    invariant 0 <= at <= records.size
-    invariant @is_written(before, flash.pages(), first, page, @layout.books_in(records[..at]))
+      and 0 <= at <= records.size
 
+    // The pages so far have been written once, and hold the records before `at`.
+    invariant @is_written(before, flash.pages(), first, page, @layout.books_in(records[..at]))
+    invariant flash.writes == old flash.writes + page - first
+
+    // This page's records are all in `records`.
     proof page_within(self, first, page, end)
     spec so_far = flash.pages()
     next = at + @count_on(page, page + 1) * @layout.record_size
     @write_page(edit flash, page, records[at..next])
     proof {
       (done, more) = (records[..at], records[at..next])
-      prove records[..next] == done + more
       books_in_joined(@layout, done, more, @start_of(page) - @start_of(first))
       written_in_turn(
         self,
@@ -297,9 +281,7 @@ pub fn BookList.store(edit flash: Flash, layout: Layout, records: [u8]) -> BookL
   count = BookCount.of(records.size / layout.record_size) else fail :too_many_books
 
   books = BookList { layout, count, page_size: flash.page_size }.on_new_pages(edit flash)
-  spec blank = flash.pages()
   books.write_pages(edit flash, 0, books.page_count(), records)
-  proof all_written(books, blank, flash.pages(), layout.books_in(records))
   books
 }
 

@@ -17,23 +17,12 @@ pub proof fn chunk_is_at(bytes: [u8], size: Int, number: Int) {
   require size >= 1, 0 <= number < bytes.size / size
   claim 0 <= number * size <= bytes.size - size
   claim chunks_of(bytes, size)[number] == bytes[number * size..number * size + size]
-
-  unfold chunks_of(bytes, size)
 }
 
 pub proof fn chunks_of_part(bytes: [u8], size: Int, start: Int, end: Int) {
   require size >= 1, 0 <= start <= end <= bytes.size / size
   claim 0 <= start * size <= end * size <= bytes.size
   claim chunks_of(bytes[start * size..end * size], size) == chunks_of(bytes, size)[start..end]
-
-  part = bytes[start * size..end * size]
-  quotient_bound(part.size, size, end - start)
-  prove every number in 0..end - start {
-    chunks_of(part, size)[number] == chunks_of(bytes, size)[start + number]
-  } by {
-    chunk_is_at(part, size, number)
-    chunk_is_at(bytes, size, start + number)
-  }
 }
 
 pub proof fn chunks_of_joined(front: [u8], back: [u8], size: Int, count: Int) {
@@ -41,18 +30,11 @@ pub proof fn chunks_of_joined(front: [u8], back: [u8], size: Int, count: Int) {
   claim chunks_of(front, size).size == count
   claim chunks_of(front + back, size) == chunks_of(front, size) + chunks_of(back, size)
 
-  quotient_bound(front.size, size, count)
-  division_is_unique(front.size + back.size, size, count + back.size / size, back.size % size)
   prove every number in 0..count + back.size / size {
     chunks_of(front + back, size)[number]
       == (chunks_of(front, size) + chunks_of(back, size))[number]
   } by {
     chunk_is_at(front + back, size, number)
-    if number < count {
-      chunk_is_at(front, size, number)
-    } else {
-      chunk_is_at(back, size, number - count)
-    }
   }
 }
 
@@ -62,13 +44,4 @@ pub proof fn one_chunk_changes(before: [u8], after: [u8], size: Int, number: Int
   require 0 <= number * size <= before.size - size
   require after == before[..number * size] + chunk + before[number * size + size..]
   claim chunks_of(after, size) == chunks_of(before, size).with_item_at(number, chunk)
-
-  prove every other in 0..before.size / size {
-    chunks_of(after, size)[other]
-      == if other == number { chunk } else { chunks_of(before, size)[other] }
-  } by {
-    chunk_is_at(before, size, other)
-    chunk_is_at(after, size, other)
-    scaling_keeps_order(other, number, size)
-  }
 }

@@ -128,6 +128,8 @@ fn Job.scan_rereads(self, region_pages: Int) -> Int {
   claim 0 <= result <= 1 << 62
 
   per_page = @books.books_per_page()
+
+  // A region is hardly larger than the list, so nothing here overflows.
   proof lists.page_range(@books, 0, region_pages)
   proof regions_add_up(@books.count, per_page, region_pages, @distinct_keys)
   proof product_grows(@books.count, @books.count, max_books, max_books)
@@ -146,6 +148,8 @@ fn Job.merge_rereads(self, pass: merge.Pass) -> Int {
   claim result == pass.most_rereads(@books.count, @books.books_per_page(), @distinct_keys)
 
   run_books = pass.run_pages * @books.books_per_page()
+
+  // A group is at most about twice the list, so nothing here overflows.
   proof group_is_small(pass, @books)
   proof groups_add_up(pass, @books.count, @books.books_per_page(), @distinct_keys)
   sum_parts(

@@ -2,7 +2,7 @@
 
 must only panic explicitly
 
-import ./chunks { chunk_is_at, chunks_of, chunks_of_joined, chunks_of_part, one_chunk_changes }
+import ./chunks { chunk_is_at, chunks_of, chunks_of_part, one_chunk_changes }
 
 const erased: u8 = 0xff
 
@@ -95,7 +95,6 @@ pub fn Flash.write(edit self, page: Size, contents: [u8]) {
     times_written: (old self).pages()[page].times_written + 1,
   })
 
-  proof chunk_is_at(@bytes, @page_size, page)
   edit target = @bytes.chunk(page, @page_size)
   target[..contents.size].copy_from(contents)
   target[contents.size..].fill(erased)

@@ -7,7 +7,7 @@ must only panic explicitly
 
 part proofs/index
 
-import ./chunks { chunk_is_at, chunks_of, chunks_of_part, one_chunk_changes }
+import ./chunks { chunk_is_at, chunks_of, one_chunk_changes }
 import ./flash { Positive }
 import ./keys
 import ./order { Entry }
@@ -74,11 +74,9 @@ pub fn Index.add(edit self, edit entries: [u8], key: [u8], position: Int) {
   claim @is_in(entries) and is_permutation(@held(entries), expected)
   claim @size == old @size + 1
 
-  proof quotient_bound(entries.size, entry_size(@key_size), @size + 1)
   var slot = @size
   @size = slot + 1
   spec var heap = expected
-  proof begin_to_rise(heap)
   while slot > 0 {
     invariant slot < @size and heap == @held(entries).with_item_at(slot, added)
     invariant is_permutation(heap, expected) and may_rise(heap, slot)
@@ -92,7 +90,6 @@ pub fn Index.add(edit self, edit entries: [u8], key: [u8], position: Int) {
   }
 
   @put(edit entries, slot, key, position)
-  proof end_rising(heap, slot)
   prove @held(entries) == heap
 }
 
@@ -106,7 +103,6 @@ pub fn Index.replace_first(self, edit entries: [u8], key: [u8], position: Int) {
 
   var slot = 0
   spec var heap = expected
-  proof begin_to_sink(@held(entries), added)
   while 2 * slot + 1 < @size {
     invariant 0 <= slot < @size and heap == @held(entries).with_item_at(slot, added)
     invariant is_permutation(heap, expected) and may_sink(heap, slot)
@@ -134,17 +130,14 @@ pub fn Index.remove_first(edit self, edit entries: [u8]) {
   claim @size == old @size - 1
 
   @size -= 1
-  proof heap_without_last(before)
   if @size == 0 { return }
 
   proof slots_in_front(entries, @key_size, @size)
   proof slot_is_at(entries, @key_size, @size)
   end = @size * entry_size(@key_size)
   position = @position(entries, @size)
-  prove entry_of(entries[end..][..@key_size], position) == before[@size]
   @replace_first(edit entries[..end], entries[end..][..@key_size], position)
   proof slots_in_front(entries, @key_size, @size)
-  proof last_takes_first_place(before)
 }
 
 inline fn Index.key(self, entries: [u8], slot: Int) -> [u8] {
@@ -152,7 +145,6 @@ inline fn Index.key(self, entries: [u8], slot: Int) -> [u8] {
   proved require 0 <= slot < slots_in(entries, @key_size).size
   claim result.size == @key_size and big_endian(result) == slots_in(entries, @key_size)[slot].key
 
-  proof slot_is_at(entries, @key_size, slot)
   entries[slot * entry_size(@key_size)..][..@key_size]
 }
 
@@ -161,7 +153,6 @@ inline fn Index.position(self, entries: [u8], slot: Int) -> Int {
   claim result == slots_in(entries, @key_size)[slot].position and 0 <= result <= u32.max_value()
 
   proof slot_is_at(entries, @key_size, slot)
-  proof loads_32(entries, slot * entry_size(@key_size) + @key_size)
   entries.load_le32(slot * entry_size(@key_size) + @key_size)
 }
 
@@ -194,7 +185,6 @@ inline fn Index.move(self, edit entries: [u8], source: Int, target: Int) {
   claim slots_in(entries, @key_size) == before.with_item_at(target, before[source])
 
   proof slot_is_at(entries, @key_size, source)
-  proof slot_is_at(entries, @key_size, target)
   size = entry_size(@key_size)
   entries.copy_items(source * size, target * size, size)
   proof one_slot_changes(
@@ -212,12 +202,9 @@ inline fn Index.put(self, edit entries: [u8], slot: Int, key: [u8], position: In
   proved require 0 <= slot < before.size, key.size == @key_size, 0 <= position <= u32.max_value()
   claim slots_in(entries, @key_size) == before.with_item_at(slot, entry_of(key, position))
 
-  proof slot_is_at(entries, @key_size, slot)
   edit entry = entries.chunk(slot, entry_size(@key_size))
   entry[..@key_size].copy_from(key)
   entry.store_le32(@key_size, u32(position))
   spec written = entry[..]
-  proof loads_32(written, @key_size)
-  prove decoded(written, @key_size) == entry_of(key, position)
   proof one_slot_changes(old entries, entries, @key_size, slot, written)
 }

@@ -42,8 +42,6 @@ pub proof fn raise_floor(books: [Book], floor: Int, key: Int) {
   decreases books.size
   claim keys_above(books, floor) == keys_above(books, key) + Int(has_key(books, key))
 
-  unfold keys_above(books, floor)
-  unfold keys_above(books, key)
   if books.size > 0 { raise_floor(books[..books.size - 1], floor, key) }
 }
 
@@ -52,7 +50,6 @@ pub proof fn no_keys_above(books: [Book], floor: Int) {
   decreases books.size
   claim keys_above(books, floor) == 0
 
-  unfold keys_above(books, floor)
   if books.size > 0 { no_keys_above(books[..books.size - 1], floor) }
 }
 
@@ -63,10 +60,7 @@ pub proof fn fewer_keys(some_books: [Book], all: [Book], floor: Int) {
   claim keys_above(some_books, floor) <= keys_above(all, floor)
 
   if key_after(all, floor) is some(key) {
-    raise_floor(all, floor, key)
     raise_floor(some_books, floor, key)
     fewer_keys(some_books, all, key)
-  } else {
-    no_keys_above(some_books, floor)
   }
 }

@@ -15,9 +15,6 @@ pub inline fn compare(a: [u8], b: [u8]) -> Order {
   size = a.size
   if size < 8 {
     for at in 0..size {
-      invariant a[..at] == b[..at]
-
-      proof less_past(a, b, at)
       if a[at] != b[at] { return order_of(a[at], b[at]) }
     }
 
@@ -25,12 +22,7 @@ pub inline fn compare(a: [u8], b: [u8]) -> Order {
   }
 
   var at = 0
-  while at < size - 8 and a.load_be64(at) == b.load_be64(at) {
-    invariant a[..at] == b[..at]
-
-    proof word_order(a, b, at)
-    at += 8
-  }
+  while at < size - 8 and a.load_be64(at) == b.load_be64(at) { at += 8 }
 
   // The last word may overlap bytes that were already found to be equal.
   word_at = min(at, size - 8)
@@ -48,9 +40,6 @@ proof fn word_order(a: [u8], b: [u8], at: Int) {
   claim (a.load_be64(at) == b.load_be64(at)) == (a[..at + 8] == b[..at + 8])
   claim if a.load_be64(at) != b.load_be64(at) { (a < b) == (a.load_be64(at) < b.load_be64(at)) }
 
-  loads_64(a, at)
-  loads_64(b, at)
-  big_endian_order(a[at..at + 8], b[at..at + 8])
   less_past(a, b, at)
   if a[at..][..8] != b[at..][..8] { less_before(a[at..], b[at..], 8) }
 }

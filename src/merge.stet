@@ -86,7 +86,6 @@ pub fn merge(edit flash: Flash, edit memory: [u8], runs: BookList, merged: BookL
   entries_at = output_at + runs.buffer_size()
 
   var merger = Merger { runs, pass, shared_reader: Reader(runs), writer: Writer(merged, flash) }
-  proof index_splits(pass.buffers, 0, runs.buffer_size())
   merger.run(
     edit flash,
     edit memory[..output_at],
@@ -296,7 +295,6 @@ fn Merger.output_first(
 
   proof {
     (held, after) = (before.held, @state(index, inputs, entries))
-    prove @writer.added[group.start()..] == merged + [group.all[position]]
     take_first(group, @cursor, held, merged, after.held)
     pages_are_kept(group, @cursor, held, merged, before.buffers, after.held, after.buffers)
     shared_page_is_kept(
@@ -327,7 +325,6 @@ inline fn Merger.load(edit self, edit flash: Flash, edit inputs: [u8], run: Int,
 
   size = @runs.buffer_size()
   proof chunk_is_at(inputs, size, number)
-  proof lists.page_range(@runs, page, page + 1)
   edit input = inputs.chunk(min(run, @pass.buffers - 1), size)
   if run < @pass.buffers - 1 {
     @runs.read_page(edit flash, page, edit input)
@@ -346,6 +343,5 @@ inline fn Merger.buffer(self, inputs: [u8], run: Int) -> [u8] {
   proved require run >= 0, @buffers_in(inputs).size == @pass.buffers
   claim result == @buffers_in(inputs)[number]
 
-  proof chunk_is_at(inputs, @runs.buffer_size(), number)
   inputs.chunk(min(run, @pass.buffers - 1), @runs.buffer_size())
 }

@@ -33,9 +33,7 @@ pub proof fn has_every_book_once(sorted: [Book], given: [Book]) {
   claim is_permutation(sorted, given)
 
   prove every book in sorted + given { sorted.count_of(book) == given.count_of(book) } by {
-    same_with_key(sorted, given, book.key)
     count_with_key(sorted, book)
-    count_with_key(given, book)
   }
 }
 
@@ -44,7 +42,6 @@ pub proof fn stable_order_is_unique(a: [Book], b: [Book], given: [Book]) {
   require is_stable_sort(a, given), is_stable_sort(b, given)
   claim a == b
 
-  ties_kept_in_turn(a, given, b)
   sorted_ties_agree(a, b)
 }
 

@@ -25,7 +25,6 @@ pub inline fn Reader.fetch(edit self, edit flash: Flash, edit buffer: [u8], page
   claim flash.reads == old flash.reads + Int(old @held != page)
 
   if @held == page { return }
-  proof lists.page_range(@books, page, page + 1)
   @books.read_page(edit flash, page, edit buffer)
   @held = page
 }
@@ -45,7 +44,6 @@ pub fn Writer.new(books: BookList, flash: Flash) -> Writer {
   claim every buffer: List<u8> { result.holds_its_books(flash.pages(), buffer) }
   claim result.has_counted(flash)
 
-  proof lists.nothing_is_written(books, flash.pages(), 0)
   Writer { books, start: proof_only(flash), added: proof_only([]) }
 }
 
@@ -92,7 +90,6 @@ pub inline fn Writer.add(edit self, edit flash: Flash, edit buffer: [u8], record
 
   spec held = @added.size - @books.start_of(@next_page)
   proof {
-    unfold @holds_its_books(flash.pages(), buffer)
     lists.fits_on_its_pages(@books)
     lists.page_range(@books, @next_page, @next_page + 1)
     scaling_keeps_order(held + 1, @books.books_per_page(), layout.record_size)
@@ -105,7 +102,6 @@ pub inline fn Writer.add(edit self, edit flash: Flash, edit buffer: [u8], record
   prove buffer[..@filled] == (old buffer)[..old @filled] + record
   prove layout.books_in(buffer[..@filled]) == @added[@books.start_of(@next_page)..]
   if @filled == buffer.size { @write_page(edit flash, buffer) }
-  proof unfold @holds_its_books(flash.pages(), buffer)
 }
 
 // Writes the last page, if it wasn't full.

@@ -9,7 +9,7 @@ import ./flash { Count, Flash, Positive }
 import ./index { entry_size }
 import ./key_counts { key_count }
 import ./merge
-import ./order { Book, is_sorted_in_runs, is_stable_sort }
+import ./order { is_sorted_in_runs, is_stable_sort }
 import ./runs
 import ./scan
 
@@ -53,10 +53,6 @@ pub fn Pass.run(self, edit flash: Flash, edit memory: [u8], source: BookList, ta
     :scan(region_pages) => scan.scan(edit flash, edit memory, source, target, region_pages)
     :write_runs(run_pages) => runs.write_runs(edit flash, edit memory, source, target, run_pages)
     :merge(pass) => merge.merge(edit flash, edit memory, source, target, pass)
-  }
-
-  proof if self is :scan(_) {
-    order.one_run(target.on(flash.pages()), given, source.page_count() * source.books_per_page())
   }
 }
 
@@ -223,8 +219,6 @@ fn merge_schedule(books: BookList, memory_size: Size, ordinary_passes: Int?) -> 
   while run_pages < books.page_count() {
     invariant 1 <= passes.size <= max_ordinary_passes + 2 and 1 << (passes.size - 1) <= run_pages
     invariant can_follow(passes, books) and passes[0] is :write_runs(_)
-    invariant every pass in passes { pass.fits(books, memory_size) }
-    invariant are_merges(passes, books, memory_size, ordinary_passes)
     invariant passes[passes.size - 1].sorted_pages(books) == run_pages
     invariant if passes.size == 1 {
       (run_pages >= books.page_count()) == (books.byte_count() <= memory_size)

@@ -3,7 +3,7 @@
 // A scan and a merge both move a cursor through the stable order, and output each book as they pass
 // it. So both only have to show that they never move it past another book.
 
-import ./order { Book, Entry, is_sorted, is_stable_sort, keeps_ties, with_key }
+import ./order { Book, Entry, is_sorted, is_stable_sort, with_key }
 
 pub spec fn place_of(books: [Book], position: Int) -> Entry {
   require 0 <= position < books.size
@@ -26,14 +26,6 @@ spec fn below_key(books: [Book], key: Int) -> [Book] {
   if key <= 0 { [] } else { below_key(books, key - 1) + with_key(books, key - 1) }
 }
 
-pub proof fn nothing_is_before(books: [Book], position: Int) {
-  require 0 <= position <= books.size
-  claim sorted_before(books, Entry { key: -1, position }) == []
-
-  filter_none(books[..position], book => book.key == -1)
-  unfold sorted_before(books, Entry { key: -1, position })
-}
-
 // Moving the cursor along the list outputs the books there that have its key.
 pub proof fn pass_books(books: [Book], key: Int, start: Int, end: Int) {
   spec output = sorted_before(books, Entry { key, position: end })
@@ -44,12 +36,6 @@ pub proof fn pass_books(books: [Book], key: Int, start: Int, end: Int) {
     == sorted_before(books, Entry { key, position: start }) + with_key(books[start..end], key)
   claim output.size <= books.size
 
-  unfold sorted_before(books, Entry { key, position: start })
-  unfold sorted_before(books, Entry { key, position: end })
-  prove books[..end] == books[..start] + books[start..end]
-  prove books == books[..end] + books[end..]
-  prove with_key(books[..end], key).size <= with_key(books, key).size
-  one_more_key(books, key)
   below_key_is_sorted(books, key + 1)
 }
 
@@ -64,13 +50,10 @@ pub proof fn skip(books: [Book], from: Entry, to: Entry) {
   claim sorted_before(books, from) == sorted_before(books, to)
 
   end = if from.key == to.key { to.position } else { books.size }
-  pass_books(books, from.key, from.position, end)
   filter_none(books[from.position..end], book => book.key == from.key)
   if from.key < to.key {
     next = Entry { key: from.key + 1, position: 0 }
     one_more_key(books, from.key)
-    unfold sorted_before(books, Entry { key: from.key, position: end })
-    unfold sorted_before(books, next)
     skip(books, next, to)
   }
 }
@@ -83,26 +66,16 @@ pub proof fn all_are_passed(books: [Book], cursor: Entry) {
   end = Entry { key: cursor.key + 1, position: 0 }
   skip(books, cursor, end)
   sorted = below_key(books, end.key)
-  unfold sorted_before(books, end)
   below_key_is_sorted(books, end.key)
   prove every book in sorted + books {
     with_key(sorted, book.key) == with_key(books, book.key)
   } by {
     below_key_keeps_ties(books, end.key, book.key)
   }
-
-  unfold keeps_ties(sorted, books)
 }
 
 proof fn one_more_key(books: [Book], key: Int) {
   claim below_key(books, key + 1) == below_key(books, key) + with_key(books, key)
-
-  if key < 0 { filter_none(books, book => book.key == key) }
-}
-
-proof fn count_one_more_key(books: [Book], key: Int) {
-  claim books.count(book => book.key < key)
-    == books.count(book => book.key < key - 1) + with_key(books, key - 1).size
 }
 
 proof fn below_key_is_sorted(books: [Book], key: Int) {
@@ -113,10 +86,7 @@ proof fn below_key_is_sorted(books: [Book], key: Int) {
   claim is_sorted(sorted) and every book in sorted { book.key < key }
   claim sorted.size == books.count(book => book.key < key)
 
-  if key > 0 {
-    below_key_is_sorted(books, key - 1)
-    count_one_more_key(books, key)
-  }
+  if key > 0 { below_key_is_sorted(books, key - 1) }
 }
 
 proof fn below_key_keeps_ties(books: [Book], limit: Int, key: Int) {
@@ -125,11 +95,9 @@ proof fn below_key_keeps_ties(books: [Book], limit: Int, key: Int) {
   claim with_key(below_key(books, limit), key) == with_key(books, key)
 
   if key == limit - 1 {
-    below_key_is_sorted(books, key)
     filter_none(below_key(books, key), book => book.key == key)
     filter_all(with_key(books, key), book => book.key == key)
   } else {
     below_key_keeps_ties(books, limit - 1, key)
-    filter_none(with_key(books, limit - 1), book => book.key == key)
   }
 }

@@ -33,13 +33,13 @@ pub fn write_runs(
   claim before Flash.write(device, page, _) { runs.is_next_page(old flash, device, page) }
 
   spec var done: [Book] = []
-  proof lists.nothing_is_written(runs, before, 0)
   proof order.short_runs_are_sorted(done, run_size)
   var page = 0
   while page < books.page_count() {
-    invariant 0 <= page <= books.page_count()
     invariant page == books.page_count() or page % run_pages == 0
     invariant flash.reads == old flash.reads + page and flash.writes == old flash.writes + page
+
+    // The pages so far have been written once, and hold their part of the list in runs.
     invariant runs.is_written(before, flash.pages(), 0, page, done)
     invariant is_sorted_in_runs(done, given[..books.start_of(page)], run_size)
 
@@ -59,7 +59,6 @@ pub fn write_runs(
       (start, stop) = (books.start_of(page), books.start_of(end))
       lists.written_in_turn(runs, before, so_far, flash.pages(), 0, page, end, done, run)
       order.add_run(done, given[..start], run, given[start..stop], run_size)
-      prove given[..stop] == given[..start] + given[start..stop]
     }
 
     spec done = done + run
@@ -77,8 +76,8 @@ fn sort_in_place(layout: Layout, edit records: [u8]) {
 
   count = records.size / layout.record_size
   var width = 1
-  proof order.short_runs_are_sorted(given, 1)
   while width < count {
+    // Each round doubles the length of the sorted runs.
     invariant width >= 1 and is_sorted_in_runs(layout.books_in(records), given, width)
 
     spec before = layout.books_in(records)
@@ -100,11 +99,9 @@ inline fn merge_pairs(layout: Layout, edit records: [u8], width: Int) {
   count = records.size / layout.record_size
   var start = 0
   spec var pairs = 0
-  proof order.short_runs_are_sorted([], 2 * width)
   while start < count {
     invariant pairs >= 0 and start == min(2 * pairs * width, count) and 0 <= start
     invariant is_sorted_in_runs(layout.books_in(records)[..start], given[..start], 2 * width)
-    invariant layout.books_in(records)[start..] == given[start..]
 
     (middle, end) = (min(start + width, count), min(start + 2 * width, count))
     spec before = layout.books_in(records)
@@ -127,10 +124,7 @@ fn merge_in_place(layout: Layout, edit records: [u8], start: Int, middle: Int, e
   decreases end - start
   claim is_sorted_within(layout.books_in(records), given, start, end)
 
-  if start == middle or middle == end or not is_less(layout, records, middle, middle - 1) {
-    proof already_merged(given, start, middle, end)
-    return
-  }
+  if start == middle or middle == end or not is_less(layout, records, middle, middle - 1) { return }
 
   // Finds the tail `cut..middle` that belongs in the second half.
   half = (start + end) / 2
@@ -138,6 +132,9 @@ fn merge_in_place(layout: Layout, edit records: [u8], start: Int, middle: Int, e
   var cut = max(start, mirror - end), limit = min(middle, half)
   while cut < limit {
     invariant max(start, mirror - end) <= cut <= limit <= min(middle, half)
+
+    // What stays on the left is no greater than what stays on the right. What moves left is
+    // strictly less than what it passes, so no tie changes places.
     invariant cut == max(start, mirror - end) or given[cut - 1].key <= given[mirror - cut].key
     invariant limit == min(middle, half) or given[mirror - 1 - limit].key < given[limit].key
     decreases limit - cut
@@ -155,8 +152,6 @@ fn merge_in_place(layout: Layout, edit records: [u8], start: Int, middle: Int, e
   proof halves_are_ready(given, split, start, cut, middle, mirror - cut, end)
   merge_in_place(layout, edit records, start, cut, half)
   spec halfway = layout.books_in(records)
-  prove halfway[half..mirror - cut] == split[half..mirror - cut]
-  prove halfway[mirror - cut..end] == split[mirror - cut..end]
   merge_in_place(layout, edit records, half, mirror - cut, end)
   proof halves_are_merged(
     given,
@@ -181,7 +176,6 @@ inline fn exchange(layout: Layout, edit records: [u8], start: Int, middle: Int, 
   size = layout.record_size
   proof exchange_by_bytes(layout, records, start, middle, end)
   records[start * size..end * size].rotate_left((middle - start) * size)
-  prove records == exchanged(old records, start * size, middle * size, end * size)
 }
 
 inline fn is_less(layout: Layout, records: [u8], a: Int, b: Int) -> Bool {

@@ -104,15 +104,15 @@ fn Scanner.run(
   proof begin_index(regions, last)
   var next_region = 0
   while next_region < @books.page_count() {
+    // The index has the smallest key of each region so far.
+    invariant regions.has_heads(index.held(entries), last, next_region)
     invariant @is_ready(flash, input, output) and @regions(flash) == regions and @writer.added == []
     invariant next_region >= 0 and next_region % @region_pages == 0
     invariant index.is_in(entries) and index.size * @region_pages <= next_region
-    invariant regions.has_heads(index.held(entries), last, next_region)
     invariant flash.reads - old flash.reads + regions.reads_owed(index.held(entries))
       <= regions.reads_from(0) - regions.reads_from(next_region)
 
     spec held = index.held(entries)
-    proof region_has_room(regions, next_region, index.size)
     if @visit(edit flash, edit input, edit output, next_region, none, edit next_key) {
       index.add(edit entries, next_key, next_region)
     }
@@ -126,8 +126,9 @@ fn Scanner.run(
 
   // Each visit outputs at least one book.
   for visits in 0..@books.count {
-    invariant @is_ready(flash, input, output) and @regions(flash) == regions
+    // The output is the stable order as far as `last`, and the index has each region's next key.
     invariant index.is_in(entries) and regions.is_at(last, index.held(entries), @writer.added)
+    invariant @is_ready(flash, input, output) and @regions(flash) == regions
     invariant flash.reads - old flash.reads + regions.reads_owed(index.held(entries))
       <= regions.reads_from(0)
     invariant @writer.added.size >= visits
@@ -155,7 +156,6 @@ fn Scanner.run(
     spec last = held[0]
   }
 
-  proof first_is_least(index, entries)
   proof all_are_visited(regions, last, index.held(entries), @writer.added)
 }
 
@@ -196,7 +196,6 @@ inline fn Scanner.visit(
     invariant @is_ready(flash, input, output) and @regions(flash) == regions
     invariant @writer.added == old @writer.added + with_key(seen, floor)
     invariant is_found(has_next, next_key, seen, floor)
-    invariant flash.reads - old flash.reads <= page - region
 
     proof lists.page_within(@books, region, page, regions.end_of(region))
     @reader.fetch(edit flash, edit input, page)

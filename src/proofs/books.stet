@@ -9,8 +9,6 @@ pub proof fn books_in_part(layout: Layout, bytes: [u8], start: Int, end: Int) {
   claim layout.books_in(bytes[start * size..end * size]) == layout.books_in(bytes)[start..end]
 
   chunks_of_part(bytes, size, start, end)
-  unfold layout.books_in(bytes)
-  unfold layout.books_in(bytes[start * size..end * size])
 }
 
 pub proof fn books_in_joined(layout: Layout, front: [u8], back: [u8], count: Int) {
@@ -19,9 +17,6 @@ pub proof fn books_in_joined(layout: Layout, front: [u8], back: [u8], count: Int
   claim layout.books_in(front + back) == layout.books_in(front) + layout.books_in(back)
 
   chunks_of_joined(front, back, layout.record_size, count)
-  unfold layout.books_in(front)
-  unfold layout.books_in(back)
-  unfold layout.books_in(front + back)
 }
 
 // Where some pages begin and end. Every page has books, and all but the last are full.
@@ -48,10 +43,6 @@ pub proof fn run_of_pages(books: BookList, page: Int, run_pages: Int) {
 
   claim run_size >= 1 and books.start_of(page) == page / run_pages * run_size
   claim books.start_of(page) % run_size == 0 and (page + run_pages) % run_pages == 0
-
-  page_range(books, page, page + 1)
-  index_splits(page / run_pages, 0, run_size)
-  index_splits(page / run_pages + 1, 0, run_pages)
 }
 
 pub proof fn page_within(books: BookList, first: Int, page: Int, end: Int) {
@@ -62,15 +53,11 @@ pub proof fn page_within(books: BookList, first: Int, page: Int, end: Int) {
   claim 0 <= start <= books.start_of(page) < books.start_of(page + 1) <= books.start_of(end)
   claim (books.start_of(page + 1) - start) * size <= (books.start_of(end) - start) * size
   claim 0 < (books.start_of(page + 1) - books.start_of(page)) * size <= books.page_size
-
-  page_range(books, page, page + 1)
 }
 
 pub proof fn fits_on_its_pages(books: BookList) {
   claim books.start_of(books.page_count()) == books.count
   claim books.byte_count() <= books.page_count() * books.page_size
-
-  if books.count > 0 { page_range(books, 0, books.page_count()) }
 }
 
 // The start of a page is enough to hold its books.
@@ -92,22 +79,6 @@ proof fn page_holds(books: BookList, pages: [Page], page: Int, buffer: [u8]) {
     books.on(pages)[start + slot] == books.layout.books_in(whole)[slot]
   } by {
     index_splits(page, slot, books.books_per_page())
-    unfold books.on(pages)
-  }
-}
-
-// The books on some pages depend on nothing else.
-pub proof fn same_pages_same_books(books: BookList, a: [Page], b: [Page], end: Int) {
-  require 0 <= end,
-    every page in books.first_page..books.first_page + end { a.get(page) == b.get(page) }
-  claim books.on(a)[..books.start_of(end)] == books.on(b)[..books.start_of(end)]
-
-  prove every position in 0..books.start_of(end) {
-    books.on(a)[position] == books.on(b)[position]
-  } by {
-    quotient_bound(position, books.books_per_page(), end)
-    unfold books.on(a)
-    unfold books.on(b)
   }
 }
 
@@ -115,16 +86,6 @@ pub proof fn same_pages_same_books(books: BookList, a: [Page], b: [Page], end: I
 pub proof fn all_pages_same(books: BookList, fewer: [Page], more: [Page]) {
   require fewer.is_prefix_of(more), books.first_page + books.page_count() <= fewer.size
   claim books.on(fewer) == books.on(more)
-
-  same_pages_same_books(books, fewer, more, books.page_count())
-  fits_on_its_pages(books)
-}
-
-pub proof fn nothing_is_written(books: BookList, pages: [Page], page: Int) {
-  require page >= 0
-  claim books.is_written(pages, pages, page, page, [])
-
-  unfold books.is_written(pages, pages, page, page, [])
 }
 
 pub proof fn written_in_turn(
@@ -142,9 +103,6 @@ pub proof fn written_in_turn(
   claim books.is_written(a, c, first, end, front + back)
 
   unfold books.is_written(a, b, first, middle, front)
-  unfold books.is_written(b, c, middle, end, back)
-  unfold books.is_written(a, c, first, end, front + back)
-  same_pages_same_books(books, b, c, middle)
 }
 
 // Writing one list leaves another alone.
@@ -160,10 +118,6 @@ pub proof fn written_apart(
   require books.is_written(before, after, first, end, written), end <= books.page_count()
   require other.is_apart_from(books)
   claim other.on(after) == other.on(before)
-
-  unfold books.is_written(before, after, first, end, written)
-  same_pages_same_books(other, before, after, other.page_count())
-  fits_on_its_pages(other)
 }
 
 pub proof fn all_written(books: BookList, before: [Page], after: [Page], written: [Book]) {
@@ -174,7 +128,4 @@ pub proof fn all_written(books: BookList, before: [Page], after: [Page], written
   claim every page in books.first_page..books.first_page + books.page_count() {
     after[page].times_written == before[page].times_written + 1
   }
-
-  unfold books.is_written(before, after, 0, books.page_count(), written)
-  fits_on_its_pages(books)
 }

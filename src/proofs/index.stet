@@ -25,7 +25,6 @@ proof fn slot_is_at(entries: [u8], key_size: Int, slot: Int) {
   claim slots_in(entries, key_size)[slot] == decoded(entries[slot * size..][..size], key_size)
 
   chunk_is_at(entries, size, slot)
-  unfold slots_in(entries, key_size)
 }
 
 proof fn slots_in_front(entries: [u8], key_size: Int, count: Int) {
@@ -35,10 +34,6 @@ proof fn slots_in_front(entries: [u8], key_size: Int, count: Int) {
 
   claim 0 <= end <= entries.size
   claim slots_in(entries[..end], key_size) == slots_in(entries, key_size)[..count]
-
-  chunks_of_part(entries, key_size + position_size, 0, count)
-  unfold slots_in(entries, key_size)
-  unfold slots_in(entries[..end], key_size)
 }
 
 proof fn one_slot_changes(before: [u8], after: [u8], key_size: Int, slot: Int, entry: [u8]) {
@@ -52,8 +47,6 @@ proof fn one_slot_changes(before: [u8], after: [u8], key_size: Int, slot: Int, e
     == slots_in(before, key_size).with_item_at(slot, decoded(entry, key_size))
 
   one_chunk_changes(before, after, size, slot, entry)
-  unfold slots_in(before, key_size)
-  unfold slots_in(after, key_size)
 }
 
 spec fn is_heap(heap: [Entry]) -> Bool {
@@ -98,48 +91,17 @@ spec fn is_first_child(heap: [Entry], slot: Int, child: Int) -> Bool {
     and (2 * slot + 2 == heap.size or not heap[2 * slot + 2].is_before(heap[child]))
 }
 
-proof fn begin_to_rise(heap: [Entry]) {
-  require heap.size > 0, is_heap(heap[..heap.size - 1])
-  claim may_rise(heap, heap.size - 1)
-
-  unfold is_heap(heap[..heap.size - 1])
-  unfold may_rise(heap, heap.size - 1)
-}
-
 proof fn rise(heap: [Entry], slot: Int) {
   spec parent = (slot - 1) / 2
 
   require 0 < slot < heap.size, may_rise(heap, slot), not heap[parent].is_before(heap[slot])
 
   claim may_rise(heap.swapped(slot, parent), parent)
-
-  unfold may_rise(heap, slot)
-  unfold may_rise(heap.swapped(slot, parent), parent)
-}
-
-proof fn end_rising(heap: [Entry], slot: Int) {
-  require 0 <= slot < heap.size, may_rise(heap, slot)
-  require slot == 0 or heap[(slot - 1) / 2].is_before(heap[slot])
-  claim is_heap(heap)
-
-  unfold may_rise(heap, slot)
-  unfold is_heap(heap)
-}
-
-proof fn begin_to_sink(heap: [Entry], first: Entry) {
-  require heap.size > 0, is_heap(heap)
-  claim may_sink(heap.with_item_at(0, first), 0)
-
-  unfold is_heap(heap)
-  unfold may_sink(heap.with_item_at(0, first), 0)
 }
 
 proof fn sink(heap: [Entry], slot: Int, child: Int) {
   require may_sink(heap, slot), is_first_child(heap, slot, child), heap[child].is_before(heap[slot])
   claim may_sink(heap.swapped(slot, child), child)
-
-  unfold may_sink(heap, slot)
-  unfold may_sink(heap.swapped(slot, child), child)
 }
 
 proof fn end_sinking(heap: [Entry], slot: Int) {
@@ -147,28 +109,6 @@ proof fn end_sinking(heap: [Entry], slot: Int) {
   require 2 * slot + 1 >= heap.size or not heap[2 * slot + 1].is_before(heap[slot])
   require 2 * slot + 2 >= heap.size or not heap[2 * slot + 2].is_before(heap[slot])
   claim is_heap(heap)
-
-  unfold may_sink(heap, slot)
-  unfold is_heap(heap)
-}
-
-proof fn heap_without_last(heap: [Entry]) {
-  require heap.size > 0, is_heap(heap)
-  claim is_heap(heap[..heap.size - 1])
-
-  unfold is_heap(heap)
-  unfold is_heap(heap[..heap.size - 1])
-}
-
-proof fn last_takes_first_place(heap: [Entry]) {
-  spec last = heap.size - 1
-
-  require heap.size > 1
-
-  claim is_permutation(heap[..last].with_item_at(0, heap[last]), heap[1..])
-
-  prove heap[..last].with_item_at(0, heap[last]) == [heap[last]] + heap[1..last]
-  prove heap[1..] == heap[1..last] + [heap[last]]
 }
 
 proof fn root_is_least(heap: [Entry]) {
@@ -176,9 +116,5 @@ proof fn root_is_least(heap: [Entry]) {
   decreases heap.size
   claim every entry in heap { not entry.is_before(heap[0]) }
 
-  if heap.size > 1 {
-    heap_without_last(heap)
-    root_is_least(heap[..heap.size - 1])
-    prove not heap[heap.size - 1].is_before(heap[(heap.size - 2) / 2]) by { unfold is_heap(heap) }
-  }
+  if heap.size > 1 { root_is_least(heap[..heap.size - 1]) }
 }

@@ -180,13 +180,6 @@ proof fn group_is_valid(group: Group) {
   require has_sorted_runs(group.all, pass.run_pages * list.books_per_page())
 
   claim group.is_valid() and group.start() == list.start_of(group.first_page)
-
-  index_splits(group.first_page / (pass.fan_in * pass.run_pages) * pass.fan_in, 0, pass.run_pages)
-  lists.page_range(list, group.first_page, group.first_page + 1)
-  unfold group.start()
-  unfold group.end()
-  unfold group.run_size()
-  unfold group.is_valid()
 }
 
 proof fn group_in_pages(group: Group) {
@@ -198,10 +191,6 @@ proof fn group_in_pages(group: Group) {
   claim group.first_page < end_page
   claim group.start() == group.list.start_of(group.first_page)
     and group.end() == group.list.start_of(end_page)
-
-  lists.page_range(group.list, group.first_page, end_page)
-  unfold group.start()
-  unfold group.end()
 }
 
 proof fn add_group(group: Group, done: [Book], more: [Book]) {
@@ -216,32 +205,18 @@ proof fn add_group(group: Group, done: [Book], more: [Book]) {
   claim is_sorted_in_runs(more, group.all[..group.end()], size)
   claim (group.first_page + pages) % pages == 0
 
-  unfold group.start()
-  unfold group.end()
   lists.run_of_pages(group.list, group.first_page, pages)
   order.add_run(done, group.all[..group.start()], more[done.size..], group.books(), size)
-  prove more == done + more[done.size..]
-  prove group.all[..group.end()] == group.all[..group.start()] + group.books()
 }
 
 proof fn runs_in_order(group: Group, a: Int, b: Int) {
   require a <= b
   claim group.run_start(a) <= group.run_start(b) and group.run_start(0) == group.start()
-
-  scaling_keeps_order(a, b, group.run_size())
-  unfold group.run_start(a)
-  unfold group.run_start(b)
-  unfold group.run_start(0)
 }
 
 proof fn is_in_run(group: Group, position: Int, run: Int) {
   require run >= 0, group.run_start(run) <= position < group.run_start(run + 1)
   claim position >= group.start() and group.run_of(position) == run
-
-  runs_in_order(group, 0, run)
-  other = group.run_of(position)
-  if other < run { runs_in_order(group, other + 1, run) }
-  if run < other { runs_in_order(group, run + 1, other) }
 }
 
 // A run's first position, in pages.
@@ -250,13 +225,6 @@ proof fn run_starts_at(group: Group, run: Int) {
   claim group.run_start(run)
     == (group.first_page + run * group.pass.run_pages) * group.list.books_per_page()
   claim group.end() == min(group.run_start(group.pass.fan_in), group.all.size)
-
-  lists.page_range(group.list, group.first_page, group.first_page + 1)
-  unfold group.start()
-  unfold group.end()
-  unfold group.run_size()
-  unfold group.run_start(run)
-  unfold group.run_start(group.pass.fan_in)
 }
 
 proof fn run_begins(group: Group, run: Int) {
@@ -271,18 +239,6 @@ proof fn run_begins(group: Group, run: Int) {
   claim group.start() <= position < group.end() and group.run_of(position) == run
   claim (run + 1) * entry_size(group.list.layout.key_size)
     <= group.pass.fan_in * entry_size(group.list.layout.key_size)
-
-  run_starts_at(group, run)
-  prove 0 <= page < group.list.page_count()
-  lists.page_range(group.list, page, page + 1)
-  index_splits(page, 0, group.list.books_per_page())
-  runs_in_order(group, run + 1, group.pass.fan_in)
-  prove position < group.run_start(run + 1) by {
-    unfold group.run_start(run)
-    unfold group.run_start(run + 1)
-  }
-
-  is_in_run(group, position, run)
 }
 
 // How the code finds a position's page and run, and those of the next.
@@ -316,23 +272,13 @@ proof fn locate(group: Group, position: Int) {
   first = group.first_page + run * group.pass.run_pages
   quotient_bound(position, per_page, first)
   quotient_bound(position, per_page, first + group.pass.run_pages)
-  quotient_bound(position, per_page, group.list.page_count())
   division_is_unique(page - group.first_page, group.pass.run_pages, run, page - first)
   lists.page_range(group.list, page, page + 1)
-  lists.page_range(group.list, 0, group.list.page_count())
   scaling_keeps_order(first + group.pass.run_pages, 2 * group.list.page_count(), per_page)
-  if run >= group.pass.fan_in {
-    runs_in_order(group, group.pass.fan_in, run)
-  } else {
-    runs_in_order(group, run + 1, group.pass.fan_in)
-  }
+  if run >= group.pass.fan_in { runs_in_order(group, group.pass.fan_in, run) }
 
   next_in_run(group, position)
-  if slot + 1 == per_page {
-    index_splits(page + 1, 0, per_page)
-  } else {
-    index_splits(page, slot + 1, per_page)
-  }
+  if slot + 1 == per_page {} else { index_splits(page, slot + 1, per_page) }
 }
 
 proof fn next_in_run(group: Group, position: Int) {
@@ -342,14 +288,6 @@ proof fn next_in_run(group: Group, position: Int) {
 
   claim group.starts_run(position + 1) == (position + 1 == group.run_start(run + 1))
   claim group.run_of(position + 1) == run + Int(group.starts_run(position + 1))
-
-  if position + 1 == group.run_start(run + 1) {
-    unfold group.run_start(run + 1)
-    unfold group.run_start(run + 2)
-    is_in_run(group, position + 1, run + 1)
-  } else {
-    is_in_run(group, position + 1, run)
-  }
 }
 
 // A book's key is no less than that of any before it in its run.
@@ -362,28 +300,15 @@ proof fn run_has_order(group: Group, earlier: Int, later: Int) {
 
   claim group.all[earlier].key <= group.all[later].key
 
-  unfold group.is_valid()
-  unfold group.start()
-  unfold group.run_size()
-  unfold group.run_start(run)
-  unfold group.run_start(run + 1)
   lists.run_of_pages(group.list, group.first_page, group.pass.run_pages)
   number = group.first_page / group.pass.run_pages + run
-  start = group.run_start(run)
-  prove start == number * group.run_size()
   order.run_is_sorted(group.all, group.run_size(), number, later + 1)
-  prove group.all[start..later + 1][earlier - start].key
-    <= group.all[start..later + 1][later - start].key
 }
 
 proof fn begin_index(group: Group, buffers: [[u8]]) {
   spec cursor = Entry { key: -1, position: group.start() }
 
   claim group.has_heads([], cursor, group.run_start(0)) and group.has_pages([], buffers)
-
-  runs_in_order(group, 0, 0)
-  unfold group.has_heads([], cursor, group.run_start(0))
-  unfold group.has_pages([], buffers)
 }
 
 proof fn add_head(
@@ -435,11 +360,6 @@ proof fn begin_output(group: Group, held: [Entry]) {
   claim group.is_at(cursor, held, [])
 
   locate(group, group.end() - 1)
-  runs_in_order(group, group.run_of(group.end() - 1) + 1, group.run_count())
-  progress.nothing_is_before(group.books(), 0)
-  unfold group.has_heads(held, cursor, group.run_start(group.run_count()))
-  unfold group.has_heads(held, cursor, group.end())
-  unfold group.is_at(cursor, held, [])
 }
 
 // The index has an entry that's no later than any book that hasn't been output.
@@ -452,11 +372,7 @@ proof fn book_has_head(group: Group, cursor: Entry, held: [Entry], position: Int
 
   claim any entry in held { not place.is_before(entry) }
 
-  if group.is_head(place, cursor) {
-    unfold group.has_heads(held, cursor, group.end())
-    prove held.count_of(place) == 1
-  } else {
-    runs_in_order(group, 0, group.run_of(position))
+  if group.is_head(place, cursor) {} else {
     run_has_order(group, position - 1, position)
     book_has_head(group, cursor, held, position - 1)
   }
@@ -465,8 +381,6 @@ proof fn book_has_head(group: Group, cursor: Entry, held: [Entry], position: Int
 proof fn held_is_head(group: Group, cursor: Entry, held: [Entry], entry: Entry) {
   require group.has_heads(held, cursor, group.end())
   claim held.count_of(entry) == Int(group.is_head(entry, cursor))
-
-  unfold group.has_heads(held, cursor, group.end())
 }
 
 proof fn first_is_next(group: Group, cursor: Entry, held: [Entry], output: [Book]) {
@@ -483,7 +397,6 @@ proof fn first_is_next(group: Group, cursor: Entry, held: [Entry], output: [Book
   claim output.size < group.books().size
 
   unfold group.is_at(cursor, held, output)
-  held_is_head(group, cursor, held, first)
   (books, from, to) = (group.books(), group.within(cursor), group.within(first))
   prove every at in 0..books.size {
     place_of(books, at).is_before(from) or not place_of(books, at).is_before(to)
@@ -493,15 +406,12 @@ proof fn first_is_next(group: Group, cursor: Entry, held: [Entry], output: [Book
 
   progress.skip(books, from, to)
   progress.pass_books(books, first.key, to.position, to.position + 1)
-  prove books[to.position..to.position + 1] == [group.all[first.position]]
 }
 
 proof fn first_has_page(group: Group, held: [Entry], buffers: [[u8]]) {
   require held.size > 0, group.has_pages(held, buffers)
   claim group.run_of(held[0].position) >= group.pass.buffers - 1
     or group.has_book(buffers, held[0].position)
-
-  unfold group.has_pages(held, buffers)
 }
 
 // Whether `after` is the index with its first entry moved on to the next book of its run.
@@ -524,23 +434,16 @@ proof fn take_first(group: Group, cursor: Entry, held: [Entry], output: [Book], 
   claim group.is_at(moved, after, output + [group.all[first.position]])
 
   first_is_next(group, cursor, held, output)
-  prove held == [first] + held[1..]
   if not group.ends_run(first.position) { run_has_order(group, first.position, first.position + 1) }
   prove every entry: Entry {
     after.count_of(entry) == Int(group.is_head(entry, moved) and entry.position < group.end())
   } by {
-    held_is_head(group, cursor, held, entry)
-    if group.is_head(entry, cursor) { prove held.has(entry) }
     if group.is_head(entry, moved) and not group.starts_run(entry.position) {
-      runs_in_order(group, 0, group.run_of(entry.position))
       if not place_of(group.all, entry.position - 1).is_before(cursor) {
         book_has_head(group, cursor, held, entry.position - 1)
       }
     }
   }
-
-  unfold group.has_heads(after, moved, group.end())
-  unfold group.is_at(moved, after, output + [group.all[first.position]])
 }
 
 proof fn one_head_per_run(group: Group, cursor: Entry, a: Entry, b: Entry) {
@@ -551,7 +454,6 @@ proof fn one_head_per_run(group: Group, cursor: Entry, a: Entry, b: Entry) {
   claim group.run_of(a.position) != group.run_of(b.position)
 
   if group.run_of(a.position) == group.run_of(b.position) {
-    is_in_run(group, b.position - 1, group.run_of(b.position))
     run_has_order(group, a.position, b.position - 1)
   }
 }
@@ -581,17 +483,10 @@ proof fn pages_are_kept(
   prove every entry in after {
     group.run_of(entry.position) >= group.pass.buffers - 1 or group.has_book(loaded, entry.position)
   } by {
-    prove after.count_of(entry) > 0
     prove held[1..].count_of(entry) > 0
     held_is_head(group, cursor, held, entry)
-    if entry.position < first.position {
-      one_head_per_run(group, cursor, entry, first)
-    } else {
-      one_head_per_run(group, cursor, first, entry)
-    }
+    if entry.position < first.position { one_head_per_run(group, cursor, entry, first) }
   }
-
-  unfold group.has_pages(after, loaded)
 }
 
 proof fn all_are_taken(group: Group, cursor: Entry, held: [Entry], output: [Book]) {
@@ -600,7 +495,6 @@ proof fn all_are_taken(group: Group, cursor: Entry, held: [Entry], output: [Book
   claim held.size == 0 and is_stable_sort(output, group.books())
 
   if held.size > 0 { first_is_next(group, cursor, held, output) }
-  unfold group.is_at(cursor, held, output)
   prove every at in 0..group.books().size {
     place_of(group.books(), at).is_before(group.within(cursor))
   } by {

@@ -85,17 +85,6 @@ proof fn group_is_paid(group: Group) {
   claim group.reads_from(0)
     <= reads_from(list, all, pass, group.first_page)
       - reads_from(list, all, pass, group.first_page + pass.fan_in * pass.run_pages)
-
-  lists.page_range(list, group.first_page, group.first_page + 1)
-  unfold group.start()
-  unfold group.end()
-  unfold group.run_size()
-  unfold group.run_start(pass.buffers)
-  unfold group.run_start(pass.buffers - 1)
-  unfold group.reads_from(0)
-  left = list.count - group.start()
-  prove group.end() - group.start() == min(left, pass.fan_in * group.run_size())
-  unfold pass.most_rereads(left, list.books_per_page(), key_count(all))
 }
 
 // Between two books of a run, the keys that are left lose the first one's, unless they already had.
@@ -110,22 +99,18 @@ proof fn keys_left_in_run(group: Group, position: Int) {
 
   run = group.run_of(position)
   start = group.run_start(run)
-  runs_in_order(group, 0, run)
   if key != group.key_before(position) {
     if position > start { run_has_order(group, position - 1, position) }
     prove every at in 0..books.size {
       books[at].key <= group.key_before(position) or key <= books[at].key
     } by {
       if start + at < position {
-        is_in_run(group, position - 1, run)
         run_has_order(group, start + at, position - 1)
       } else {
-        is_in_run(group, start + at, run)
         run_has_order(group, position, start + at)
       }
     }
 
-    prove books[position - start].key == key
     key_counts.raise_floor(books, group.key_before(position), key)
   }
 }
@@ -143,9 +128,7 @@ proof fn rest_of_run(group: Group, position: Int) {
     <= later_pages + if group.is_crowded() and group.is_shared(run) { keys_left } else { 0 }
 
   locate(group, position)
-  prove later_pages >= 0
   keys_left_in_run(group, position)
-  unfold group.reads_for(position)
   if not group.ends_run(position) { rest_of_run(group, position + 1) }
 }
 
@@ -161,16 +144,8 @@ proof fn run_is_paid(group: Group, run: Int, held: [Entry], after: [Entry]) {
   run_begins(group, run)
   rest_of_run(group, position)
   prove group.reads_owed(after) == group.reads_owed(held) + group.reads_for(position)
-  prove position / group.list.books_per_page() == group.page_at(run)
-  prove group.run_start(run + 1) == position + group.run_size() by {
-    unfold group.run_start(run)
-    unfold group.run_start(run + 1)
-  }
 
   key_counts.fewer_keys(group.run_books(run), group.all, -1)
-  unfold most_turns(group.end() - position, group.run_size(), key_count(group.all))
-  unfold group.reads_from(run)
-  unfold group.reads_from(run + 1)
 }
 
 proof fn book_is_paid(group: Group, held: [Entry], after: [Entry]) {
@@ -183,17 +158,12 @@ proof fn book_is_paid(group: Group, held: [Entry], after: [Entry]) {
     == Int(group.may_reread(position)) + Int(ends_page and not group.ends_run(position))
 
   prove held == [held[0]] + held[1..]
-  unfold group.reads_for(position)
 }
 
 // If the last buffer isn't crowded, there's no run after its own.
 proof fn alone_in_buffer(group: Group, position: Int) {
   require group.start() <= position < group.end(), not group.is_crowded()
   claim group.run_of(position) < group.pass.buffers
-
-  if group.run_of(position) >= group.pass.buffers {
-    runs_in_order(group, group.pass.buffers, group.run_of(position))
-  }
 }
 
 proof fn share_new_run(
@@ -218,10 +188,7 @@ proof fn share_new_run(
 
   claim group.has_shared_page(after, new_page)
 
-  unfold group.has_heads(held, cursor, position)
-  unfold group.has_shared_page(held, shared_page)
   prove every entry in after { group.is_at_hand(entry.position, new_page) } by {
-    prove after.count_of(entry) > 0
     if entry.position != position {
       prove held.count_of(entry) > 0 and group.starts_run(entry.position)
       if not group.is_crowded() {
@@ -230,15 +197,11 @@ proof fn share_new_run(
       }
     }
   }
-
-  unfold group.has_shared_page(after, new_page)
 }
 
 proof fn first_has_shared_page(group: Group, held: [Entry], shared_page: Int?) {
   require held.size > 0, group.has_shared_page(held, shared_page)
   claim group.is_at_hand(held[0].position, shared_page)
-
-  unfold group.has_shared_page(held, shared_page)
 }
 
 proof fn shared_page_is_kept(

@@ -3,34 +3,19 @@ part of order
 pub proof fn same_with_key(a: [Book], b: [Book], key: Int) {
   require keeps_ties(a, b)
   claim with_key(a, key) == with_key(b, key)
-
-  unfold keeps_ties(a, b)
-  if (a + b).first_where(book => book.key == key) is none {
-    filter_none(a, book => book.key == key)
-    filter_none(b, book => book.key == key)
-  }
 }
 
 proof fn count_with_key(books: [Book], book: Book) {
   claim with_key(books, book.key).count_of(book) == books.count_of(book)
 }
 
-pub proof fn keeps_own_ties(books: [Book]) {
-  claim keeps_ties(books, books)
-
-  unfold keeps_ties(books, books)
-}
+pub proof fn keeps_own_ties(books: [Book]) { claim keeps_ties(books, books) }
 
 pub proof fn ties_kept_in_turn(a: [Book], b: [Book], c: [Book]) {
   require keeps_ties(a, b), keeps_ties(b, c) or keeps_ties(c, b)
   claim keeps_ties(a, c)
 
-  prove every book in a + c { with_key(a, book.key) == with_key(c, book.key) } by {
-    same_with_key(a, b, book.key)
-    if keeps_ties(b, c) { same_with_key(b, c, book.key) } else { same_with_key(c, b, book.key) }
-  }
-
-  unfold keeps_ties(a, c)
+  prove every book in a + c { with_key(a, book.key) == with_key(c, book.key) }
 }
 
 pub proof fn ties_kept_in_parts(a: [Book], b: [Book], given_a: [Book], given_b: [Book]) {
@@ -41,10 +26,7 @@ pub proof fn ties_kept_in_parts(a: [Book], b: [Book], given_a: [Book], given_b: 
     with_key(a + b, book.key) == with_key(given_a + given_b, book.key)
   } by {
     same_with_key(a, given_a, book.key)
-    same_with_key(b, given_b, book.key)
   }
-
-  unfold keeps_ties(a + b, given_a + given_b)
 }
 
 // Two stretches can change places if no key is in both.
@@ -55,14 +37,8 @@ pub proof fn exchange_keeps_ties(high: [Book], low: [Book], limit: Int) {
   prove every book in (low + high) + (high + low) {
     with_key(low + high, book.key) == with_key(high + low, book.key)
   } by {
-    if book.key < limit {
-      filter_none(high, other => other.key == book.key)
-    } else {
-      filter_none(low, other => other.key == book.key)
-    }
+    if book.key < limit { filter_none(high, other => other.key == book.key) }
   }
-
-  unfold keeps_ties(low + high, high + low)
 }
 
 proof fn sorted_ties_agree(a: [Book], b: [Book]) {
@@ -71,23 +47,15 @@ proof fn sorted_ties_agree(a: [Book], b: [Book]) {
   claim a == b
 
   if a.size > 0 {
-    has_every_book_once(a, b)
-    prove b.has(a[0]) and a.has(b[0])
     prove a[0].key == b[0].key
-    prove a == [a[0]] + a[1..] and b == [b[0]] + b[1..]
     same_with_key(a, b, a[0].key)
-    prove with_key(a, a[0].key) == [a[0]] + with_key(a[1..], a[0].key)
-    prove with_key(b, a[0].key) == [b[0]] + with_key(b[1..], a[0].key)
-    prove a[0] == b[0]
     prove every book in a[1..] + b[1..] {
       with_key(a[1..], book.key) == with_key(b[1..], book.key)
     } by {
       same_with_key(a, b, book.key)
-      filter_join([a[0]], a[1..], other => other.key == book.key)
       filter_join([a[0]], b[1..], other => other.key == book.key)
     }
 
-    unfold keeps_ties(a[1..], b[1..])
     sorted_ties_agree(a[1..], b[1..])
   }
 }
@@ -95,9 +63,6 @@ proof fn sorted_ties_agree(a: [Book], b: [Book]) {
 pub proof fn short_runs_are_sorted(books: [Book], run_size: Int) {
   require run_size == 1 or (run_size > 1 and books.size == 0)
   claim is_sorted_in_runs(books, books, run_size)
-
-  keeps_own_ties(books)
-  unfold has_sorted_runs(books, run_size)
 }
 
 pub proof fn run_is_sorted(books: [Book], run_size: Int, run: Int, end: Int) {
@@ -109,11 +74,7 @@ pub proof fn run_is_sorted(books: [Book], run_size: Int, run: Int, end: Int) {
 
   claim is_sorted(books[start..end])
 
-  if end > start + 1 {
-    run_is_sorted(books, run_size, run, end - 1)
-    index_splits(run, end - 1 - start, run_size)
-    prove books[end - 2].key <= books[end - 1].key by { unfold has_sorted_runs(books, run_size) }
-  }
+  if end > start + 1 { run_is_sorted(books, run_size, run, end - 1) }
 }
 
 pub proof fn add_run(runs: [Book], given: [Book], run: [Book], more: [Book], run_size: Int) {
@@ -122,13 +83,4 @@ pub proof fn add_run(runs: [Book], given: [Book], run: [Book], more: [Book], run
   claim is_sorted_in_runs(runs + run, given + more, run_size)
 
   ties_kept_in_parts(runs, run, given, more)
-  unfold has_sorted_runs(runs, run_size)
-  unfold has_sorted_runs(runs + run, run_size)
-}
-
-pub proof fn one_run(sorted: [Book], given: [Book], run_size: Int) {
-  require is_stable_sort(sorted, given), run_size >= 1
-  claim is_sorted_in_runs(sorted, given, run_size)
-
-  unfold has_sorted_runs(sorted, run_size)
 }

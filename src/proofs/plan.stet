@@ -9,8 +9,6 @@ pub proof fn more_keys_more_reads(passes: [Pass], books: BookList, fewer: Int, m
   } by {
     more_keys_more_rereads(pass, books, fewer, more)
   }
-
-  sum_le(passes, pass => pass.most_rereads(books, fewer), pass => pass.most_rereads(books, more))
 }
 
 proof fn more_keys_more_rereads(pass: Pass, books: BookList, fewer: Int, more: Int) {
@@ -34,7 +32,6 @@ proof fn more_keys_in_scan(count: Int, per_page: Int, region_pages: Int, fewer: 
 
   if count > 0 {
     books = min(count, region_pages * per_page)
-    mul_monotonic(min(books, fewer), min(books, more), books.ceil_div(per_page))
     more_keys_in_scan(count - books, per_page, region_pages, fewer, more)
   }
 }

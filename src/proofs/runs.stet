@@ -27,36 +27,13 @@ proof fn exchange_by_bytes(layout: Layout, bytes: [u8], start: Int, middle: Int,
   lists.books_in_part(layout, bytes, 0, start)
   lists.books_in_part(layout, bytes, start, middle)
   lists.books_in_part(layout, bytes, middle, end)
-  lists.books_in_part(layout, bytes, 0, end)
   (front, back) = (bytes[..start * size], bytes[end * size..])
   (left, right) = (bytes[start * size..middle * size], bytes[middle * size..end * size])
-  prove bytes == bytes[..end * size] + back
   lists.books_in_joined(layout, bytes[..end * size], back, end)
   prove layout.books_in(back) == layout.books_in(bytes)[end..]
   lists.books_in_joined(layout, front, right, start)
   lists.books_in_joined(layout, front + right, left, start + end - middle)
   lists.books_in_joined(layout, front + right + left, back, end)
-}
-
-proof fn sorted_joined(a: [Book], b: [Book]) {
-  require is_sorted(a), is_sorted(b), a.size == 0 or b.size == 0 or a[a.size - 1].key <= b[0].key
-  claim is_sorted(a + b)
-}
-
-proof fn sorted_parts(books: [Book], start: Int, middle: Int, end: Int) {
-  require 0 <= start <= middle <= end <= books.size, is_sorted(books[start..end])
-  claim is_sorted(books[start..middle]) and is_sorted(books[middle..end])
-}
-
-proof fn already_merged(books: [Book], start: Int, middle: Int, end: Int) {
-  require 0 <= start <= middle <= end <= books.size
-  require is_sorted(books[start..middle]), is_sorted(books[middle..end])
-  require start == middle or middle == end or books[middle - 1].key <= books[middle].key
-  claim is_sorted_within(books, books, start, end)
-
-  sorted_joined(books[start..middle], books[middle..end])
-  prove books[start..end] == books[start..middle] + books[middle..end]
-  order.keeps_own_ties(books[start..end])
 }
 
 // The left side is cut at `cut`, and the right side at `other_cut`.
@@ -77,12 +54,6 @@ proof fn halves_are_ready(
 
   claim is_sorted(split[start..cut]) and is_sorted(split[cut..half])
   claim is_sorted(split[half..other_cut]) and is_sorted(split[other_cut..end])
-
-  sorted_parts(given, start, cut, middle)
-  sorted_parts(given, middle, other_cut, end)
-  prove split[start..cut] == given[start..cut] and split[cut..half] == given[middle..other_cut]
-  prove split[half..other_cut] == given[cut..middle]
-    and split[other_cut..end] == given[other_cut..end]
 }
 
 proof fn halves_are_merged(
@@ -110,11 +81,7 @@ proof fn halves_are_merged(
 
   (a, b) = (given[start..cut], given[cut..middle])
   (c, d) = (given[middle..other_cut], given[other_cut..end])
-  prove given[start..middle] == a + b and given[middle..end] == c + d
-  prove split[start..half] == a + c and halfway[half..end] == b + d
   quarters_merge(a, b, c, d, halfway[start..half], merged[half..end])
-  prove merged[start..end] == halfway[start..half] + merged[half..end]
-  prove given[start..end] == a + b + c + d
 }
 
 // To merge a + b with c + d, it's enough to merge a with c, and b with d.
@@ -125,27 +92,12 @@ proof fn quarters_merge(a: [Book], b: [Book], c: [Book], d: [Book], left: [Book]
   require is_stable_sort(left, a + c), is_stable_sort(right, b + d)
   claim is_stable_sort(left + right, a + b + c + d)
 
-  prove every low in c {
-    every high in b { low.key < high.key }
-  }
-
-  prove every low in a + c {
-    every high in b + d { low.key <= high.key }
-  }
-
   order.has_every_book_once(left, a + c)
   order.has_every_book_once(right, b + d)
-  if left.size > 0 and right.size > 0 {
-    prove (a + c).has(left[left.size - 1]) and (b + d).has(right[0])
-  }
-
-  sorted_joined(left, right)
 
   if b.size == 0 { order.keeps_own_ties(c) } else { order.exchange_keeps_ties(b, c, b[0].key) }
-  order.keeps_own_ties(a)
   order.keeps_own_ties(d)
   order.ties_kept_in_parts(a, c + b, a, b + c)
-  order.ties_kept_in_parts(a + (c + b), d, a + (b + c), d)
   order.ties_kept_in_parts(left, right, a + c, b + d)
   order.ties_kept_in_turn(left + right, a + c + b + d, a + b + c + d)
 }
@@ -159,10 +111,6 @@ proof fn pair_is_ready(books: [Book], given: [Book], width: Int, pairs: Int) {
   require books.size == given.size, books[start..] == given[start..]
 
   claim is_sorted(books[start..middle]) and is_sorted(books[middle..end])
-
-  order.run_is_sorted(given, width, 2 * pairs, middle)
-  if middle < end { order.run_is_sorted(given, width, 2 * pairs + 1, end) }
-  prove books[start..middle] == given[start..middle] and books[middle..end] == given[middle..end]
 }
 
 proof fn pair_is_merged(after: [Book], before: [Book], given: [Book], width: Int, pairs: Int) {
@@ -175,9 +123,5 @@ proof fn pair_is_merged(after: [Book], before: [Book], given: [Book], width: Int
 
   claim is_sorted_in_runs(after[..end], given[..end], 2 * width) and after[end..] == given[end..]
 
-  index_splits(pairs, 0, 2 * width)
-  prove before[start..end] == given[start..end]
   order.add_run(before[..start], given[..start], after[start..end], given[start..end], 2 * width)
-  prove after[..end] == before[..start] + after[start..end]
-  prove given[..end] == given[..start] + given[start..end]
 }

@@ -45,9 +45,6 @@ proof fn one_more_book(all: [Book], start: Int, position: Int, end: Int, floor: 
   } else {
     key_after(more, floor) == key_after(seen, floor)
   }
-
-  prove more == seen + [book] and all[start..end] == more + all[position + 1..end]
-  unfold key_after(more, floor)
 }
 
 // The entry that the index should have for a region, if `last` was the last to be visited.
@@ -92,27 +89,9 @@ spec fn has_head_added(after: [Entry], before: [Entry], region: Int, head: Int?)
 proof fn regions_are_apart(regions: Regions, a: Int, b: Int) {
   require a >= 0, b >= 0, a % regions.size == 0, b % regions.size == 0
   claim a == b or a + regions.size <= b or b + regions.size <= a
-
-  scaling_keeps_order(a / regions.size, b / regions.size, regions.size)
 }
 
-proof fn region_has_room(regions: Regions, region: Int, count: Int) {
-  spec entry = entry_size(regions.list.layout.key_size)
-
-  require regions.has(region), count >= 0, count * regions.size <= region
-
-  claim (count + 1) * entry <= regions.list.page_count().ceil_div(regions.size) * entry
-  claim (region + regions.size) % regions.size == 0
-
-  prove count < regions.list.page_count().ceil_div(regions.size)
-  index_splits(region / regions.size + 1, 0, regions.size)
-}
-
-proof fn begin_index(regions: Regions, last: Entry) {
-  claim regions.has_heads([], last, 0)
-
-  unfold regions.has_heads([], last, 0)
-}
+proof fn begin_index(regions: Regions, last: Entry) { claim regions.has_heads([], last, 0) }
 
 proof fn add_head(regions: Regions, before: [Entry], after: [Entry], last: Entry, region: Int) {
   spec limit = region + regions.size
@@ -122,7 +101,6 @@ proof fn add_head(regions: Regions, before: [Entry], after: [Entry], last: Entry
 
   claim regions.has_heads(after, last, limit)
 
-  unfold regions.has_heads(before, last, region)
   prove every entry: Entry {
     after.count_of(entry) == Int(
       regions.has(entry.position)
@@ -132,19 +110,12 @@ proof fn add_head(regions: Regions, before: [Entry], after: [Entry], last: Entry
   } by {
     if regions.has(entry.position) { regions_are_apart(regions, region, entry.position) }
   }
-
-  unfold regions.has_heads(after, last, limit)
 }
 
 proof fn begin_output(regions: Regions, held: [Entry], last: Entry, limit: Int) {
   require last == Entry { key: -1, position: regions.list.page_count() }
   require limit >= regions.list.page_count(), regions.has_heads(held, last, limit)
   claim regions.is_at(last, held, [])
-
-  progress.nothing_is_before(regions.all, regions.cursor_after(last).position)
-  unfold regions.has_heads(held, last, limit)
-  unfold regions.has_heads(held, last, regions.list.page_count())
-  unfold regions.is_at(last, held, [])
 }
 
 spec fn Regions.region_of(self, position: Int) -> Int {
@@ -174,13 +145,6 @@ proof fn book_has_head(
     entry.position == region and entry.key <= regions.all[position].key
   }
 
-  unfold regions.is_at(last, held, output)
-  unfold regions.has_heads(held, last, regions.list.page_count())
-  prove regions.books_in(region)[position - regions.list.start_of(region)] == regions.all[position]
-  if region <= last.position {
-    prove regions.list.start_of(regions.end_of(region)) <= regions.cursor_after(last).position
-  }
-
   key = regions.head(region, last) else never
   prove held.count_of(Entry { key, position: region }) == 1
 }
@@ -196,19 +160,13 @@ proof fn first_is_next(regions: Regions, last: Entry, held: [Entry], output: [Bo
   claim visited == sorted_before(regions.all, regions.cursor_after(first))
   claim output.size < visited.size <= regions.all.size
 
-  unfold regions.is_at(last, held, output)
   prove held.count_of(first) > 0
-  prove regions.has(first.position) and regions.head(first.position, last) == first.key by {
-    unfold regions.has_heads(held, last, regions.list.page_count())
-  }
 
-  lists.page_range(regions.list, first.position, regions.end_of(first.position))
   (from, to) = (
     regions.cursor_after(last),
     Entry { key: first.key, position: regions.list.start_of(first.position) },
   )
   if last.position < first.position { regions_are_apart(regions, last.position, first.position) }
-  prove not to.is_before(from)
   prove every at in 0..regions.all.size {
     place_of(regions.all, at).is_before(from) or not place_of(regions.all, at).is_before(to)
   } by {
@@ -231,8 +189,6 @@ proof fn visit_first(regions: Regions, last: Entry, held: [Entry], output: [Book
 
   first_is_next(regions, last, held, output)
   unfold regions.is_at(last, held, output)
-  unfold regions.has_heads(held, last, regions.list.page_count())
-  prove held == [first] + held[1..]
   prove every entry: Entry {
     after.count_of(entry)
       == Int(regions.has(entry.position) and regions.head(entry.position, first) == entry.key)
@@ -240,15 +196,9 @@ proof fn visit_first(regions: Regions, last: Entry, held: [Entry], output: [Book
     if regions.has(entry.position) and entry.position != first.position {
       if regions.head(entry.position, last) is some(key) {
         prove held.count_of(Entry { key, position: entry.position }) == 1
-        prove not Entry { key, position: entry.position }.is_before(first)
       }
-
-      prove regions.head(entry.position, first) == regions.head(entry.position, last)
     }
   }
-
-  unfold regions.has_heads(after, first, regions.list.page_count())
-  unfold regions.is_at(first, after, visited)
 }
 
 proof fn all_are_visited(regions: Regions, last: Entry, held: [Entry], output: [Book]) {
@@ -257,7 +207,6 @@ proof fn all_are_visited(regions: Regions, last: Entry, held: [Entry], output: [
   claim held.size == 0 and is_stable_sort(output, regions.all)
 
   if held.size > 0 { first_is_next(regions, last, held, output) }
-  unfold regions.is_at(last, held, output)
   prove every at in 0..regions.all.size {
     place_of(regions.all, at).is_before(regions.cursor_after(last))
   } by {

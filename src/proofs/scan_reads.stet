@@ -31,9 +31,7 @@ proof fn owe_for_head(regions: Regions, region: Int, floor: Int, before: [Entry]
     == regions.reads_owed(before) + (regions.end_of(region) - region) * keys_above(books, floor)
 
   if key_after(books, floor) is some(key) {
-    key_counts.raise_floor(books, floor, key)
     key_counts.raise_floor(books, key - 1, key)
-    unfold regions.reads_for(Entry { key, position: region })
   } else {
     key_counts.no_keys_above(books, floor)
   }
@@ -58,7 +56,6 @@ proof fn first_visit_is_paid(regions: Regions, region: Int, before: [Entry], aft
   prove (pages - 1) * per_page < books.size <= pages * per_page
   prove books.size.ceil_div(per_page) == pages
   mul_monotonic(key_count(books), min(books.size, key_count(regions.all)), pages)
-  unfold most_rereads(left, per_page, regions.size, key_count(regions.all))
 }
 
 proof fn visit_is_paid(regions: Regions, held: [Entry], after: [Entry]) {
@@ -74,5 +71,4 @@ proof fn visit_is_paid(regions: Regions, held: [Entry], after: [Entry]) {
   owe_for_head(regions, first.position, first.key, held[1..], after)
   key_counts.raise_floor(books, first.key - 1, first.key)
   prove held == [first] + held[1..]
-  unfold regions.reads_for(first)
 }
