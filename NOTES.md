@@ -13,6 +13,7 @@
 5. The sort works in the memory that I lend it.
 6. A sort never changes what was already on the flash, and one that's refused spends nothing.
 7. A sort never costs more than its estimate, unless I understate the number of different keys.
+8. A sort always ends, and I can get estimates for any list that the types allow, however large.
 
 ## Other rules
 - Among plans with the same estimated energy, the one with the fewest writes is chosen, and then the one with the fewest reads.

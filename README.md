@@ -54,17 +54,29 @@ Records all have one size, which is at most a page, and a list has at most 2^31 
 Every page buffer and every remembered key is in the memory that you lend. Each remembered key takes four bytes more than its size. Beyond that, a sort uses only its local variables and a list of at most 32 passes. The simulated flash grows as needed, and a sort gives back its temporary pages.
 
 ## What's proved
-- No plan that fits has a lower estimate than the chosen one. A sort is refused exactly when no plan fits or the list isn't on the flash, and a refusal leaves the flash as it was. The estimates' own sums are only tested, and so is that a plan is never wrongly said not to fit.
-- A report's actual reads and writes are those that the flash counted during the sort, and its energy is exactly those at your prices.
-- The scanning plan writes only to the output's pages, and to none of them twice. That it writes them all is only tested.
-- No plan writes to a page that was on the flash before the sort.
-- Every pass of a plan that fits has room in the memory for its buffers and its keys, and no pass allocates.
+These hold for `sort` and `sort_with_plan`, for every list, layout, memory and price.
+- **The order.** The sorted list has every book once, in order of key, with equal keys in the order that you gave them. Storing records, sorting them and loading the result gives the same bytes by any two plans that fit.
+- **The scan's writes.** The scanning plan writes each output page exactly once, and makes no other write.
+- **The rest of the flash.** Every earlier page is still there afterward, with the same bytes and the same wear, and the sorted list's pages are the only new ones. A refusal leaves the flash as it was.
+- **The report.** Its actual reads and writes are those that the flash counted during the sort, and its energy is exactly those at your prices.
+- **The estimate.** A sort makes exactly the estimated writes. Its reads and its energy are no higher than estimated, unless the list has more different keys than `distinct_keys`.
+- **The choice.** No plan that fits has a lower estimate than the one that `sort` chooses. A tie goes to the fewest writes, and then the fewest reads.
+- **Refusals.** A sort is refused exactly when the list isn't on the flash, or the memory is too small. That's too small for the named plan, or for every plan if you name none, and `needed` is the least memory that would do. A plan fits exactly when there's room for its smallest passes: a scan of one region, the whole list as one run, or a merge of two runs.
+- **The memory.** Every pass works in the memory that you lend, and none allocates. No smaller region, longer run or wider merge would have fitted.
+- **It ends.** A sort always ends, and none of its indexes or sums can go out of range, apart from the flash's counters below. `estimate` and `cheapest` never panic, even for a list that's larger than any flash.
+
+The proofs are about the simulated flash, and take it that the machine has enough memory and stack for it. The claims are in flashsort.stet and proved.stet, src/order.stet says what a stable sort is, and the longer lemmas are in src/proofs/. `stet add` proves the ones that rule out panics, which takes some seconds.
 
 ## What's only tested
-- Every plan gives the order of a plain stable sort, on generated layouts, keys and memory sizes, and on lists of up to a million books (test/large.sh).
-- No plan costs more than its estimate, unless `distinct_keys` is too low.
+- That an estimate isn't needlessly high: a `:merge` makes all of its estimated reads, and some lists cost a scan or a mixture its whole estimate.
+- That the spare bytes of a list's pages are erased, and the wording of failures.
+- The built program, on lists of up to a million books (test/large.sh).
 
-A `Layout` whose key isn't inside the record, a negative price or a page number that the flash doesn't have is a caller's mistake, which is checked at run time and panics.
+## What's checked at run time
+These panic:
+- A caller's mistake: a `Layout` whose key isn't inside the record, a `BookList` whose record is larger than its page, a negative price, or a page or a buffer that the flash doesn't have room for.
+- Adding more pages to a flash than the machine could hold. This is the one call of `panic` that `stet add` mentions.
+- A flash's 2^56th read or write, which overflows its counters. These are the three guards that it mentions.
 
 ## Speed
 bench/main.stet times the plans on 128-byte records and 4 KB pages. With eight pages of memory, each plan sorts 10,000 books in under 10 ms. A million take about a second by merging or by a mixture. They take 40 seconds by scanning, whose reads grow as the square of the list.
