@@ -119,6 +119,18 @@ test "understating the different keys spoils the estimate, but not the order" {
   expect report.sorted.load(edit flash) == plain_sort(small, records)
 }
 
+test "a sort by a key of one byte takes the mixture, which rereads a run at most 256 times" {
+  var rng = random.new(1), flash = Flash.new(1536), memory = dirty_memory(3 * 1536)
+  records = records_with(List.filled_by(10_000, _ => u8(rng.below(256))))
+  books = BookList.store(edit flash, small, records)
+  job = Job { books, prices: Prices { per_read: 1, per_write: 5 } }
+
+  chosen = sort(edit flash, edit memory, job)
+  mixture = sort_with_plan(edit flash, edit memory, job, :mixed(0))
+  expect chosen.actual.energy == mixture.actual.energy
+  expect chosen.sorted.load(edit flash) == plain_sort(small, records)
+}
+
 test "an empty list takes no memory and no energy" {
   var flash = Flash.new(12), memory = List<u8>()
   job = Job { books: BookList.store(edit flash, small, ""), prices }
