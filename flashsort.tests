@@ -131,6 +131,35 @@ test "a sort by a key of one byte takes the mixture, which rereads a run at most
   expect chosen.sorted.load(edit flash) == plain_sort(small, records)
 }
 
+// An estimate that no list can reach may lose the choice to a plan that costs more.
+test "for any layout, some list costs a scan or a mixture its whole estimate" (seed: u64) {
+  var rng = random.new(seed)
+  key_size = 1 + rng.below(3)
+  layout = Layout { record_size: key_size + 4, key_start: 0, key_size }
+  per_page = 4 + rng.below(150)
+  page_size = per_page * layout.record_size
+  (parts, part_books) = (2 + rng.below(3), 3 * per_page)
+  distinct_keys = if rng.below(2) == 0 { 1 + rng.below(part_books) } else { book_lists.max_books }
+
+  // Each part of three pages has as many keys as it can, and they're those of every other part.
+  var records = List.filled(parts * part_books * layout.record_size, u8(0))
+  for number in 0..parts * part_books {
+    key = u32(number % part_books % distinct_keys).le_bytes()
+    records.chunk(number, layout.record_size)[..key_size].copy_from(key[..key_size])
+  }
+
+  var flash = Flash.new(page_size)
+  job = Job { books: BookList.store(edit flash, layout, records), prices, distinct_keys }
+
+  // In this much memory, each part is a region or a run.
+  for_scan = Plan.scan.least_memory(job.books) + (parts - 1) * (key_size + 4)
+  for (plan, size) in [(Plan.scan, for_scan), (Plan.mixed(0), 3 * page_size)] {
+    var memory = dirty_memory(size)
+    report = sort_with_plan(edit flash, edit memory, job, plan)
+    expect report.actual == report.estimated
+  }
+}
+
 test "an empty list takes no memory and no energy" {
   var flash = Flash.new(12), memory = List<u8>()
   job = Job { books: BookList.store(edit flash, small, ""), prices }
