@@ -1,7 +1,7 @@
 # Notes
 
 ## Open questions
-- **May an estimate look at the list?** What rereading costs depends on the keys, and learning them costs reads. So an estimate reads nothing: it's the worst case for the list's size, which the caller can tighten by saying how many different keys there are. A list that's nearly in order can then be cheaper to scan than its estimate says, and so get another plan.
+- **May an estimate look at the list?** What rereading costs depends on the keys, and learning them costs reads. So an estimate reads nothing: it's the worst case for the list's size and layout, which the caller can tighten by saying how many different keys there are. A list that's nearly in order can then be cheaper to scan than its estimate says, and so get another plan.
 - **Is erasing an operation with a price?** The spec names only reads and writes, so only they are counted. A page's share of an erase belongs in the price of a write.
 - **Does bookkeeping count as memory?** It does here. So exactly three pages can't hold a two-way merge, which also needs an index entry for each run.
 

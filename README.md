@@ -35,7 +35,7 @@ demo/main.stet compares the plans on 12,000 books. Build it with `stet build dem
 | `:merge` | Writes sorted runs as large as the memory, and merges them with a page buffer for each. | Once, and again for each pass of merging |
 | `:mixed(n)` | Writes runs and makes n ordinary passes, for n up to 30. After that it remembers each run's smallest remaining key, and rereads pages in place of buffering them, so a pass takes many more runs. | The same, with fewer passes |
 
-An estimate is a ceiling. Its writes are exact, and so are the reads of `:merge`. For rereads it assumes the worst, which is that every key is different. If you know better, as when you sort by genre, set the job's `distinct_keys`. Too low a number can cost energy, but can't spoil the order.
+An estimate is a ceiling. Its writes are exact, and so are the reads of `:merge`. For rereads it assumes the worst, which is that every key is different, as far as its size allows: a key of one byte has only 256 values. If you know better, as when you sort by genre, set the job's `distinct_keys`. Too low a number can cost energy, but can't spoil the order.
 
 ## The calls
 | Call | What it does |

@@ -117,7 +117,8 @@ pub fn sort_with_plan(edit flash: Flash, edit memory: [u8], job: Job, plan: Plan
   sorted = plans.carry_out(edit flash, edit memory, job.books, passes)
   spec distinct_keys = key_count(job.books.on((old flash).pages()))
   proof if distinct_keys <= job.distinct_keys {
-    plans.more_keys_more_reads(passes, job.books, distinct_keys, job.distinct_keys)
+    book_lists.keys_are_possible(job.books, (old flash).pages())
+    plans.more_keys_more_reads(passes, job.books, distinct_keys, energy.key_limit(job))
   }
 
   actual = job.prices.cost(flash.reads - reads, flash.writes - writes)

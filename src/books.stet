@@ -6,6 +6,7 @@ part proofs/books
 
 import ./chunks { chunks_of, chunks_of_joined, chunks_of_part }
 import ./flash { Flash, Page, Positive }
+import ./key_counts { key_count }
 import ./order { Book }
 
 // A record's position has to fit in four bytes of an index entry, and the reads of the worst scan,
@@ -17,6 +18,13 @@ pub type BookCount = Size where it <= max_books
 // Where the key is in each record. Keys are compared as unsigned bytes, from the first.
 pub data Layout { record_size: Positive, key_start: Size, key_size: Positive }
   where key_start + key_size <= record_size
+
+// The most different keys that a list with this layout can have.
+internal fn Layout.possible_keys(self) -> Size {
+  claim result == min(pow256(@key_size), max_books)
+
+  if @key_size < 4 { 1 << (8 * @key_size) } else { max_books }
+}
 
 // The books whose records lie end to end in these bytes.
 pub spec fn Layout.books_in(self, bytes: [u8]) -> [Book] {

@@ -1,8 +1,8 @@
 // What a plan will cost, and which plan is cheapest.
 //
 // An estimate is a ceiling. Its writes are exact, and so are the reads of an ordinary merge.
-// Rereads depend on the keys, so it assumes the worst that the list's size and its different keys
-// allow.
+// Rereads depend on the keys, so it assumes the worst that the list's size, its key's size and
+// its different keys allow.
 
 must only panic explicitly
 
@@ -24,6 +24,9 @@ pub data Job {
   // cost energy, but can't spoil the order.
   distinct_keys: Size = max_books,
 }
+
+// The most different keys that estimates allow for. A short key limits them, whatever the job says.
+pub fn key_limit(job: Job) -> Size { min(job.distinct_keys, job.books.layout.possible_keys()) }
 
 // An i128 holds the energy of any counts at any prices.
 pub data Cost { reads: Count, writes: Count, energy: i128 }
@@ -48,7 +51,7 @@ pub fn Job.estimate(self, memory_size: Size, plan: Plan) -> Cost? {
 
 pub fn estimate_passes(job: Job, passes: [Pass]) -> Cost {
   proved require can_follow(passes, job.books)
-  claim result.reads == most_reads(passes, job.books, job.distinct_keys)
+  claim result.reads == most_reads(passes, job.books, key_limit(job))
   claim result.writes == passes.size * job.books.page_count() and result.is_at(job.prices)
 
   // Every pass reads and writes each page once, besides what it rereads.
@@ -56,7 +59,7 @@ pub fn estimate_passes(job: Job, passes: [Pass]) -> Cost {
   var reads = pages
   for number, pass in passes {
     invariant reads
-      == pages + passes[..number].sum(done => done.most_rereads(job.books, job.distinct_keys))
+      == pages + passes[..number].sum(done => done.most_rereads(job.books, key_limit(job)))
     invariant 0 <= reads <= pages + number * if passes.size == 1 { 1 << 62 } else { max_books }
 
     reads += job.rereads(pass)
@@ -111,7 +114,7 @@ fn Cost.rank(self) -> (i128, Int, Int) { (@energy, @writes, @reads) }
 
 fn Job.rereads(self, pass: Pass) -> Int {
   proved require pass.suits(@books)
-  claim result == pass.most_rereads(@books, @distinct_keys)
+  claim result == pass.most_rereads(@books, key_limit(self))
   claim 0 <= result <= if pass is :scan(_) { 1 << 62 } else { max_books }
 
   match pass {
@@ -124,34 +127,34 @@ fn Job.rereads(self, pass: Pass) -> Int {
 fn Job.scan_rereads(self, region_pages: Int) -> Int {
   proved require 1 <= region_pages <= @books.page_count()
   claim result
-    == scan.most_rereads(@books.count, @books.books_per_page(), region_pages, @distinct_keys)
+    == scan.most_rereads(@books.count, @books.books_per_page(), region_pages, key_limit(self))
   claim 0 <= result <= 1 << 62
 
   per_page = @books.books_per_page()
 
   // A region is hardly larger than the list, so nothing here overflows.
   proof lists.page_range(@books, 0, region_pages)
-  proof regions_add_up(@books.count, per_page, region_pages, @distinct_keys)
+  proof regions_add_up(@books.count, per_page, region_pages, key_limit(self))
   proof product_grows(@books.count, @books.count, max_books, max_books)
   sum_parts(@books.count, region_pages * per_page, region_books => @region_rereads(region_books))
 }
 
 fn Job.region_rereads(self, region_books: Int) -> Int {
   proved require 0 <= region_books <= max_books
-  claim result == region_rereads(region_books, @books.books_per_page(), @distinct_keys)
+  claim result == region_rereads(region_books, @books.books_per_page(), key_limit(self))
 
   @visits(region_books) * region_books.ceil_div(@books.books_per_page())
 }
 
 fn Job.merge_rereads(self, pass: merge.Pass) -> Int {
   proved require pass.suits(@books)
-  claim result == pass.most_rereads(@books.count, @books.books_per_page(), @distinct_keys)
+  claim result == pass.most_rereads(@books.count, @books.books_per_page(), key_limit(self))
 
   run_books = pass.run_pages * @books.books_per_page()
 
   // A group is at most about twice the list, so nothing here overflows.
   proof group_is_small(pass, @books)
-  proof groups_add_up(pass, @books.count, @books.books_per_page(), @distinct_keys)
+  proof groups_add_up(pass, @books.count, @books.books_per_page(), key_limit(self))
   sum_parts(
     @books.count,
     pass.fan_in * run_books,
@@ -161,17 +164,17 @@ fn Job.merge_rereads(self, pass: merge.Pass) -> Int {
 
 fn Job.group_rereads(self, pass: merge.Pass, run_books: Int, group_books: Int) -> Int {
   proved require run_books >= 1, group_books >= 0, pass.buffers * run_books <= Int.max_value()
-  claim result == pass.group_rereads(group_books, run_books, @distinct_keys)
+  claim result == pass.group_rereads(group_books, run_books, key_limit(self))
 
   // A run that's alone in the last buffer keeps its page there.
   sharing_books = group_books - (pass.buffers - 1) * run_books
   if sharing_books <= run_books { return 0 }
-  proof turns_add_up(sharing_books, run_books, @distinct_keys)
+  proof turns_add_up(sharing_books, run_books, key_limit(self))
   sum_parts(sharing_books, run_books, books => @visits(books))
 }
 
 // A region or a run is visited at most once for each different key that it has.
-fn Job.visits(self, books: Int) -> Int { min(books, @distinct_keys) }
+fn Job.visits(self, books: Int) -> Int { min(books, key_limit(self)) }
 
 // Divides `total` into parts of `part_size` and a remainder, and adds up what each one costs.
 inline fn sum_parts(total: Int, part_size: Int, cost_of: fn(Int) -> Int) -> Int {

@@ -34,6 +34,16 @@ test "estimates agree with sums worked by hand" {
   expect job.estimate(1200, :merge) is none
 }
 
+test "a region is visited no more often than its key has values" {
+  (key_size, visits) = each((1, 1 << 8), (2, 1 << 16), (3, 1 << 24), (4, 1 << 30), (8, 1 << 30))
+  layout = Layout { record_size: 8, key_start: 0, key_size }
+  books = BookList { layout, count: 1 << 30, page_size: 8 << 20 }
+
+  // The list is one region, of 1024 pages.
+  estimated = Job { books, prices }.estimate(Plan.scan.least_memory(books), :scan)
+  expect estimated?.reads == 1024 + visits * 1024
+}
+
 test "no plan costs more than its estimate" (keys: List<u8>, per_page: Few, size: u8) {
   plan = each(Plan.scan, :merge, :mixed(0), :mixed(1))
   spread = each(3, 256)

@@ -53,6 +53,20 @@ pub proof fn no_keys_above(books: [Book], floor: Int) {
   if books.size > 0 { no_keys_above(books[..books.size - 1], floor) }
 }
 
+// There are no more keys than there are numbers between the floor and a limit on them.
+pub proof fn keys_in_range(books: [Book], floor: Int, limit: Int) {
+  require floor < limit, every book in books { book.key < limit }
+  decreases limit - floor
+  claim keys_above(books, floor) < limit - floor
+
+  if floor + 1 == limit {
+    no_keys_above(books, floor)
+  } else {
+    raise_floor(books, floor, floor + 1)
+    keys_in_range(books, floor + 1, limit)
+  }
+}
+
 // Some of a list's books, in any order, have no more keys than it has.
 pub proof fn fewer_keys(some_books: [Book], all: [Book], floor: Int) {
   require every book in some_books { all.has(book) }
