@@ -62,6 +62,10 @@ pub fn sort(edit flash: Flash, edit memory: [u8], job: Job) -> Report
   claim if succeeds { is_exact(result.actual, old flash, flash, job.prices) }
   claim if succeeds { keeps_to_estimate(result, job, old flash) }
   claim if succeeds { job.estimate(memory.size, result.plan) == result.estimated }
+  claim if succeeds {
+    job.cheapest(memory.size) == Quote { plan: result.plan, cost: result.estimated }
+  }
+
   claim before storage.Flash.write(_, page, _) { page >= old flash.page_count() }
   claim if succeeds {
     every plan: Plan {
