@@ -10,8 +10,6 @@ import ./src/flash as storage
 import ./src/key_counts { key_count }
 import ./src/order { is_stable_sort }
 import ./src/plan as plans { any_plan_fits }
-import ./src/key_counts { key_count }
-import ./src/order
 
 pub type Book = order.Book
 
