@@ -54,15 +54,17 @@ pub fn estimate_passes(job: Job, passes: [Pass]) -> Cost {
   claim result.reads == most_reads(passes, job.books, key_limit(job))
   claim result.writes == passes.size * job.books.page_count() and result.is_at(job.prices)
 
+  limited = Job { ..job, distinct_keys: key_limit(job) }
+
   // Every pass reads and writes each page once, besides what it rereads.
   pages = passes.size * job.books.page_count()
   var reads = pages
   for number, pass in passes {
     invariant reads
-      == pages + passes[..number].sum(done => done.most_rereads(job.books, key_limit(job)))
+      == pages + passes[..number].sum(done => done.most_rereads(job.books, limited.distinct_keys))
     invariant 0 <= reads <= pages + number * if passes.size == 1 { 1 << 62 } else { max_books }
 
-    reads += job.rereads(pass)
+    reads += limited.rereads(pass)
   }
 
   job.prices.cost(reads, pages)
@@ -114,7 +116,7 @@ fn Cost.rank(self) -> (i128, Int, Int) { (@energy, @writes, @reads) }
 
 fn Job.rereads(self, pass: Pass) -> Int {
   proved require pass.suits(@books)
-  claim result == pass.most_rereads(@books, key_limit(self))
+  claim result == pass.most_rereads(@books, @distinct_keys)
   claim 0 <= result <= if pass is :scan(_) { 1 << 62 } else { max_books }
 
   match pass {
@@ -127,34 +129,34 @@ fn Job.rereads(self, pass: Pass) -> Int {
 fn Job.scan_rereads(self, region_pages: Int) -> Int {
   proved require 1 <= region_pages <= @books.page_count()
   claim result
-    == scan.most_rereads(@books.count, @books.books_per_page(), region_pages, key_limit(self))
+    == scan.most_rereads(@books.count, @books.books_per_page(), region_pages, @distinct_keys)
   claim 0 <= result <= 1 << 62
 
   per_page = @books.books_per_page()
 
   // A region is hardly larger than the list, so nothing here overflows.
   proof lists.page_range(@books, 0, region_pages)
-  proof regions_add_up(@books.count, per_page, region_pages, key_limit(self))
+  proof regions_add_up(@books.count, per_page, region_pages, @distinct_keys)
   proof product_grows(@books.count, @books.count, max_books, max_books)
   sum_parts(@books.count, region_pages * per_page, region_books => @region_rereads(region_books))
 }
 
 fn Job.region_rereads(self, region_books: Int) -> Int {
   proved require 0 <= region_books <= max_books
-  claim result == region_rereads(region_books, @books.books_per_page(), key_limit(self))
+  claim result == region_rereads(region_books, @books.books_per_page(), @distinct_keys)
 
   @visits(region_books) * region_books.ceil_div(@books.books_per_page())
 }
 
 fn Job.merge_rereads(self, pass: merge.Pass) -> Int {
   proved require pass.suits(@books)
-  claim result == pass.most_rereads(@books.count, @books.books_per_page(), key_limit(self))
+  claim result == pass.most_rereads(@books.count, @books.books_per_page(), @distinct_keys)
 
   run_books = pass.run_pages * @books.books_per_page()
 
   // A group is at most about twice the list, so nothing here overflows.
   proof group_is_small(pass, @books)
-  proof groups_add_up(pass, @books.count, @books.books_per_page(), key_limit(self))
+  proof groups_add_up(pass, @books.count, @books.books_per_page(), @distinct_keys)
   sum_parts(
     @books.count,
     pass.fan_in * run_books,
@@ -164,17 +166,17 @@ fn Job.merge_rereads(self, pass: merge.Pass) -> Int {
 
 fn Job.group_rereads(self, pass: merge.Pass, run_books: Int, group_books: Int) -> Int {
   proved require run_books >= 1, group_books >= 0, pass.buffers * run_books <= Int.max_value()
-  claim result == pass.group_rereads(group_books, run_books, key_limit(self))
+  claim result == pass.group_rereads(group_books, run_books, @distinct_keys)
 
   // A run that's alone in the last buffer keeps its page there.
   sharing_books = group_books - (pass.buffers - 1) * run_books
   if sharing_books <= run_books { return 0 }
-  proof turns_add_up(sharing_books, run_books, key_limit(self))
+  proof turns_add_up(sharing_books, run_books, @distinct_keys)
   sum_parts(sharing_books, run_books, books => @visits(books))
 }
 
 // A region or a run is visited at most once for each different key that it has.
-fn Job.visits(self, books: Int) -> Int { min(books, key_limit(self)) }
+fn Job.visits(self, books: Int) -> Int { min(books, @distinct_keys) }
 
 // Divides `total` into parts of `part_size` and a remainder, and adds up what each one costs.
 inline fn sum_parts(total: Int, part_size: Int, cost_of: fn(Int) -> Int) -> Int {
