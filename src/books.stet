@@ -227,7 +227,6 @@ internal fn BookList.write_pages(self, edit flash: Flash, first: Int, end: Int, 
 
     // The pages so far have been written once, and hold the records before `at`.
     invariant @is_written(before, flash.pages(), first, page, @layout.books_in(records[..at]))
-    invariant flash.writes == old flash.writes + page - first
 
     // This page's records are all in `records`.
     proof page_within(self, first, page, end)

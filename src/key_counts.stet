@@ -59,9 +59,7 @@ pub proof fn keys_in_range(books: [Book], floor: Int, limit: Int) {
   decreases limit - floor
   claim keys_above(books, floor) < limit - floor
 
-  if floor + 1 == limit {
-    no_keys_above(books, floor)
-  } else {
+  if floor + 1 < limit {
     raise_floor(books, floor, floor + 1)
     keys_in_range(books, floor + 1, limit)
   }

@@ -40,6 +40,9 @@ proof fn word_order(a: [u8], b: [u8], at: Int) {
   claim (a.load_be64(at) == b.load_be64(at)) == (a[..at + 8] == b[..at + 8])
   claim if a.load_be64(at) != b.load_be64(at) { (a < b) == (a.load_be64(at) < b.load_be64(at)) }
 
+  // The equal bytes make no difference to the order.
   less_past(a, b, at)
+
+  // Nor does anything after a word that differs.
   if a[at..][..8] != b[at..][..8] { less_before(a[at..], b[at..], 8) }
 }

@@ -33,7 +33,6 @@ pub fn write_runs(
   claim before Flash.write(device, page, _) { runs.is_next_page(old flash, device, page) }
 
   spec var done: [Book] = []
-  proof order.short_runs_are_sorted(done, run_size)
   var page = 0
   while page < books.page_count() {
     invariant page == books.page_count() or page % run_pages == 0
@@ -85,8 +84,6 @@ fn sort_in_place(layout: Layout, edit records: [u8]) {
     proof order.ties_kept_in_turn(layout.books_in(records), before, given)
     width *= 2
   }
-
-  proof order.run_is_sorted(layout.books_in(records), width, 0, count)
 }
 
 // Merges each two neighboring runs of `width` records.

@@ -101,7 +101,6 @@ fn Scanner.run(
   // An entry's position is the first page of its region.
   var index = Index(@books.layout.key_size)
   spec var last = Entry { key: -1, position: @books.page_count() }
-  proof begin_index(regions, last)
   var next_region = 0
   while next_region < @books.page_count() {
     // The index has the smallest key of each region so far.

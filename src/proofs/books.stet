@@ -21,12 +21,9 @@ pub proof fn books_in_joined(layout: Layout, front: [u8], back: [u8], count: Int
 
 // A list has no more different keys than its layout allows.
 pub proof fn keys_are_possible(books: BookList, pages: [Page]) {
-  spec limit = pow256(books.layout.key_size)
-
   claim key_count(books.on(pages)) <= books.layout.possible_keys()
 
-  prove every at in 0..books.count { books.on(pages)[at].key < limit }
-  key_counts.keys_in_range(books.on(pages), -1, limit)
+  key_counts.keys_in_range(books.on(pages), -1, pow256(books.layout.key_size))
 }
 
 // Where some pages begin and end. Every page has books, and all but the last are full.

@@ -5,8 +5,6 @@ part of energy
 proof fn one_part_fewer(count: Int, size: Int) {
   require 1 <= size <= count
   claim (count - size) / size == count / size - 1 and (count - size) % size == count % size
-
-  division_is_unique(count - size, size, count / size - 1, count % size)
 }
 
 spec fn region_rereads(books: Int, per_page: Int, key_limit: Int) -> Int {
@@ -32,7 +30,6 @@ proof fn regions_add_up(count: Int, per_page: Int, region_pages: Int, key_limit:
   if count >= size {
     one_part_fewer(count, size)
     regions_add_up(count - size, per_page, region_pages, key_limit)
-    mul_nonnegative(size, count - size)
   } else {
     division_is_unique(count, size, 0, count)
   }
@@ -52,8 +49,6 @@ proof fn groups_add_up(pass: merge.Pass, count: Int, per_page: Int, key_limit: I
   if count >= size {
     one_part_fewer(count, size)
     groups_add_up(pass, count - size, per_page, key_limit)
-  } else {
-    division_is_unique(count, size, 0, count)
   }
 }
 
@@ -63,12 +58,7 @@ proof fn turns_add_up(count: Int, size: Int, key_limit: Int) {
   claim merge.most_turns(count, size, key_limit)
     == min(count % size, key_limit) + count / size * min(size, key_limit)
 
-  if count >= size {
-    one_part_fewer(count, size)
-    turns_add_up(count - size, size, key_limit)
-  } else {
-    division_is_unique(count, size, 0, count)
-  }
+  if count >= size { turns_add_up(count - size, size, key_limit) }
 }
 
 proof fn group_is_small(pass: merge.Pass, books: BookList) {
@@ -82,8 +72,4 @@ proof fn group_is_small(pass: merge.Pass, books: BookList) {
     <= pass.buffers * run_size
     <= pass.fan_in * run_size
     <= 2 * (books.count + per_page)
-
-  lists.page_range(books, 0, books.page_count())
-  mul_monotonic(pass.fan_in * pass.run_pages, 2 * books.page_count(), per_page)
-  mul_monotonic(pass.buffers, pass.fan_in, run_size)
 }

@@ -271,7 +271,6 @@ proof fn locate(group: Group, position: Int) {
   run_starts_at(group, run + 1)
   first = group.first_page + run * group.pass.run_pages
   quotient_bound(position, per_page, first)
-  quotient_bound(position, per_page, first + group.pass.run_pages)
   division_is_unique(page - group.first_page, group.pass.run_pages, run, page - first)
   lists.page_range(group.list, page, page + 1)
   scaling_keeps_order(first + group.pass.run_pages, 2 * group.list.page_count(), per_page)
@@ -396,7 +395,6 @@ proof fn first_is_next(group: Group, cursor: Entry, held: [Entry], output: [Book
   claim output + [group.all[first.position]] == sorted_before(group.books(), group.within(after))
   claim output.size < group.books().size
 
-  unfold group.is_at(cursor, held, output)
   (books, from, to) = (group.books(), group.within(cursor), group.within(first))
   prove every at in 0..books.size {
     place_of(books, at).is_before(from) or not place_of(books, at).is_before(to)
@@ -476,15 +474,11 @@ proof fn pages_are_kept(
 
   claim group.has_pages(after, loaded)
 
-  unfold group.is_at(cursor, held, output)
-  unfold group.has_pages(held, buffers)
   held_is_head(group, cursor, held, first)
-  prove held == [first] + held[1..]
   prove every entry in after {
     group.run_of(entry.position) >= group.pass.buffers - 1 or group.has_book(loaded, entry.position)
   } by {
     prove held[1..].count_of(entry) > 0
-    held_is_head(group, cursor, held, entry)
     if entry.position < first.position { one_head_per_run(group, cursor, entry, first) }
   }
 }

@@ -49,6 +49,8 @@ proof fn sorted_ties_agree(a: [Book], b: [Book]) {
   if a.size > 0 {
     prove a[0].key == b[0].key
     same_with_key(a, b, a[0].key)
+
+    // The first books are the same, so the rest still have the same ties.
     prove every book in a[1..] + b[1..] {
       with_key(a[1..], book.key) == with_key(b[1..], book.key)
     } by {

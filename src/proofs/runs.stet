@@ -30,7 +30,6 @@ proof fn exchange_by_bytes(layout: Layout, bytes: [u8], start: Int, middle: Int,
   (front, back) = (bytes[..start * size], bytes[end * size..])
   (left, right) = (bytes[start * size..middle * size], bytes[middle * size..end * size])
   lists.books_in_joined(layout, bytes[..end * size], back, end)
-  prove layout.books_in(back) == layout.books_in(bytes)[end..]
   lists.books_in_joined(layout, front, right, start)
   lists.books_in_joined(layout, front + right, left, start + end - middle)
   lists.books_in_joined(layout, front + right + left, back, end)

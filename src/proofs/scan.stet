@@ -86,13 +86,6 @@ spec fn has_head_added(after: [Entry], before: [Entry], region: Int, head: Int?)
   )
 }
 
-proof fn regions_are_apart(regions: Regions, a: Int, b: Int) {
-  require a >= 0, b >= 0, a % regions.size == 0, b % regions.size == 0
-  claim a == b or a + regions.size <= b or b + regions.size <= a
-}
-
-proof fn begin_index(regions: Regions, last: Entry) { claim regions.has_heads([], last, 0) }
-
 proof fn add_head(regions: Regions, before: [Entry], after: [Entry], last: Entry, region: Int) {
   spec limit = region + regions.size
 
@@ -100,16 +93,6 @@ proof fn add_head(regions: Regions, before: [Entry], after: [Entry], last: Entry
   require has_head_added(after, before, region, regions.head(region, last))
 
   claim regions.has_heads(after, last, limit)
-
-  prove every entry: Entry {
-    after.count_of(entry) == Int(
-      regions.has(entry.position)
-        and entry.position < limit
-        and regions.head(entry.position, last) == entry.key
-    )
-  } by {
-    if regions.has(entry.position) { regions_are_apart(regions, region, entry.position) }
-  }
 }
 
 proof fn begin_output(regions: Regions, held: [Entry], last: Entry, limit: Int) {
@@ -166,7 +149,6 @@ proof fn first_is_next(regions: Regions, last: Entry, held: [Entry], output: [Bo
     regions.cursor_after(last),
     Entry { key: first.key, position: regions.list.start_of(first.position) },
   )
-  if last.position < first.position { regions_are_apart(regions, last.position, first.position) }
   prove every at in 0..regions.all.size {
     place_of(regions.all, at).is_before(from) or not place_of(regions.all, at).is_before(to)
   } by {
@@ -188,7 +170,6 @@ proof fn visit_first(regions: Regions, last: Entry, held: [Entry], output: [Book
   claim regions.is_at(first, after, visited)
 
   first_is_next(regions, last, held, output)
-  unfold regions.is_at(last, held, output)
   prove every entry: Entry {
     after.count_of(entry)
       == Int(regions.has(entry.position) and regions.head(entry.position, first) == entry.key)
