@@ -46,8 +46,10 @@ An estimate is a ceiling. Its writes are exact, and so are the reads of `:merge`
 | `job.cheapest(memory_size)` | The plan that `sort` would choose, and its estimate. |
 | `plan.least_memory(books)` | The fewest bytes that a plan fits in. |
 | `BookList.store(edit flash, layout, records)`, `books.load(edit flash)` | Write a list to new pages, and read one back. The flash counts these too, but they're no part of a report. |
-| `flash.reads`, `flash.writes`, `flash.times_written(page)` | What the flash has counted. |
+| `flash.reads`, `flash.writes`, `flash.times_written(page)` | What the flash has counted. A page's own count is lost when the page is given up, as a sort's temporary pages are. |
 | `flash.keep_pages(count)` | Gives up the later pages, such as those of a sorted list that you've finished with. |
+
+A `BookList` only says where its pages are. If you give them up and later add others, or use it with another flash, it refers to whatever those pages hold, and isn't refused.
 
 Records all have one size, which is at most a page, and a list has at most 2^31 of them. A key is a range of a record's bytes, compared from the first, so pad text and store numbers big-endian. Prices are whole numbers, in any unit.
 
@@ -61,14 +63,14 @@ These hold for `sort` and `sort_with_plan`, for every list, layout, memory and p
 - **The report.** Its actual reads and writes are those that the flash counted during the sort, and its energy is exactly those at your prices.
 - **The estimate.** A sort makes exactly the estimated writes. Its reads and its energy are no higher than estimated, unless the list has more different keys than `distinct_keys`.
 - **The choice.** No plan that fits has a lower estimate than the one that `sort` chooses. A tie goes to the fewest writes, and then the fewest reads.
-- **Refusals.** A sort is refused exactly when the list isn't on the flash, or the memory is too small. That's too small for the named plan, or for every plan if you name none, and `needed` is the least memory that would do. A plan fits exactly when there's room for its smallest passes: a scan of one region, the whole list as one run, or a merge of two runs.
+- **Refusals.** A sort is refused exactly when the flash has too few pages for the list or another page size, or the memory is too small. That's too small for the named plan, or for every plan if you name none, and `needed` is the least memory that would do. A plan fits exactly when there's room for its smallest passes: a scan of one region, the whole list as one run, or a merge of two runs.
 - **The memory.** Every pass works in the memory that you lend, and none allocates. No smaller region, longer run or wider merge would have fitted.
 - **It ends.** A sort always ends, and none of its indexes or sums can go out of range, apart from the flash's counters below. `estimate` and `cheapest` never panic, even for a list that's larger than any flash.
 
-The proofs are about the simulated flash, and take it that the machine has enough memory and stack for it. The claims are in flashsort.stet and proved.stet, src/order.stet says what a stable sort is, and the longer lemmas are in src/proofs/. `stet add` proves the ones that rule out panics, which takes some seconds.
+The proofs are about the simulated flash, and take it that the machine has enough memory and stack for it. The claims are in flashsort.stet and proved.stet, src/order.stet says what a stable sort is, and the longer lemmas are in src/proofs/. `stet add` proves the ones that rule out panics, which can take a minute.
 
 ## What's only tested
-- That an estimate isn't needlessly high: a `:merge` makes all of its estimated reads, and some lists cost a scan or a mixture its whole estimate.
+- That an estimate isn't needlessly high: a `:merge` makes all of its estimated reads, and some lists cost a scan or a mixture its whole estimate, even with short keys.
 - That the spare bytes of a list's pages are erased, and the wording of failures.
 - The built program, on lists of up to a million books (test/large.sh).
 
@@ -79,4 +81,4 @@ These panic:
 - A flash's 2^56th read or write, which overflows its counters. These are the three guards that it mentions.
 
 ## Speed
-bench/main.stet times the plans on 128-byte records and 4 KB pages. With eight pages of memory, each plan sorts 10,000 books in under 10 ms. A million take about a second by merging or by a mixture. They take 40 seconds by scanning, whose reads grow as the square of the list.
+bench/main.stet times the plans on 128-byte records and 4 KB pages. With eight pages of memory, each plan sorts 10,000 books in under 10 ms. A million take about a second by merging or by a mixture. They take up to a minute by scanning, whose reads grow as the square of the list.
