@@ -18,6 +18,16 @@ pub fn plain_sort(layout: Layout, records: [u8]) -> List<u8> {
   all.flatten()
 }
 
+// The records that aren't at any of these positions.
+pub fn plain_remove(layout: Layout, records: [u8], positions: [Int]) -> List<u8> {
+  var left = List<u8>()
+  for position, record in records.chunks(layout.record_size).list() {
+    if not positions.has(position) { left.extend(record) }
+  }
+
+  left
+}
+
 pub data Bench { flash: Flash, records: List<u8>, books: BookList, target: BookList }
 
 // A flash with a list of these keys, and blank pages for another. Each page has a byte to spare.
