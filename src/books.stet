@@ -149,12 +149,13 @@ pub spec fn BookList.is_apart_from(self, other: BookList) -> Bool {
     or other.first_page + other.page_count() <= @first_page
 }
 
-// Whether a pass can read this list and write `target`, which is another of the same shape.
+pub spec fn BookList.is_laid_out_like(self, other: BookList) -> Bool {
+  @layout == other.layout and @page_size == other.page_size
+}
+
+// Whether a pass can read this list and write `target`, which has the same layout.
 pub spec fn BookList.can_pass_to(self, target: BookList, flash: Flash) -> Bool {
-  target == BookList { ..self, first_page: target.first_page }
-    and @is_on(flash)
-    and target.is_on(flash)
-    and @is_apart_from(target)
+  @is_laid_out_like(target) and @is_on(flash) and target.is_on(flash) and @is_apart_from(target)
 }
 
 // Whether each of the list's pages has been written once, and no other page has.

@@ -3,8 +3,8 @@
 must only panic explicitly
 
 import ./books { BookList }
-import ./flash { Page }
-import ./order { Book }
+import ./flash { Flash, Page }
+import ./order { Book, is_first_out_of_order, is_sorted, is_stable_sort }
 
 pub data Kept { sorted: BookList, removals: [Int] }
 
@@ -36,6 +36,37 @@ pub spec fn without(books: [Book], positions: [Int]) -> [Book] {
   last = books.last() else return []
   without(books[..books.size - 1], positions)
     + if positions.has(books.size - 1) { [] } else { [last] }
+}
+
+// Whether a pass can read `source`, and write its books and the kept ones to `target`.
+pub spec fn Kept.can_join(self, source: BookList, target: BookList, flash: Flash) -> Bool {
+  @is_valid()
+    and source.can_pass_to(target, flash)
+    and @sorted.can_pass_to(target, flash)
+    and target.count == source.count + @count()
+}
+
+// Whether the sorted list was in order, and `updated` is the stable sort of the kept books followed
+// by `added`.
+pub spec fn Kept.is_joined(self, updated: [Book], pages: [Page], added: [Book]) -> Bool {
+  is_sorted(@sorted.on(pages)) and is_stable_sort(updated, @on(pages) + added)
+}
+
+// Whether a pass stopped at the first book that's out of order, and left the pages before its
+// target alone.
+pub spec fn Kept.has_stopped(
+  self,
+  position: Int,
+  target: BookList,
+  before: Flash,
+  after: Flash,
+) -> Bool {
+  is_first_out_of_order(@sorted.on(before.pages()), position)
+    and target.first_page <= before.page_count()
+    and after.page_count() == before.page_count()
+    and after.pages()[..target.first_page] == before.pages()[..target.first_page]
+    and after.reads >= before.reads
+    and after.writes >= before.writes
 }
 
 // It takes a page to read the sorted list, and room for a key to check its order between pages.

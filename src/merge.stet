@@ -13,8 +13,10 @@ import ./chunks { chunk_is_at, chunks_of, one_chunk_changes }
 import ./flash { Flash, Positive }
 import ./index { Index, entry_size, first_is_least }
 import ./key_counts { key_count, keys_above }
+import ./kept { Kept }
 import ./order { Book, Entry, has_sorted_runs, is_sorted_in_runs, is_stable_sort }
-import ./pages { Reader, Writer }
+import ./output as outputs { OutOfOrder, Output }
+import ./pages { Reader }
 import ./progress { place_of, sorted_before }
 
 // Merges each `fan_in` neighboring runs, of `run_pages` pages each, through `buffers` input pages.
@@ -30,7 +32,8 @@ pub spec fn Pass.suits(self, books: BookList) -> Bool {
 // The number of runs in a group that begins this many pages from the end of the list.
 fn Pass.run_count(self, pages_left: Int) -> Int { min(@fan_in, pages_left.ceil_div(@run_pages)) }
 
-// The memory holds the input pages, an output page and then the index.
+// The memory holds the input pages, an output page and then the index. An update's output takes
+// more.
 pub fn memory_needed(books: BookList, fan_in: Size, buffers: Size) -> i128 {
   i128(buffers + 1) * books.buffer_size() + i128(fan_in) * entry_size(books.layout.key_size)
 }
@@ -66,26 +69,51 @@ pub spec fn most_turns(count: Int, run_size: Int, key_limit: Int) -> Int {
   min(min(count, run_size), key_limit) + most_turns(count - run_size, run_size, key_limit)
 }
 
-pub fn merge(edit flash: Flash, edit memory: [u8], runs: BookList, merged: BookList, pass: Pass) {
+pub fn merge(
+  edit flash: Flash,
+  edit memory: [u8],
+  runs: BookList,
+  merged: BookList,
+  kept: Kept,
+  pass: Pass,
+) fails OutOfOrder {
   spec before = (old flash).pages()
   spec given = runs.on(before)
   spec group_size = pass.fan_in * pass.run_pages * runs.books_per_page()
 
-  proved require runs.can_pass_to(merged, flash), pass.suits(runs)
-  proved require memory_needed(runs, pass.fan_in, pass.buffers) <= memory.size
+  proved require kept.can_join(runs, merged, flash), pass.suits(runs)
+  proved require memory_needed(runs, pass.fan_in, pass.buffers) + kept.memory_needed()
+    <= memory.size
   proved require has_sorted_runs(given, pass.run_pages * runs.books_per_page())
-  claim merged.is_all_written(before, flash.pages())
-  claim is_sorted_in_runs(merged.on(flash.pages()), given, group_size)
-  claim flash.writes == old flash.writes + runs.page_count()
-  claim 0
-    <= flash.reads - old flash.reads
-    <= runs.page_count() + pass.most_rereads(runs.count, runs.books_per_page(), key_count(given))
+  claim if fails OutOfOrder { position } { kept.has_stopped(position, merged, old flash, flash) }
+  claim if succeeds { merged.is_all_written(before, flash.pages()) }
+  claim if succeeds and kept.sorted.count == 0 {
+    is_sorted_in_runs(merged.on(flash.pages()), given, group_size)
+  }
+
+  claim if succeeds and group_size >= runs.count {
+    kept.is_joined(merged.on(flash.pages()), before, given)
+  }
+
+  claim if succeeds { flash.writes == old flash.writes + merged.page_count() }
+  claim if succeeds {
+    0
+      <= flash.reads - old flash.reads - kept.sorted.page_count()
+      <= runs.page_count() + pass.most_rereads(runs.count, runs.books_per_page(), key_count(given))
+  }
+
   claim before Flash.write(device, page, _) { merged.is_next_page(old flash, device, page) }
 
   output_at = pass.buffers * runs.buffer_size()
-  entries_at = output_at + runs.buffer_size()
+  entries_at = output_at + outputs.buffer_size(merged, kept)
 
-  var merger = Merger { runs, pass, shared_reader: Reader(runs), writer: Writer(merged, flash) }
+  var merger = Merger {
+    runs,
+    pass,
+    shared_reader: Reader(runs),
+    output: Output(merged, kept, flash),
+  }
+
   merger.run(
     edit flash,
     edit memory[..output_at],
@@ -93,14 +121,14 @@ pub fn merge(edit flash: Flash, edit memory: [u8], runs: BookList, merged: BookL
     edit memory[entries_at..],
   )
 
-  merger.writer.finish(edit flash, memory[output_at..entries_at])
+  merger.output.finish(edit flash, edit memory[output_at..entries_at])
 }
 
 type Merger {
   runs: BookList,
   pass: Pass,
   shared_reader: Reader,
-  writer: Writer,
+  output: Output,
   // The group's books that come before this have been output.
   cursor: ProofOnly<Entry> = proof_only(Entry { key: -1, position: 0 }),
 }
@@ -111,32 +139,40 @@ fn Merger.run(
   edit inputs: [u8],
   edit output: [u8],
   edit entries: [u8],
-) {
+) fails OutOfOrder {
+  spec reads_before = (old self).output.other_reads(old flash)
   spec runs = old @runs
   spec pass = old @pass
   spec given = runs.on((old flash).pages())
   spec group_size = pass.fan_in * pass.run_pages * runs.books_per_page()
 
-  proved require @is_ready(flash, inputs, output), @writer.added == [], pass.suits(runs)
+  proved require @is_ready(flash, inputs, output), @output.added == [], pass.suits(runs)
   proved require pass.fan_in * entry_size(runs.layout.key_size) <= entries.size
   proved require has_sorted_runs(given, pass.run_pages * runs.books_per_page())
-  claim @is_ready(flash, inputs, output) and is_sorted_in_runs(@writer.added, given, group_size)
-  claim 0 <= flash.reads - old flash.reads <= reads_from(runs, given, pass, 0)
-  claim before Flash.write(device, page, _) { (old self).writer.is_next_page(device, page) }
+  claim if fails OutOfOrder { position } { @output.has_stopped(position, flash) }
+  claim if succeeds {
+    @is_ready(flash, inputs, output) and is_sorted_in_runs(@output.added, given, group_size)
+  }
+
+  claim if succeeds {
+    0 <= @output.other_reads(flash) - reads_before <= reads_from(runs, given, pass, 0)
+  }
+
+  claim before Flash.write(device, page, _) { (old self).output.is_next_page(device, page) }
 
   var first_page = 0
   proof order.short_runs_are_sorted([], group_size)
   while first_page < @runs.page_count() {
     invariant @is_ready(flash, inputs, output) and runs.on(flash.pages()) == given
     invariant first_page >= 0 and first_page % (pass.fan_in * pass.run_pages) == 0
-    invariant is_sorted_in_runs(@writer.added, given[..runs.start_of(first_page)], group_size)
-    invariant flash.reads - old flash.reads
+    invariant is_sorted_in_runs(@output.added, given[..runs.start_of(first_page)], group_size)
+    invariant @output.other_reads(flash) - reads_before
       <= reads_from(runs, given, pass, 0) - reads_from(runs, given, pass, first_page)
 
-    spec (group, done) = (@group(flash, first_page), @writer.added[..])
+    spec (group, done) = (@group(flash, first_page), @output.added[..])
     proof group_is_valid(group)
     @merge_group(edit flash, edit inputs, edit output, edit entries, first_page)
-    proof add_group(group, done, @writer.added)
+    proof add_group(group, done, @output.added)
     proof group_is_paid(group)
     first_page += @pass.fan_in * @pass.run_pages
   }
@@ -149,17 +185,27 @@ fn Merger.merge_group(
   edit output: [u8],
   edit entries: [u8],
   first_page: Int,
-) {
+) fails OutOfOrder {
+  spec reads_before = (old self).output.other_reads(old flash)
   spec group = (old self).group(old flash, first_page)
-  spec done = (old self).writer.added[..]
+  spec done = (old self).output.added[..]
 
   proved require @is_ready(flash, inputs, output), group.is_valid(), done.size == group.start()
   proved require @pass.fan_in * entry_size(@runs.layout.key_size) <= entries.size
-  claim @is_ready(flash, inputs, output) and @runs.on(flash.pages()) == group.all
-  claim done.is_prefix_of(@writer.added)
-    and is_stable_sort(@writer.added[done.size..], group.books())
-  claim 0 <= flash.reads - old flash.reads <= group.reads_from(0)
-  claim before Flash.write(device, page, _) { (old self).writer.is_next_page(device, page) }
+  claim if fails OutOfOrder { position } { @output.has_stopped(position, flash) }
+  claim if succeeds {
+    @is_ready(flash, inputs, output) and @runs.on(flash.pages()) == group.all
+  }
+
+  claim if succeeds {
+    done.is_prefix_of(@output.added) and is_stable_sort(@output.added[done.size..], group.books())
+  }
+
+  claim if succeeds {
+    0 <= @output.other_reads(flash) - reads_before <= group.reads_from(0)
+  }
+
+  claim before Flash.write(device, page, _) { (old self).output.is_next_page(device, page) }
 
   // An entry's position is that of its run's next record in the list.
   var index = Index(@runs.layout.key_size)
@@ -170,7 +216,7 @@ fn Merger.merge_group(
     invariant @is_ready(flash, inputs, output) and @runs.on(flash.pages()) == group.all
     invariant index.is_in(entries) and group.has_begun(run, state)
     invariant 0
-      <= flash.reads - old flash.reads
+      <= @output.other_reads(flash) - reads_before
       <= group.reads_from(0) - group.reads_from(run) - group.reads_owed(state.held)
 
     @begin_run(edit flash, edit inputs, edit entries, edit index, first_page, run)
@@ -184,21 +230,21 @@ fn Merger.merge_group(
     spec state = @state(index, inputs, entries)
 
     invariant @is_ready(flash, inputs, output) and @runs.on(flash.pages()) == group.all
-    invariant done.is_prefix_of(@writer.added) and @writer.added.size == done.size + taken
-    invariant index.is_in(entries) and group.has_reached(@cursor, state, @writer.added)
+    invariant done.is_prefix_of(@output.added) and @output.added.size == done.size + taken
+    invariant index.is_in(entries) and group.has_reached(@cursor, state, @output.added)
     invariant 0
-      <= flash.reads - old flash.reads
+      <= @output.other_reads(flash) - reads_before
       <= group.reads_from(0) - group.reads_owed(state.held)
 
     proof if index.size == 0 {
-      all_are_taken(group, @cursor, [], @writer.added[done.size..])
+      all_are_taken(group, @cursor, [], @output.added[done.size..])
     }
 
     @output_first(edit flash, edit inputs, edit output, edit entries, edit index, first_page)
   }
 
   proof first_is_least(index, entries)
-  proof all_are_taken(group, @cursor, index.held(entries), @writer.added[done.size..])
+  proof all_are_taken(group, @cursor, index.held(entries), @output.added[done.size..])
 }
 
 // Reads the first page of one of the group's runs, and adds its first book to the index.
@@ -247,26 +293,37 @@ fn Merger.output_first(
   edit entries: [u8],
   edit index: Index,
   first_page: Int,
-) {
+) fails OutOfOrder {
+  spec reads_before = (old self).output.other_reads(old flash)
   spec group = (old self).group(old flash, first_page)
   spec before = (old self).state(old index, old inputs, old entries)
 
   proved require @is_ready(flash, inputs, output), @has_room(index, entries), index.is_in(entries)
-  proved require index.size > 0, group.has_reached(@cursor, before, @writer.added)
-  claim @is_ready(flash, inputs, output) and @runs.on(flash.pages()) == group.all
-  claim index.is_in(entries)
-    and group.has_reached(@cursor, @state(index, inputs, entries), @writer.added)
-  claim (old @writer.added).is_prefix_of(@writer.added)
-  claim @writer.added.size == old @writer.added.size + 1
-  claim 0
-    <= flash.reads - old flash.reads
-    <= group.reads_owed(before.held) - group.reads_owed(index.held(entries))
-  claim before Flash.write(device, page, _) { (old self).writer.is_next_page(device, page) }
+  proved require index.size > 0, group.has_reached(@cursor, before, @output.added)
+  claim if fails OutOfOrder { position } { @output.has_stopped(position, flash) }
+  claim if succeeds {
+    @is_ready(flash, inputs, output) and @runs.on(flash.pages()) == group.all
+  }
+
+  claim if succeeds {
+    index.is_in(entries)
+      and group.has_reached(@cursor, @state(index, inputs, entries), @output.added)
+  }
+
+  claim if succeeds { (old @output.added).is_prefix_of(@output.added) }
+  claim if succeeds { @output.added.size == old @output.added.size + 1 }
+  claim if succeeds {
+    0
+      <= @output.other_reads(flash) - reads_before
+      <= group.reads_owed(before.held) - group.reads_owed(index.held(entries))
+  }
+
+  claim before Flash.write(device, page, _) { (old self).output.is_next_page(device, page) }
 
   layout = @runs.layout
   per_page = @runs.books_per_page()
   position = index.first_position(entries)
-  spec merged = @writer.added[group.start()..]
+  spec merged = @output.added[group.start()..]
   proof {
     first_is_least(index, entries)
     first_is_next(group, @cursor, before.held, merged)
@@ -279,7 +336,7 @@ fn Merger.output_first(
   run = (page - first_page) / @pass.run_pages
   if run >= @pass.buffers - 1 { @load(edit flash, edit inputs, run, page) }
   prove layout.books_in(@buffers_in(inputs)[group.buffer_of(position)])[slot] == group.all[position]
-  @writer.add(edit flash, edit output, layout.record(@buffer(inputs, run), slot))
+  @output.add(edit flash, edit output, layout.record(@buffer(inputs, run), slot))
 
   run_end = min((first_page + (run + 1) * @pass.run_pages) * per_page, @runs.count)
   if position + 1 == run_end {

@@ -1,4 +1,4 @@
-import ./samples { Bench, dirty_memory, plain_sort, small }
+import ./samples { Bench, dirty_memory, plain_sort, positions_in, small }
 
 type Few = Int where 1 <= it <= 5
 
@@ -9,7 +9,7 @@ fn bench_of_runs(keys: [u8], per_page: Int, run_pages: Int) -> Bench {
 
 fn Bench.merge(edit self, pass: Pass) {
   var memory = dirty_memory(Int(memory_needed(@books, pass.fan_in, pass.buffers)))
-  merge(edit @flash, edit memory, @books, @target, pass)
+  merge(edit @flash, edit memory, @books, @target, Kept.nothing(@books), pass)
 }
 
 test "a pass sorts each group of runs, however many buffers it has" (
@@ -36,4 +36,23 @@ test "only the runs that share a buffer are reread" {
   var bench = bench_of_runs([1, 4, 2, 5, 3, 6], 2, 1)
   bench.merge(Pass { run_pages: 1, fan_in: 3, buffers })
   expect bench.flash.reads == 3 + rereads
+}
+
+test "a merge of all the runs puts the kept books in its output" (
+  keys: List<u8>,
+  listed: List<u8>,
+  mask: u8,
+  per_page: Few,
+  buffers: Few,
+) {
+  var bench = bench_of_runs(keys.map(key => key % 8), per_page, 2)
+  removals = positions_in(listed.size, mask)
+  (sorted, expected) = bench.add_sorted(listed.map(key => key % 8), removals)
+  kept = Kept { sorted, removals }
+
+  pass = Pass { run_pages: 2, fan_in: 1 + bench.books.page_count() / 2, buffers }
+  var memory =
+    dirty_memory(Int(memory_needed(bench.books, pass.fan_in, buffers)) + kept.memory_needed())
+  merge(edit bench.flash, edit memory, bench.books, bench.target, kept, pass)
+  expect bench.target.load(edit bench.flash) == expected
 }

@@ -16,6 +16,13 @@ pub spec fn is_sorted(books: [Book]) -> Bool {
   }
 }
 
+// Whether this is the first position whose book has a smaller key than the one before it.
+pub spec fn is_first_out_of_order(books: [Book], position: Int) -> Bool {
+  1 <= position < books.size
+    and is_sorted(books[..position])
+    and books[position].key < books[position - 1].key
+}
+
 // Whether each key has the same books, in the same order, in both lists.
 pub spec fn keeps_ties(a: [Book], b: [Book]) -> Bool {
   opaque

@@ -37,6 +37,30 @@ pub fn Output.new(target: BookList, kept: Kept, flash: Flash) -> Output {
   Output { kept, writer: Writer(target, flash), reader: Reader(kept.sorted), added: proof_only([]) }
 }
 
+// How many of the sorted list's pages have been read.
+pub spec fn Output.pages_read(self) -> Int { (@reader.held else -1) + 1 }
+
+// The flash's count of reads, apart from those.
+pub spec fn Output.other_reads(self, flash: Flash) -> Int { flash.reads - @pages_read() }
+
+// Whether the flash and the buffer are as the output left them.
+pub spec fn Output.is_ready(self, flash: Flash, buffer: [u8]) -> Bool {
+  buffer.size == buffer_size(@writer.books, @kept)
+    and @writer.is_ready(flash, buffer[..@writer.books.buffer_size()])
+}
+
+pub spec fn Output.can_take(self, source: BookList, flash: Flash) -> Bool {
+  @kept.can_join(source, @writer.books, flash)
+}
+
+pub spec fn Output.has_stopped(self, position: Int, flash: Flash) -> Bool {
+  @kept.has_stopped(position, @writer.books, @writer.start, flash)
+}
+
+pub spec fn Output.is_next_page(self, flash: Flash, page: Int) -> Bool {
+  @writer.is_next_page(flash, page)
+}
+
 // Writes the kept books whose keys are no greater than the record's, and then the record.
 pub inline fn Output.add(edit self, edit flash: Flash, edit buffer: [u8], record: [u8])
     fails OutOfOrder {

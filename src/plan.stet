@@ -7,9 +7,11 @@ part proofs/plan
 import ./books as lists { BookList }
 import ./flash { Count, Flash, Positive }
 import ./index { entry_size }
+import ./kept { Kept }
 import ./key_counts { key_count }
 import ./merge
 import ./order { is_sorted_in_runs, is_stable_sort }
+import ./output { OutOfOrder }
 import ./runs
 import ./scan
 
@@ -27,32 +29,51 @@ pub type Plan = scan | merge | mixed(OrdinaryPasses)
 // run.
 pub type Pass = scan(Positive) | write_runs(Positive) | merge(merge.Pass)
 
-pub fn Pass.run(self, edit flash: Flash, edit memory: [u8], source: BookList, target: BookList) {
+pub fn Pass.run(
+  self,
+  edit flash: Flash,
+  edit memory: [u8],
+  source: BookList,
+  target: BookList,
+  kept: Kept,
+) fails OutOfOrder {
   spec before = (old flash).pages()
   spec given = source.on(before)
 
-  proved require source.can_pass_to(target, flash), @fits(source, memory.size), @suits(source)
+  proved require kept.can_join(source, target, flash),
+    @fits_beside(source, kept, memory.size),
+    @suits(source)
   proved require if self is :merge(pass) {
     order.has_sorted_runs(given, pass.run_pages * source.books_per_page())
   }
 
   claim never allocates
   claim before Flash.write(device, page, _) { target.is_next_page(old flash, device, page) }
-  claim target.is_all_written(before, flash.pages())
-  claim is_sorted_in_runs(
-    target.on(flash.pages()),
-    given,
-    @sorted_pages(source) * source.books_per_page(),
-  )
-  claim flash.writes == old flash.writes + source.page_count()
-  claim 0
-    <= flash.reads - old flash.reads
-    <= source.page_count() + @most_rereads(source, key_count(given))
+  claim if fails OutOfOrder { position } { kept.has_stopped(position, target, old flash, flash) }
+  claim if succeeds { target.is_all_written(before, flash.pages()) }
+  claim if succeeds and kept.sorted.count == 0 {
+    is_sorted_in_runs(
+      target.on(flash.pages()),
+      given,
+      @sorted_pages(source) * source.books_per_page(),
+    )
+  }
+
+  claim if succeeds and @sorted_pages(source) >= source.page_count() {
+    kept.is_joined(target.on(flash.pages()), before, given)
+  }
+
+  claim if succeeds { flash.writes == old flash.writes + target.page_count() }
+  claim if succeeds {
+    0
+      <= flash.reads - old flash.reads - kept.sorted.page_count()
+      <= source.page_count() + @most_rereads(source, key_count(given))
+  }
 
   match self {
-    :scan(region_pages) => scan.scan(edit flash, edit memory, source, target, region_pages)
+    :scan(region_pages) => scan.scan(edit flash, edit memory, source, target, kept, region_pages)
     :write_runs(run_pages) => runs.write_runs(edit flash, edit memory, source, target, run_pages)
-    :merge(pass) => merge.merge(edit flash, edit memory, source, target, pass)
+    :merge(pass) => merge.merge(edit flash, edit memory, source, target, kept, pass)
   }
 }
 
@@ -142,6 +163,13 @@ pub spec fn Pass.fits(self, books: BookList, memory_size: Size) -> Bool {
     :write_runs(run_pages) => min(run_pages * page, books.byte_count()) <= memory_size
     :merge(pass) => (pass.buffers + 1) * page + pass.fan_in * (key + 4) <= memory_size
   }
+}
+
+// Whether the pass can put the kept books in its output, and has room to.
+pub spec fn Pass.fits_beside(self, books: BookList, kept: Kept, memory_size: Size) -> Bool {
+  (kept.sorted.count == 0 or self is not :write_runs(_))
+    and kept.memory_needed() <= memory_size
+    and @fits(books, memory_size - kept.memory_needed())
 }
 
 // Whether no smaller region, longer run or wider merge would fit, nor another buffer. A merge that
@@ -369,7 +397,7 @@ pub fn carry_out(
 
     spec so_far = flash.pages()
     target = if (passes.size - number) % 2 == 1 { sorted } else { scratch }
-    pass.run(edit flash, edit memory, source, target)
+    pass.run(edit flash, edit memory, source, target, Kept.nothing(books)) catch _ { never }
     proof lists.all_written(target, so_far, flash.pages(), target.on(flash.pages()))
     proof order.ties_kept_in_turn(target.on(flash.pages()), source.on(so_far), given)
     proof order.has_every_book_once(source.on(so_far), given)

@@ -24,7 +24,7 @@ pub fn write_runs(
   spec given = books.on(before)
   spec run_size = run_pages * books.books_per_page()
 
-  proved require books.can_pass_to(runs, flash)
+  proved require books.can_pass_to(runs, flash), runs.count == books.count
   proved require min(run_pages * books.buffer_size(), books.byte_count()) <= memory.size
   claim runs.is_all_written(before, flash.pages())
   claim is_sorted_in_runs(runs.on(flash.pages()), given, run_size)

@@ -2,6 +2,7 @@
 
 import ./books { BookList, Layout }
 import ./flash { Flash }
+import ./kept { Kept }
 
 // A record is a byte, a key of one byte, and a byte that tells equal keys apart.
 pub const small = Layout { record_size: 3, key_start: 1, key_size: 1 }
@@ -37,6 +38,24 @@ pub fn Bench.new(keys: [u8], books_per_page: Int) -> Bench {
   books = BookList.store(edit flash, small, records) catch e { panic("{e}") }
   target = books.on_new_pages(edit flash)
   Bench { flash, records, books, target }
+}
+
+// Stores a sorted list with these keys, and gives the bench a target with room for those that are
+// kept. Returns the list, and the records that an update should give.
+pub fn Bench.add_sorted(edit self, keys: [u8], removals: [Int]) -> (BookList, List<u8>) {
+  // Its records differ from the bench's own in their first byte.
+  var listed = records_with(keys.sorted())
+  for position in 0..keys.size { listed[3 * position] = listed[3 * position + 1] }
+
+  sorted = BookList.store(edit @flash, small, listed) catch e { panic("{e}") }
+  count = @books.count + Kept { sorted, removals }.count()
+  @target = BookList { ..@books, count }.on_new_pages(edit @flash)
+  (sorted, plain_sort(small, plain_remove(small, listed, removals) + @records))
+}
+
+// The positions in a list of this size whose bits are set in `mask`, which repeats.
+pub fn positions_in(size: Int, mask: u8) -> List<Int> {
+  List.filled_by(size, at => at).filter(at => ((mask >> (at % 8)) & 1) == 1)
 }
 
 // Memory that's lent to a sort may hold anything.

@@ -12,12 +12,15 @@ import ./books as lists { BookList }
 import ./flash { Flash, Positive }
 import ./index { Index, entry_size, first_is_least }
 import ./key_counts { key_after, key_count, keys_above }
+import ./kept { Kept }
 import ./keys
 import ./order { Book, Entry, is_stable_sort, with_key }
-import ./pages { Reader, Writer }
+import ./output as outputs { OutOfOrder, Output }
+import ./pages { Reader }
 import ./progress { place_of, sorted_before }
 
-// The memory holds an input page, an output page, a region's next key and then the index.
+// The memory holds an input page, an output page, a region's next key and then the index. An
+// update's output takes more.
 pub fn memory_needed(books: BookList, regions: Size) -> i128 {
   key_size = books.layout.key_size
   i128(regions) * entry_size(key_size) + 2 * books.buffer_size() + key_size
@@ -41,30 +44,44 @@ pub fn scan(
   edit memory: [u8],
   books: BookList,
   sorted: BookList,
+  kept: Kept,
   region_pages: Positive,
-) {
+) fails OutOfOrder {
   spec before = (old flash).pages()
 
-  proved require books.can_pass_to(sorted, flash)
-  proved require memory_needed(books, books.page_count().ceil_div(region_pages)) <= memory.size
-  claim sorted.is_all_written(before, flash.pages())
-  claim is_stable_sort(sorted.on(flash.pages()), books.on(before))
-  claim flash.writes == old flash.writes + books.page_count()
-  claim 0
-    <= flash.reads - old flash.reads
-    <= books.page_count()
-      + most_rereads(books.count, books.books_per_page(), region_pages, key_count(books.on(before)))
+  proved require kept.can_join(books, sorted, flash)
+  proved require memory_needed(books, books.page_count().ceil_div(region_pages))
+      + kept.memory_needed()
+    <= memory.size
+  claim if fails OutOfOrder { position } { kept.has_stopped(position, sorted, old flash, flash) }
+  claim if succeeds { sorted.is_all_written(before, flash.pages()) }
+  claim if succeeds {
+    kept.is_joined(sorted.on(flash.pages()), before, books.on(before))
+  }
+
+  claim if succeeds { flash.writes == old flash.writes + sorted.page_count() }
+  claim if succeeds {
+    0
+      <= flash.reads - old flash.reads - kept.sorted.page_count()
+      <= books.page_count() + most_rereads(
+        books.count,
+        books.books_per_page(),
+        region_pages,
+        key_count(books.on(before)),
+      )
+  }
+
   claim before Flash.write(device, page, _) { sorted.is_next_page(old flash, device, page) }
 
   output_at = books.buffer_size()
-  key_at = 2 * output_at
+  key_at = output_at + outputs.buffer_size(sorted, kept)
   entries_at = key_at + books.layout.key_size
 
   var scanner = Scanner {
     books,
     region_pages,
     reader: Reader(books),
-    writer: Writer(sorted, flash),
+    output: Output(sorted, kept, flash),
   }
 
   scanner.run(
@@ -75,10 +92,10 @@ pub fn scan(
     edit memory[entries_at..],
   )
 
-  scanner.writer.finish(edit flash, memory[output_at..key_at])
+  scanner.output.finish(edit flash, edit memory[output_at..key_at])
 }
 
-type Scanner { books: BookList, region_pages: Positive, reader: Reader, writer: Writer }
+type Scanner { books: BookList, region_pages: Positive, reader: Reader, output: Output }
 
 fn Scanner.run(
   edit self,
@@ -87,16 +104,24 @@ fn Scanner.run(
   edit output: [u8],
   edit next_key: [u8],
   edit entries: [u8],
-) {
+) fails OutOfOrder {
   spec regions = (old self).regions(old flash)
+  spec reads_before = (old self).output.other_reads(old flash)
 
-  proved require @is_ready(flash, input, output), @writer.added == []
+  proved require @is_ready(flash, input, output), @output.added == []
   proved require next_key.size == @books.layout.key_size
   proved require @books.page_count().ceil_div(@region_pages) * entry_size(@books.layout.key_size)
     <= entries.size
-  claim @is_ready(flash, input, output) and is_stable_sort(@writer.added, regions.all)
-  claim 0 <= flash.reads - old flash.reads <= regions.reads_from(0)
-  claim before Flash.write(device, page, _) { (old self).writer.is_next_page(device, page) }
+  claim if fails OutOfOrder { position } { @output.has_stopped(position, flash) }
+  claim if succeeds {
+    @is_ready(flash, input, output) and is_stable_sort(@output.added, regions.all)
+  }
+
+  claim if succeeds {
+    0 <= @output.other_reads(flash) - reads_before <= regions.reads_from(0)
+  }
+
+  claim before Flash.write(device, page, _) { (old self).output.is_next_page(device, page) }
 
   // An entry's position is the first page of its region.
   var index = Index(@books.layout.key_size)
@@ -105,10 +130,10 @@ fn Scanner.run(
   while next_region < @books.page_count() {
     // The index has the smallest key of each region so far.
     invariant regions.has_heads(index.held(entries), last, next_region)
-    invariant @is_ready(flash, input, output) and @regions(flash) == regions and @writer.added == []
+    invariant @is_ready(flash, input, output) and @regions(flash) == regions and @output.added == []
     invariant next_region >= 0 and next_region % @region_pages == 0
     invariant index.is_in(entries) and index.size * @region_pages <= next_region
-    invariant flash.reads - old flash.reads + regions.reads_owed(index.held(entries))
+    invariant @output.other_reads(flash) - reads_before + regions.reads_owed(index.held(entries))
       <= regions.reads_from(0) - regions.reads_from(next_region)
 
     spec held = index.held(entries)
@@ -126,15 +151,15 @@ fn Scanner.run(
   // Each visit outputs at least one book.
   for visits in 0..@books.count {
     // The output is the stable order as far as `last`, and the index has each region's next key.
-    invariant index.is_in(entries) and regions.is_at(last, index.held(entries), @writer.added)
+    invariant index.is_in(entries) and regions.is_at(last, index.held(entries), @output.added)
     invariant @is_ready(flash, input, output) and @regions(flash) == regions
-    invariant flash.reads - old flash.reads + regions.reads_owed(index.held(entries))
+    invariant @output.other_reads(flash) - reads_before + regions.reads_owed(index.held(entries))
       <= regions.reads_from(0)
-    invariant @writer.added.size >= visits
+    invariant @output.added.size >= visits
 
     if index.size == 0 { break }
     region = index.first_position(entries)
-    spec (held, added) = (index.held(entries), @writer.added[..])
+    spec (held, added) = (index.held(entries), @output.added[..])
     proof first_is_least(index, entries)
     proof first_is_next(regions, last, held, added)
     if @visit(
@@ -155,7 +180,7 @@ fn Scanner.run(
     spec last = held[0]
   }
 
-  proof all_are_visited(regions, last, index.held(entries), @writer.added)
+  proof all_are_visited(regions, last, index.held(entries), @output.added)
 }
 
 // Outputs the region's records that have the key `wanted`, and puts its smallest greater key in
@@ -168,21 +193,32 @@ inline fn Scanner.visit(
   region: Int,
   wanted: [u8]?,
   edit next_key: [u8],
-) -> Bool {
+) -> Bool fails OutOfOrder {
   spec regions = (old self).regions(old flash)
+  spec reads_before = (old self).output.other_reads(old flash)
   spec floor = if wanted is some(key) { big_endian(key) } else { -1 }
 
   proved require @is_ready(flash, input, output), 0 <= region < @books.page_count()
   proved require next_key.size == @books.layout.key_size
   proved require if wanted is some(key) { key.size == next_key.size }
   proved require wanted is none
-    or @writer.added.size + with_key(regions.books_in(region), floor).size <= @books.count
-  claim @is_ready(flash, input, output) and @regions(flash) == regions
-  claim @writer.added == old @writer.added + with_key(regions.books_in(region), floor)
-  claim if wanted is none { @writer.added == old @writer.added }
-  claim is_found(result, next_key, regions.books_in(region), floor)
-  claim 0 <= flash.reads - old flash.reads <= regions.end_of(region) - region
-  claim before Flash.write(device, page, _) { (old self).writer.is_next_page(device, page) }
+    or @output.added.size + with_key(regions.books_in(region), floor).size <= @books.count
+  claim if fails OutOfOrder { position } { @output.has_stopped(position, flash) }
+  claim if succeeds {
+    @is_ready(flash, input, output) and @regions(flash) == regions
+  }
+
+  claim if succeeds {
+    @output.added == old @output.added + with_key(regions.books_in(region), floor)
+  }
+
+  claim if succeeds and wanted is none { @output.added == old @output.added }
+  claim if succeeds { is_found(result, next_key, regions.books_in(region), floor) }
+  claim if succeeds {
+    0 <= @output.other_reads(flash) - reads_before <= regions.end_of(region) - region
+  }
+
+  claim before Flash.write(device, page, _) { (old self).output.is_next_page(device, page) }
 
   layout = @books.layout
   var has_next = false
@@ -193,7 +229,7 @@ inline fn Scanner.visit(
     spec seen = regions.all[start..@books.start_of(page)]
 
     invariant @is_ready(flash, input, output) and @regions(flash) == regions
-    invariant @writer.added == old @writer.added + with_key(seen, floor)
+    invariant @output.added == old @output.added + with_key(seen, floor)
     invariant is_found(has_next, next_key, seen, floor)
 
     proof lists.page_within(@books, region, page, regions.end_of(region))
@@ -202,7 +238,7 @@ inline fn Scanner.visit(
       spec position = @books.start_of(page) + slot
 
       invariant @is_ready(flash, input, output) and @regions(flash) == regions
-      invariant @writer.added == old @writer.added + with_key(regions.all[start..position], floor)
+      invariant @output.added == old @output.added + with_key(regions.all[start..position], floor)
       invariant is_found(has_next, next_key, regions.all[start..position], floor)
 
       proof one_more_book(regions.all, start, position, end, floor)
@@ -214,7 +250,7 @@ inline fn Scanner.visit(
 
       match if wanted is some(current) { keys.compare(key, current) } else { :greater } {
         :less => {}
-        :same => @writer.add(edit flash, edit output, layout.record(input, slot))
+        :same => @output.add(edit flash, edit output, layout.record(input, slot))
         :greater => {
           next_key.copy_from(key)
           has_next = true

@@ -1,11 +1,11 @@
-import ./samples { Bench, dirty_memory, plain_sort, small }
+import ./samples { Bench, dirty_memory, plain_sort, positions_in, small }
 
 type Few = Int where 1 <= it <= 5
 
 fn Bench.scan(edit self, region_pages: Positive) {
   regions = @books.page_count().ceil_div(region_pages)
   var memory = dirty_memory(Int(memory_needed(@books, regions)))
-  scan(edit @flash, edit memory, @books, @target, region_pages)
+  scan(edit @flash, edit memory, @books, @target, Kept.nothing(@books), region_pages)
 }
 
 test "a scan sorts, and writes each output page once" (keys: List<u8>, per_page: Few, region: Few) {
@@ -27,4 +27,22 @@ test "a page that's still in the buffer isn't read again" {
   var bench = Bench([2, 1, 4, 3], 2)
   bench.scan(1)
   expect bench.flash.reads == 4
+}
+
+test "a scan puts the kept books in its output" (
+  keys: List<u8>,
+  listed: List<u8>,
+  mask: u8,
+  per_page: Few,
+  region: Few,
+) {
+  var bench = Bench(keys.map(key => key % 8), per_page)
+  removals = positions_in(listed.size, mask)
+  (sorted, expected) = bench.add_sorted(listed.map(key => key % 8), removals)
+  kept = Kept { sorted, removals }
+
+  regions = bench.books.page_count().ceil_div(region)
+  var memory = dirty_memory(Int(memory_needed(bench.books, regions)) + kept.memory_needed())
+  scan(edit bench.flash, edit memory, bench.books, bench.target, kept, region)
+  expect bench.target.load(edit bench.flash) == expected
 }

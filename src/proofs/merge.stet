@@ -9,9 +9,7 @@ spec fn Merger.can_read(self, flash: Flash, inputs: [u8]) -> Bool {
 }
 
 spec fn Merger.is_ready(self, flash: Flash, inputs: [u8], output: [u8]) -> Bool {
-  @runs.can_pass_to(@writer.books, flash)
-    and @can_read(flash, inputs)
-    and @writer.is_ready(flash, output)
+  @output.can_take(@runs, flash) and @can_read(flash, inputs) and @output.is_ready(flash, output)
 }
 
 spec fn Merger.has_room(self, index: Index, entries: [u8]) -> Bool {

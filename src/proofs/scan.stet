@@ -9,9 +9,9 @@ spec fn Scanner.regions(self, flash: Flash) -> Regions {
 
 spec fn Scanner.is_ready(self, flash: Flash, input: [u8], output: [u8]) -> Bool {
   @reader.books == @books
-    and @books.can_pass_to(@writer.books, flash)
+    and @output.can_take(@books, flash)
     and @reader.is_ready(flash, input)
-    and @writer.is_ready(flash, output)
+    and @output.is_ready(flash, output)
 }
 
 spec fn Regions.has(self, region: Int) -> Bool {
