@@ -7,6 +7,7 @@ must only panic explicitly
 import ./src/books as book_lists
 import ./src/energy
 import ./src/flash as storage
+import ./src/kept { Kept }
 import ./src/key_counts { key_count }
 import ./src/order { is_stable_sort }
 import ./src/plan as plans { any_plan_fits }
@@ -116,7 +117,16 @@ pub fn sort_with_plan(edit flash: Flash, edit memory: [u8], job: Job, plan: Plan
     else fail TooLittleMemory { needed: plan.least_memory(job.books) }
 
   (reads, writes) = (flash.reads, flash.writes)
-  sorted = plans.carry_out(edit flash, edit memory, job.books, passes)
+  sorted = plans.carry_out(
+    edit flash,
+    edit memory,
+    job.books,
+    Kept.nothing(job.books),
+    passes,
+  ) catch _ {
+    never
+  }
+
   spec distinct_keys = key_count(job.books.on((old flash).pages()))
   proof if distinct_keys <= job.distinct_keys {
     book_lists.keys_are_possible(job.books, (old flash).pages())

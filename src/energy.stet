@@ -121,7 +121,7 @@ fn Job.rereads(self, pass: Pass) -> Int {
 
   match pass {
     :scan(region_pages) => @scan_rereads(region_pages)
-    :write_runs(_) => 0
+    :write_runs(_) | :in_memory => 0
     :merge(merging) => @merge_rereads(merging)
   }
 }

@@ -1,4 +1,5 @@
 import ./books { Layout }
+import ./kept { Kept }
 import ./plan { carry_out }
 import ./samples { Bench, dirty_memory }
 
@@ -17,7 +18,7 @@ fn Bench.cost_of(edit self, memory_size: Size, plan: Plan) -> Cost? {
   passes = try schedule(@books, memory_size, plan)
   var memory = dirty_memory(memory_size)
   stored = @flash.writes
-  _ = carry_out(edit @flash, edit memory, @books, passes)
+  _ = carry_out(edit @flash, edit memory, @books, Kept.nothing(@books), passes)
   prices.cost(@flash.reads, @flash.writes - stored)
 }
 

@@ -2,7 +2,7 @@
 
 must only panic explicitly
 
-import ./books { BookList }
+import ./books { BookList, max_books }
 import ./flash { Flash, Page }
 import ./order { Book, is_first_out_of_order, is_sorted, is_stable_sort }
 
@@ -25,6 +25,18 @@ pub spec fn Kept.is_valid(self) -> Bool {
 }
 
 pub fn Kept.count(self) -> Int { @sorted.count - @removals.size }
+
+// Whether the kept books and these can be one list.
+pub spec fn Kept.can_take(self, books: BookList) -> Bool {
+  @is_valid() and @sorted.is_laid_out_like(books) and @count() + books.count <= max_books
+}
+
+// A list with room for the kept books and these.
+pub fn Kept.joined_with(self, books: BookList) -> BookList {
+  proved require @can_take(books)
+
+  BookList { ..books, count: @count() + books.count }
+}
 
 // The kept books, on a flash with these pages.
 pub spec fn Kept.on(self, pages: [Page]) -> [Book] { without(@sorted.on(pages), @removals) }

@@ -24,9 +24,7 @@ pub data Pass { run_pages: Positive, fan_in: Positive, buffers: Positive }
 
 // Whether the pass asks for no more than a list of this length can use.
 pub spec fn Pass.suits(self, books: BookList) -> Bool {
-  @run_pages <= books.page_count()
-    and @buffers <= @fan_in <= books.page_count()
-    and @fan_in * @run_pages < 2 * books.page_count()
+  @buffers <= @fan_in <= books.page_count() and @fan_in * @run_pages < 2 * books.page_count()
 }
 
 // The number of runs in a group that begins this many pages from the end of the list.

@@ -26,8 +26,8 @@ pub type OrdinaryPasses = Size where it <= max_ordinary_passes
 pub type Plan = scan | merge | mixed(OrdinaryPasses)
 
 // A pass writes the whole list once. A scan has the pages of a region, and write_runs those of a
-// run.
-pub type Pass = scan(Positive) | write_runs(Positive) | merge(merge.Pass)
+// run. Only an update uses in_memory, which is a single run with room beside it for an output page.
+pub type Pass = scan(Positive) | write_runs(Positive) | merge(merge.Pass) | in_memory
 
 pub fn Pass.run(
   self,
@@ -74,6 +74,7 @@ pub fn Pass.run(
     :scan(region_pages) => scan.scan(edit flash, edit memory, source, target, kept, region_pages)
     :write_runs(run_pages) => runs.write_runs(edit flash, edit memory, source, target, run_pages)
     :merge(pass) => merge.merge(edit flash, edit memory, source, target, kept, pass)
+    :in_memory => runs.sort_in_memory(edit flash, edit memory, source, target, kept)
   }
 }
 
@@ -84,7 +85,7 @@ pub spec fn Pass.most_rereads(self, books: BookList, key_limit: Int) -> Int {
   match self {
     :scan(region_pages) =>
       scan.most_rereads(books.count, books.books_per_page(), region_pages, key_limit)
-    :write_runs(_) => 0
+    :write_runs(_) | :in_memory => 0
     :merge(pass) => pass.most_rereads(books.count, books.books_per_page(), key_limit)
   }
 }
@@ -95,6 +96,7 @@ spec fn Pass.sorted_pages(self, books: BookList) -> Int {
     :scan(_) => books.page_count()
     :write_runs(run_pages) => run_pages
     :merge(pass) => pass.fan_in * pass.run_pages
+    :in_memory => max(books.page_count(), 1)
   }
 }
 
@@ -103,14 +105,15 @@ pub spec fn Pass.suits(self, books: BookList) -> Bool {
   match self {
     :scan(pages) | :write_runs(pages) => pages <= books.page_count()
     :merge(pass) => pass.suits(books)
+    :in_memory => true
   }
 }
 
 // Whether each pass suits the list, and each merge takes the runs that the pass before it wrote.
 pub spec fn can_follow(passes: [Pass], books: BookList) -> Bool {
-  passes.size <= max_ordinary_passes + 2 and every number, pass in passes {
+  passes.size <= max_ordinary_passes + 3 and every number, pass in passes {
     pass.suits(books) and match pass {
-      :scan(_) => passes.size == 1
+      :scan(_) | :in_memory => passes.size == 1
       :write_runs(_) => number == 0
       :merge(merging) => number > 0 and merging.run_pages == passes[number - 1].sorted_pages(books)
     }
@@ -128,10 +131,26 @@ pub spec fn is_schedule(passes: [Pass], books: BookList, memory_size: Size) -> B
     }
 }
 
+// The same, where the last pass also puts the kept books in its output.
+pub spec fn is_update_schedule(
+  passes: [Pass],
+  books: BookList,
+  kept: Kept,
+  memory_size: Size,
+) -> Bool {
+  is_schedule(passes, books, memory_size)
+    and if passes.last() is some(last) {
+      last.fits_beside(books, kept, memory_size)
+    } else {
+      kept.sorted.count == 0
+    }
+}
+
 // Returns the plan's passes, or none if it doesn't fit in the memory.
 pub fn schedule(books: BookList, memory_size: Size, plan: Plan) -> List<Pass>? {
   claim (result is not none) == plan.fits(books, memory_size)
   claim if result is some(passes) { is_schedule(passes, books, memory_size) }
+  claim if result is some(passes) { passes.size <= max_ordinary_passes + 2 }
   claim if result is some(passes) {
     every number, pass in passes {
       (pass is :scan(_)) == (plan is :scan)
@@ -162,6 +181,7 @@ pub spec fn Pass.fits(self, books: BookList, memory_size: Size) -> Bool {
     }
     :write_runs(run_pages) => min(run_pages * page, books.byte_count()) <= memory_size
     :merge(pass) => (pass.buffers + 1) * page + pass.fan_in * (key + 4) <= memory_size
+    :in_memory => books.byte_count() + page <= memory_size
   }
 }
 
@@ -178,6 +198,7 @@ spec fn Pass.fills(self, books: BookList, memory_size: Size, may_reread: Bool) -
   if not @suits(books) { return false }
 
   match self {
+    :in_memory => true
     :scan(pages) => pages == 1 or not Pass.scan(pages - 1).fits(books, memory_size)
     :write_runs(pages) =>
       pages == books.page_count() or not Pass.write_runs(pages + 1).fits(books, memory_size)
@@ -240,6 +261,7 @@ fn merge_schedule(books: BookList, memory_size: Size, ordinary_passes: Int?) -> 
     == (books.byte_count() <= memory_size
       or merge.memory_needed(books, 2, least_buffers) <= memory_size)
   claim if result is some(passes) { is_schedule(passes, books, memory_size) }
+  claim if result is some(passes) { passes.size <= max_ordinary_passes + 2 }
   claim if result is some(passes) { are_merges(passes, books, memory_size, ordinary_passes) }
 
   var run_pages = try longest_run(books, memory_size)
@@ -340,63 +362,113 @@ pub spec fn most_reads(passes: [Pass], books: BookList, key_limit: Int) -> Int {
   passes.size * books.page_count() + passes.sum(pass => pass.most_rereads(books, key_limit))
 }
 
-// Makes the passes, and returns the sorted list. That's on new pages, and no others are left
-// behind.
+// Makes the passes, and returns the sorted list, with the kept books in it. That's on new pages,
+// and no others are left behind.
 pub fn carry_out(
   edit flash: Flash,
   edit memory: [u8],
   books: BookList,
+  kept: Kept,
+  passes: [Pass],
+) -> BookList fails OutOfOrder {
+  spec before = (old flash).pages()
+  spec given = books.on(before)
+
+  proved require books.is_on(flash), kept.sorted.is_on(flash), kept.can_take(books)
+  proved require is_update_schedule(passes, books, kept, memory.size)
+  claim if fails OutOfOrder { position } {
+    order.is_first_out_of_order(kept.sorted.on(before), position) and flash.pages() == before
+  }
+
+  claim flash.reads >= old flash.reads and flash.writes >= old flash.writes
+  claim if succeeds {
+    result == BookList { ..kept.joined_with(books), first_page: (old flash).page_count() }
+  }
+
+  claim if succeeds {
+    before.is_prefix_of(flash.pages()) and flash.page_count() == before.size + result.page_count()
+  }
+
+  claim if succeeds { kept.is_joined(result.on(flash.pages()), before, given) }
+  claim if succeeds {
+    flash.writes == old flash.writes + (passes.size - 1) * books.page_count() + result.page_count()
+  }
+
+  claim if succeeds {
+    flash.reads - old flash.reads - kept.sorted.page_count()
+      <= most_reads(passes, books, key_count(given))
+  }
+
+  claim if succeeds and passes.size <= 1 {
+    every page in flash.pages()[before.size..] { page.times_written == 1 }
+  }
+
+  sorted = kept.joined_with(books).on_new_pages(edit flash)
+  last = passes.last() else return sorted
+  pages_to_keep = flash.page_count()
+
+  spare = BookList { ..books, first_page: sorted.first_page }
+  source = prepare_runs(edit flash, edit memory, books, spare, passes)
+  last.run(edit flash, edit memory, source, sorted, kept) catch e {
+    flash.keep_pages(sorted.first_page)
+    fail e
+  }
+
+  flash.keep_pages(pages_to_keep)
+  sorted
+}
+
+// Makes all but the last pass, and returns the list for that to read. They write by turns to
+// `spare` and to new pages, and end on those, so that the last pass can write over `spare`.
+fn prepare_runs(
+  edit flash: Flash,
+  edit memory: [u8],
+  books: BookList,
+  spare: BookList,
   passes: [Pass],
 ) -> BookList {
   spec before = (old flash).pages()
   spec given = books.on(before)
+  spec earlier = passes[..passes.size - 1]
 
-  proved require books.is_on(flash), is_schedule(passes, books, memory.size)
-  claim result == BookList { ..books, first_page: (old flash).page_count() }
-  claim before.is_prefix_of(flash.pages())
-    and flash.page_count() == before.size + books.page_count()
-  claim is_stable_sort(result.on(flash.pages()), given)
-  claim flash.writes == old flash.writes + passes.size * books.page_count()
-  claim 0 <= flash.reads - old flash.reads <= most_reads(passes, books, key_count(given))
-  claim if passes.size <= 1 {
-    every page in flash.pages()[before.size..] { page.times_written == 1 }
+  proved require passes.size >= 1, is_schedule(passes, books, memory.size)
+  proved require books.can_pass_to(spare, flash), spare.count == books.count
+  claim if passes.size == 1 { result == books and identical(flash, old flash) }
+  claim if passes.size > 1 {
+    result == BookList { ..books, first_page: (old flash).page_count() }
   }
 
-  sorted = books.on_new_pages(edit flash)
-  pages_to_keep = flash.page_count()
-  scratch = if passes.size > 1 { books.on_new_pages(edit flash) } else { sorted }
+  claim result.is_on(flash) and flash.page_count() >= before.size
+  claim flash.pages()[..spare.first_page] == before[..spare.first_page]
+  claim is_sorted_in_runs(result.on(flash.pages()), given, run_size_after(earlier, books))
+  claim flash.writes == old flash.writes + earlier.size * books.page_count()
+  claim 0 <= flash.reads - old flash.reads <= most_reads(earlier, books, key_count(given))
 
-  // The passes write to the two lists by turns, so that the last one writes to `sorted`.
+  proof order.short_runs_are_sorted(given, 1)
+  if passes.size == 1 { return books }
+
+  scratch = books.on_new_pages(edit flash)
   var source = books
   spec blank = flash.pages()
   proof lists.all_pages_same(books, before, blank)
-  proof order.short_runs_are_sorted(given, 1)
-  for number, pass in passes {
-    spec run_size = if number == 0 {
-      1
-    } else {
-      passes[number - 1].sorted_pages(books) * books.books_per_page()
-    }
-
+  for number, pass in passes[..passes.size - 1] {
     invariant source
-      == if number == 0 {
-        books
-      } else if (passes.size - number) % 2 == 0 {
-        sorted
-      } else {
-        scratch
-      }
+      == if number == 0 { books } else if (passes.size - number) % 2 == 0 { spare } else { scratch }
 
-    invariant before.is_prefix_of(flash.pages()) and flash.page_count() == blank.size
-    invariant is_sorted_in_runs(source.on(flash.pages()), given, run_size)
+    invariant flash.page_count() == blank.size
+      and flash.pages()[..spare.first_page] == before[..spare.first_page]
+    invariant is_sorted_in_runs(
+      source.on(flash.pages()),
+      given,
+      run_size_after(passes[..number], books),
+    )
     invariant flash.writes == old flash.writes + number * books.page_count()
-    invariant flash.reads - old flash.reads <= most_reads(passes[..number], books, key_count(given))
-    invariant if passes.size <= 1 {
-      every page in before.size..pages_to_keep { flash.pages()[page].times_written == number }
-    }
+    invariant 0
+      <= flash.reads - old flash.reads
+      <= most_reads(passes[..number], books, key_count(given))
 
     spec so_far = flash.pages()
-    target = if (passes.size - number) % 2 == 1 { sorted } else { scratch }
+    target = if (passes.size - number) % 2 == 1 { spare } else { scratch }
     pass.run(edit flash, edit memory, source, target, Kept.nothing(books)) catch _ { never }
     proof lists.all_written(target, so_far, flash.pages(), target.on(flash.pages()))
     proof order.ties_kept_in_turn(target.on(flash.pages()), source.on(so_far), given)
@@ -407,13 +479,10 @@ pub fn carry_out(
     source = target
   }
 
-  spec with_scratch = flash.pages()
-  proof if passes.last() is some(last) {
-    run_size = last.sorted_pages(books) * books.books_per_page()
-    order.run_is_sorted(sorted.on(with_scratch), run_size, 0, books.count)
-  }
+  source
+}
 
-  flash.keep_pages(pages_to_keep)
-  proof lists.all_pages_same(sorted, flash.pages(), with_scratch)
-  sorted
+// The books in each of the sorted runs that these passes leave.
+spec fn run_size_after(passes: [Pass], books: BookList) -> Int {
+  if passes.last() is some(last) { last.sorted_pages(books) * books.books_per_page() } else { 1 }
 }

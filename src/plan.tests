@@ -1,5 +1,5 @@
 import ./books { Layout, max_books }
-import ./samples { Bench, dirty_memory, plain_sort, small }
+import ./samples { Bench, dirty_memory, plain_sort, positions_in, small }
 
 type Few = Int where 1 <= it <= 5
 
@@ -46,7 +46,7 @@ test "a mixture with the most ordinary passes is an ordinary merge, even of the 
 test "every plan that fits gives the stable order" (keys: List<u8>, per_page: Few, size: u8) {
   var bench = Bench(keys, per_page), memory = dirty_memory(size)
   passes = schedule(bench.books, size, each(Plan.scan, :merge, :mixed(0), :mixed(1))) else return
-  sorted = carry_out(edit bench.flash, edit memory, bench.books, passes)
+  sorted = carry_out(edit bench.flash, edit memory, bench.books, Kept.nothing(bench.books), passes)
   expect sorted.load(edit bench.flash) == plain_sort(small, bench.records)
   expect bench.flash.page_count() == sorted.first_page + sorted.page_count()
 }
@@ -57,4 +57,25 @@ test "a plan fits exactly when the memory is at least its least" {
   for size in 0..2000 {
     expect (schedule(books, size, plan) is not none) == (size >= plan.least_memory(books))
   }
+}
+
+test "only the last pass takes the kept books, and the other passes' pages are given back" (
+  listed: List<u8>,
+  mask: u8,
+) {
+  var bench = Bench([5, 3, 7, 3, 1, 0, 5], 2), memory = dirty_memory(60)
+  removals = positions_in(listed.size, mask)
+  (sorted, expected) = bench.add_sorted(listed.map(key => key % 8), removals)
+  passes = each<List<Pass>>(
+    [:in_memory],
+    [:scan(2)],
+    [:write_runs(4), merging(4, 1, 1)],
+    [:write_runs(1), merging(1, 2, 2), merging(2, 2, 1)],
+    [:write_runs(1), merging(1, 3, 1), merging(3, 2, 2), merging(6, 1, 1)],
+  )
+
+  pages = bench.flash.page_count()
+  updated = carry_out(edit bench.flash, edit memory, bench.books, Kept { sorted, removals }, passes)
+  expect updated.load(edit bench.flash) == expected
+  expect bench.flash.page_count() == pages + updated.page_count()
 }

@@ -9,8 +9,10 @@ part proofs/runs
 
 import ./books as lists { BookList, Layout }
 import ./flash { Flash, Positive }
+import ./kept { Kept }
 import ./keys
 import ./order { Book, is_sorted, is_sorted_in_runs, is_stable_sort }
+import ./output as outputs { OutOfOrder, Output }
 
 // Writes the list to `runs`, with each stretch of `run_pages` pages sorted.
 pub fn write_runs(
@@ -65,6 +67,53 @@ pub fn write_runs(
   }
 
   proof lists.all_written(runs, before, flash.pages(), done)
+}
+
+// Sorts a list that fits in memory beside the output's buffer, and writes it among the kept books.
+pub fn sort_in_memory(
+  edit flash: Flash,
+  edit memory: [u8],
+  books: BookList,
+  updated: BookList,
+  kept: Kept,
+) fails OutOfOrder {
+  spec before = (old flash).pages()
+
+  proved require kept.can_join(books, updated, flash)
+  proved require books.byte_count() + outputs.buffer_size(updated, kept) <= memory.size
+  claim if fails OutOfOrder { position } { kept.has_stopped(position, updated, old flash, flash) }
+  claim if succeeds { updated.is_all_written(before, flash.pages()) }
+  claim if succeeds {
+    kept.is_joined(updated.on(flash.pages()), before, books.on(before))
+  }
+
+  claim if succeeds and kept.sorted.count == 0 {
+    is_stable_sort(updated.on(flash.pages()), books.on(before))
+  }
+
+  claim if succeeds {
+    flash.reads == old flash.reads + books.page_count() + kept.sorted.page_count()
+  }
+
+  claim if succeeds { flash.writes == old flash.writes + updated.page_count() }
+  claim before Flash.write(device, page, _) { updated.is_next_page(old flash, device, page) }
+
+  output_at = Int(books.byte_count())
+  end = output_at + outputs.buffer_size(updated, kept)
+  books.read_pages(edit flash, 0, books.page_count(), edit memory[..output_at])
+  sort_in_place(books.layout, edit memory[..output_at])
+
+  var output = Output(updated, kept, flash)
+  output_all(edit output, edit flash, edit memory[output_at..end], memory[..output_at])
+  output.finish(edit flash, edit memory[output_at..end])
+}
+
+fn output_all(edit output: Output, edit flash: Flash, edit buffer: [u8], records: [u8])
+    fails OutOfOrder {
+  layout = output.writer.books.layout
+  for position in 0..records.size / layout.record_size {
+    output.add(edit flash, edit buffer, layout.record(records, position))
+  }
 }
 
 // A stable merge sort that needs no buffer.
