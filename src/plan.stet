@@ -91,7 +91,7 @@ pub spec fn Pass.most_rereads(self, books: BookList, key_limit: Int) -> Int {
 }
 
 // The pages in each of the sorted runs that the pass writes.
-spec fn Pass.sorted_pages(self, books: BookList) -> Int {
+pub spec fn Pass.sorted_pages(self, books: BookList) -> Int {
   match self {
     :scan(_) => books.page_count()
     :write_runs(run_pages) => run_pages
@@ -194,7 +194,7 @@ pub spec fn Pass.fits_beside(self, books: BookList, kept: Kept, memory_size: Siz
 
 // Whether no smaller region, longer run or wider merge would fit, nor another buffer. A merge that
 // may not reread has a buffer for each run.
-spec fn Pass.fills(self, books: BookList, memory_size: Size, may_reread: Bool) -> Bool {
+pub spec fn Pass.fills(self, books: BookList, memory_size: Size, may_reread: Bool) -> Bool {
   if not @suits(books) { return false }
 
   match self {

@@ -1,0 +1,101 @@
+// The passes of an update. They're those of a sort of the new books, but the last one also reads
+// the sorted list, and so has less memory for its own work.
+
+must only panic explicitly
+
+import ./books { BookList }
+import ./flash { Count, Positive }
+import ./index { entry_size }
+import ./kept { Kept }
+import ./merge
+import ./plan as plans { Pass, Plan, is_update_schedule }
+
+// Returns the plan's passes, or none if it doesn't fit in the memory.
+pub fn schedule(books: BookList, kept: Kept, memory_size: Size, plan: Plan) -> List<Pass>? {
+  claim (result is not none) == fits(plan, books, kept, memory_size)
+  claim if result is some(passes) { is_update_schedule(passes, books, kept, memory_size) }
+  claim if result is some(passes) and plan is :scan { passes.size <= 1 }
+  claim if kept.sorted.count == 0 { result == plans.schedule(books, memory_size, plan) }
+  claim if result is some(passes) and kept.sorted.count > 0 {
+    every number, pass in passes {
+      room = if number == passes.size - 1 {
+        memory_size - kept.memory_needed()
+      } else {
+        memory_size
+      }
+
+      room >= 0
+        and pass.fills(books, room, may_reread: plan is :mixed(ordinary) and number > ordinary)
+    }
+  }
+
+  if kept.sorted.count == 0 { return plans.schedule(books, memory_size, plan) }
+
+  last_room = try Size.of(memory_size - kept.memory_needed())
+  if plan is :scan and books.count > 0 { return plans.schedule(books, last_room, plan) }
+  if books.byte_count() + books.buffer_size() <= last_room { return [:in_memory] }
+
+  // The sort's passes are only made until the last one can take all the runs that are left.
+  var passes = try plans.schedule(books, memory_size, plan)
+  for number in 0..passes.size {
+    may_reread = plan is :mixed(ordinary) and number >= ordinary
+    if last_merge(books, last_room, run_pages_after(passes[number]), may_reread) is some(last) {
+      passes.truncate(number + 1)
+      passes.push(:merge(last))
+      return passes
+    }
+  }
+
+  none
+}
+
+fn run_pages_after(pass: Pass) -> Positive {
+  match pass {
+    :write_runs(run_pages) => run_pages
+    :merge(merging) => merging.fan_in * merging.run_pages
+    :scan(_) | :in_memory => never
+  }
+}
+
+// Returns a merge of all the runs, if it fits.
+fn last_merge(
+  books: BookList,
+  memory_size: Size,
+  run_pages: Positive,
+  may_reread: Bool,
+) -> merge.Pass? {
+  fan_in = books.page_count().ceil_div(run_pages)
+  if merge.memory_needed(books, fan_in, if may_reread { 1 } else { fan_in }) > memory_size {
+    return none
+  }
+
+  room = memory_size - books.buffer_size() - fan_in * entry_size(books.layout.key_size)
+  merge.Pass { run_pages, fan_in, buffers: min(fan_in, room / books.buffer_size()) }
+}
+
+// Whether the memory has room for the smallest passes that the plan could make. Beside the sorted
+// list's page and key, that's a scan of one region, all the new books, or a merge of the one run
+// that sorting them leaves.
+pub spec fn fits(plan: Plan, books: BookList, kept: Kept, memory_size: Size) -> Bool {
+  if kept.sorted.count == 0 { return plan.fits(books, memory_size) }
+  if plan is :scan and books.count > 0 {
+    return Pass.scan(books.page_count()).fits_beside(books, kept, memory_size)
+  }
+
+  one_run = merge.Pass { run_pages: 1, fan_in: 1, buffers: 1 }
+  Pass.in_memory.fits_beside(books, kept, memory_size)
+    or (plan.fits(books, memory_size) and Pass.merge(one_run).fits_beside(books, kept, memory_size))
+}
+
+// The smallest memory that the plan fits in.
+pub fn least_memory(plan: Plan, books: BookList, kept: Kept) -> Count {
+  claim every size: Size { fits(plan, books, kept, size) == (size >= result) }
+
+  to_sort = plan.least_memory(books)
+  if kept.sorted.count == 0 { return to_sort }
+  if plan is :scan and books.count > 0 { return to_sort + kept.memory_needed() }
+
+  in_memory = books.byte_count() + books.buffer_size() + kept.memory_needed()
+  from_one_run = merge.memory_needed(books, fan_in: 1, buffers: 1) + kept.memory_needed()
+  Int(min(in_memory, max(i128(to_sort), from_one_run)))
+}
