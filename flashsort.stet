@@ -11,6 +11,7 @@ import ./src/kept { Kept }
 import ./src/key_counts { key_count }
 import ./src/order { is_stable_sort }
 import ./src/plan as plans { any_plan_fits }
+import ./src/update_job
 
 pub type Book = order.Book
 
@@ -33,6 +34,9 @@ pub type Job = energy.Job
 pub type Prices = energy.Prices
 pub type Cost = energy.Cost
 pub type Quote = energy.Quote
+
+pub type UpdateJob = update_job.UpdateJob
+pub type UpdateError = update_job.UpdateError
 
 pub data Report { sorted: BookList, plan: Plan, estimated: Cost, actual: Cost }
 
@@ -116,16 +120,9 @@ pub fn sort_with_plan(edit flash: Flash, edit memory: [u8], job: Job, plan: Plan
   passes = plans.schedule(job.books, memory.size, plan)
     else fail TooLittleMemory { needed: plan.least_memory(job.books) }
 
+  kept = Kept.nothing(job.books)
   (reads, writes) = (flash.reads, flash.writes)
-  sorted = plans.carry_out(
-    edit flash,
-    edit memory,
-    job.books,
-    Kept.nothing(job.books),
-    passes,
-  ) catch _ {
-    never
-  }
+  sorted = plans.carry_out(edit flash, edit memory, job.books, kept, passes) catch _ { never }
 
   spec distinct_keys = key_count(job.books.on((old flash).pages()))
   proof if distinct_keys <= job.distinct_keys {
@@ -134,7 +131,7 @@ pub fn sort_with_plan(edit flash: Flash, edit memory: [u8], job: Job, plan: Plan
   }
 
   actual = job.prices.cost(flash.reads - reads, flash.writes - writes)
-  Report { sorted, plan, estimated: energy.estimate_passes(job, passes), actual }
+  Report { sorted, plan, estimated: energy.estimate_passes(job, kept, passes), actual }
 }
 
 // Whether `sorted` has the books that `books` had, each once and in the stable order.

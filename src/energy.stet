@@ -10,9 +10,11 @@ part proofs/energy
 
 import ./books as lists { BookList, max_books }
 import ./flash { Count }
+import ./kept { Kept }
 import ./merge
-import ./plan { Pass, Plan, any_plan_fits, can_follow, max_ordinary_passes, most_reads, schedule }
+import ./plan { Pass, Plan, any_plan_fits, can_follow, max_ordinary_passes, most_reads }
 import ./scan
+import ./update_plan { schedule }
 
 // The energy that one page takes, in any unit.
 pub data Prices { per_read: Count, per_write: Count }
@@ -46,13 +48,25 @@ pub fn Job.estimate(self, memory_size: Size, plan: Plan) -> Cost? {
   claim (result is not none) == plan.fits(@books, memory_size)
   claim if result is some(cost) { cost.is_at(@prices) }
 
-  estimate_passes(self, try schedule(@books, memory_size, plan))
+  estimate_beside(self, Kept.nothing(@books), memory_size, plan)
 }
 
-pub fn estimate_passes(job: Job, passes: [Pass]) -> Cost {
-  proved require can_follow(passes, job.books)
-  claim result.reads == most_reads(passes, job.books, key_limit(job))
-  claim result.writes == passes.size * job.books.page_count() and result.is_at(job.prices)
+// The same, for sorting the job's books in among the kept ones.
+pub fn estimate_beside(job: Job, kept: Kept, memory_size: Size, plan: Plan) -> Cost? {
+  proved require kept.can_take(job.books)
+  claim (result is not none) == update_plan.fits(plan, job.books, kept, memory_size)
+  claim if result is some(cost) { cost.is_at(job.prices) }
+
+  estimate_passes(job, kept, try schedule(job.books, kept, memory_size, plan))
+}
+
+pub fn estimate_passes(job: Job, kept: Kept, passes: [Pass]) -> Cost {
+  proved require can_follow(passes, job.books), kept.can_take(job.books)
+  proved require passes.size > 0 or job.books.count == 0
+  claim result.reads == most_reads(passes, job.books, key_limit(job)) + kept.sorted.page_count()
+  claim result.writes
+    == (passes.size - 1) * job.books.page_count() + kept.joined_with(job.books).page_count()
+  claim result.is_at(job.prices)
 
   limited = Job { ..job, distinct_keys: key_limit(job) }
 
@@ -67,7 +81,9 @@ pub fn estimate_passes(job: Job, passes: [Pass]) -> Cost {
     reads += limited.rereads(pass)
   }
 
-  job.prices.cost(reads, pages)
+  // The last pass also reads the sorted list, and what it writes is the whole result.
+  writes = pages - job.books.page_count() + kept.joined_with(job.books).page_count()
+  job.prices.cost(reads + kept.sorted.page_count(), writes)
 }
 
 pub data Quote { plan: Plan, cost: Cost }
@@ -80,17 +96,36 @@ pub fn Job.cheapest(self, memory_size: Size) -> Quote? {
   claim if result is some(chosen) { @estimate(memory_size, chosen.plan) == chosen.cost }
   claim every plan: Plan { is_no_worse(result, @estimate(memory_size, plan)) }
 
+  cheapest_beside(self, Kept.nothing(@books), memory_size)
+}
+
+// The same, for sorting the job's books in among the kept ones.
+pub fn cheapest_beside(job: Job, kept: Kept, memory_size: Size) -> Quote? {
+  proved require kept.can_take(job.books)
+  claim (result is not none)
+    == any plan: Plan { update_plan.fits(plan, job.books, kept, memory_size) }
+  claim if result is some(chosen) {
+    estimate_beside(job, kept, memory_size, chosen.plan) == chosen.cost
+  }
+
+  claim every plan: Plan {
+    is_no_worse(result, estimate_beside(job, kept, memory_size, plan))
+  }
+
   var best: Quote? = none
-  best = cheaper(best, :scan, @estimate(memory_size, :scan))
-  best = cheaper(best, :merge, @estimate(memory_size, :merge))
+  best = cheaper(best, :scan, estimate_beside(job, kept, memory_size, :scan))
+  best = cheaper(best, :merge, estimate_beside(job, kept, memory_size, :merge))
   for passes in 0..max_ordinary_passes + 1 {
     invariant every plan: Plan {
-      (plan is :mixed(later) and later >= passes) or is_no_worse(best, @estimate(memory_size, plan))
+      (plan is :mixed(later) and later >= passes)
+        or is_no_worse(best, estimate_beside(job, kept, memory_size, plan))
     }
 
-    invariant if best is some(held) { @estimate(memory_size, held.plan) == held.cost }
+    invariant if best is some(held) {
+      estimate_beside(job, kept, memory_size, held.plan) == held.cost
+    }
 
-    best = cheaper(best, :mixed(passes), @estimate(memory_size, :mixed(passes)))
+    best = cheaper(best, :mixed(passes), estimate_beside(job, kept, memory_size, :mixed(passes)))
   }
 
   best

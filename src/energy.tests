@@ -1,5 +1,4 @@
 import ./books { Layout }
-import ./kept { Kept }
 import ./plan { carry_out }
 import ./samples { Bench, dirty_memory }
 
@@ -15,7 +14,7 @@ const library = BookList {
 }
 
 fn Bench.cost_of(edit self, memory_size: Size, plan: Plan) -> Cost? {
-  passes = try schedule(@books, memory_size, plan)
+  passes = try schedule(@books, Kept.nothing(@books), memory_size, plan)
   var memory = dirty_memory(memory_size)
   stored = @flash.writes
   _ = carry_out(edit @flash, edit memory, @books, Kept.nothing(@books), passes)
