@@ -1,4 +1,5 @@
 // Sorts a book list on simulated flash, by whichever plan is estimated to take the least energy.
+// It can also add books to a sorted list and remove others, without sorting it again.
 
 pub module
 
@@ -9,9 +10,10 @@ import ./src/energy
 import ./src/flash as storage
 import ./src/kept { Kept }
 import ./src/key_counts { key_count }
-import ./src/order { is_stable_sort }
+import ./src/order { is_first_out_of_order, is_sorted, is_stable_sort }
 import ./src/plan as plans { any_plan_fits }
-import ./src/update_job
+import ./src/update_job { can_run, kept_by, mistake_in, sorting_of }
+import ./src/update_plan
 
 pub type Book = order.Book
 
@@ -45,6 +47,16 @@ pub data TooLittleMemory { needed: Int }
 
 TooLittleMemory is Shown {
   fn text(self) -> Text { "the sort needs at least {@needed} bytes of memory" }
+}
+
+// The book at this position of an update's sorted list is the first with a smaller key than the one
+// before it. Finding that out cost `spent`.
+pub data NotSorted { position: Int, spent: Cost }
+
+NotSorted is Shown {
+  fn text(self) -> Text {
+    "the book at position {@position} of the sorted list is out of order"
+  }
 }
 
 // Sorts the job's books onto new pages, by the plan with the lowest estimate among those that fit
@@ -132,6 +144,128 @@ pub fn sort_with_plan(edit flash: Flash, edit memory: [u8], job: Job, plan: Plan
 
   actual = job.prices.cost(flash.reads - reads, flash.writes - writes)
   Report { sorted, plan, estimated: energy.estimate_passes(job, kept, passes), actual }
+}
+
+// Writes the sorted list's kept books and the new ones to new pages, in order of key, by the plan
+// with the lowest estimate among those that fit in `memory`. Among equal keys the kept books come
+// first. What `memory` holds is overwritten.
+pub fn update(edit flash: Flash, edit memory: [u8], job: UpdateJob) -> Report
+    fails NotOnFlash | UpdateError | TooLittleMemory | NotSorted {
+  spec can_start = is_on(job, old flash) and job.cheapest(memory.size) is not none
+
+  claim terminates
+  claim (fails NotOnFlash) == not is_on(job, old flash)
+  claim (fails UpdateError) == (is_on(job, old flash) and mistake_in(job) is not none)
+  claim if fails UpdateError(mistake) { mistake_in(job) == mistake }
+  claim (fails TooLittleMemory)
+    == (is_on(job, old flash) and mistake_in(job) is none and not can_start)
+  claim if fails TooLittleMemory { needed } {
+    every size: Size {
+      (size >= needed) == any plan: Plan { can_run(job, size, plan) }
+    }
+  }
+
+  claim if not can_start { fails and identical(flash, old flash) }
+  claim (fails NotSorted) == (can_start and not is_sorted(job.sorted.on((old flash).pages())))
+  claim if fails NotSorted { position, spent } {
+    is_first_out_of_order(job.sorted.on((old flash).pages()), position)
+      and is_exact(spent, old flash, flash, job.prices)
+      and flash.pages() == (old flash).pages()
+  }
+
+  claim if succeeds { has_updated(result.sorted, job, old flash, flash) }
+  claim if succeeds { only_adds(result.sorted, old flash, flash) }
+  claim if succeeds and result.plan is :scan { only_writes_once(result.sorted, old flash, flash) }
+  claim if succeeds { is_exact(result.actual, old flash, flash, job.prices) }
+  claim if succeeds { keeps_to_estimate(result, sorting_of(job), old flash) }
+  claim if succeeds { job.estimate(memory.size, result.plan) == result.estimated }
+  claim if succeeds {
+    job.cheapest(memory.size) == Quote { plan: result.plan, cost: result.estimated }
+  }
+
+  claim before storage.Flash.write(_, page, _) { page >= old flash.page_count() }
+  claim if succeeds {
+    every plan: Plan {
+      if job.estimate(memory.size, plan) is some(cost) { result.estimated.energy <= cost.energy }
+    }
+  }
+
+  check_lists(flash, job)
+  quote = job.cheapest(memory.size) else {
+    // No plan fits in less than both of these.
+    to_scan = update_plan.least_memory(:scan, job.new_books, kept_by(job))
+    to_mix = update_plan.least_memory(:mixed(0), job.new_books, kept_by(job))
+    fail TooLittleMemory { needed: min(to_scan, to_mix) }
+  }
+
+  update_with_plan(edit flash, edit memory, job, quote.plan)
+}
+
+// Updates as `update` does, but by a plan of the caller's choice.
+pub fn update_with_plan(edit flash: Flash, edit memory: [u8], job: UpdateJob, plan: Plan) -> Report
+    fails NotOnFlash | UpdateError | TooLittleMemory | NotSorted {
+  spec can_start = is_on(job, old flash) and can_run(job, memory.size, plan)
+
+  claim terminates
+  claim (fails NotOnFlash) == not is_on(job, old flash)
+  claim (fails UpdateError) == (is_on(job, old flash) and mistake_in(job) is not none)
+  claim if fails UpdateError(mistake) { mistake_in(job) == mistake }
+  claim (fails TooLittleMemory)
+    == (is_on(job, old flash) and mistake_in(job) is none and not can_start)
+  claim if fails TooLittleMemory { needed } {
+    every size: Size { (size >= needed) == can_run(job, size, plan) }
+  }
+
+  claim if not can_start { fails and identical(flash, old flash) }
+  claim (fails NotSorted) == (can_start and not is_sorted(job.sorted.on((old flash).pages())))
+  claim if fails NotSorted { position, spent } {
+    is_first_out_of_order(job.sorted.on((old flash).pages()), position)
+      and is_exact(spent, old flash, flash, job.prices)
+      and flash.pages() == (old flash).pages()
+  }
+
+  claim if succeeds { has_updated(result.sorted, job, old flash, flash) }
+  claim if succeeds { only_adds(result.sorted, old flash, flash) }
+  claim if succeeds and result.plan is :scan { only_writes_once(result.sorted, old flash, flash) }
+  claim if succeeds { is_exact(result.actual, old flash, flash, job.prices) }
+  claim if succeeds { keeps_to_estimate(result, sorting_of(job), old flash) }
+  claim if succeeds {
+    result.plan == plan and job.estimate(memory.size, plan) == result.estimated
+  }
+
+  claim before storage.Flash.write(_, page, _) { page >= old flash.page_count() }
+
+  check_lists(flash, job)
+  (books, kept) = (job.new_books, kept_by(job))
+  passes = update_plan.schedule(books, kept, memory.size, plan)
+    else fail TooLittleMemory { needed: update_plan.least_memory(plan, books, kept) }
+
+  (reads, writes) = (flash.reads, flash.writes)
+  sorted = plans.carry_out(edit flash, edit memory, books, kept, passes) catch e {
+    spent = job.prices.cost(flash.reads - reads, flash.writes - writes)
+    fail NotSorted { position: e.position, spent }
+  }
+
+  actual = job.prices.cost(flash.reads - reads, flash.writes - writes)
+  Report { sorted, plan, estimated: energy.estimate_passes(sorting_of(job), kept, passes), actual }
+}
+
+// Makes the refusals that come before the one for memory.
+fn check_lists(flash: Flash, job: UpdateJob) fails NotOnFlash | UpdateError {
+  if not job.sorted.is_on(flash) or not job.new_books.is_on(flash) { fail NotOnFlash {} }
+  if mistake_in(job) is some(mistake) { fail mistake }
+}
+
+spec fn is_on(job: UpdateJob, flash: Flash) -> Bool {
+  job.sorted.is_on(flash) and job.new_books.is_on(flash)
+}
+
+// Whether `updated` is the stable sort of the kept books followed by the new ones.
+spec fn has_updated(updated: BookList, job: UpdateJob, before: Flash, after: Flash) -> Bool {
+  given = kept_by(job).on(before.pages()) + job.new_books.on(before.pages())
+  updated.layout == job.sorted.layout
+    and updated.is_on(after)
+    and is_stable_sort(updated.on(after.pages()), given)
 }
 
 // Whether `sorted` has the books that `books` had, each once and in the stable order.
