@@ -1,5 +1,5 @@
 import random
-import ./src/samples { dirty_memory, plain_sort, records_with, small }
+import ./src/samples { dirty_memory, plain_remove, plain_sort, positions_in, records_with, small }
 
 const prices = Prices { per_read: 3, per_write: 70 }
 const some_plans: List<Plan> = [:scan, :merge, :mixed(0), :mixed(1), :mixed(2)]
@@ -11,7 +11,8 @@ fn image_of(flash: Flash) -> List<u8> {
   image
 }
 
-// Expects all that a sort promises, given the flash before and after it.
+// Expects all that a sort promises, given the flash before and after it. An update promises the
+// same, of the kept records followed by the new ones.
 fn expect_sound(report: Report, job: Job, records: [u8], before: Flash, edit after: Flash) {
   reads = after.reads - before.reads
   writes = after.writes - before.writes
@@ -20,7 +21,7 @@ fn expect_sound(report: Report, job: Job, records: [u8], before: Flash, edit aft
   expect writes == report.estimated.writes and reads <= report.estimated.reads
   if report.plan is :merge { expect report.actual == report.estimated }
 
-  pages = job.books.page_count()
+  pages = (records.size / job.books.layout.record_size).ceil_div(job.books.books_per_page())
   expect report.sorted.first_page == before.page_count()
   expect after.page_count() == before.page_count() + pages
   expect image_of(after).starts_with(image_of(before))
@@ -38,23 +39,38 @@ fn expect_sound(report: Report, job: Job, records: [u8], before: Flash, edit aft
   expect image_of(after) == image_of(before) + image_of(fresh)
 }
 
-test "every plan keeps every rule, for any layout and memory" (seed: u64) {
-  var rng = random.new(seed)
+// Returns a layout, and a pool of keys for it. They're mostly 0xff, so many tie or nearly do.
+fn draw_layout(edit rng: random.Rng) -> (Layout, List<List<u8>>) {
   key_size = 1 + rng.below(20)
   key_start = rng.below(3)
   layout = Layout { record_size: key_start + key_size + rng.below(4), key_start, key_size }
-
-  // The keys are drawn from a pool, and are mostly 0xff, so many tie or nearly do.
   pool = List.filled_by(1 + rng.below(40), _ => {
     List.filled_by(key_size, _ => if rng.below(key_size) < 2 { u8(rng.below(256)) } else { 0xff })
   })
 
-  count = rng.below(120)
+  (layout, pool)
+}
+
+fn draw_records(
+  edit rng: random.Rng,
+  layout: Layout,
+  pool: [List<u8>],
+  limit: Int = 120,
+) -> List<u8> {
+  count = rng.below(limit)
   var records = List.filled_by(count * layout.record_size, _ => u8(rng.below(256)))
   for number in 0..count {
     edit record = records.chunk(number, layout.record_size)
-    record[key_start..key_start + key_size].copy_from(pool[rng.below(pool.size)])
+    record[layout.key_start..][..layout.key_size].copy_from(pool[rng.below(pool.size)])
   }
+
+  records
+}
+
+test "every plan keeps every rule, for any layout and memory" (seed: u64) {
+  var rng = random.new(seed)
+  (layout, pool) = draw_layout(edit rng)
+  records = draw_records(edit rng, layout, pool)
 
   // The list has neighbors on both sides.
   var before = Flash.new(layout.record_size + rng.below(5 * layout.record_size))
@@ -184,4 +200,144 @@ test "a refusal says what's wrong" {
   expect "{TooLittleMemory { needed: 46 }}" == "the sort needs at least 46 bytes of memory"
   expect "{NotOnFlash {}}" == "the book list's pages aren't on this flash"
   expect "{StoreError.too_many_books}" == "a list can have at most 2147483648 books"
+}
+
+// An update's lists on a flash, and their records.
+data Sync {
+  flash: Flash,
+  listed: List<u8>,
+  added: List<u8>,
+  sorted: BookList,
+  removals: List<Int>,
+  adding: Job,
+}
+
+// Short lists are drawn as often as long ones. The sorted list may have a few books out of place.
+fn Sync.draw(edit rng: random.Rng, swaps: Int = 0) -> Sync {
+  (layout, pool) = draw_layout(edit rng)
+  limits = [[4, 120][rng.below(2)], [4, 120][rng.below(2)]]
+  var listed = plain_sort(layout, draw_records(edit rng, layout, pool, limits[0]))
+  added = draw_records(edit rng, layout, pool, limits[1])
+
+  var books = listed.chunks(layout.record_size).map(record => copy record)
+  for _ in 0..min(swaps, books.size) { books.swap(rng.below(books.size), rng.below(books.size)) }
+  listed = books.flatten()
+
+  var flash = Flash.new(layout.record_size + rng.below(5 * layout.record_size))
+  adding = Job {
+    books: BookList.store(edit flash, layout, added),
+    prices,
+    distinct_keys: pool.size,
+  }
+
+  sorted = BookList.store(edit flash, layout, listed)
+  flash.write(flash.add_pages(1), ">")
+
+  mask: u8 = [0, 0xff, u8(rng.below(256))][min(rng.below(6), 2)]
+  Sync { flash, listed, added, sorted, removals: positions_in(sorted.count, mask), adding }
+}
+
+fn Sync.job(self) -> UpdateJob {
+  UpdateJob {
+    sorted: @sorted,
+    new_books: @adding.books,
+    removals: @removals,
+    prices: @adding.prices,
+    distinct_keys: @adding.distinct_keys,
+  }
+}
+
+fn Sync.expect_sound(self, report: Report, edit after: Flash) {
+  records = plain_remove(@sorted.layout, @listed, @removals) + @added
+  expect_sound(report, @adding, records, @flash, edit after)
+}
+
+test "every plan of an update keeps every rule, for any layout and memory" (seed: u64) {
+  var rng = random.new(seed)
+  sync = Sync.draw(edit rng)
+  spare = [0, rng.below(4 * sync.flash.page_size)][min(rng.below(4), 1)]
+  for plan in some_plans {
+    var flash = copy sync.flash, memory = dirty_memory((try sync.job().least_memory(plan)) + spare)
+    report = update_with_plan(edit flash, edit memory, sync.job(), plan)
+    expect report.estimated == sync.job().estimate(memory.size, plan)
+    sync.expect_sound(report, edit flash)
+  }
+}
+
+test "an update takes the lowest estimate, or says how much memory it needs" (
+  seed: u64,
+  per_read: u8,
+  per_write: u8,
+) {
+  var rng = random.new(seed), sync = Sync.draw(edit rng)
+  sync.adding.prices = Prices { per_read, per_write }
+  var flash = copy sync.flash, memory = dirty_memory(rng.below(8 * flash.page_size))
+  job = sync.job()
+  estimates = some_plans.filter_map(plan => job.estimate(memory.size, plan))
+
+  report = update(edit flash, edit memory, job) catch TooLittleMemory(refusal) {
+    expect estimates.is_empty() and flash.reads == 0 and flash.writes == sync.flash.writes
+    expect job.cheapest(refusal.needed - 1) is none and job.cheapest(refusal.needed) is not none
+    return
+  }
+
+  expect estimates.all(cost => report.estimated.energy <= cost.energy)
+  sync.expect_sound(report, edit flash)
+}
+
+test "a longer sorted list costs one more read for each page, and only the result's writes" (
+  seed: u64,
+) {
+  var rng = random.new(seed)
+  sync = Sync.draw(edit rng)
+  if sync.sorted.count == 0 { return }
+
+  short = UpdateJob { ..sync.job(), sorted: BookList { ..sync.sorted, count: 1 }, removals: [] }
+  spare = rng.below(4 * sync.flash.page_size)
+  for plan in some_plans {
+    var flash = copy sync.flash, memory = dirty_memory((try short.least_memory(plan)) + spare)
+    a = update_with_plan(edit flash, edit memory, short, plan)
+    b = update_with_plan(edit flash, edit memory, sync.job(), plan)
+    expect b.actual.reads - a.actual.reads == sync.sorted.page_count() - 1
+    expect b.actual.writes - a.actual.writes == b.sorted.page_count() - a.sorted.page_count()
+  }
+}
+
+test "every plan fails at the first book that's out of order, and gives its pages back" (
+  seed: u64,
+) {
+  var rng = random.new(seed)
+  sync = Sync.draw(edit rng, swaps: 2)
+  layout = sync.sorted.layout
+  keys = sync.listed.chunks(layout.record_size)
+    .map(record => copy record[layout.key_start..][..layout.key_size])
+  first_wrong = List.filled_by(keys.size, at => at > 0 and keys[at] < keys[at - 1]).find(true)
+
+  spare = rng.below(4 * sync.flash.page_size)
+  for plan in some_plans {
+    var flash = copy sync.flash, memory = dirty_memory((try sync.job().least_memory(plan)) + spare)
+    _ = update_with_plan(edit flash, edit memory, sync.job(), plan) catch NotSorted(failure) {
+      (reads, writes) = (flash.reads, flash.writes - sync.flash.writes)
+      expect failure.position == first_wrong and image_of(flash) == image_of(sync.flash)
+      expect failure.spent == Cost { reads, writes, energy: 3 * reads + 70 * writes }
+
+      estimated = try sync.job().estimate(memory.size, plan)
+      expect reads <= estimated.reads and writes <= estimated.writes
+      continue
+    }
+
+    expect first_wrong is none
+  }
+}
+
+test "understating the new books' keys spoils an update's estimate, but not its order" {
+  (listed, added) =
+    (records_with([9, 30, 59]), records_with(List.filled_by(60, at => u8(at * 7 % 60))))
+  var flash = Flash.new(12), memory = dirty_memory(60)
+  sorted = BookList.store(edit flash, small, listed)
+  new_books = BookList.store(edit flash, small, added)
+  job = UpdateJob { sorted, new_books, prices, distinct_keys: each(0, 1) }
+  report = update(edit flash, edit memory, job)
+  expect report.actual.reads > report.estimated.reads
+  expect report.sorted.load(edit flash) == plain_sort(small, listed + added)
 }
