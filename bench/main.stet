@@ -1,9 +1,10 @@
 // Times each plan on a list of random books, and checks that they all give the plain sort's order.
+// Then it times an update of the sorted list, which replaces a tenth of the books.
 //
 // Its arguments are the number of books and the pages of memory, and then the plans to time, if not
 // all three.
 
-import flashsort { BookList, Flash, Job, Layout, Plan, Prices }
+import flashsort { BookList, Flash, Job, Layout, Plan, Prices, Report, UpdateJob }
 import random
 
 const page_size = 4096
@@ -29,6 +30,39 @@ fn plain_sort(records: [u8]) -> List<u8> {
   sorted
 }
 
+fn plain_update(sorted: [u8], removals: [Int], added: [u8]) -> List<u8> {
+  removed = Set.of(removals)
+  var kept = List<u8>()
+  for position, book in sorted.chunks(layout.record_size).list() {
+    if not removed.has(position) { kept.extend(book) }
+  }
+
+  plain_sort(kept + added)
+}
+
+// Prints how a call went, and gives up its pages. Returns whether it did as it should.
+fn check(
+  name: Str,
+  start: MonotonicTime,
+  report: Report,
+  edit flash: Flash,
+  expected: [u8],
+) -> Bool {
+  elapsed = Clock.monotonic() - start
+  Console.print(
+    "{name}: {elapsed.ms()} ms, energy {report.actual.energy} of {report.estimated.energy}"
+  )
+
+  is_right =
+    report.sorted.load(edit flash) == expected and report.actual.energy <= report.estimated.energy
+  if not is_right {
+    Log.line("{name} gave the wrong order, or cost more than its estimate")
+  }
+
+  flash.keep_pages(report.sorted.first_page)
+  is_right
+}
+
 fn usage() -> u8 {
   Log.line("usage: bench BOOKS MEMORY_PAGES [scan] [merge] [mixed]")
   2
@@ -48,23 +82,26 @@ fn main() -> u8 {
   books = BookList.store(edit flash, layout, records)
   job = Job { books, prices: Prices { per_read: 1, per_write: 40 } }
 
+  // The new books are the first tenth of the unsorted list, so many tie with a kept one.
+  sync = UpdateJob {
+    sorted: BookList.store(edit flash, layout, expected),
+    new_books: BookList { ..books, count: count / 10 },
+    removals: List.filled_by(count / 10, number => 10 * number),
+    prices: job.prices,
+  }
+
+  updated = plain_update(expected, sync.removals, records[..count / 10 * layout.record_size])
+
   for (name, plan) in plans {
     if not names.is_empty() and not names.any(wanted => wanted == name) { continue }
 
-    start = Clock.monotonic()
+    var start = Clock.monotonic()
     report = flashsort.sort_with_plan(edit flash, edit memory, job, plan)
-    elapsed = Clock.monotonic() - start
-    Console.print(
-      "{name}: {elapsed.ms()} ms, energy {report.actual.energy} of {report.estimated.energy}"
-    )
+    if not check(name, start, report, edit flash, expected) { return 1 }
 
-    if report.sorted.load(edit flash) != expected
-        or report.actual.energy > report.estimated.energy {
-      Log.line("{name} gave the wrong order, or cost more than its estimate")
-      return 1
-    }
-
-    flash.keep_pages(report.sorted.first_page)
+    start = Clock.monotonic()
+    synced = flashsort.update_with_plan(edit flash, edit memory, sync, plan)
+    if not check("update by {name}", start, synced, edit flash, updated) { return 1 }
   }
 
   0

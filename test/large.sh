@@ -1,6 +1,6 @@
 #!/bin/sh
-# Sorts lists of a real size with the optimized code. The benchmark fails if an order is wrong, or
-# if a plan costs more than its estimate.
+# Sorts and updates lists of a real size with the optimized code. The benchmark fails if an order is
+# wrong, or if a plan costs more than its estimate.
 set -e
 
 stet build bench/main.stet -o tmp/bench
