@@ -136,12 +136,7 @@ pub fn sort_with_plan(edit flash: Flash, edit memory: [u8], job: Job, plan: Plan
   (reads, writes) = (flash.reads, flash.writes)
   sorted = plans.carry_out(edit flash, edit memory, job.books, kept, passes) catch _ { never }
 
-  spec distinct_keys = key_count(job.books.on((old flash).pages()))
-  proof if distinct_keys <= job.distinct_keys {
-    book_lists.keys_are_possible(job.books, (old flash).pages())
-    plans.more_keys_more_reads(passes, job.books, distinct_keys, energy.key_limit(job))
-  }
-
+  proof energy.estimate_is_ceiling(job, passes, (old flash).pages())
   actual = job.prices.cost(flash.reads - reads, flash.writes - writes)
   Report { sorted, plan, estimated: energy.estimate_passes(job, kept, passes), actual }
 }
@@ -235,6 +230,12 @@ pub fn update_with_plan(edit flash: Flash, edit memory: [u8], job: UpdateJob, pl
 
   claim before storage.Flash.write(_, page, _) { page >= old flash.page_count() }
 
+  claim before storage.Flash.write(device, page, _) {
+    if plan is :scan {
+      plans.is_next_new_page(kept_by(job).joined_with(job.new_books), old flash, device, page)
+    }
+  }
+
   check_lists(flash, job)
   (books, kept) = (job.new_books, kept_by(job))
   passes = update_plan.schedule(books, kept, memory.size, plan)
@@ -245,6 +246,8 @@ pub fn update_with_plan(edit flash: Flash, edit memory: [u8], job: UpdateJob, pl
     spent = job.prices.cost(flash.reads - reads, flash.writes - writes)
     fail NotSorted { position: e.position, spent }
   }
+
+  proof energy.estimate_is_ceiling(sorting_of(job), passes, (old flash).pages())
 
   actual = job.prices.cost(flash.reads - reads, flash.writes - writes)
   Report { sorted, plan, estimated: energy.estimate_passes(sorting_of(job), kept, passes), actual }

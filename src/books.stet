@@ -149,6 +149,13 @@ pub spec fn BookList.is_apart_from(self, other: BookList) -> Bool {
     or other.first_page + other.page_count() <= @first_page
 }
 
+// Whether every list that's apart from this one has the books that it had.
+pub spec fn BookList.changes_alone(self, before: [Page], after: [Page]) -> Bool {
+  every other: BookList {
+    if other.is_apart_from(self) { other.on(after) == other.on(before) }
+  }
+}
+
 pub spec fn BookList.is_laid_out_like(self, other: BookList) -> Bool {
   @layout == other.layout and @page_size == other.page_size
 }

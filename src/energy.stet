@@ -9,8 +9,9 @@ must only panic explicitly
 part proofs/energy
 
 import ./books as lists { BookList, max_books }
-import ./flash { Count }
+import ./flash { Count, Page }
 import ./kept { Kept }
+import ./key_counts { key_count }
 import ./merge
 import ./plan { Pass, Plan, any_plan_fits, can_follow, max_ordinary_passes, most_reads }
 import ./scan
@@ -54,6 +55,8 @@ pub fn Job.estimate(self, memory_size: Size, plan: Plan) -> Cost? {
 // The same, for sorting the job's books in among the kept ones.
 pub fn estimate_beside(job: Job, kept: Kept, memory_size: Size, plan: Plan) -> Cost? {
   proved require kept.can_take(job.books)
+  claim never panics
+  claim terminates
   claim (result is not none) == update_plan.fits(plan, job.books, kept, memory_size)
   claim if result is some(cost) { cost.is_at(job.prices) }
 
@@ -102,6 +105,8 @@ pub fn Job.cheapest(self, memory_size: Size) -> Quote? {
 // The same, for sorting the job's books in among the kept ones.
 pub fn cheapest_beside(job: Job, kept: Kept, memory_size: Size) -> Quote? {
   proved require kept.can_take(job.books)
+  claim never panics
+  claim terminates
   claim (result is not none)
     == any plan: Plan { update_plan.fits(plan, job.books, kept, memory_size) }
   claim if result is some(chosen) {

@@ -2,6 +2,8 @@
 
 must only panic explicitly
 
+part proofs/kept
+
 import ./books { BookList, max_books }
 import ./flash { Flash, Page }
 import ./order { Book, is_first_out_of_order, is_sorted, is_stable_sort }
@@ -21,6 +23,14 @@ pub spec fn Kept.can_remove(self, number: Int) -> Bool {
 }
 
 pub spec fn Kept.is_valid(self) -> Bool {
+  opaque
+
+  claim if result { @removals.size <= @sorted.count } by {
+    if result and @removals.size > 0 { removals_rise(self, 0, @removals.size - 1) }
+  }
+
+  claim if @removals.size == 0 { result }
+
   every number in 0..@removals.size { @can_remove(number) }
 }
 

@@ -13,7 +13,7 @@ import ./chunks { chunk_is_at, chunks_of, one_chunk_changes }
 import ./flash { Flash, Positive }
 import ./index { Index, entry_size, first_is_least }
 import ./key_counts { key_count, keys_above }
-import ./kept { Kept }
+import ./kept { Kept, joined_after_sorting }
 import ./order { Book, Entry, has_sorted_runs, is_sorted_in_runs, is_stable_sort }
 import ./output as outputs { OutOfOrder, Output }
 import ./pages { Reader }
@@ -120,6 +120,12 @@ pub fn merge(
   )
 
   merger.output.finish(edit flash, edit memory[output_at..entries_at])
+  proof if group_size >= runs.count {
+    added = merger.output.added
+    order.run_is_sorted(added, group_size, 0, runs.count)
+    prove added[0..runs.count] == added
+    joined_after_sorting(kept, merged.on(flash.pages()), before, added, given)
+  }
 }
 
 type Merger {

@@ -4,11 +4,13 @@
 
 must only panic explicitly
 
-import ./books { BookList }
+part proofs/output
+
+import ./books as lists { BookList }
 import ./flash { Flash }
-import ./kept { Kept }
+import ./kept as kept_books { Kept, without }
 import ./keys
-import ./order { Book }
+import ./order { Book, is_sorted, is_stable_sort, keeps_ties }
 import ./pages { Reader, Writer }
 
 // The sorted list's book at this position has a smaller key than the one before it.
@@ -33,8 +35,23 @@ pub fn buffer_size(target: BookList, kept: Kept) -> Int {
 
 pub fn Output.new(target: BookList, kept: Kept, flash: Flash) -> Output {
   from kept
+  proved require kept.is_valid(), kept.sorted.can_pass_to(target, flash), target.is_on(flash)
+  claim result.kept == kept and result.writer.books == target and result.writer.start == flash
+  claim result.added == [] and result.pages_read() == 0
+  claim every buffer: List<u8> {
+    if buffer.size == buffer_size(target, kept) { result.is_ready(flash, buffer) }
+  }
 
-  Output { kept, writer: Writer(target, flash), reader: Reader(kept.sorted), added: proof_only([]) }
+  output = Output {
+    kept,
+    writer: Writer(target, flash),
+    reader: Reader(kept.sorted),
+    added: proof_only([]),
+  }
+
+  proof kept_books.none_are_removed(kept)
+  proof begin_join(output.join())
+  output
 }
 
 // How many of the sorted list's pages have been read.
@@ -45,8 +62,7 @@ pub spec fn Output.other_reads(self, flash: Flash) -> Int { flash.reads - @pages
 
 // Whether the flash and the buffer are as the output left them.
 pub spec fn Output.is_ready(self, flash: Flash, buffer: [u8]) -> Bool {
-  buffer.size == buffer_size(@writer.books, @kept)
-    and @writer.is_ready(flash, buffer[..@writer.books.buffer_size()])
+  @can_pass(flash, buffer) and @join().has_waited()
 }
 
 pub spec fn Output.can_take(self, source: BookList, flash: Flash) -> Bool {
@@ -64,25 +80,96 @@ pub spec fn Output.is_next_page(self, flash: Flash, page: Int) -> Bool {
 // Writes the kept books whose keys are no greater than the record's, and then the record.
 pub inline fn Output.add(edit self, edit flash: Flash, edit buffer: [u8], record: [u8])
     fails OutOfOrder {
+  spec layout = (old self).writer.books.layout
+
+  proved require @is_ready(flash, buffer), @kept.count() + @added.size < @writer.books.count
+  proved require record.size == layout.record_size
+  claim if fails OutOfOrder { position } { @has_stopped(position, flash) }
+  claim if succeeds {
+    @is_ready(flash, buffer) and @added == old @added + layout.books_in(record)
+  }
+
+  claim if succeeds { @other_reads(flash) == (old self).other_reads(old flash) }
+  claim if succeeds {
+    @writer.books.changes_alone((old flash).pages(), flash.pages())
+  }
+
+  claim before Flash.write(device, page, _) { (old self).is_next_page(device, page) }
+
   target = @writer.books
+  spec before = @join()
+  spec book = layout.books_in(record)[0]
+  proof unfold @has_place(buffer[target.buffer_size()..])
   if @passed < @kept.sorted.count {
     @pass_up_to(edit flash, edit buffer, target.layout.key(record, 0))
   }
 
+  spec join = @join()
+  spec rest = buffer[target.buffer_size()..]
+  proof unfold @has_place(rest)
+  proof kept_books.removals_left(@kept, @removed, @passed)
   @writer.add(edit flash, edit buffer[..target.buffer_size()], record)
   @added = proof_only(@added + target.layout.books_in(record))
+  prove layout.books_in(record) == [book]
+  proof add_book(before, join, book, @join())
+  prove buffer[target.buffer_size()..] == rest
+  proof unfold @has_place(rest)
 }
 
 // Writes the kept books that are left, and the last page.
 pub fn Output.finish(edit self, edit flash: Flash, edit buffer: [u8]) fails OutOfOrder {
+  spec target = (old self).writer.books
+  spec before = (old self).writer.start.pages()
+
+  proved require @is_ready(flash, buffer), @kept.count() + @added.size == target.count
+  claim if fails OutOfOrder { position } { @has_stopped(position, flash) }
+  claim if succeeds { target.is_all_written(before, flash.pages()) }
+  claim if succeeds and is_sorted(@added) {
+    @kept.is_joined(target.on(flash.pages()), before, @added)
+  }
+
+  claim if succeeds and @kept.sorted.count == 0 { target.on(flash.pages()) == @added }
+  claim if succeeds { flash.writes == @writer.start.writes + target.page_count() }
+  claim if succeeds {
+    flash.reads == (old self).other_reads(old flash) + @kept.sorted.page_count()
+  }
+
+  claim before Flash.write(device, page, _) { (old self).is_next_page(device, page) }
+
+  proof unfold @has_place(buffer[target.buffer_size()..])
   if @passed < @kept.sorted.count { @pass_up_to(edit flash, edit buffer, none) }
+
+  proof unfold @has_place(buffer[target.buffer_size()..])
+  proof kept_books.removals_left(@kept, @removed, @passed)
+  proof end_join(@join())
   @writer.finish(edit flash, buffer[..@writer.books.buffer_size()])
 }
 
 // Passes the sorted list's books until one has a key above `limit`, and writes those that are kept.
 fn Output.pass_up_to(edit self, edit flash: Flash, edit buffer: [u8], limit: [u8]?)
     fails OutOfOrder {
+  spec size = (old self).writer.books.buffer_size()
+
+  proved require @can_pass(flash, buffer), @has_room_for(limit)
+  claim if fails OutOfOrder { position } { @has_stopped(position, flash) }
+  claim if succeeds { @can_pass(flash, buffer) and @is_past(limit) }
+  claim if succeeds { keeps_within(limit, old @writer.added, @writer.added) }
+  claim if succeeds { @other_reads(flash) == (old self).other_reads(old flash) }
+  claim if succeeds {
+    @writer.books.changes_alone((old flash).pages(), flash.pages())
+  }
+
+  claim before Flash.write(device, page, _) { (old self).is_next_page(device, page) }
+
   while @passed < @kept.sorted.count {
+    invariant @can_pass(flash, buffer) and keeps_within(limit, old @writer.added, @writer.added)
+    invariant @other_reads(flash) == (old self).other_reads(old flash)
+    invariant @writer.books.changes_alone((old flash).pages(), flash.pages())
+    decreases @kept.sorted.count - @passed
+
+    proof unfold @has_place(buffer[size..])
+    prove buffer[size..][..size] == buffer[size..2 * size]
+      and buffer[size..][size..] == buffer[2 * size..]
     input_at = @kept.sorted.buffer_size()
     key_at = 2 * input_at
     has_passed = @pass_one(
@@ -93,6 +180,9 @@ fn Output.pass_up_to(edit self, edit flash: Flash, edit buffer: [u8], limit: [u8
       limit,
     )
 
+    prove buffer[size..][..size] == buffer[size..2 * size]
+      and buffer[size..][size..] == buffer[2 * size..]
+    proof unfold @has_place(buffer[size..])
     if not has_passed { return }
   }
 }
@@ -106,13 +196,39 @@ inline fn Output.pass_one(
   edit last_key: [u8],
   limit: [u8]?,
 ) -> Bool fails OutOfOrder {
+  proved require @can_write(flash, output), @has_counted(), @holds(input, last_key)
+  proved require @passed < @kept.sorted.count, @has_room_for(limit)
+  claim if fails OutOfOrder { position } { @has_stopped(position, flash) }
+  claim if succeeds {
+    @can_write(flash, output) and @has_counted() and @holds(input, last_key)
+  }
+
+  claim if succeeds {
+    if result { @passed == old @passed + 1 } else { @is_past(limit) }
+  }
+
+  claim if succeeds { keeps_within(limit, old @writer.added, @writer.added) }
+  claim if succeeds { @other_reads(flash) == (old self).other_reads(old flash) }
+  claim if succeeds {
+    @writer.books.changes_alone((old flash).pages(), flash.pages())
+  }
+
+  claim before Flash.write(device, page, _) { (old self).is_next_page(device, page) }
+
+  spec join = @join()
+  proof find_page(@kept.sorted, @passed, @pages_read())
+  proof stop_at(join)
+  proof pages.writes_only_its_own(@writer, flash, output)
   (layout, per_page) = (@kept.sorted.layout, @kept.sorted.books_per_page())
   @reader.fetch(edit flash, edit input, @passed / per_page)
   slot = @passed % per_page
+  prove layout.books_in(input)[slot] == join.all[@passed]
   key = layout.key(input, slot)
   if @passed > 0 and keys.compare(key, last_key) is :less { fail OutOfOrder { position: @passed } }
   if limit is some(new_key) and keys.compare(new_key, key) is :less { return false }
 
+  proof kept_books.next_removal(@kept, @removed, @passed)
+  proof kept_books.removals_left(@kept, @removed + Int(@kept.removals.has(@passed)), @passed + 1)
   if @kept.removals.get(@removed) == @passed {
     @removed += 1
   } else {
@@ -121,5 +237,6 @@ inline fn Output.pass_one(
 
   last_key.copy_from(key)
   @passed += 1
+  proof pass_book(join, @join())
   true
 }

@@ -78,6 +78,16 @@ pub spec fn Writer.holds_its_books(self, pages: [Page], buffer: [u8]) -> Bool {
     and @books.layout.books_in(buffer[..@filled]) == @added[written..]
 }
 
+pub proof fn writes_only_its_own(writer: Writer, flash: Flash, buffer: [u8]) {
+  spec first_page = writer.books.first_page
+
+  require writer.is_ready(flash, buffer)
+
+  claim flash.pages()[..first_page] == writer.start.pages()[..first_page]
+
+  unfold writer.holds_its_books(flash.pages(), buffer)
+}
+
 pub inline fn Writer.add(edit self, edit flash: Flash, edit buffer: [u8], record: [u8]) {
   spec layout = (old self).books.layout
 

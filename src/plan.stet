@@ -7,7 +7,7 @@ part proofs/plan
 import ./books as lists { BookList }
 import ./flash { Count, Flash, Positive }
 import ./index { entry_size }
-import ./kept { Kept }
+import ./kept { Kept, joined_after_sorting }
 import ./key_counts { key_count }
 import ./merge
 import ./order { is_sorted_in_runs, is_stable_sort }
@@ -154,6 +154,7 @@ pub fn schedule(books: BookList, memory_size: Size, plan: Plan) -> List<Pass>? {
   claim if result is some(passes) {
     every number, pass in passes {
       (pass is :scan(_)) == (plan is :scan)
+        and pass is not :in_memory
         and pass.fills(
           books,
           memory_size,
@@ -292,7 +293,7 @@ spec fn are_merges(
   ordinary_passes: Int?,
 ) -> Bool {
   every number, pass in passes {
-    pass is not :scan(_)
+    pass is :write_runs(_) | :merge(_)
       and pass.fills(
         books,
         memory_size,
@@ -362,6 +363,12 @@ pub spec fn most_reads(passes: [Pass], books: BookList, key_limit: Int) -> Int {
   passes.size * books.page_count() + passes.sum(pass => pass.most_rereads(books, key_limit))
 }
 
+// Whether the list's pages are the only new ones, and `page` is the next of them in order.
+pub spec fn is_next_new_page(list: BookList, start: Flash, now: Flash, page: Int) -> Bool {
+  now.page_count() == start.page_count() + list.page_count()
+    and page == start.page_count() + now.writes - start.writes
+}
+
 // Makes the passes, and returns the sorted list, with the kept books in it. That's on new pages,
 // and no others are left behind.
 pub fn carry_out(
@@ -403,18 +410,40 @@ pub fn carry_out(
     every page in flash.pages()[before.size..] { page.times_written == 1 }
   }
 
+  claim before Flash.write(device, page, _) {
+    page >= before.size
+      and if passes.size <= 1 {
+        is_next_new_page(kept.joined_with(books), old flash, device, page)
+      }
+  }
+
   sorted = kept.joined_with(books).on_new_pages(edit flash)
   last = passes.last() else return sorted
   pages_to_keep = flash.page_count()
 
   spare = BookList { ..books, first_page: sorted.first_page }
+  proof lists.all_pages_same(books, before, flash.pages())
   source = prepare_runs(edit flash, edit memory, books, spare, passes)
+  spec prepared = flash.pages()
+  proof lists.all_pages_same(kept.sorted, before, prepared)
   last.run(edit flash, edit memory, source, sorted, kept) catch e {
     flash.keep_pages(sorted.first_page)
     fail e
   }
 
+  spec with_scratch = flash.pages()
+  proof {
+    runs = source.on(prepared)
+    lists.all_written(sorted, prepared, with_scratch, sorted.on(with_scratch))
+    joined_after_sorting(kept, sorted.on(with_scratch), prepared, runs, given)
+    order.has_every_book_once(runs, given)
+    key_counts.fewer_keys(runs, given, -1)
+    more_keys_more_rereads(last, books, key_count(runs), key_count(given))
+    prove passes == passes[..passes.size - 1] + [last]
+  }
+
   flash.keep_pages(pages_to_keep)
+  proof lists.all_pages_same(sorted, flash.pages(), with_scratch)
   sorted
 }
 
@@ -443,6 +472,7 @@ fn prepare_runs(
   claim is_sorted_in_runs(result.on(flash.pages()), given, run_size_after(earlier, books))
   claim flash.writes == old flash.writes + earlier.size * books.page_count()
   claim 0 <= flash.reads - old flash.reads <= most_reads(earlier, books, key_count(given))
+  claim before Flash.write(_, page, _) { passes.size > 1 and page >= spare.first_page }
 
   proof order.short_runs_are_sorted(given, 1)
   if passes.size == 1 { return books }

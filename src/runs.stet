@@ -9,7 +9,7 @@ part proofs/runs
 
 import ./books as lists { BookList, Layout }
 import ./flash { Flash, Positive }
-import ./kept { Kept }
+import ./kept { Kept, joined_after_sorting }
 import ./keys
 import ./order { Book, is_sorted, is_sorted_in_runs, is_stable_sort }
 import ./output as outputs { OutOfOrder, Output }
@@ -106,12 +106,34 @@ pub fn sort_in_memory(
   var output = Output(updated, kept, flash)
   output_all(edit output, edit flash, edit memory[output_at..end], memory[..output_at])
   output.finish(edit flash, edit memory[output_at..end])
+  proof joined_after_sorting(
+    kept,
+    updated.on(flash.pages()),
+    before,
+    output.added,
+    books.on(before),
+  )
 }
 
 fn output_all(edit output: Output, edit flash: Flash, edit buffer: [u8], records: [u8])
     fails OutOfOrder {
+  spec books = (old output).writer.books.layout.books_in(records)
+
+  proved require output.is_ready(flash, buffer), output.added == []
+  proved require output.kept.count() + books.size == output.writer.books.count
+  claim if fails OutOfOrder { position } { output.has_stopped(position, flash) }
+  claim if succeeds { output.is_ready(flash, buffer) and output.added == books }
+  claim if succeeds {
+    output.other_reads(flash) == (old output).other_reads(old flash)
+  }
+
+  claim before Flash.write(device, page, _) { (old output).is_next_page(device, page) }
+
   layout = output.writer.books.layout
   for position in 0..records.size / layout.record_size {
+    invariant output.is_ready(flash, buffer) and output.added == books[..position]
+    invariant output.other_reads(flash) == (old output).other_reads(old flash)
+
     output.add(edit flash, edit buffer, layout.record(records, position))
   }
 }

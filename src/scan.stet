@@ -12,7 +12,7 @@ import ./books as lists { BookList }
 import ./flash { Flash, Positive }
 import ./index { Index, entry_size, first_is_least }
 import ./key_counts { key_after, key_count, keys_above }
-import ./kept { Kept }
+import ./kept { Kept, joined_after_sorting }
 import ./keys
 import ./order { Book, Entry, is_stable_sort, with_key }
 import ./output as outputs { OutOfOrder, Output }
@@ -93,6 +93,13 @@ pub fn scan(
   )
 
   scanner.output.finish(edit flash, edit memory[output_at..key_at])
+  proof joined_after_sorting(
+    kept,
+    sorted.on(flash.pages()),
+    before,
+    scanner.output.added,
+    books.on(before),
+  )
 }
 
 type Scanner { books: BookList, region_pages: Positive, reader: Reader, output: Output }

@@ -16,18 +16,7 @@ pub fn schedule(books: BookList, kept: Kept, memory_size: Size, plan: Plan) -> L
   claim if result is some(passes) { is_update_schedule(passes, books, kept, memory_size) }
   claim if result is some(passes) and plan is :scan { passes.size <= 1 }
   claim if kept.sorted.count == 0 { result == plans.schedule(books, memory_size, plan) }
-  claim if result is some(passes) and kept.sorted.count > 0 {
-    every number, pass in passes {
-      room = if number == passes.size - 1 {
-        memory_size - kept.memory_needed()
-      } else {
-        memory_size
-      }
-
-      room >= 0
-        and pass.fills(books, room, may_reread: plan is :mixed(ordinary) and number > ordinary)
-    }
-  }
+  claim if result is some(passes) { fill_memory(passes, books, kept, memory_size, plan) }
 
   if kept.sorted.count == 0 { return plans.schedule(books, memory_size, plan) }
 
@@ -36,20 +25,83 @@ pub fn schedule(books: BookList, kept: Kept, memory_size: Size, plan: Plan) -> L
   if books.byte_count() + books.buffer_size() <= last_room { return [:in_memory] }
 
   // The sort's passes are only made until the last one can take all the runs that are left.
-  var passes = try plans.schedule(books, memory_size, plan)
-  for number in 0..passes.size {
+  passes = try plans.schedule(books, memory_size, plan)
+  for number, pass in passes {
+    invariant number < passes.size or merge.memory_needed(books, 1, 1) > last_room
+
     may_reread = plan is :mixed(ordinary) and number >= ordinary
-    if last_merge(books, last_room, run_pages_after(passes[number]), may_reread) is some(last) {
-      passes.truncate(number + 1)
-      passes.push(:merge(last))
-      return passes
+    if last_merge(books, last_room, run_pages_after(pass, books), may_reread) is some(last) {
+      proof end_early(passes, number, last, books, kept, memory_size, plan)
+      return passes[..number + 1] + [Pass.merge(last)]
     }
   }
 
   none
 }
 
-fn run_pages_after(pass: Pass) -> Positive {
+// Whether each pass makes use of all the memory that it has.
+pub spec fn fill_memory(
+  passes: [Pass],
+  books: BookList,
+  kept: Kept,
+  memory_size: Size,
+  plan: Plan,
+) -> Bool {
+  every number, pass in passes {
+    room = memory_size - if number == passes.size - 1 { kept.memory_needed() } else { 0 }
+    room >= 0
+      and pass.fills(books, room, may_reread: plan is :mixed(ordinary) and number > ordinary)
+  }
+}
+
+proof fn end_early(
+  passes: [Pass],
+  number: Int,
+  last: merge.Pass,
+  books: BookList,
+  kept: Kept,
+  memory_size: Size,
+  plan: Plan,
+) {
+  spec shorter = passes[..number + 1] + [Pass.merge(last)]
+
+  require 0 <= number < passes.size <= plans.max_ordinary_passes + 2,
+    plans.is_schedule(passes, books, memory_size)
+  require every at, pass in passes {
+    pass is :write_runs(_) | :merge(_)
+      and pass.fills(books, memory_size, plan is :mixed(ordinary) and at > ordinary)
+  }
+
+  require last.run_pages == passes[number].sorted_pages(books), kept.memory_needed() <= memory_size
+  require is_last_merge(
+    last,
+    books,
+    memory_size - kept.memory_needed(),
+    plan is :mixed(ordinary) and number >= ordinary,
+  )
+
+  claim is_update_schedule(shorter, books, kept, memory_size)
+  claim fill_memory(shorter, books, kept, memory_size, plan)
+
+  prove plans.can_follow(shorter, books)
+}
+
+spec fn is_last_merge(
+  pass: merge.Pass,
+  books: BookList,
+  memory_size: Size,
+  may_reread: Bool,
+) -> Bool {
+  pass.suits(books)
+    and pass.fan_in * pass.run_pages >= books.page_count()
+    and Pass.merge(pass).fits(books, memory_size)
+    and Pass.merge(pass).fills(books, memory_size, may_reread)
+}
+
+fn run_pages_after(pass: Pass, books: BookList) -> Positive {
+  proved require pass.suits(books), pass is :write_runs(_) | :merge(_)
+  claim result == pass.sorted_pages(books) and result < 2 * books.page_count()
+
   match pass {
     :write_runs(run_pages) => run_pages
     :merge(merging) => merging.fan_in * merging.run_pages
@@ -64,6 +116,13 @@ fn last_merge(
   run_pages: Positive,
   may_reread: Bool,
 ) -> merge.Pass? {
+  spec fits_one_run = merge.memory_needed(books, 1, 1) <= memory_size
+
+  proved require run_pages < 2 * books.page_count()
+  claim if result is some(pass) { fits_one_run and pass.run_pages == run_pages }
+  claim if result is some(pass) { is_last_merge(pass, books, memory_size, may_reread) }
+  claim if run_pages >= books.page_count() and fits_one_run { result is not none }
+
   fan_in = books.page_count().ceil_div(run_pages)
   if merge.memory_needed(books, fan_in, if may_reread { 1 } else { fan_in }) > memory_size {
     return none

@@ -73,3 +73,17 @@ proof fn group_is_small(pass: merge.Pass, books: BookList) {
     <= pass.fan_in * run_size
     <= 2 * (books.count + per_page)
 }
+
+// An estimate allows for as many keys as the list has, unless the job understates them.
+pub proof fn estimate_is_ceiling(job: Job, passes: [Pass], pages: [Page]) {
+  spec distinct_keys = key_count(job.books.on(pages))
+
+  claim if distinct_keys <= job.distinct_keys {
+    most_reads(passes, job.books, distinct_keys) <= most_reads(passes, job.books, key_limit(job))
+  }
+
+  if distinct_keys <= job.distinct_keys {
+    lists.keys_are_possible(job.books, pages)
+    plan.more_keys_more_reads(passes, job.books, distinct_keys, key_limit(job))
+  }
+}
