@@ -169,6 +169,7 @@ pub fn update(edit flash: Flash, edit memory: [u8], job: UpdateJob) -> Report
   }
 
   claim if succeeds { has_updated(result.sorted, job, old flash, flash) }
+  claim if succeeds { kept_by(job).is_read_once(job.new_books, old flash, flash) }
   claim if succeeds { only_adds(result.sorted, old flash, flash) }
   claim if succeeds and result.plan is :scan { only_writes_once(result.sorted, old flash, flash) }
   claim if succeeds { is_exact(result.actual, old flash, flash, job.prices) }
@@ -220,6 +221,7 @@ pub fn update_with_plan(edit flash: Flash, edit memory: [u8], job: UpdateJob, pl
   }
 
   claim if succeeds { has_updated(result.sorted, job, old flash, flash) }
+  claim if succeeds { kept_by(job).is_read_once(job.new_books, old flash, flash) }
   claim if succeeds { only_adds(result.sorted, old flash, flash) }
   claim if succeeds and result.plan is :scan { only_writes_once(result.sorted, old flash, flash) }
   claim if succeeds { is_exact(result.actual, old flash, flash, job.prices) }

@@ -143,6 +143,23 @@ pub spec fn BookList.is_written(
     and @on(after)[@start_of(first)..@start_of(end)] == books
 }
 
+// Whether the list's own pages `first..end` have each been read once, and no other page has.
+pub spec fn BookList.is_read(self, before: Flash, after: Flash, first: Int, end: Int) -> Bool {
+  after.has_read(before, @first_page + first, @first_page + end)
+}
+
+// Whether this page of the flash is one of the list's.
+pub spec fn BookList.has_page(self, page: Int) -> Bool {
+  @first_page <= page < @first_page + @page_count()
+}
+
+// Whether no page has been read but the list's.
+pub spec fn BookList.is_read_alone(self, before: Flash, after: Flash) -> Bool {
+  every page: Int {
+    @has_page(page) or after.times_read(page) == before.times_read(page)
+  }
+}
+
 // Whether two lists have no page in common.
 pub spec fn BookList.is_apart_from(self, other: BookList) -> Bool {
   @first_page + @page_count() <= other.first_page
@@ -172,7 +189,9 @@ pub spec fn BookList.is_all_written(self, before: [Page], after: [Page]) -> Bool
 
 // Whether `page` is the one to write now, if the list has been written in order since `start`.
 pub spec fn BookList.is_next_page(self, start: Flash, now: Flash, page: Int) -> Bool {
-  now.page_count() == start.page_count() and 0 <= page - @first_page == now.writes - start.writes
+  now.page_count() == start.page_count()
+    and @has_page(page)
+    and page - @first_page == now.writes - start.writes
 }
 
 // Fills `buffer` from the list's own page number `page`.
@@ -181,6 +200,7 @@ internal inline fn BookList.read_page(self, edit flash: Flash, page: Int, edit b
   proved require (@start_of(page + 1) - @start_of(page)) * @layout.record_size <= buffer.size
   claim flash.reads == old flash.reads + 1 and flash.pages() == (old flash).pages()
   claim @is_page_in(buffer, page, @on(flash.pages()))
+  claim @is_read(old flash, flash, page, page + 1)
 
   flash.read(@first_page + page, edit buffer)
   proof page_holds(self, flash.pages(), page, buffer)
@@ -205,10 +225,12 @@ internal fn BookList.read_pages(self, edit flash: Flash, first: Int, end: Int, e
   proved require records.size == (@start_of(end) - @start_of(first)) * @layout.record_size
   claim flash.reads == old flash.reads + end - first and flash.pages() == (old flash).pages()
   claim @layout.books_in(records) == all[@start_of(first)..@start_of(end)]
+  claim @is_read(old flash, flash, first, end)
 
   var at = 0
   for page in first..end {
     invariant @layout.books_in(records[..at]) == all[@start_of(first)..@start_of(page)]
+    invariant @is_read(old flash, flash, first, page)
 
     spec done = records[..at]
     next = at + @count_on(page, page + 1) * @layout.record_size

@@ -16,6 +16,8 @@ pub type Flash {
   pub readonly writes: Size = 0,
   bytes: List<u8> = [],
   writes_by_page: List<Size> = [],
+  // The page of each read so far.
+  pub readonly pages_read: ProofOnly<[Int]> = proof_only([]),
 }
   claim @bytes.size == @writes_by_page.size * @page_size
 
@@ -51,6 +53,15 @@ pub fn Flash.times_written(self, page: Size) -> Count {
   @writes_by_page[page]
 }
 
+pub spec fn Flash.times_read(self, page: Int) -> Int { @pages_read.count_of(page) }
+
+// Whether each of the pages `first..end` has been read once since `before`, and no other has.
+pub spec fn Flash.has_read(self, before: Flash, first: Int, end: Int) -> Bool {
+  every page: Int {
+    @times_read(page) == before.times_read(page) + Int(first <= page < end)
+  }
+}
+
 // Adds erased pages at the end, and returns the number of the first.
 pub fn Flash.add_pages(edit self, count: Size) -> Size {
   claim result == (old self).page_count() and @page_count() == result + count
@@ -80,10 +91,12 @@ pub fn Flash.read(edit self, page: Size, edit buffer: [u8]) {
   require page < @page_count(), buffer.size <= @page_size
   claim @reads == old @reads + 1 and @writes == old @writes
   claim @pages() == (old self).pages() and buffer == @pages()[page].bytes[..buffer.size]
+  claim @has_read(old self, page, page + 1)
 
   proof chunk_is_at(@bytes, @page_size, page)
   buffer.copy_from(@bytes.chunk(page, @page_size)[..buffer.size])
   @reads += 1
+  @pages_read = proof_only(@pages_read + [page])
 }
 
 // Replaces a whole page. Whatever `contents` doesn't cover is left erased.

@@ -74,6 +74,25 @@ pub spec fn Kept.is_joined(self, updated: [Book], pages: [Page], added: [Book]) 
   is_sorted(@sorted.on(pages)) and is_stable_sort(updated, @on(pages) + added)
 }
 
+// Whether the sorted list's first `count` pages have each been read once, and no other page has,
+// leaving aside those of `source`.
+pub spec fn Kept.has_read(self, count: Int, source: BookList, before: Flash, after: Flash) -> Bool {
+  opaque
+
+  every page: Int {
+    source.has_page(page)
+      or after.times_read(page)
+        == before.times_read(page) + Int(0 <= page - @sorted.first_page < count)
+  }
+}
+
+// Whether each of the sorted list's pages has been read once, unless it also holds new books.
+pub spec fn Kept.is_read_once(self, new_books: BookList, before: Flash, after: Flash) -> Bool {
+  every page in @sorted.first_page..@sorted.first_page + @sorted.page_count() {
+    new_books.has_page(page) or after.times_read(page) == before.times_read(page) + 1
+  }
+}
+
 // Whether a pass stopped at the first book that's out of order, and left the pages before its
 // target alone.
 pub spec fn Kept.has_stopped(

@@ -84,6 +84,10 @@ pub fn merge(
     <= memory.size
   proved require has_sorted_runs(given, pass.run_pages * runs.books_per_page())
   claim if fails OutOfOrder { position } { kept.has_stopped(position, merged, old flash, flash) }
+  claim if succeeds {
+    kept.has_read(kept.sorted.page_count(), runs, old flash, flash)
+  }
+
   claim if succeeds { merged.is_all_written(before, flash.pages()) }
   claim if succeeds and kept.sorted.count == 0 {
     is_sorted_in_runs(merged.on(flash.pages()), given, group_size)
@@ -267,6 +271,7 @@ fn Merger.begin_run(
   proved require @can_read(flash, inputs), @has_room(index, entries), index.is_in(entries)
   proved require group.is_valid(), 0 <= run < group.run_count(), group.has_begun(run, before)
   claim @can_read(flash, inputs) and flash.pages() == (old flash).pages()
+  claim @runs.is_read_alone(old flash, flash)
   claim index.is_in(entries) and group.has_begun(run + 1, @state(index, inputs, entries))
   claim 0
     <= flash.reads - old flash.reads
@@ -374,6 +379,7 @@ inline fn Merger.load(edit self, edit flash: Flash, edit inputs: [u8], run: Int,
 
   proved require @can_read(flash, inputs), run >= 0, 0 <= page < @runs.page_count()
   claim @can_read(flash, inputs) and flash.pages() == (old flash).pages()
+  claim @runs.is_read_alone(old flash, flash)
   claim @buffers_in(inputs)
     == @buffers_in(old inputs).with_item_at(number, @buffers_in(inputs)[number])
   claim @runs.is_page_in(@buffers_in(inputs)[number], page, all)

@@ -60,6 +60,13 @@ pub spec fn Output.pages_read(self) -> Int { (@reader.held else -1) + 1 }
 // The flash's count of reads, apart from those.
 pub spec fn Output.other_reads(self, flash: Flash) -> Int { flash.reads - @pages_read() }
 
+// Whether the only reads since `before` were one of each page that the output has moved on to.
+pub spec fn Output.has_read_on(self, earlier: Output, before: Flash, after: Flash) -> Bool {
+  earlier.pages_read() <= @pages_read()
+    and @other_reads(after) == earlier.other_reads(before)
+    and @kept.sorted.is_read(before, after, earlier.pages_read(), @pages_read())
+}
+
 // Whether the flash and the buffer are as the output left them.
 pub spec fn Output.is_ready(self, flash: Flash, buffer: [u8]) -> Bool {
   @can_pass(flash, buffer) and @join().has_waited()
@@ -67,6 +74,7 @@ pub spec fn Output.is_ready(self, flash: Flash, buffer: [u8]) -> Bool {
 
 pub spec fn Output.can_take(self, source: BookList, flash: Flash) -> Bool {
   @kept.can_join(source, @writer.books, flash)
+    and @kept.has_read(@pages_read(), source, @writer.start, flash)
 }
 
 pub spec fn Output.has_stopped(self, position: Int, flash: Flash) -> Bool {
@@ -89,7 +97,7 @@ pub inline fn Output.add(edit self, edit flash: Flash, edit buffer: [u8], record
     @is_ready(flash, buffer) and @added == old @added + layout.books_in(record)
   }
 
-  claim if succeeds { @other_reads(flash) == (old self).other_reads(old flash) }
+  claim if succeeds { @has_read_on(old self, old flash, flash) }
   claim if succeeds {
     @writer.books.changes_alone((old flash).pages(), flash.pages())
   }
@@ -131,7 +139,7 @@ pub fn Output.finish(edit self, edit flash: Flash, edit buffer: [u8]) fails OutO
   claim if succeeds and @kept.sorted.count == 0 { target.on(flash.pages()) == @added }
   claim if succeeds { flash.writes == @writer.start.writes + target.page_count() }
   claim if succeeds {
-    flash.reads == (old self).other_reads(old flash) + @kept.sorted.page_count()
+    @has_read_on(old self, old flash, flash) and @pages_read() == @kept.sorted.page_count()
   }
 
   claim before Flash.write(device, page, _) { (old self).is_next_page(device, page) }
@@ -154,7 +162,7 @@ fn Output.pass_up_to(edit self, edit flash: Flash, edit buffer: [u8], limit: [u8
   claim if fails OutOfOrder { position } { @has_stopped(position, flash) }
   claim if succeeds { @can_pass(flash, buffer) and @is_past(limit) }
   claim if succeeds { keeps_within(limit, old @writer.added, @writer.added) }
-  claim if succeeds { @other_reads(flash) == (old self).other_reads(old flash) }
+  claim if succeeds { @has_read_on(old self, old flash, flash) }
   claim if succeeds {
     @writer.books.changes_alone((old flash).pages(), flash.pages())
   }
@@ -163,7 +171,7 @@ fn Output.pass_up_to(edit self, edit flash: Flash, edit buffer: [u8], limit: [u8
 
   while @passed < @kept.sorted.count {
     invariant @can_pass(flash, buffer) and keeps_within(limit, old @writer.added, @writer.added)
-    invariant @other_reads(flash) == (old self).other_reads(old flash)
+    invariant @has_read_on(old self, old flash, flash)
     invariant @writer.books.changes_alone((old flash).pages(), flash.pages())
     decreases @kept.sorted.count - @passed
 
@@ -208,7 +216,7 @@ inline fn Output.pass_one(
   }
 
   claim if succeeds { keeps_within(limit, old @writer.added, @writer.added) }
-  claim if succeeds { @other_reads(flash) == (old self).other_reads(old flash) }
+  claim if succeeds { @has_read_on(old self, old flash, flash) }
   claim if succeeds {
     @writer.books.changes_alone((old flash).pages(), flash.pages())
   }

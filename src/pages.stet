@@ -23,6 +23,7 @@ pub inline fn Reader.fetch(edit self, edit flash: Flash, edit buffer: [u8], page
   claim @is_ready(flash, buffer) and @held == page
   claim flash.pages() == (old flash).pages()
   claim flash.reads == old flash.reads + Int(old @held != page)
+  claim @books.is_read(old flash, flash, page, page + Int(old @held != page))
 
   if @held == page { return }
   @books.read_page(edit flash, page, edit buffer)

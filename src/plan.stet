@@ -50,6 +50,10 @@ pub fn Pass.run(
   claim never allocates
   claim before Flash.write(device, page, _) { target.is_next_page(old flash, device, page) }
   claim if fails OutOfOrder { position } { kept.has_stopped(position, target, old flash, flash) }
+  claim if succeeds {
+    kept.has_read(kept.sorted.page_count(), source, old flash, flash)
+  }
+
   claim if succeeds { target.is_all_written(before, flash.pages()) }
   claim if succeeds and kept.sorted.count == 0 {
     is_sorted_in_runs(
@@ -406,6 +410,7 @@ pub fn carry_out(
       <= most_reads(passes, books, key_count(given))
   }
 
+  claim if succeeds { kept.is_read_once(books, old flash, flash) }
   claim if succeeds and passes.size <= 1 {
     every page in flash.pages()[before.size..] { page.times_written == 1 }
   }
@@ -472,6 +477,7 @@ fn prepare_runs(
   claim is_sorted_in_runs(result.on(flash.pages()), given, run_size_after(earlier, books))
   claim flash.writes == old flash.writes + earlier.size * books.page_count()
   claim 0 <= flash.reads - old flash.reads <= most_reads(earlier, books, key_count(given))
+  claim leaves_unread(books, spare.first_page, old flash, flash)
   claim before Flash.write(_, page, _) { passes.size > 1 and page >= spare.first_page }
 
   proof order.short_runs_are_sorted(given, 1)
@@ -492,6 +498,7 @@ fn prepare_runs(
       given,
       run_size_after(passes[..number], books),
     )
+    invariant leaves_unread(books, spare.first_page, old flash, flash)
     invariant flash.writes == old flash.writes + number * books.page_count()
     invariant 0
       <= flash.reads - old flash.reads
@@ -510,6 +517,13 @@ fn prepare_runs(
   }
 
   source
+}
+
+// Whether no page before `end` has been read, but for the list's.
+pub spec fn leaves_unread(books: BookList, end: Int, before: Flash, after: Flash) -> Bool {
+  every page in 0..end {
+    books.has_page(page) or after.times_read(page) == before.times_read(page)
+  }
 }
 
 // The books in each of the sorted runs that these passes leave.

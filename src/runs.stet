@@ -31,6 +31,7 @@ pub fn write_runs(
   claim runs.is_all_written(before, flash.pages())
   claim is_sorted_in_runs(runs.on(flash.pages()), given, run_size)
   claim flash.reads == old flash.reads + books.page_count()
+  claim books.is_read(old flash, flash, 0, books.page_count())
   claim flash.writes == old flash.writes + books.page_count()
   claim before Flash.write(device, page, _) { runs.is_next_page(old flash, device, page) }
 
@@ -39,6 +40,7 @@ pub fn write_runs(
   while page < books.page_count() {
     invariant page == books.page_count() or page % run_pages == 0
     invariant flash.reads == old flash.reads + page and flash.writes == old flash.writes + page
+    invariant books.is_read(old flash, flash, 0, page)
 
     // The pages so far have been written once, and hold their part of the list in runs.
     invariant runs.is_written(before, flash.pages(), 0, page, done)
@@ -82,6 +84,10 @@ pub fn sort_in_memory(
   proved require kept.can_join(books, updated, flash)
   proved require books.byte_count() + outputs.buffer_size(updated, kept) <= memory.size
   claim if fails OutOfOrder { position } { kept.has_stopped(position, updated, old flash, flash) }
+  claim if succeeds {
+    kept.has_read(kept.sorted.page_count(), books, old flash, flash)
+  }
+
   claim if succeeds { updated.is_all_written(before, flash.pages()) }
   claim if succeeds {
     kept.is_joined(updated.on(flash.pages()), before, books.on(before))
@@ -123,16 +129,14 @@ fn output_all(edit output: Output, edit flash: Flash, edit buffer: [u8], records
   proved require output.kept.count() + books.size == output.writer.books.count
   claim if fails OutOfOrder { position } { output.has_stopped(position, flash) }
   claim if succeeds { output.is_ready(flash, buffer) and output.added == books }
-  claim if succeeds {
-    output.other_reads(flash) == (old output).other_reads(old flash)
-  }
+  claim if succeeds { output.has_read_on(old output, old flash, flash) }
 
   claim before Flash.write(device, page, _) { (old output).is_next_page(device, page) }
 
   layout = output.writer.books.layout
   for position in 0..records.size / layout.record_size {
     invariant output.is_ready(flash, buffer) and output.added == books[..position]
-    invariant output.other_reads(flash) == (old output).other_reads(old flash)
+    invariant output.has_read_on(old output, old flash, flash)
 
     output.add(edit flash, edit buffer, layout.record(records, position))
   }

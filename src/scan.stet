@@ -54,6 +54,10 @@ pub fn scan(
       + kept.memory_needed()
     <= memory.size
   claim if fails OutOfOrder { position } { kept.has_stopped(position, sorted, old flash, flash) }
+  claim if succeeds {
+    kept.has_read(kept.sorted.page_count(), books, old flash, flash)
+  }
+
   claim if succeeds { sorted.is_all_written(before, flash.pages()) }
   claim if succeeds {
     kept.is_joined(sorted.on(flash.pages()), before, books.on(before))
