@@ -180,6 +180,10 @@ pub fn update(edit flash: Flash, edit memory: [u8], job: UpdateJob) -> Report
   }
 
   claim before storage.Flash.write(_, page, _) { page >= old flash.page_count() }
+  claim before storage.Flash.write(device, page, _) {
+    spares_sorted_books(job, old flash, device, page)
+  }
+
   claim if succeeds {
     every plan: Plan {
       if job.estimate(memory.size, plan) is some(cost) { result.estimated.energy <= cost.energy }
@@ -231,6 +235,9 @@ pub fn update_with_plan(edit flash: Flash, edit memory: [u8], job: UpdateJob, pl
   }
 
   claim before storage.Flash.write(_, page, _) { page >= old flash.page_count() }
+  claim before storage.Flash.write(device, page, _) {
+    spares_sorted_books(job, old flash, device, page)
+  }
 
   claim before storage.Flash.write(device, page, _) {
     if plan is :scan {
@@ -263,6 +270,15 @@ fn check_lists(flash: Flash, job: UpdateJob) fails NotOnFlash | UpdateError {
 
 spec fn is_on(job: UpdateJob, flash: Flash) -> Bool {
   job.sorted.is_on(flash) and job.new_books.is_on(flash)
+}
+
+// Whether writing `page` now can't put a book of the sorted list outside the result. Either the
+// page is one of the result's, or nothing has been read yet but the new books and temporary pages.
+spec fn spares_sorted_books(job: UpdateJob, start: Flash, now: Flash, page: Int) -> Bool {
+  kept = kept_by(job)
+  kept.can_take(job.new_books)
+    and (page < start.page_count() + kept.joined_with(job.new_books).page_count()
+      or plans.leaves_unread(job.new_books, start.page_count(), start, now))
 }
 
 // Whether `updated` is the stable sort of the kept books followed by the new ones.

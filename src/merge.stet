@@ -105,6 +105,9 @@ pub fn merge(
   }
 
   claim before Flash.write(device, page, _) { merged.is_next_page(old flash, device, page) }
+  claim before Flash.write(device, _, _) {
+    kept.sorted.count > 0 or runs.is_read_alone(old flash, device)
+  }
 
   output_at = pass.buffers * runs.buffer_size()
   entries_at = output_at + outputs.buffer_size(merged, kept)
@@ -167,6 +170,7 @@ fn Merger.run(
   }
 
   claim before Flash.write(device, page, _) { (old self).output.is_next_page(device, page) }
+  claim before Flash.write(device, _, _) { (old self).has_only_read_runs(device) }
 
   var first_page = 0
   proof order.short_runs_are_sorted([], group_size)
@@ -214,6 +218,7 @@ fn Merger.merge_group(
   }
 
   claim before Flash.write(device, page, _) { (old self).output.is_next_page(device, page) }
+  claim before Flash.write(device, _, _) { (old self).has_only_read_runs(device) }
 
   // An entry's position is that of its run's next record in the list.
   var index = Index(@runs.layout.key_size)
@@ -328,6 +333,7 @@ fn Merger.output_first(
   }
 
   claim before Flash.write(device, page, _) { (old self).output.is_next_page(device, page) }
+  claim before Flash.write(device, _, _) { (old self).has_only_read_runs(device) }
 
   layout = @runs.layout
   per_page = @runs.books_per_page()

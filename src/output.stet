@@ -103,6 +103,9 @@ pub inline fn Output.add(edit self, edit flash: Flash, edit buffer: [u8], record
   }
 
   claim before Flash.write(device, page, _) { (old self).is_next_page(device, page) }
+  claim before Flash.write(device, _, _) {
+    (old self).kept.sorted.count > 0 or device.has_read(old flash, 0, 0)
+  }
 
   target = @writer.books
   spec before = @join()
@@ -143,6 +146,9 @@ pub fn Output.finish(edit self, edit flash: Flash, edit buffer: [u8]) fails OutO
   }
 
   claim before Flash.write(device, page, _) { (old self).is_next_page(device, page) }
+  claim before Flash.write(device, _, _) {
+    (old self).kept.sorted.count > 0 or device.has_read(old flash, 0, 0)
+  }
 
   proof unfold @has_place(buffer[target.buffer_size()..])
   if @passed < @kept.sorted.count { @pass_up_to(edit flash, edit buffer, none) }

@@ -49,6 +49,12 @@ pub fn Pass.run(
 
   claim never allocates
   claim before Flash.write(device, page, _) { target.is_next_page(old flash, device, page) }
+  claim before Flash.write(device, _, _) {
+    if kept.sorted.count == 0 and self is :write_runs(_) | :merge(_) {
+      source.is_read_alone(old flash, device)
+    }
+  }
+
   claim if fails OutOfOrder { position } { kept.has_stopped(position, target, old flash, flash) }
   claim if succeeds {
     kept.has_read(kept.sorted.page_count(), source, old flash, flash)
@@ -422,6 +428,11 @@ pub fn carry_out(
       }
   }
 
+  claim before Flash.write(device, page, _) {
+    page < before.size + kept.joined_with(books).page_count()
+      or leaves_unread(books, before.size, old flash, device)
+  }
+
   sorted = kept.joined_with(books).on_new_pages(edit flash)
   last = passes.last() else return sorted
   pages_to_keep = flash.page_count()
@@ -479,6 +490,9 @@ fn prepare_runs(
   claim 0 <= flash.reads - old flash.reads <= most_reads(earlier, books, key_count(given))
   claim leaves_unread(books, spare.first_page, old flash, flash)
   claim before Flash.write(_, page, _) { passes.size > 1 and page >= spare.first_page }
+  claim before Flash.write(device, _, _) {
+    leaves_unread(books, spare.first_page, old flash, device)
+  }
 
   proof order.short_runs_are_sorted(given, 1)
   if passes.size == 1 { return books }

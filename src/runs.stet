@@ -34,6 +34,7 @@ pub fn write_runs(
   claim books.is_read(old flash, flash, 0, books.page_count())
   claim flash.writes == old flash.writes + books.page_count()
   claim before Flash.write(device, page, _) { runs.is_next_page(old flash, device, page) }
+  claim before Flash.write(device, _, _) { books.is_read_alone(old flash, device) }
 
   spec var done: [Book] = []
   var page = 0

@@ -12,6 +12,11 @@ spec fn Merger.is_ready(self, flash: Flash, inputs: [u8], output: [u8]) -> Bool 
   @output.can_take(@runs, flash) and @can_read(flash, inputs) and @output.is_ready(flash, output)
 }
 
+// Whether a merge with no sorted list has read nothing but its runs.
+spec fn Merger.has_only_read_runs(self, flash: Flash) -> Bool {
+  @output.kept.sorted.count > 0 or @output.kept.has_read(0, @runs, @output.writer.start, flash)
+}
+
 spec fn Merger.has_room(self, index: Index, entries: [u8]) -> Bool {
   index.key_size == @runs.layout.key_size
     and @pass.fan_in * entry_size(index.key_size) <= entries.size
