@@ -1,7 +1,8 @@
 // Claims about several calls, in terms of the bytes that a caller stores and loads.
 
-import ./flashsort { BookList, Flash, Job, Layout, Plan, Positive, Prices }
+import ./flashsort { BookList, Flash, Job, Layout, Plan, Positive, Prices, UpdateJob }
 import ./src/books as lists
+import ./src/kept { without }
 import ./src/order { is_stable_sort }
 
 // Storing records, sorting them and loading the result gives each record once, in the stable order.
@@ -50,6 +51,64 @@ pub fn plans_agree(
     layout.books_in(records),
   )
   proof same_books_same_bytes(layout, a, b)
+  a == b
+}
+
+// Storing two lists, updating one with the other and loading the result gives each kept record and
+// each new one once, in the stable order.
+pub fn update_records(
+  page_size: Positive,
+  layout: Layout,
+  listed: [u8],
+  removals: [Int],
+  added: [u8],
+  edit memory: [u8],
+  plan: Plan,
+) -> List<u8> {
+  spec given = without(layout.books_in(listed), removals) + layout.books_in(added)
+
+  claim never fails lists.NotOnFlash
+  claim if succeeds { result.size == given.size * layout.record_size }
+  claim if succeeds { is_stable_sort(layout.books_in(result), given) }
+  claim if succeeds { is_permutation(layout.books_in(result), given) }
+
+  var flash = Flash.new(page_size)
+  sorted = BookList.store(edit flash, layout, listed)
+  spec first_pages = flash.pages()
+  new_books = BookList.store(edit flash, layout, added)
+  proof lists.all_pages_same(sorted, first_pages, flash.pages())
+
+  job = UpdateJob { sorted, new_books, removals, prices: Prices { per_read: 1, per_write: 1 } }
+  updated = flashsort.update_with_plan(edit flash, edit memory, job, plan).sorted.load(edit flash)
+  proof order.has_every_book_once(layout.books_in(updated), given)
+  updated
+}
+
+// An update by any plan gives the same bytes as a sort of `joined` by any plan, if that has the
+// kept records followed by the new ones.
+pub fn update_agrees_with_sort(
+  page_size: Positive,
+  layout: Layout,
+  listed: [u8],
+  removals: [Int],
+  added: [u8],
+  joined: [u8],
+  edit memory: [u8],
+  plan: Plan,
+  edit sort_memory: [u8],
+  sort_plan: Plan,
+) -> Bool {
+  spec given = without(layout.books_in(listed), removals) + layout.books_in(added)
+
+  claim if succeeds and layout.books_in(joined) == given { result }
+
+  a = update_records(page_size, layout, listed, removals, added, edit memory, plan)
+  b = sort_records(page_size, layout, joined, edit sort_memory, sort_plan)
+  proof if layout.books_in(joined) == given {
+    order.stable_order_is_unique(layout.books_in(a), layout.books_in(b), given)
+    same_books_same_bytes(layout, a, b)
+  }
+
   a == b
 }
 
