@@ -230,7 +230,6 @@ internal fn BookList.read_pages(self, edit flash: Flash, first: Int, end: Int, e
   var at = 0
   for page in first..end {
     invariant @layout.books_in(records[..at]) == all[@start_of(first)..@start_of(page)]
-    invariant @is_read(old flash, flash, first, page)
 
     spec done = records[..at]
     next = at + @count_on(page, page + 1) * @layout.record_size

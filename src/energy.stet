@@ -77,6 +77,7 @@ pub fn estimate_passes(job: Job, kept: Kept, passes: [Pass]) -> Cost {
   pages = passes.size * job.books.page_count()
   var reads = pages
   for number, pass in passes {
+    // The rereads of the passes so far have been added.
     invariant reads
       == pages + passes[..number].sum(done => done.most_rereads(job.books, limited.distinct_keys))
     invariant 0 <= reads <= pages + number * if passes.size == 1 { 1 << 62 } else { max_books }
@@ -124,10 +125,6 @@ pub fn cheapest_beside(job: Job, kept: Kept, memory_size: Size) -> Quote? {
     invariant every plan: Plan {
       (plan is :mixed(later) and later >= passes)
         or is_no_worse(best, estimate_beside(job, kept, memory_size, plan))
-    }
-
-    invariant if best is some(held) {
-      estimate_beside(job, kept, memory_size, held.plan) == held.cost
     }
 
     best = cheaper(best, :mixed(passes), estimate_beside(job, kept, memory_size, :mixed(passes)))

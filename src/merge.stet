@@ -130,7 +130,6 @@ pub fn merge(
   proof if group_size >= runs.count {
     added = merger.output.added
     order.run_is_sorted(added, group_size, 0, runs.count)
-    prove added[0..runs.count] == added
     joined_after_sorting(kept, merged.on(flash.pages()), before, added, given)
   }
 }

@@ -49,7 +49,6 @@ pub fn Output.new(target: BookList, kept: Kept, flash: Flash) -> Output {
     added: proof_only([]),
   }
 
-  proof kept_books.none_are_removed(kept)
   proof begin_join(output.join())
   output
 }
@@ -121,10 +120,7 @@ pub inline fn Output.add(edit self, edit flash: Flash, edit buffer: [u8], record
   proof kept_books.removals_left(@kept, @removed, @passed)
   @writer.add(edit flash, edit buffer[..target.buffer_size()], record)
   @added = proof_only(@added + target.layout.books_in(record))
-  prove layout.books_in(record) == [book]
   proof add_book(before, join, book, @join())
-  prove buffer[target.buffer_size()..] == rest
-  proof unfold @has_place(rest)
 }
 
 // Writes the kept books that are left, and the last page.
@@ -178,10 +174,8 @@ fn Output.pass_up_to(edit self, edit flash: Flash, edit buffer: [u8], limit: [u8
   while @passed < @kept.sorted.count {
     invariant @can_pass(flash, buffer) and keeps_within(limit, old @writer.added, @writer.added)
     invariant @has_read_on(old self, old flash, flash)
-    invariant @writer.books.changes_alone((old flash).pages(), flash.pages())
     decreases @kept.sorted.count - @passed
 
-    proof unfold @has_place(buffer[size..])
     prove buffer[size..][..size] == buffer[size..2 * size]
       and buffer[size..][size..] == buffer[2 * size..]
     input_at = @kept.sorted.buffer_size()
@@ -194,8 +188,6 @@ fn Output.pass_up_to(edit self, edit flash: Flash, edit buffer: [u8], limit: [u8
       limit,
     )
 
-    prove buffer[size..][..size] == buffer[size..2 * size]
-      and buffer[size..][size..] == buffer[2 * size..]
     proof unfold @has_place(buffer[size..])
     if not has_passed { return }
   }

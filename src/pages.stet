@@ -85,8 +85,6 @@ pub proof fn writes_only_its_own(writer: Writer, flash: Flash, buffer: [u8]) {
   require writer.is_ready(flash, buffer)
 
   claim flash.pages()[..first_page] == writer.start.pages()[..first_page]
-
-  unfold writer.holds_its_books(flash.pages(), buffer)
 }
 
 pub inline fn Writer.add(edit self, edit flash: Flash, edit buffer: [u8], record: [u8]) {
@@ -101,7 +99,6 @@ pub inline fn Writer.add(edit self, edit flash: Flash, edit buffer: [u8], record
 
   spec held = @added.size - @books.start_of(@next_page)
   proof {
-    lists.fits_on_its_pages(@books)
     lists.page_range(@books, @next_page, @next_page + 1)
     scaling_keeps_order(held + 1, @books.books_per_page(), layout.record_size)
     lists.books_in_joined(layout, buffer[..@filled], record, held)
@@ -110,7 +107,6 @@ pub inline fn Writer.add(edit self, edit flash: Flash, edit buffer: [u8], record
   buffer[@filled..][..record.size].copy_from(record)
   @filled += record.size
   @added = proof_only(@added + layout.books_in(record))
-  prove buffer[..@filled] == (old buffer)[..old @filled] + record
   prove layout.books_in(buffer[..@filled]) == @added[@books.start_of(@next_page)..]
   if @filled == buffer.size { @write_page(edit flash, buffer) }
 }
@@ -122,7 +118,6 @@ pub fn Writer.finish(edit self, edit flash: Flash, buffer: [u8]) {
   claim flash.writes == @start.writes + @books.page_count()
 
   proof {
-    unfold @holds_its_books(flash.pages(), buffer)
     lists.fits_on_its_pages(@books)
     if @next_page < @books.page_count() { lists.page_range(@books, @next_page, @next_page + 1) }
   }

@@ -455,7 +455,6 @@ pub fn carry_out(
     order.has_every_book_once(runs, given)
     key_counts.fewer_keys(runs, given, -1)
     more_keys_more_rereads(last, books, key_count(runs), key_count(given))
-    prove passes == passes[..passes.size - 1] + [last]
   }
 
   flash.keep_pages(pages_to_keep)

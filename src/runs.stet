@@ -136,8 +136,10 @@ fn output_all(edit output: Output, edit flash: Flash, edit buffer: [u8], records
 
   layout = output.writer.books.layout
   for position in 0..records.size / layout.record_size {
-    invariant output.is_ready(flash, buffer) and output.added == books[..position]
-    invariant output.has_read_on(old output, old flash, flash)
+    // The records so far have been output, and only the sorted list has been read for them.
+    invariant output.is_ready(flash, buffer)
+      and output.added == books[..position]
+      and output.has_read_on(old output, old flash, flash)
 
     output.add(edit flash, edit buffer, layout.record(records, position))
   }

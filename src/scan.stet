@@ -235,12 +235,13 @@ inline fn Scanner.visit(
   var has_next = false
   spec start = @books.start_of(region)
   spec end = @books.start_of(regions.end_of(region))
-  proof lists.page_range(@books, region, regions.end_of(region))
   for page in region..min(region + @region_pages, @books.page_count()) {
     spec seen = regions.all[start..@books.start_of(page)]
 
     invariant @is_ready(flash, input, output) and @regions(flash) == regions
     invariant @output.added == old @output.added + with_key(seen, floor)
+
+    // `next_key` is the smallest greater key on the pages so far.
     invariant is_found(has_next, next_key, seen, floor)
 
     proof lists.page_within(@books, region, page, regions.end_of(region))

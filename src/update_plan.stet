@@ -31,7 +31,6 @@ pub fn schedule(books: BookList, kept: Kept, memory_size: Size, plan: Plan) -> L
 
     may_reread = plan is :mixed(ordinary) and number >= ordinary
     if last_merge(books, last_room, run_pages_after(pass, books), may_reread) is some(last) {
-      proof end_early(passes, number, last, books, kept, memory_size, plan)
       return passes[..number + 1] + [Pass.merge(last)]
     }
   }
@@ -52,38 +51,6 @@ pub spec fn fill_memory(
     room >= 0
       and pass.fills(books, room, may_reread: plan is :mixed(ordinary) and number > ordinary)
   }
-}
-
-proof fn end_early(
-  passes: [Pass],
-  number: Int,
-  last: merge.Pass,
-  books: BookList,
-  kept: Kept,
-  memory_size: Size,
-  plan: Plan,
-) {
-  spec shorter = passes[..number + 1] + [Pass.merge(last)]
-
-  require 0 <= number < passes.size <= plans.max_ordinary_passes + 2,
-    plans.is_schedule(passes, books, memory_size)
-  require every at, pass in passes {
-    pass is :write_runs(_) | :merge(_)
-      and pass.fills(books, memory_size, plan is :mixed(ordinary) and at > ordinary)
-  }
-
-  require last.run_pages == passes[number].sorted_pages(books), kept.memory_needed() <= memory_size
-  require is_last_merge(
-    last,
-    books,
-    memory_size - kept.memory_needed(),
-    plan is :mixed(ordinary) and number >= ordinary,
-  )
-
-  claim is_update_schedule(shorter, books, kept, memory_size)
-  claim fill_memory(shorter, books, kept, memory_size, plan)
-
-  prove plans.can_follow(shorter, books)
 }
 
 spec fn is_last_merge(

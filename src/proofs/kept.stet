@@ -8,8 +8,6 @@ pub proof fn removals_rise(kept: Kept, first: Int, last: Int) {
   claim 0 <= kept.removals[first] <= kept.removals[last] - (last - first)
   claim kept.removals[last] < kept.sorted.count
 
-  prove kept.can_remove(last)
-
   if first < last { removals_rise(kept, first, last - 1) }
 }
 
@@ -23,15 +21,6 @@ pub spec fn Kept.has_removed(self, removed: Int, passed: Int) -> Bool {
     and every number, position in @removals { (number < removed) == (position < passed) }
 }
 
-pub proof fn none_are_removed(kept: Kept) {
-  require kept.is_valid()
-  claim kept.has_removed(0, 0)
-
-  prove every number in 0..kept.removals.size { kept.removals[number] >= 0 } by {
-    removals_rise(kept, number, number)
-  }
-}
-
 // Only the next removal can be of the next book, and the rest still have books to remove.
 pub proof fn next_removal(kept: Kept, removed: Int, passed: Int) {
   spec is_removed = removed < kept.removals.size and kept.removals[removed] == passed
@@ -40,17 +29,11 @@ pub proof fn next_removal(kept: Kept, removed: Int, passed: Int) {
 
   claim kept.removals.has(passed) == is_removed
   claim kept.has_removed(removed + Int(is_removed), passed + 1)
-
-  prove every later in removed + 1..kept.removals.size { kept.removals[later] > passed } by {
-    removals_rise(kept, removed, later)
-  }
 }
 
 pub proof fn removals_left(kept: Kept, removed: Int, passed: Int) {
   require kept.is_valid(), kept.has_removed(removed, passed), passed <= kept.sorted.count
   claim 0 <= kept.removals.size - removed <= kept.sorted.count - passed
-
-  if removed < kept.removals.size { removals_rise(kept, removed, kept.removals.size - 1) }
 }
 
 // It makes no difference if the new books were put in order first, so long as their ties were kept.
@@ -65,7 +48,8 @@ pub proof fn joined_after_sorting(
   claim kept.is_joined(updated, pages, given)
 
   books = kept.on(pages)
-  order.keeps_own_ties(books)
   order.ties_kept_in_parts(books, added, books, given)
+
+  // So the result has the ties of `books + added`, which has those of `books + given`.
   order.ties_kept_in_turn(updated, books + added, books + given)
 }

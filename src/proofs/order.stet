@@ -48,15 +48,9 @@ proof fn sorted_ties_agree(a: [Book], b: [Book]) {
 
   if a.size > 0 {
     prove a[0].key == b[0].key
-    same_with_key(a, b, a[0].key)
 
     // The first books are the same, so the rest still have the same ties.
-    prove every book in a[1..] + b[1..] {
-      with_key(a[1..], book.key) == with_key(b[1..], book.key)
-    } by {
-      same_with_key(a, b, book.key)
-      filter_join([a[0]], b[1..], other => other.key == book.key)
-    }
+    prove every book in a[1..] + b[1..] { with_key(a[1..], book.key) == with_key(b[1..], book.key) }
 
     sorted_ties_agree(a[1..], b[1..])
   }

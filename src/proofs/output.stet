@@ -111,8 +111,6 @@ spec fn keeps_within(limit: [u8]?, before: [Book], after: [Book]) -> Bool {
 proof fn begin_join(join: Join) {
   require join.passed == 0, join.added == [], join.written == []
   claim join.is_valid() and join.has_waited()
-
-  order.keeps_own_ties([])
 }
 
 proof fn pass_book(join: Join, after: Join) {
@@ -129,11 +127,7 @@ proof fn pass_book(join: Join, after: Join) {
 
   claim after.is_valid()
 
-  unfold join.is_valid()
   (book, kept) = (join.all[at], without(join.all[..at], join.removals))
-  prove join.all[..at + 1][..at] == join.all[..at]
-  prove without(join.all[..at + 1], join.removals)
-    == kept + if join.removals.has(at) { [] } else { [book] }
 
   // The book moves ahead of the added ones, whose keys are all smaller.
   if not join.removals.has(at) {
@@ -150,9 +144,6 @@ proof fn pass_book(join: Join, after: Join) {
       kept + ([book] + join.added),
     )
   }
-
-  prove is_sorted(join.all[..at + 1])
-  unfold after.is_valid()
 }
 
 // `join` is where `before` has got to by passing the books that go ahead of `book`.
@@ -164,20 +155,8 @@ proof fn add_book(before: Join, join: Join, book: Book, after: Join) {
   claim after.is_valid() and after.has_waited()
 
   unfold join.is_valid()
-  unfold before.has_waited()
   kept = without(join.all[..join.passed], join.removals)
-  order.keeps_own_ties([book])
   order.ties_kept_in_parts(join.written, [book], kept + join.added, [book])
-  prove (kept + join.added) + [book] == kept + after.added
-  if is_sorted(after.added) {
-    prove is_sorted(join.added)
-    prove (join.added.last()?.key else -1) <= book.key
-    prove is_up_to(join.written, book.key)
-    prove is_sorted(after.written)
-  }
-
-  unfold after.is_valid()
-  unfold after.has_waited()
 }
 
 proof fn stop_at(join: Join) {
@@ -191,8 +170,6 @@ proof fn end_join(join: Join) {
     and keeps_ties(join.written, without(join.all, join.removals) + join.added)
   claim if is_sorted(join.added) { is_sorted(join.written) }
   claim if join.all.size == 0 { join.written == join.added }
-
-  prove join.all[..join.passed] == join.all
 }
 
 // The next book is on the page that was last read, or on the one after.
