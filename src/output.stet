@@ -7,7 +7,7 @@ must only panic explicitly
 part proofs/output
 
 import ./books as lists { BookList }
-import ./flash { Flash }
+import ./flash { Flash, Positive }
 import ./kept as kept_books { Kept, without }
 import ./keys
 import ./order { Book, is_sorted, is_stable_sort, keeps_ties }
@@ -20,6 +20,8 @@ pub type Output {
   pub readonly kept: Kept,
   pub readonly writer: Writer,
   reader: Reader,
+  // The size of a page's buffer, which would take a division to work out for each book.
+  page_end: Positive,
   // How many of the sorted list's books have been passed, and how many of those were removed.
   passed: Size = 0,
   removed: Size = 0,
@@ -46,6 +48,7 @@ pub fn Output.new(target: BookList, kept: Kept, flash: Flash) -> Output {
     kept,
     writer: Writer(target, flash),
     reader: Reader(kept.sorted),
+    page_end: target.buffer_size(),
     added: proof_only([]),
   }
 
@@ -106,20 +109,19 @@ pub inline fn Output.add(edit self, edit flash: Flash, edit buffer: [u8], record
     (old self).kept.sorted.count > 0 or device.has_read(old flash, 0, 0)
   }
 
-  target = @writer.books
   spec before = @join()
   spec book = layout.books_in(record)[0]
-  proof unfold @has_place(buffer[target.buffer_size()..])
+  proof unfold @has_place(buffer[@page_end..])
   if @passed < @kept.sorted.count {
-    @pass_up_to(edit flash, edit buffer, target.layout.key(record, 0))
+    @pass_up_to(edit flash, edit buffer, @writer.books.layout.key(record, 0))
   }
 
   spec join = @join()
-  spec rest = buffer[target.buffer_size()..]
+  spec rest = buffer[@page_end..]
   proof unfold @has_place(rest)
   proof kept_books.removals_left(@kept, @removed, @passed)
-  @writer.add(edit flash, edit buffer[..target.buffer_size()], record)
-  @added = proof_only(@added + target.layout.books_in(record))
+  @writer.add(edit flash, edit buffer[..@page_end], record)
+  @added = proof_only(@added + layout.books_in(record))
   proof add_book(before, join, book, @join())
 }
 
@@ -146,13 +148,13 @@ pub fn Output.finish(edit self, edit flash: Flash, edit buffer: [u8]) fails OutO
     (old self).kept.sorted.count > 0 or device.has_read(old flash, 0, 0)
   }
 
-  proof unfold @has_place(buffer[target.buffer_size()..])
+  proof unfold @has_place(buffer[@page_end..])
   if @passed < @kept.sorted.count { @pass_up_to(edit flash, edit buffer, none) }
 
-  proof unfold @has_place(buffer[target.buffer_size()..])
+  proof unfold @has_place(buffer[@page_end..])
   proof kept_books.removals_left(@kept, @removed, @passed)
   proof end_join(@join())
-  @writer.finish(edit flash, buffer[..@writer.books.buffer_size()])
+  @writer.finish(edit flash, buffer[..@page_end])
 }
 
 // Passes the sorted list's books until one has a key above `limit`, and writes those that are kept.
@@ -178,7 +180,7 @@ fn Output.pass_up_to(edit self, edit flash: Flash, edit buffer: [u8], limit: [u8
 
     prove buffer[size..][..size] == buffer[size..2 * size]
       and buffer[size..][size..] == buffer[2 * size..]
-    input_at = @kept.sorted.buffer_size()
+    input_at = @page_end
     key_at = 2 * input_at
     has_passed = @pass_one(
       edit flash,

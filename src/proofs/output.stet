@@ -88,7 +88,8 @@ spec fn Output.can_write(self, flash: Flash, output: [u8]) -> Bool {
 
 spec fn Output.can_pass(self, flash: Flash, buffer: [u8]) -> Bool {
   size = @writer.books.buffer_size()
-  buffer.size == size + @kept.memory_needed()
+  @page_end == size
+    and buffer.size == size + @kept.memory_needed()
     and @can_write(flash, buffer[..size])
     and @has_place(buffer[size..])
 }
