@@ -24,3 +24,5 @@ None.
 - Two lists with different page sizes can't be on one flash, so there's no estimate for updating one with the other.
 - An empty list's layout and pages are checked like any other's.
 - The new books may be on the sorted list's own pages. Those are then read as new books too, besides the one reading of the sorted list.
+- An update of an empty sorted list is a sort of the new books, with the same estimates and least memory.
+- An update's `TooLittleMemory` is the sort's own, so its message says "the sort needs".

@@ -1,5 +1,5 @@
 # flashsort
-Sorts a book list on simulated flash for as little energy as it can. You give it the list, a few pages of memory, and the prices of reading and writing a page. It estimates each plan that fits, runs the cheapest, and returns the sorted list with the estimated and the actual energy.
+Sorts a book list on simulated flash for as little energy as it can. You give it the list, a few pages of memory, and the prices of reading and writing a page. It estimates each plan that fits, runs the cheapest, and returns the sorted list with the estimated and the actual energy. It can also update a list that's already sorted, without sorting it again.
 
 Add it to a Stet program with `stet add DIR local/flashsort`, where DIR is this folder.
 
@@ -37,6 +37,48 @@ demo/main.stet compares the plans on 12,000 books. Build it with `stet build dem
 
 An estimate is a ceiling. Its writes are exact, and so are the reads of `:merge`. For rereads it assumes the worst, which is that every key is different, as far as its size allows: a key of one byte has only 256 values. If you know better, as when you sort by genre, set the job's `distinct_keys`. Too low a number can cost energy, but can't spoil the order.
 
+## Updating a sorted list
+An update takes a sorted list, a list of new books in any order, and the positions of the books to remove, counted from 0 and strictly rising. Any of the three may be empty. It writes the kept books and the new ones to new pages, and among equal keys the kept ones come first.
+
+```stet
+import local/flashsort { BookList, Flash, Layout, Prices, UpdateJob }
+
+fn main() {
+  layout = Layout { record_size: 12, key_start: 0, key_size: 4 }
+  var flash = Flash.new(24)
+  records = "1815 Emma   1847 Omoo   1897 Dracula1965 Dune   1965 Stoner "
+  sorted = BookList.store(edit flash, layout, records)
+  new_books = BookList.store(edit flash, layout, "1965 Ariel  1811 Undine ")
+
+  // Omoo and Dune are removed.
+  var memory = List.filled(4 * flash.page_size, u8(0))
+  prices = Prices { per_read: 1, per_write: 50 }
+  job = UpdateJob { sorted, new_books, removals: [1, 3], prices }
+  report = flashsort.update(edit flash, edit memory, job)
+
+  Console.print(report.sorted.load(edit flash).utf8_lossy())
+  Console.print("{report.plan}: estimated {report.estimated.energy}, actual {report.actual.energy}")
+}
+```
+```text
+1811 Undine 1815 Emma   1897 Dracula1965 Stoner 1965 Ariel
+merge: estimated 154, actual 154
+```
+
+The plans only differ in how they put the new books in order, and `distinct_keys` is about those. A plan's last pass reads the sorted list alongside them, and writes the result. That takes a page and a key of the memory, so a merge may need one more pass than in a sort. New books that fit beside those and an output page are sorted there by `:merge` and `:mixed`, and written only to the result. With four 4 KB pages and writes at 40 reads, adding 20 128-byte books to 30,000 costs 38,499, and adding 10,000 at most 74,084.
+
+A refusal spends nothing, and the first of these that applies is given:
+
+| Failure | Why |
+|-|-|
+| `NotOnFlash` | One of the lists isn't on the flash. |
+| `UpdateError.layouts_differ` | The lists have different layouts. |
+| `UpdateError.bad_position(position)` | This is the first position that's outside the sorted list, or isn't above the one before it. |
+| `UpdateError.too_many_books` | The result would have more than 2^31 books. |
+| `TooLittleMemory { needed }` | The memory is too small, and `needed` is the least that would do. |
+
+If the sorted list isn't in order, the update fails with `NotSorted { position, spent }`. That's the first book with a smaller key than the one before it, even if either is being removed. It's only found in the last pass, so `spent` has the reads, writes and energy up to then. The update's pages are given back.
+
 ## The calls
 | Call | What it does |
 |-|-|
@@ -45,6 +87,8 @@ An estimate is a ceiling. Its writes are exact, and so are the reads of `:merge`
 | `job.estimate(memory_size, plan)` | A plan's reads, writes and energy, or none if it doesn't fit. |
 | `job.cheapest(memory_size)` | The plan that `sort` would choose, and its estimate. |
 | `plan.least_memory(books)` | The fewest bytes that a plan fits in. |
+| `update(edit flash, edit memory, job)`, `update_with_plan(edit flash, edit memory, job, plan)` | Carry out an `UpdateJob`, by the cheapest plan or the one that you name, and return a Report. |
+| An `UpdateJob`'s `estimate(memory_size, plan)`, `cheapest(memory_size)` and `least_memory(plan)` | As for a sort, and they cover the whole update. They're none if it would fail with an `UpdateError`. |
 | `BookList.store(edit flash, layout, records)`, `books.load(edit flash)` | Write a list to new pages, and read one back. The flash counts these too, but they're no part of a report. |
 | `flash.reads`, `flash.writes`, `flash.times_written(page)` | What the flash has counted. A page's own count is lost when the page is given up, as a sort's temporary pages are. |
 | `flash.keep_pages(count)` | Gives up the later pages, such as those of a sorted list that you've finished with. |
@@ -53,7 +97,7 @@ A `BookList` only says where its pages are. If you give them up and later add ot
 
 Records all have one size, which is at most a page, and a list has at most 2^31 of them. A key is a range of a record's bytes, compared from the first, so pad text and store numbers big-endian. Prices are whole numbers, in any unit.
 
-Every page buffer and every remembered key is in the memory that you lend. Each remembered key takes four bytes more than its size. Beyond that, a sort uses only its local variables and a list of at most 32 passes. The simulated flash grows as needed, and a sort gives back its temporary pages.
+Every page buffer and every remembered key is in the memory that you lend. Each remembered key takes four bytes more than its size. Beyond that, a sort uses only its local variables and a list of at most 32 passes. An update's list has at most 33, and it reads your positions where they are. The simulated flash grows as needed, and both give back their temporary pages.
 
 ## What's proved
 These hold for `sort` and `sort_with_plan`, for every list, layout, memory and price.
@@ -67,10 +111,19 @@ These hold for `sort` and `sort_with_plan`, for every list, layout, memory and p
 - **The memory.** Every pass works in the memory that you lend, and none allocates. No smaller region, longer run or wider merge would have fitted.
 - **It ends.** A sort always ends, and none of its indexes or sums can go out of range, apart from the flash's counters below. `estimate` and `cheapest` never panic, even for a list that's larger than any flash.
 
-The proofs are about the simulated flash, and take it that the machine has enough memory and stack for it. The claims are in flashsort.stet and proved.stet, src/order.stet says what a stable sort is, and the longer lemmas are in src/proofs/. `stet add` proves the ones that rule out panics, which can take a minute.
+These hold for `update` and `update_with_plan`.
+- **The order.** The result is the stable sort of the kept books followed by the new ones. Storing, updating and loading by any plan gives the same bytes as sorting those records by any plan.
+- **The sorted list's pages.** An update that succeeds reads each of them exactly once. Once it has read any, it writes only the result's pages. Both leave aside a page that you also give as one of the new books'.
+- **The scan's writes, the rest of the flash, the report, the estimate, the choice and ending** are as for a sort, with the new books' keys for `distinct_keys`. `estimate`, `cheapest` and `least_memory` never panic.
+- **Refusals.** Each is given exactly when it's the first that applies, and leaves the flash as it was. `needed` is the least memory that would do.
+- **A list that isn't sorted.** An update that isn't refused fails exactly when the sorted list is out of order. It gives the first such position and exactly what the flash counted, and leaves the flash with just the pages that it had, with the same bytes and wear.
+- **The memory.** Every pass works in the memory that you lend, and none allocates. No smaller region, longer run or wider merge would have fitted in what the pass has, which for the last is all but the sorted list's page and key.
+
+The proofs are about the simulated flash, and take it that the machine has enough memory and stack for it. The claims are in flashsort.stet and proved.stet, src/order.stet says what a stable sort is, src/kept.stet says which books are kept, and the longer lemmas are in src/proofs/. `stet add` proves the ones that rule out panics, which can take two minutes.
 
 ## What's only tested
 - That an estimate isn't needlessly high: a `:merge` makes all of its estimated reads, and some lists cost a scan or a mixture its whole estimate, even with short keys.
+- That an update that finds its list out of order has spent no more than its estimate.
 - That the spare bytes of a list's pages are erased, and the wording of failures.
 - The built program, on lists of up to a million books (test/large.sh).
 
@@ -81,4 +134,4 @@ These panic:
 - A flash's 2^56th read or write, which overflows its counters. These are the three guards that it mentions.
 
 ## Speed
-bench/main.stet times the plans on 128-byte records and 4 KB pages. With eight pages of memory, each plan sorts 10,000 books in under 10 ms. A million take about a second by merging or by a mixture. They take up to a minute by scanning, whose reads grow as the square of the list.
+bench/main.stet times the plans on 128-byte records and 4 KB pages. With eight pages of memory, each plan sorts 10,000 books in under 10 ms. A million take about a second by merging or by a mixture. They take up to a minute by scanning, whose reads grow as the square of the list. Replacing a tenth of a million sorted books takes about a quarter of a second by merging or by a mixture.
