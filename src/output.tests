@@ -4,6 +4,10 @@ type Few = Int where 1 <= it <= 5
 
 // Stores `listed` as the sorted list, outputs the records `added`, and returns the result.
 fn join(edit flash: Flash, listed: [u8], removals: [Int], added: [u8]) -> BookList {
+  // Storing refuses a partial record, and an update refuses a bad position, before any output.
+  require added.size % small.record_size == 0
+  require removals.all(position => 0 <= position < listed.size / small.record_size)
+
   kept = Kept { sorted: BookList.store(edit flash, small, listed), removals }
   target = BookList { ..kept.sorted, count: kept.count() + added.size / 3 }.on_new_pages(edit flash)
   var output = Output(target, kept, flash), buffer = dirty_memory(buffer_size(target, kept))
