@@ -1,7 +1,7 @@
 # Notes
 
 ## Open questions
-None.
+- May a place share pages with the update's own lists? The ticket doesn't say. For now it's refused if the result would take a page of the sorted list or of the new books, since that could overwrite books before they're read, or lose them in a failure. So a list can't be updated where it lies. The rest of the place may hold either list.
 
 ## Rules that always hold
 1. Whichever plan runs, I get the same list: every book once, in order of key, with equal keys in the order that I gave them. An update gives the list that sorting the kept books followed by the new ones would give.
@@ -9,11 +9,13 @@ None.
 3. The scanning plan writes each output page once, and nothing else.
 4. The actual energy in a report, or in an update's failure, is exactly the reads and writes that the flash counted, at my prices.
 5. A sort or an update works in the memory that I lend it. The positions to remove stay with me, and don't count against it.
-6. A sort or an update never changes what was already on the flash, and leaves no new pages but its result. One that's refused spends nothing.
+6. A sort, or an update without a place, never changes what was already on the flash, and leaves no new pages but its result. An update that's given a place leaves the flash with as many pages as it had, and changes only the pages that its result takes, or would have taken. A call that's refused spends nothing.
 7. A sort or an update never costs more than its estimate, unless I understate the number of different keys. An estimate allows for no more keys than the key's size can hold.
 8. A sort or an update always ends, and I can get estimates for any list that the types allow, however large, unless the update would be refused for its layouts, positions or size.
 9. An update that succeeds reads each page of the sorted list once, and writes its books only to the result.
 10. An update fails at the first book of the sorted list whose key is smaller than the one before it, even if either is being removed.
+11. An update that succeeds makes as many reads and writes with a place as without one. Estimates, the choice of plan and the least memory don't depend on the place.
+12. An update never changes the sorted list or the new books, whatever place I give it.
 
 ## Other rules
 - An estimate reads nothing, so a list that's nearly in order may get another plan than the one that would have cost least.
@@ -26,3 +28,6 @@ None.
 - The new books may be on the sorted list's own pages. Those are then read as new books too, besides the one reading of the sorted list.
 - An update of an empty sorted list is a sort of the new books, with the same estimates and least memory.
 - An update's `TooLittleMemory` is the sort's own, so its message says "the sort needs".
+- A place of no pages may begin just after the flash's last page, but no later, even for an empty result.
+- An empty list has no pages, so it's never in a result's way, wherever it's said to begin.
+- A plan of three or more passes keeps runs on the result's pages before it writes the result, with a place as without one. Those pages' wear then rises by more than one.
