@@ -276,9 +276,10 @@ spec fn is_on(job: UpdateJob, flash: Flash) -> Bool {
 // page is one of the result's, or nothing has been read yet but the new books and temporary pages.
 spec fn spares_sorted_books(job: UpdateJob, start: Flash, now: Flash, page: Int) -> Bool {
   kept = kept_by(job)
-  kept.can_take(job.new_books)
-    and (page < start.page_count() + kept.joined_with(job.new_books).page_count()
-      or plans.leaves_unread(job.new_books, start.page_count(), start, now))
+  if not kept.can_take(job.new_books) { return false }
+
+  updated = BookList { ..kept.joined_with(job.new_books), first_page: start.page_count() }
+  updated.has_page(page) or plans.leaves_unread(job.new_books, updated, start, now)
 }
 
 // Whether `updated` is the stable sort of the kept books followed by the new ones.

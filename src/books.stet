@@ -160,9 +160,11 @@ pub spec fn BookList.is_read_alone(self, before: Flash, after: Flash) -> Bool {
   }
 }
 
-// Whether two lists have no page in common.
-pub spec fn BookList.is_apart_from(self, other: BookList) -> Bool {
-  @first_page + @page_count() <= other.first_page
+// Whether two lists have no page in common. An empty list has none, wherever it begins.
+internal fn BookList.is_apart_from(self, other: BookList) -> Bool {
+  @count == 0
+    or other.count == 0
+    or @first_page + @page_count() <= other.first_page
     or other.first_page + other.page_count() <= @first_page
 }
 
@@ -171,6 +173,27 @@ pub spec fn BookList.changes_alone(self, before: [Page], after: [Page]) -> Bool 
   every other: BookList {
     if other.is_apart_from(self) { other.on(after) == other.on(before) }
   }
+}
+
+// Whether the earlier pages are all there, with the same bytes and wear, but for the list's own.
+// Those may hold anything, and have lost none of their wear.
+pub spec fn BookList.is_only_change(self, before: [Page], after: [Page]) -> Bool {
+  before.size <= after.size and every page in 0..before.size {
+    if @has_page(page) {
+      after[page].times_written >= before[page].times_written
+    } else {
+      after[page] == before[page]
+    }
+  }
+}
+
+// Whether each of the list's pages has been written again, and only once if `is_once`.
+pub spec fn BookList.is_rewritten(self, before: [Page], after: [Page], is_once: Bool) -> Bool {
+  @first_page + @page_count() <= min(before.size, after.size)
+    and every page in @first_page..@first_page + @page_count() {
+      writes = after[page].times_written - before[page].times_written
+      if is_once { writes == 1 } else { writes >= 1 }
+    }
 }
 
 pub spec fn BookList.is_laid_out_like(self, other: BookList) -> Bool {

@@ -93,8 +93,8 @@ pub spec fn Kept.is_read_once(self, new_books: BookList, before: Flash, after: F
   }
 }
 
-// Whether a pass stopped at the first book that's out of order, and left the pages before its
-// target alone.
+// Whether a pass stopped at the first book that's out of order, and changed no page but its
+// target's.
 pub spec fn Kept.has_stopped(
   self,
   position: Int,
@@ -103,9 +103,8 @@ pub spec fn Kept.has_stopped(
   after: Flash,
 ) -> Bool {
   is_first_out_of_order(@sorted.on(before.pages()), position)
-    and target.first_page <= before.page_count()
     and after.page_count() == before.page_count()
-    and after.pages()[..target.first_page] == before.pages()[..target.first_page]
+    and target.is_only_change(before.pages(), after.pages())
     and after.reads >= before.reads
     and after.writes >= before.writes
 }

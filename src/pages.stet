@@ -80,11 +80,8 @@ pub spec fn Writer.holds_its_books(self, pages: [Page], buffer: [u8]) -> Bool {
 }
 
 pub proof fn writes_only_its_own(writer: Writer, flash: Flash, buffer: [u8]) {
-  spec first_page = writer.books.first_page
-
   require writer.is_ready(flash, buffer)
-
-  claim flash.pages()[..first_page] == writer.start.pages()[..first_page]
+  claim writer.books.is_only_change(writer.start.pages(), flash.pages())
 }
 
 pub inline fn Writer.add(edit self, edit flash: Flash, edit buffer: [u8], record: [u8]) {

@@ -429,37 +429,90 @@ pub fn carry_out(
   }
 
   claim before Flash.write(device, page, _) {
-    page < before.size + kept.joined_with(books).page_count()
-      or leaves_unread(books, before.size, old flash, device)
+    target = BookList { ..kept.joined_with(books), first_page: before.size }
+    target.has_page(page) or leaves_unread(books, target, old flash, device)
   }
 
   sorted = kept.joined_with(books).on_new_pages(edit flash)
-  last = passes.last() else return sorted
+  proof lists.all_pages_same(books, before, flash.pages())
+  proof lists.all_pages_same(kept.sorted, before, flash.pages())
+  carry_out_into(edit flash, edit memory, books, sorted, kept, passes) catch e {
+    flash.keep_pages(sorted.first_page)
+    fail e
+  }
+
+  sorted
+}
+
+// Makes the passes, and leaves the sorted list, with the kept books in it, on the pages of
+// `target`. Any pages that it adds are given back.
+pub fn carry_out_into(
+  edit flash: Flash,
+  edit memory: [u8],
+  books: BookList,
+  target: BookList,
+  kept: Kept,
+  passes: [Pass],
+) fails OutOfOrder {
+  spec before = (old flash).pages()
+  spec given = books.on(before)
+
+  proved require kept.can_join(books, target, flash)
+  proved require is_update_schedule(passes, books, kept, memory.size)
+  claim if fails OutOfOrder { position } {
+    order.is_first_out_of_order(kept.sorted.on(before), position)
+  }
+
+  claim flash.reads >= old flash.reads and flash.writes >= old flash.writes
+  claim flash.page_count() == before.size and target.is_only_change(before, flash.pages())
+  claim if succeeds { kept.is_joined(target.on(flash.pages()), before, given) }
+  claim if succeeds {
+    flash.writes == old flash.writes + (passes.size - 1) * books.page_count() + target.page_count()
+  }
+
+  claim if succeeds {
+    flash.reads - old flash.reads - kept.sorted.page_count()
+      <= most_reads(passes, books, key_count(given))
+  }
+
+  claim if succeeds { kept.is_read_once(books, old flash, flash) }
+  claim if succeeds {
+    target.is_rewritten(before, flash.pages(), is_once: passes.size <= 1)
+  }
+
+  claim before Flash.write(device, page, _) {
+    if passes.size <= 1 { target.is_next_page(old flash, device, page) }
+  }
+
+  claim before Flash.write(device, page, _) {
+    target.has_page(page)
+      or (page >= before.size and leaves_unread(books, target, old flash, device))
+  }
+
+  last = passes.last() else return
   pages_to_keep = flash.page_count()
 
-  spare = BookList { ..books, first_page: sorted.first_page }
-  proof lists.all_pages_same(books, before, flash.pages())
+  spare = BookList { ..books, first_page: target.first_page }
   source = prepare_runs(edit flash, edit memory, books, spare, passes)
   spec prepared = flash.pages()
-  proof lists.all_pages_same(kept.sorted, before, prepared)
-  last.run(edit flash, edit memory, source, sorted, kept) catch e {
-    flash.keep_pages(sorted.first_page)
+  proof lists.changed_apart(spare, before, prepared, kept.sorted)
+  last.run(edit flash, edit memory, source, target, kept) catch e {
+    flash.keep_pages(pages_to_keep)
     fail e
   }
 
   spec with_scratch = flash.pages()
   proof {
     runs = source.on(prepared)
-    lists.all_written(sorted, prepared, with_scratch, sorted.on(with_scratch))
-    joined_after_sorting(kept, sorted.on(with_scratch), prepared, runs, given)
+    lists.all_written(target, prepared, with_scratch, target.on(with_scratch))
+    joined_after_sorting(kept, target.on(with_scratch), prepared, runs, given)
     order.has_every_book_once(runs, given)
     key_counts.fewer_keys(runs, given, -1)
     more_keys_more_rereads(last, books, key_count(runs), key_count(given))
   }
 
   flash.keep_pages(pages_to_keep)
-  proof lists.all_pages_same(sorted, flash.pages(), with_scratch)
-  sorted
+  proof lists.all_pages_same(target, flash.pages(), with_scratch)
 }
 
 // Makes all but the last pass, and returns the list for that to read. They write by turns to
@@ -483,15 +536,16 @@ fn prepare_runs(
   }
 
   claim result.is_on(flash) and flash.page_count() >= before.size
-  claim flash.pages()[..spare.first_page] == before[..spare.first_page]
+  claim spare.is_only_change(before, flash.pages())
   claim is_sorted_in_runs(result.on(flash.pages()), given, run_size_after(earlier, books))
   claim flash.writes == old flash.writes + earlier.size * books.page_count()
   claim 0 <= flash.reads - old flash.reads <= most_reads(earlier, books, key_count(given))
-  claim leaves_unread(books, spare.first_page, old flash, flash)
-  claim before Flash.write(_, page, _) { passes.size > 1 and page >= spare.first_page }
-  claim before Flash.write(device, _, _) {
-    leaves_unread(books, spare.first_page, old flash, device)
+  claim leaves_unread(books, spare, old flash, flash)
+  claim before Flash.write(_, page, _) {
+    passes.size > 1 and (spare.has_page(page) or page >= before.size)
   }
+
+  claim before Flash.write(device, _, _) { leaves_unread(books, spare, old flash, device) }
 
   proof order.short_runs_are_sorted(given, 1)
   if passes.size == 1 { return books }
@@ -504,14 +558,13 @@ fn prepare_runs(
     invariant source
       == if number == 0 { books } else if (passes.size - number) % 2 == 0 { spare } else { scratch }
 
-    invariant flash.page_count() == blank.size
-      and flash.pages()[..spare.first_page] == before[..spare.first_page]
+    invariant flash.page_count() == blank.size and spare.is_only_change(before, flash.pages())
     invariant is_sorted_in_runs(
       source.on(flash.pages()),
       given,
       run_size_after(passes[..number], books),
     )
-    invariant leaves_unread(books, spare.first_page, old flash, flash)
+    invariant leaves_unread(books, spare, old flash, flash)
     invariant flash.writes == old flash.writes + number * books.page_count()
     invariant 0
       <= flash.reads - old flash.reads
@@ -532,10 +585,12 @@ fn prepare_runs(
   source
 }
 
-// Whether no page before `end` has been read, but for the list's.
-pub spec fn leaves_unread(books: BookList, end: Int, before: Flash, after: Flash) -> Bool {
-  every page in 0..end {
-    books.has_page(page) or after.times_read(page) == before.times_read(page)
+// Whether none of the earlier pages has been read, but for those of these two lists.
+pub spec fn leaves_unread(books: BookList, target: BookList, before: Flash, after: Flash) -> Bool {
+  every page in 0..before.page_count() {
+    books.has_page(page)
+      or target.has_page(page)
+      or after.times_read(page) == before.times_read(page)
   }
 }
 

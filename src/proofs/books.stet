@@ -127,11 +127,18 @@ pub proof fn written_apart(
   claim other.on(after) == other.on(before)
 }
 
+// So does changing it in any other way.
+pub proof fn changed_apart(books: BookList, before: [Page], after: [Page], other: BookList) {
+  require books.is_only_change(before, after), other.is_apart_from(books)
+  require other.first_page + other.page_count() <= before.size
+  claim other.on(after) == other.on(before)
+}
+
 pub proof fn all_written(books: BookList, before: [Page], after: [Page], written: [Book]) {
   require books.is_written(before, after, 0, books.page_count(), written)
   require books.first_page + books.page_count() <= before.size
   claim books.on(after) == written
-  claim after[..books.first_page] == before[..books.first_page]
+  claim books.is_only_change(before, after)
   claim every page in books.first_page..books.first_page + books.page_count() {
     after[page].times_written == before[page].times_written + 1
   }
