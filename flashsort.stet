@@ -11,6 +11,7 @@ import ./src/flash as storage
 import ./src/kept { Kept }
 import ./src/key_counts { key_count }
 import ./src/order { is_first_out_of_order, is_sorted, is_stable_sort }
+import ./src/place as places { list_in, refusal_of }
 import ./src/plan as plans { any_plan_fits }
 import ./src/update_job { can_run, kept_by, mistake_in, sorting_of }
 import ./src/update_plan
@@ -39,6 +40,9 @@ pub type Quote = energy.Quote
 
 pub type UpdateJob = update_job.UpdateJob
 pub type UpdateError = update_job.UpdateError
+
+pub type Place = places.Place
+pub type PlaceError = places.PlaceError
 
 pub data Report { sorted: BookList, plan: Plan, estimated: Cost, actual: Cost }
 
@@ -181,7 +185,7 @@ pub fn update(edit flash: Flash, edit memory: [u8], job: UpdateJob) -> Report
 
   claim before storage.Flash.write(_, page, _) { page >= old flash.page_count() }
   claim before storage.Flash.write(device, page, _) {
-    spares_sorted_books(job, old flash, device, page)
+    spares_sorted_books(job, old flash.page_count(), old flash, device, page)
   }
 
   claim if succeeds {
@@ -191,14 +195,7 @@ pub fn update(edit flash: Flash, edit memory: [u8], job: UpdateJob) -> Report
   }
 
   check_lists(flash, job)
-  quote = job.cheapest(memory.size) else {
-    // No plan fits in less than both of these.
-    to_scan = update_plan.least_memory(:scan, job.new_books, kept_by(job))
-    to_mix = update_plan.least_memory(:mixed(0), job.new_books, kept_by(job))
-    fail TooLittleMemory { needed: min(to_scan, to_mix) }
-  }
-
-  update_with_plan(edit flash, edit memory, job, quote.plan)
+  update_with_plan(edit flash, edit memory, job, choose_plan(job, memory.size))
 }
 
 // Updates as `update` does, but by a plan of the caller's choice.
@@ -236,7 +233,7 @@ pub fn update_with_plan(edit flash: Flash, edit memory: [u8], job: UpdateJob, pl
 
   claim before storage.Flash.write(_, page, _) { page >= old flash.page_count() }
   claim before storage.Flash.write(device, page, _) {
-    spares_sorted_books(job, old flash, device, page)
+    spares_sorted_books(job, old flash.page_count(), old flash, device, page)
   }
 
   claim before storage.Flash.write(device, page, _) {
@@ -246,12 +243,151 @@ pub fn update_with_plan(edit flash: Flash, edit memory: [u8], job: UpdateJob, pl
   }
 
   check_lists(flash, job)
+  run_update(edit flash, edit memory, job, none, plan)
+}
+
+// Updates as `update` does, but writes the result over the first pages of `place`, and leaves the
+// flash with as many pages as it had. If the sorted list isn't in order, the pages that the result
+// would have taken may hold anything.
+pub fn update_into(edit flash: Flash, edit memory: [u8], job: UpdateJob, place: Place) -> Report
+    fails NotOnFlash | UpdateError | PlaceError | TooLittleMemory | NotSorted {
+  spec has_good_lists = is_on(job, old flash) and mistake_in(job) is none
+  spec can_place =
+    has_good_lists and refusal_of(place, old flash, job.new_books, kept_by(job)) is none
+  spec can_start = can_place and job.cheapest(memory.size) is not none
+
+  claim terminates
+  claim (fails NotOnFlash) == not is_on(job, old flash)
+  claim (fails UpdateError) == (is_on(job, old flash) and mistake_in(job) is not none)
+  claim if fails UpdateError(mistake) { mistake_in(job) == mistake }
+  claim (fails PlaceError) == (has_good_lists and not can_place)
+  claim if fails PlaceError(reason) {
+    has_good_lists and refusal_of(place, old flash, job.new_books, kept_by(job)) == reason
+  }
+
+  claim (fails TooLittleMemory) == (can_place and not can_start)
+  claim if fails TooLittleMemory { needed } {
+    every size: Size {
+      (size >= needed) == any plan: Plan { can_run(job, size, plan) }
+    }
+  }
+
+  claim if not can_start { fails and identical(flash, old flash) }
+  claim (fails NotSorted) == (can_start and not is_sorted(job.sorted.on((old flash).pages())))
+  claim if fails NotSorted { position, spent } {
+    is_first_out_of_order(job.sorted.on((old flash).pages()), position)
+      and is_exact(spent, old flash, flash, job.prices)
+      and list_in(place, job.new_books, kept_by(job))
+        .is_only_change((old flash).pages(), flash.pages())
+  }
+
+  claim stays_within(place, old flash, flash) and leaves_lists(job, old flash, flash)
+  claim if succeeds { has_updated(result.sorted, job, old flash, flash) }
+  claim if succeeds { kept_by(job).is_read_once(job.new_books, old flash, flash) }
+  claim if succeeds { only_replaces(result, place, old flash, flash) }
+  claim if succeeds { is_exact(result.actual, old flash, flash, job.prices) }
+  claim if succeeds { keeps_to_estimate(result, sorting_of(job), old flash) }
+  claim if succeeds {
+    job.cheapest(memory.size) == Quote { plan: result.plan, cost: result.estimated }
+  }
+
+  claim before storage.Flash.write(device, page, _) {
+    spares_sorted_books(job, place.first_page, old flash, device, page)
+  }
+
+  check_lists(flash, job)
+  check_place(flash, job, place)
+  update_into_with_plan(edit flash, edit memory, job, place, choose_plan(job, memory.size))
+}
+
+// Updates as `update_into` does, but by a plan of the caller's choice.
+pub fn update_into_with_plan(
+  edit flash: Flash,
+  edit memory: [u8],
+  job: UpdateJob,
+  place: Place,
+  plan: Plan,
+) -> Report fails NotOnFlash | UpdateError | PlaceError | TooLittleMemory | NotSorted {
+  spec has_good_lists = is_on(job, old flash) and mistake_in(job) is none
+  spec can_place =
+    has_good_lists and refusal_of(place, old flash, job.new_books, kept_by(job)) is none
+  spec can_start = can_place and can_run(job, memory.size, plan)
+
+  claim terminates
+  claim (fails NotOnFlash) == not is_on(job, old flash)
+  claim (fails UpdateError) == (is_on(job, old flash) and mistake_in(job) is not none)
+  claim if fails UpdateError(mistake) { mistake_in(job) == mistake }
+  claim (fails PlaceError) == (has_good_lists and not can_place)
+  claim if fails PlaceError(reason) {
+    has_good_lists and refusal_of(place, old flash, job.new_books, kept_by(job)) == reason
+  }
+
+  claim (fails TooLittleMemory) == (can_place and not can_start)
+  claim if fails TooLittleMemory { needed } {
+    every size: Size { (size >= needed) == can_run(job, size, plan) }
+  }
+
+  claim if not can_start { fails and identical(flash, old flash) }
+  claim (fails NotSorted) == (can_start and not is_sorted(job.sorted.on((old flash).pages())))
+  claim if fails NotSorted { position, spent } {
+    is_first_out_of_order(job.sorted.on((old flash).pages()), position)
+      and is_exact(spent, old flash, flash, job.prices)
+      and list_in(place, job.new_books, kept_by(job))
+        .is_only_change((old flash).pages(), flash.pages())
+  }
+
+  claim stays_within(place, old flash, flash) and leaves_lists(job, old flash, flash)
+  claim if succeeds { has_updated(result.sorted, job, old flash, flash) }
+  claim if succeeds { kept_by(job).is_read_once(job.new_books, old flash, flash) }
+  claim if succeeds { only_replaces(result, place, old flash, flash) }
+  claim if succeeds { is_exact(result.actual, old flash, flash, job.prices) }
+  claim if succeeds { keeps_to_estimate(result, sorting_of(job), old flash) }
+  claim if succeeds {
+    result.plan == plan and job.estimate(memory.size, plan) == result.estimated
+  }
+
+  claim before storage.Flash.write(device, page, _) {
+    spares_sorted_books(job, place.first_page, old flash, device, page)
+  }
+
+  check_lists(flash, job)
+  check_place(flash, job, place)
+  run_update(edit flash, edit memory, job, place, plan)
+}
+
+fn choose_plan(job: UpdateJob, memory_size: Size) -> Plan fails TooLittleMemory {
+  quote = job.cheapest(memory_size) else {
+    // No plan fits in less than both of these.
+    to_scan = update_plan.least_memory(:scan, job.new_books, kept_by(job))
+    to_mix = update_plan.least_memory(:mixed(0), job.new_books, kept_by(job))
+    fail TooLittleMemory { needed: min(to_scan, to_mix) }
+  }
+
+  quote.plan
+}
+
+// Carries out an update whose lists have been checked, and whose place has if it has one.
+fn run_update(
+  edit flash: Flash,
+  edit memory: [u8],
+  job: UpdateJob,
+  place: Place?,
+  plan: Plan,
+) -> Report fails TooLittleMemory | NotSorted {
   (books, kept) = (job.new_books, kept_by(job))
   passes = update_plan.schedule(books, kept, memory.size, plan)
     else fail TooLittleMemory { needed: update_plan.least_memory(plan, books, kept) }
 
   (reads, writes) = (flash.reads, flash.writes)
-  sorted = plans.carry_out(edit flash, edit memory, books, kept, passes) catch e {
+  sorted = {
+    if place is some(given) {
+      target = list_in(given, books, kept)
+      plans.carry_out_into(edit flash, edit memory, books, target, kept, passes)
+      target
+    } else {
+      plans.carry_out(edit flash, edit memory, books, kept, passes)
+    }
+  } catch e {
     spent = job.prices.cost(flash.reads - reads, flash.writes - writes)
     fail NotSorted { position: e.position, spent }
   }
@@ -262,23 +398,34 @@ pub fn update_with_plan(edit flash: Flash, edit memory: [u8], job: UpdateJob, pl
   Report { sorted, plan, estimated: energy.estimate_passes(sorting_of(job), kept, passes), actual }
 }
 
-// Makes the refusals that come before the one for memory.
+// Makes the refusals that come before those for a place and for memory.
 fn check_lists(flash: Flash, job: UpdateJob) fails NotOnFlash | UpdateError {
   if not job.sorted.is_on(flash) or not job.new_books.is_on(flash) { fail NotOnFlash {} }
   if mistake_in(job) is some(mistake) { fail mistake }
+}
+
+fn check_place(flash: Flash, job: UpdateJob, place: Place) fails PlaceError {
+  if refusal_of(place, flash, job.new_books, kept_by(job)) is some(reason) { fail reason }
 }
 
 spec fn is_on(job: UpdateJob, flash: Flash) -> Bool {
   job.sorted.is_on(flash) and job.new_books.is_on(flash)
 }
 
-// Whether writing `page` now can't put a book of the sorted list outside the result. Either the
-// page is one of the result's, or nothing has been read yet but the new books and temporary pages.
-spec fn spares_sorted_books(job: UpdateJob, start: Flash, now: Flash, page: Int) -> Bool {
+// Whether writing `page` now can't put a book of the sorted list outside the result, which begins
+// at `first_page`. Either the page is one of the result's, or nothing has been read yet but the new
+// books and their runs.
+spec fn spares_sorted_books(
+  job: UpdateJob,
+  first_page: Size,
+  start: Flash,
+  now: Flash,
+  page: Int,
+) -> Bool {
   kept = kept_by(job)
   if not kept.can_take(job.new_books) { return false }
 
-  updated = BookList { ..kept.joined_with(job.new_books), first_page: start.page_count() }
+  updated = BookList { ..kept.joined_with(job.new_books), first_page }
   updated.has_page(page) or plans.leaves_unread(job.new_books, updated, start, now)
 }
 
@@ -303,6 +450,32 @@ spec fn only_adds(sorted: BookList, before: Flash, after: Flash) -> Bool {
   before.pages().is_prefix_of(after.pages())
     and sorted.first_page == before.page_count()
     and after.page_count() == before.page_count() + sorted.page_count()
+}
+
+// Whether the result begins the place, and its pages are the only ones that have changed. Their
+// wear has counted on, and a scan has written each of them once and made no other write.
+spec fn only_replaces(report: Report, place: Place, before: Flash, after: Flash) -> Bool {
+  (sorted, is_scan) = (report.sorted, report.plan is :scan)
+  sorted.first_page == place.first_page
+    and sorted.is_only_change(before.pages(), after.pages())
+    and sorted.is_rewritten(before.pages(), after.pages(), is_once: is_scan)
+    and if is_scan { after.writes - before.writes == sorted.page_count() }
+}
+
+// Whether the flash has as many pages as it had, with the same bytes and wear outside the place.
+spec fn stays_within(place: Place, before: Flash, after: Flash) -> Bool {
+  after.page_count() == before.page_count() and every page in 0..before.page_count() {
+    0 <= page - place.first_page < place.page_count or after.pages()[page] == before.pages()[page]
+  }
+}
+
+// Whether the pages of the sorted list and of the new books have the same bytes and wear.
+spec fn leaves_lists(job: UpdateJob, before: Flash, after: Flash) -> Bool {
+  every page in 0..before.page_count() {
+    if job.sorted.has_page(page) or job.new_books.has_page(page) {
+      after.pages().get(page) == before.pages()[page]
+    }
+  }
 }
 
 // Whether each of the list's pages has been written once, and there were no other writes.

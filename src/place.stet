@@ -23,18 +23,18 @@ PlaceError is Shown {
 }
 
 // Where the kept books and these will be.
-pub fn Place.list_for(self, books: BookList, kept: Kept) -> BookList {
+pub fn list_in(place: Place, books: BookList, kept: Kept) -> BookList {
   proved require kept.can_take(books)
 
-  BookList { ..kept.joined_with(books), first_page: @first_page }
+  BookList { ..kept.joined_with(books), first_page: place.first_page }
 }
 
-// Returns the first reason that the kept books and these can't be put here.
-pub fn Place.refusal(self, flash: Flash, books: BookList, kept: Kept) -> PlaceError? {
+// Returns the first reason that the kept books and these can't be put in the place.
+pub fn refusal_of(place: Place, flash: Flash, books: BookList, kept: Kept) -> PlaceError? {
   spec count = kept.count() + books.count
   spec per_page = books.books_per_page()
-  spec is_on_flash = @first_page + @page_count <= flash.page_count()
-  spec has_room = count <= @page_count * per_page
+  spec is_on_flash = place.first_page + place.page_count <= flash.page_count()
+  spec has_room = count <= place.page_count * per_page
 
   proved require kept.can_take(books)
   claim (result is some(:past_last_page)) == not is_on_flash
@@ -45,13 +45,14 @@ pub fn Place.refusal(self, flash: Flash, books: BookList, kept: Kept) -> PlaceEr
 
   claim (result is some(:overlaps_a_list))
     == (is_on_flash and has_room and any page: Int {
-      @list_for(books, kept).has_page(page) and (kept.sorted.has_page(page) or books.has_page(page))
+      list_in(place, books, kept).has_page(page)
+        and (kept.sorted.has_page(page) or books.has_page(page))
     })
 
-  if @first_page + @page_count > flash.page_count() { return :past_last_page }
+  if place.first_page + place.page_count > flash.page_count() { return :past_last_page }
 
-  updated = @list_for(books, kept)
-  if updated.page_count() > @page_count { return :too_few_pages(updated.page_count()) }
+  updated = list_in(place, books, kept)
+  if updated.page_count() > place.page_count { return :too_few_pages(updated.page_count()) }
 
   // The result could otherwise be written over books that haven't been read yet.
   if not updated.is_apart_from(kept.sorted) or not updated.is_apart_from(books) {

@@ -13,35 +13,37 @@ fn twenty_pages() -> Flash {
 }
 
 // The sorted list is on pages 4 to 6 and the new books on page 12. The result takes four pages.
-fn refusal_of(first_page: Size, page_count: Size) -> PlaceError? {
+fn ask(first_page: Size, page_count: Size) -> PlaceError? {
   kept = Kept { sorted: list_at(4, 5), removals: [] }
-  Place { first_page, page_count }.refusal(twenty_pages(), list_at(12, 2), kept)
+  refusal_of(Place { first_page, page_count }, twenty_pages(), list_at(12, 2), kept)
 }
 
 test "a place has to be on the flash, and then to have room" {
-  expect refusal_of(16, 4) is none
-  expect refusal_of(16, 5) == :past_last_page and refusal_of(18, 3) == :past_last_page
-  expect refusal_of(1 << 56, 1 << 56) == :past_last_page
-  expect refusal_of(each(3, 16), each(0, 3)) == :too_few_pages(4)
+  expect ask(16, 4) is none
+  expect ask(16, 5) == :past_last_page and ask(18, 3) == :past_last_page
+  expect ask(1 << 56, 1 << 56) == :past_last_page
+  expect ask(each(3, 16), each(0, 3)) == :too_few_pages(4)
 }
 
 test "the result can't take a page of either list" {
-  expect refusal_of(each(1, 2, 3, 4, 5, 6, 9, 10, 11, 12), 4) == :overlaps_a_list
-  expect refusal_of(each(0, 7, 8, 13), 4) is none
+  expect ask(each(1, 2, 3, 4, 5, 6, 9, 10, 11, 12), 4) == :overlaps_a_list
+  expect ask(each(0, 7, 8, 13), 4) is none
 }
 
-test "the rest of the place may hold the lists" { expect refusal_of(0, 20) is none }
+test "the rest of the place may hold the lists" { expect ask(0, 20) is none }
 
 test "an empty list is in nobody's way" {
   (flash, place) = (twenty_pages(), Place { first_page: 8, page_count: 3 })
-  expect place.refusal(flash, list_at(9, 0), Kept { sorted: list_at(4, 5), removals: [] }) is none
-  expect place.refusal(flash, list_at(4, 5), Kept { sorted: list_at(9, 0), removals: [] }) is none
+  expect refusal_of(place, flash, list_at(9, 0), Kept { sorted: list_at(4, 5), removals: [] })
+    is none
+  expect refusal_of(place, flash, list_at(4, 5), Kept { sorted: list_at(9, 0), removals: [] })
+    is none
 }
 
 test "an empty result can go anywhere on the flash" {
   first_page = each(0..25)
   kept = Kept { sorted: list_at(4, 5), removals: [0, 1, 2, 3, 4] }
-  refusal = Place { first_page, page_count: 0 }.refusal(twenty_pages(), list_at(12, 0), kept)
+  refusal = refusal_of(Place { first_page, page_count: 0 }, twenty_pages(), list_at(12, 0), kept)
   expect if first_page <= 20 { refusal is none } else { refusal == :past_last_page }
 }
 

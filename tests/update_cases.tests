@@ -1,56 +1,10 @@
 // Updates of some particular lists, as a caller sees them.
 
 import flashsort {
-  BookList, Cost, Flash, Layout, NotOnFlash, NotSorted, Plan, Prices, Report, TooLittleMemory,
-  UpdateError, UpdateJob,
+  BookList, Cost, Flash, Layout, NotOnFlash, NotSorted, Prices, TooLittleMemory, UpdateError,
 }
 import random
-
-const by_year = Layout { record_size: 12, key_start: 0, key_size: 4 }
-const five_books = "1815 Emma, 1847 Omoo, 1897 Dracula, 1965 Dune, 1965 Stoner"
-
-// A flash with a sorted list and a list of new books.
-data Shelf {
-  flash: Flash,
-  sorted: BookList,
-  new_books: BookList,
-  prices: Prices,
-  memory_size: Size,
-}
-
-fn records_of(titles: Str) -> Text {
-  if titles.is_empty() { return "" }
-  titles.split(',').map(title => title.trim().pad_end(12)).join("")
-}
-
-fn Shelf.new(sorted_titles: Str, new_titles: Str) -> Shelf {
-  var flash = Flash.new(24)
-  sorted = BookList.store(edit flash, by_year, records_of(sorted_titles))
-  new_books = BookList.store(edit flash, by_year, records_of(new_titles))
-  Shelf {
-    flash,
-    sorted,
-    new_books,
-    prices: Prices { per_read: 1, per_write: 50 },
-    memory_size: 240,
-  }
-}
-
-fn Shelf.update(edit self, removals: [Int], plan: Plan? = none) -> Report {
-  var memory = List.filled(@memory_size, u8(0))
-  job = UpdateJob { sorted: @sorted, new_books: @new_books, removals, prices: @prices }
-  named = plan else return flashsort.update(edit @flash, edit memory, job)
-  flashsort.update_with_plan(edit @flash, edit memory, job, named)
-}
-
-fn Shelf.has(edit self, report: Report, titles: Str) -> Bool {
-  report.sorted.load(edit @flash).utf8_lossy() == records_of(titles)
-}
-
-fn counts_of(flash: Flash) -> (Int, Int, Int) { (flash.page_count(), flash.reads, flash.writes) }
-
-// Lets the update choose its plan, and names each one in turn.
-fn each_choice() -> Plan? { each<Plan?>(none, :scan, :merge, :mixed(0), :mixed(1)) }
+import ./shelf as shelves { Shelf, by_year, counts_of, each_choice, five_books }
 
 test "new books go after the kept ones with the same key" {
   var shelf = Shelf(five_books, "1965 Ariel, 1811 Undine")

@@ -1,0 +1,116 @@
+// Updates that are given a place, as a caller sees them.
+
+import flashsort {
+  BookList, Cost, Flash, NotOnFlash, NotSorted, Place, PlaceError, TooLittleMemory, UpdateError,
+}
+import ./shelf as shelves { Shelf, counts_of, each_choice, five_books }
+
+const seven_books = "1811 Undine, {five_books}, 1965 Ariel"
+
+// The sorted list is on pages 0 to 2, and the new books on page 3. Six pages hold other bytes.
+fn ten_pages(sorted_titles: Str = five_books) -> Shelf {
+  var shelf = Shelf(sorted_titles, "1965 Ariel, 1811 Undine")
+  for page in 4..10 { shelf.flash.write(shelf.flash.add_pages(1), "page {page}") }
+  shelf
+}
+
+fn at(first_page: Size, page_count: Size) -> Place { Place { first_page, page_count } }
+
+// Empties the list of new books, and has it begin at this page.
+fn add_nothing(edit shelf: Shelf, first_page: Size) {
+  shelf.new_books = BookList { ..shelf.new_books, count: 0, first_page }
+}
+
+// The pages whose bytes or wear differ, between two flashes of the same size.
+fn changed_pages(before: Flash, after: Flash) -> List<Int> {
+  expect after.page_count() == before.page_count()
+  List
+    .filled_by(before.page_count(), page => page)
+    .filter(page => state_of(before, page) != state_of(after, page))
+}
+
+fn state_of(flash: Flash, page: Int) -> (List<u8>, Int) {
+  var twin = copy flash, bytes = List.filled(flash.page_size, u8(0))
+  twin.read(page, edit bytes)
+  (bytes, flash.times_written(page))
+}
+
+test "the result replaces the place's pages, and their wear counts on" {
+  var shelf = ten_pages()
+  (before, plan) = (copy shelf.flash, each_choice())
+  report = shelf.update_into(at(5, 4), [], plan)
+  expect report.sorted.first_page == 5 and shelf.has(report, seven_books)
+  expect changed_pages(before, shelf.flash) == [5, 6, 7, 8]
+  expect shelf.flash.times_written(each(5..9)) == 2
+  if plan is none {
+    expect report.actual == Cost { reads: 4, writes: 4, energy: 204 }
+    expect report.estimated == report.actual
+  }
+}
+
+test "the next update can reuse the old list's pages" {
+  var shelf = ten_pages()
+  shelf.sorted = shelf.update_into(at(5, 4), []).sorted
+  add_nothing(edit shelf, each(0, 1))
+  report = shelf.update_into(at(0, 3), [1, 5], each_choice())
+  expect report.actual == Cost { reads: 4, writes: 3, energy: 154 }
+  expect report.sorted.first_page == 0 and shelf.flash.page_count() == 10
+  expect shelf.has(report, "1811 Undine, 1847 Omoo, 1897 Dracula, 1965 Dune, 1965 Ariel")
+}
+
+test "the rest of the place is left as it was" {
+  var shelf = ten_pages()
+  add_nothing(edit shelf, 5)
+  before = copy shelf.flash
+  report = shelf.update_into(at(4, 6), [0, 3], each_choice())
+  expect report.actual == Cost { reads: 3, writes: 2, energy: 103 }
+  expect report.sorted.first_page == 4 and shelf.has(report, "1847 Omoo, 1897 Dracula, 1965 Stoner")
+  expect changed_pages(before, shelf.flash) == [4, 5]
+}
+
+test "an empty result needs no pages" {
+  var shelf = ten_pages()
+  add_nothing(edit shelf, 4)
+  before = copy shelf.flash
+  report = shelf.update_into(at(each(4, 1, 10), 0), [0, 1, 2, 3, 4], each_choice())
+  expect report.actual == Cost { reads: 3, writes: 0, energy: 3 } and shelf.has(report, "")
+  expect changed_pages(before, shelf.flash).is_empty()
+}
+
+test "a place is refused after the lists and before the memory, and nothing is spent" {
+  var shelf = Shelf { ..ten_pages(), memory_size: each(12, 240) }
+  (before, plan) = (copy shelf.flash, each_choice())
+  (place, reason) = each<(Place, PlaceError)>(
+    (at(5, 3), :too_few_pages(4)),
+    (at(7, 4), :past_last_page),
+    (at(8, 3), :past_last_page),
+    (at(0, 10), :overlaps_a_list),
+    (at(3, 4), :overlaps_a_list),
+  )
+
+  expect shelf.update_into(place, [], plan) fails PlaceError(given) and given == reason
+  expect shelf.update_into(place, [3, 1], plan) fails UpdateError.bad_position(1)
+
+  shelf.memory_size = 12
+  expect shelf.update_into(at(5, 4), [], plan) fails TooLittleMemory { needed }
+    and needed == if plan == :scan { 88 } else { 76 }
+
+  shelf.sorted = BookList { ..shelf.sorted, first_page: 8 }
+  expect shelf.update_into(place, [], plan) fails NotOnFlash {}
+  expect counts_of(shelf.flash) == counts_of(before)
+  expect changed_pages(before, shelf.flash).is_empty()
+}
+
+test "a list that isn't sorted spoils only the pages that the result would have taken" {
+  var shelf = ten_pages("1815 Emma, 1897 Dracula, 1847 Omoo, 1811 Undine, 1901 Kim")
+  before = copy shelf.flash
+  _ = shelf.update_into(at(5, each(4, 5)), [], each_choice()) catch NotSorted(failure) {
+    (reads, writes) = (shelf.flash.reads - before.reads, shelf.flash.writes - before.writes)
+    expect failure.position == 2
+    expect failure.spent == Cost { reads, writes, energy: reads + 50 * writes }
+    expect changed_pages(before, shelf.flash).all(page => 5 <= page <= 8)
+    return
+  }
+
+  expect false
+}

@@ -1,0 +1,63 @@
+// What the tests of particular updates share.
+
+import flashsort { BookList, Flash, Layout, Place, Plan, Prices, Report, UpdateJob }
+
+pub const by_year = Layout { record_size: 12, key_start: 0, key_size: 4 }
+pub const five_books = "1815 Emma, 1847 Omoo, 1897 Dracula, 1965 Dune, 1965 Stoner"
+
+// A flash with a sorted list and a list of new books.
+pub data Shelf {
+  flash: Flash,
+  sorted: BookList,
+  new_books: BookList,
+  prices: Prices,
+  memory_size: Size,
+}
+
+fn records_of(titles: Str) -> Text {
+  if titles.is_empty() { return "" }
+  titles.split(',').map(title => title.trim().pad_end(12)).join("")
+}
+
+pub fn Shelf.new(sorted_titles: Str, new_titles: Str) -> Shelf {
+  var flash = Flash.new(24)
+  sorted = BookList.store(edit flash, by_year, records_of(sorted_titles))
+  new_books = BookList.store(edit flash, by_year, records_of(new_titles))
+  Shelf {
+    flash,
+    sorted,
+    new_books,
+    prices: Prices { per_read: 1, per_write: 50 },
+    memory_size: 240,
+  }
+}
+
+fn Shelf.job(self, removals: [Int]) -> UpdateJob {
+  from removals
+
+  UpdateJob { sorted: @sorted, new_books: @new_books, removals, prices: @prices }
+}
+
+pub fn Shelf.update(edit self, removals: [Int], plan: Plan? = none) -> Report {
+  var memory = List.filled(@memory_size, u8(0))
+  job = @job(removals)
+  named = plan else return flashsort.update(edit @flash, edit memory, job)
+  flashsort.update_with_plan(edit @flash, edit memory, job, named)
+}
+
+pub fn Shelf.update_into(edit self, place: Place, removals: [Int], plan: Plan? = none) -> Report {
+  var memory = List.filled(@memory_size, u8(0))
+  named = plan else return flashsort.update_into(edit @flash, edit memory, @job(removals), place)
+  flashsort.update_into_with_plan(edit @flash, edit memory, @job(removals), place, named)
+}
+
+pub fn Shelf.has(edit self, report: Report, titles: Str) -> Bool {
+  report.sorted.load(edit @flash).utf8_lossy() == records_of(titles)
+}
+
+pub fn counts_of(flash: Flash) -> (Int, Int, Int) {
+  (flash.page_count(), flash.reads, flash.writes)
+}
+
+// Lets the update choose its plan, and names each one in turn.
+pub fn each_choice() -> Plan? { each<Plan?>(none, :scan, :merge, :mixed(0), :mixed(1)) }
