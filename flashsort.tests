@@ -341,3 +341,99 @@ test "understating the new books' keys spoils an update's estimate, but not its 
   expect report.actual.reads > report.estimated.reads
   expect report.sorted.load(edit flash) == plain_sort(small, listed + added)
 }
+
+// Lays the lists out again in any order, among used pages. The result would fit before them,
+// between them and after them.
+fn Sync.scatter(edit self, edit rng: random.Rng) {
+  gap = @sorted.page_count() + @adding.books.page_count() + 1
+  var flash = Flash.new(@flash.page_size)
+  sorted_turn = rng.below(2)
+  for turn in 0..3 {
+    for _ in 0..gap { flash.write(flash.add_pages(1), [u8(rng.below(256))]) }
+    if turn == sorted_turn {
+      @sorted = BookList.store(edit flash, @sorted.layout, @listed)
+    } else if turn < 2 {
+      @adding.books = BookList.store(edit flash, @sorted.layout, @added)
+    }
+  }
+
+  @flash = flash
+}
+
+fn pages_of(list: BookList) -> List<Int> {
+  List.filled_by(list.page_count(), number => list.first_page + number)
+}
+
+// Why a place is refused, worked out page by page, if the result would be `target`.
+fn Sync.plain_refusal(self, place: Place, target: BookList) -> PlaceError? {
+  in_use = pages_of(@sorted) + pages_of(@adding.books)
+  if place.first_page + place.page_count > @flash.page_count() { return :past_last_page }
+  if place.page_count < target.page_count() { return :too_few_pages(target.page_count()) }
+  if pages_of(target).any(page => in_use.has(page)) { :overlaps_a_list } else { none }
+}
+
+// Whether the flash has the same pages, with the same bytes and wear, leaving aside those listed.
+fn is_same_but_for(pages: [Int], before: Flash, after: Flash) -> Bool {
+  (was, now, size) = (image_of(before), image_of(after), before.page_size)
+  now.size == was.size and List.filled_by(before.page_count(), page => page).all(page => {
+    pages.has(page)
+      or (now.chunk(page, size) == was.chunk(page, size)
+        and after.times_written(page) == before.times_written(page))
+  })
+}
+
+// How an update ends, if it isn't refused.
+type Outcome = done(Report) | stopped(NotSorted)
+
+fn Sync.run(self, edit flash: Flash, memory_size: Size, place: Place?, plan: Plan?) -> Outcome {
+  var memory = dirty_memory(memory_size)
+  report = match (place, plan) {
+    (none, none) => update(edit flash, edit memory, @job())
+    (none, some(named)) => update_with_plan(edit flash, edit memory, @job(), named)
+    (some(given), none) => update_into(edit flash, edit memory, @job(), given)
+    (some(given), some(named)) =>
+      update_into_with_plan(edit flash, edit memory, @job(), given, named)
+  } catch NotSorted(failure) {
+    return :stopped(failure)
+  }
+
+  :done(report)
+}
+
+test "any place is refused for nothing, or changes only where the result goes" (seed: u64) {
+  var rng = random.new(seed), sync = Sync.draw(edit rng, swaps: rng.below(4) / 3)
+  sync.scatter(edit rng)
+  count = sync.sorted.count - sync.removals.size + sync.adding.books.count
+  target = BookList { ..sync.sorted, count, first_page: rng.below(sync.flash.page_count() + 2) }
+  page_count = max(target.page_count() + rng.below(6) - 1, 0)
+  place = Place { first_page: target.first_page, page_count }
+
+  plan = each<Plan?>(none, :scan, :merge, :mixed(0), :mixed(1))
+  size = (try sync.job().least_memory(plan else :scan)) + rng.below(4 * sync.flash.page_size)
+  var flash = copy sync.flash, unplaced = copy sync.flash
+  outcome = sync.run(edit flash, size, place, plan) catch PlaceError(reason) {
+    expect reason == sync.plain_refusal(place, target) and is_same_but_for([], sync.flash, flash)
+    expect flash.reads == sync.flash.reads and flash.writes == sync.flash.writes
+    return
+  }
+
+  expect sync.plain_refusal(place, target) is none
+  expect is_same_but_for(pages_of(target), sync.flash, flash)
+
+  expected = sync.run(edit unplaced, size, none, plan)
+  expect flash.reads == unplaced.reads and flash.writes == unplaced.writes
+  :done(report) = expected else {
+    expect outcome == expected
+    return
+  }
+
+  // The result's pages have the bytes that new ones get, and that wear on top of their own.
+  expect outcome == :done(Report { ..report, sorted: target })
+  (image, unplaced_image) = (image_of(flash), image_of(unplaced))
+  for number, page in pages_of(target) {
+    new_page = report.sorted.first_page + number
+    expect image.chunk(page, flash.page_size) == unplaced_image.chunk(new_page, flash.page_size)
+    expect flash.times_written(page)
+      == sync.flash.times_written(page) + unplaced.times_written(new_page)
+  }
+}

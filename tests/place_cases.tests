@@ -3,7 +3,7 @@
 import flashsort {
   BookList, Cost, Flash, NotOnFlash, NotSorted, Place, PlaceError, TooLittleMemory, UpdateError,
 }
-import ./shelf as shelves { Shelf, counts_of, each_choice, five_books }
+import ./shelf as shelves { Shelf, counts_of, each_choice, five_books, large_shelf }
 
 const seven_books = "1811 Undine, {five_books}, 1965 Ariel"
 
@@ -113,4 +113,38 @@ test "a list that isn't sorted spoils only the pages that the result would have 
   }
 
   expect false
+}
+
+test "adding 10,000 books to 30,000 has the same list, plan and cost in a place" {
+  var shelf = large_shelf(10_000, unused_pages: 1250)
+  placed = shelf.update_into(at(0, 1250), [])
+  expect placed.estimated.energy == 74_084 and placed.actual.writes == 1563
+  expect shelf.flash.page_count() == 2501
+
+  unplaced = shelf.update([])
+  expect placed.plan == unplaced.plan and placed.actual == unplaced.actual
+  expect placed.sorted.load(edit shelf.flash) == unplaced.sorted.load(edit shelf.flash)
+}
+
+test "ten syncs between two areas never need more pages" {
+  var shelf = large_shelf(0)
+  _ = shelf.flash.add_pages(2000 - shelf.flash.page_count())
+  for sync in 0..10 {
+    var added = List.filled(20 * 128, u8(sync + 1))
+    for number in 0..20 {
+      added.store_be64(number * 128, u64((number * 37_001 + sync) % 90_000))
+    }
+
+    removals = List.filled_by(20, number => 1400 * number + sync)
+
+    shelf.new_books = BookList.store(edit shelf.flash, shelf.sorted.layout, added)
+    report = shelf.update_into(at(1000 - shelf.sorted.first_page, 1000), removals)
+    shelf.flash.keep_pages(shelf.new_books.first_page)
+    shelf.sorted = report.sorted
+    expect report.actual.energy == 38_459 and shelf.flash.page_count() == 2000
+  }
+
+  expect shelf.sorted.count == 30_000
+    and shelf.flash.times_written(0) == 6
+    and shelf.flash.times_written(1000) == 5
 }

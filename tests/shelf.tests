@@ -1,6 +1,7 @@
 // What the tests of particular updates share.
 
 import flashsort { BookList, Flash, Layout, Place, Plan, Prices, Report, UpdateJob }
+import random
 
 pub const by_year = Layout { record_size: 12, key_start: 0, key_size: 4 }
 pub const five_books = "1815 Emma, 1847 Omoo, 1897 Dracula, 1965 Dune, 1965 Stoner"
@@ -61,3 +62,28 @@ pub fn counts_of(flash: Flash) -> (Int, Int, Int) {
 
 // Lets the update choose its plan, and names each one in turn.
 pub fn each_choice() -> Plan? { each<Plan?>(none, :scan, :merge, :mixed(0), :mixed(1)) }
+
+// Any unused pages, then a sorted list of 30,000 books, and then new ones in random order.
+pub fn large_shelf(new_count: Int, unused_pages: Size = 0) -> Shelf {
+  layout = Layout { record_size: 128, key_start: 0, key_size: 32 }
+  var rng = random.new(1), records = List.filled((30_000 + new_count) * 128, u8(0))
+  for number in 0..30_000 + new_count {
+    records.store_be64(
+      number * 128,
+      u64(if number < 30_000 { 3 * number } else { rng.below(90_000) }),
+    )
+    records.store_be64(number * 128 + 32, u64(number))
+  }
+
+  var flash = Flash.new(4096)
+  _ = flash.add_pages(unused_pages)
+  sorted = BookList.store(edit flash, layout, records[..30_000 * 128])
+  new_books = BookList.store(edit flash, layout, records[30_000 * 128..])
+  Shelf {
+    flash,
+    sorted,
+    new_books,
+    prices: Prices { per_read: 1, per_write: 40 },
+    memory_size: 16_384,
+  }
+}

@@ -1,10 +1,7 @@
 // Updates of some particular lists, as a caller sees them.
 
-import flashsort {
-  BookList, Cost, Flash, Layout, NotOnFlash, NotSorted, Prices, TooLittleMemory, UpdateError,
-}
-import random
-import ./shelf as shelves { Shelf, by_year, counts_of, each_choice, five_books }
+import flashsort { BookList, Cost, Layout, NotOnFlash, NotSorted, TooLittleMemory, UpdateError }
+import ./shelf as shelves { Shelf, by_year, counts_of, each_choice, five_books, large_shelf }
 
 test "new books go after the kept ones with the same key" {
   var shelf = Shelf(five_books, "1965 Ariel, 1811 Undine")
@@ -98,30 +95,6 @@ test "a list that isn't sorted fails at its first book out of order, even if tha
   }
 
   expect false
-}
-
-// A sorted list of 30,000 books, and new ones in random order.
-fn large_shelf(new_count: Int) -> Shelf {
-  layout = Layout { record_size: 128, key_start: 0, key_size: 32 }
-  var rng = random.new(1), records = List.filled((30_000 + new_count) * 128, u8(0))
-  for number in 0..30_000 + new_count {
-    records.store_be64(
-      number * 128,
-      u64(if number < 30_000 { 3 * number } else { rng.below(90_000) }),
-    )
-    records.store_be64(number * 128 + 32, u64(number))
-  }
-
-  var flash = Flash.new(4096)
-  sorted = BookList.store(edit flash, layout, records[..30_000 * 128])
-  new_books = BookList.store(edit flash, layout, records[30_000 * 128..])
-  Shelf {
-    flash,
-    sorted,
-    new_books,
-    prices: Prices { per_read: 1, per_write: 40 },
-    memory_size: 16_384,
-  }
 }
 
 test "adding 20 books to 30,000 writes the list once" {
