@@ -1,10 +1,11 @@
 // Times each plan on a list of random books, and checks that they all give the plain sort's order.
-// Then it times an update of the sorted list, which replaces a tenth of the books.
+// Then it times an update of the sorted list, which replaces a tenth of the books, onto new pages
+// and then into a place.
 //
 // Its arguments are the number of books and the pages of memory, and then the plans to time, if not
 // all three.
 
-import flashsort { BookList, Flash, Job, Layout, Plan, Prices, Report, UpdateJob }
+import flashsort { BookList, Flash, Job, Layout, Place, Plan, Prices, Report, UpdateJob }
 import random
 
 const page_size = 4096
@@ -102,6 +103,19 @@ fn main() -> u8 {
     start = Clock.monotonic()
     synced = flashsort.update_with_plan(edit flash, edit memory, sync, plan)
     if not check("update by {name}", start, synced, edit flash, updated) { return 1 }
+
+    place = Place {
+      first_page: flash.add_pages(books.page_count()),
+      page_count: books.page_count(),
+    }
+
+    start = Clock.monotonic()
+    placed = flashsort.update_into_with_plan(edit flash, edit memory, sync, place, plan)
+    if not check("update into a place by {name}", start, placed, edit flash, updated) { return 1 }
+    if placed.actual != synced.actual {
+      Log.line("the place changed what the update by {name} cost")
+      return 1
+    }
   }
 
   0

@@ -1,6 +1,6 @@
 #!/bin/sh
 # Sorts and updates lists of a real size with the optimized code. The benchmark fails if an order is
-# wrong, or if a plan costs more than its estimate.
+# wrong, if a plan costs more than its estimate, or if a place changes an update's cost.
 set -e
 
 stet build bench/main.stet -o tmp/bench
