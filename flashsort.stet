@@ -366,7 +366,7 @@ fn choose_plan(job: UpdateJob, memory_size: Size) -> Plan fails TooLittleMemory 
   quote.plan
 }
 
-// Carries out an update whose lists have been checked, and whose place has if it has one.
+// Carries out an update that can now only be refused for memory.
 fn run_update(
   edit flash: Flash,
   edit memory: [u8],
@@ -374,6 +374,11 @@ fn run_update(
   place: Place?,
   plan: Plan,
 ) -> Report fails TooLittleMemory | NotSorted {
+  proved require is_on(job, flash), kept_by(job).can_take(job.new_books)
+  proved require if place is some(given) {
+    refusal_of(given, flash, job.new_books, kept_by(job)) is none
+  }
+
   (books, kept) = (job.new_books, kept_by(job))
   passes = update_plan.schedule(books, kept, memory.size, plan)
     else fail TooLittleMemory { needed: update_plan.least_memory(plan, books, kept) }
@@ -405,6 +410,8 @@ fn check_lists(flash: Flash, job: UpdateJob) fails NotOnFlash | UpdateError {
 }
 
 fn check_place(flash: Flash, job: UpdateJob, place: Place) fails PlaceError {
+  proved require kept_by(job).can_take(job.new_books)
+
   if refusal_of(place, flash, job.new_books, kept_by(job)) is some(reason) { fail reason }
 }
 

@@ -161,7 +161,7 @@ pub spec fn BookList.is_read_alone(self, before: Flash, after: Flash) -> Bool {
 }
 
 // Whether two lists have no page in common. An empty list has none, wherever it begins.
-internal fn BookList.is_apart_from(self, other: BookList) -> Bool {
+pub fn BookList.is_apart_from(self, other: BookList) -> Bool {
   @count == 0
     or other.count == 0
     or @first_page + @page_count() <= other.first_page

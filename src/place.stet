@@ -2,7 +2,7 @@
 
 must only panic explicitly
 
-import ./books { BookList }
+import ./books as lists { BookList }
 import ./flash { Flash }
 import ./kept { Kept }
 
@@ -53,6 +53,9 @@ pub fn refusal_of(place: Place, flash: Flash, books: BookList, kept: Kept) -> Pl
 
   updated = list_in(place, books, kept)
   if updated.page_count() > place.page_count { return :too_few_pages(updated.page_count()) }
+
+  proof lists.apart_by_page(updated, kept.sorted)
+  proof lists.apart_by_page(updated, books)
 
   // The result could otherwise be written over books that haven't been read yet.
   if not updated.is_apart_from(kept.sorted) or not updated.is_apart_from(books) {

@@ -493,6 +493,7 @@ pub fn carry_out_into(
   pages_to_keep = flash.page_count()
 
   spare = BookList { ..books, first_page: target.first_page }
+  proof lists.fewer_books_fewer_pages(spare, target)
   source = prepare_runs(edit flash, edit memory, books, spare, passes)
   spec prepared = flash.pages()
   proof lists.changed_apart(spare, before, prepared, kept.sorted)

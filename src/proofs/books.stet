@@ -134,6 +134,19 @@ pub proof fn changed_apart(books: BookList, before: [Page], after: [Page], other
   claim other.on(after) == other.on(before)
 }
 
+// Two lists that aren't apart both have the later of their first pages.
+pub proof fn apart_by_page(a: BookList, b: BookList) {
+  claim a.is_apart_from(b) == not any page: Int { a.has_page(page) and b.has_page(page) }
+
+  later = max(a.first_page, b.first_page)
+  prove a.is_apart_from(b) or (a.has_page(later) and b.has_page(later))
+}
+
+pub proof fn fewer_books_fewer_pages(fewer: BookList, more: BookList) {
+  require fewer.is_laid_out_like(more), fewer.count <= more.count
+  claim fewer.page_count() <= more.page_count()
+}
+
 pub proof fn all_written(books: BookList, before: [Page], after: [Page], written: [Book]) {
   require books.is_written(before, after, 0, books.page_count(), written)
   require books.first_page + books.page_count() <= before.size
