@@ -1,9 +1,10 @@
 // Claims about several calls, in terms of the bytes that a caller stores and loads.
 
-import ./flashsort { BookList, Flash, Job, Layout, Plan, Positive, Prices, UpdateJob }
+import ./flashsort { BookList, Flash, Job, Layout, Place, Plan, Positive, Prices, UpdateJob }
 import ./src/books as lists
 import ./src/kept { without }
 import ./src/order { is_stable_sort }
+import ./src/update_job { kept_by }
 
 // Storing records, sorting them and loading the result gives each record once, in the stable order.
 pub fn sort_records(
@@ -110,6 +111,43 @@ pub fn update_agrees_with_sort(
   }
 
   a == b
+}
+
+// With a place and without one, an update has the same plan, estimate and writes, and loading its
+// result gives the same bytes. If no plan is named, each takes the cheapest.
+pub fn place_only_moves_result(
+  flash: Flash,
+  edit memory: [u8],
+  job: UpdateJob,
+  place: Place,
+  plan: Plan?,
+) -> Bool {
+  spec given = kept_by(job).on(flash.pages()) + job.new_books.on(flash.pages())
+
+  claim if succeeds { result }
+
+  var reused = copy flash, grown = copy flash
+  (placed, unplaced) = if plan is some(named) {
+    (
+      flashsort.update_into_with_plan(edit reused, edit memory, job, place, named),
+      flashsort.update_with_plan(edit grown, edit memory, job, named),
+    )
+  } else {
+    (
+      flashsort.update_into(edit reused, edit memory, job, place),
+      flashsort.update(edit grown, edit memory, job),
+    )
+  }
+
+  has_same_writes = reused.writes == grown.writes
+  (a, b) = (placed.sorted.load(edit reused), unplaced.sorted.load(edit grown))
+  layout = job.sorted.layout
+  proof order.stable_order_is_unique(layout.books_in(a), layout.books_in(b), given)
+  proof same_books_same_bytes(layout, a, b)
+  placed.plan == unplaced.plan
+    and placed.estimated == unplaced.estimated
+    and has_same_writes
+    and a == b
 }
 
 // The books that claims speak of are the records themselves, and their keys are ordered as bytes.
