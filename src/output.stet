@@ -175,6 +175,8 @@ fn Output.pass_up_to(edit self, edit flash: Flash, edit buffer: [u8], limit: [u8
 
   while @passed < @kept.sorted.count {
     invariant @can_pass(flash, buffer) and keeps_within(limit, old @writer.added, @writer.added)
+
+    // Each page that has been moved on to has been read once, and no other has.
     invariant @has_read_on(old self, old flash, flash)
     decreases @kept.sorted.count - @passed
 

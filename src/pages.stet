@@ -120,7 +120,6 @@ pub fn Writer.finish(edit self, edit flash: Flash, buffer: [u8]) {
   }
 
   if @filled > 0 { @write_page(edit flash, buffer) }
-  proof lists.all_written(@books, @start.pages(), flash.pages(), @added)
 }
 
 fn Writer.write_page(edit self, edit flash: Flash, buffer: [u8]) {

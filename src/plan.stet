@@ -434,6 +434,8 @@ pub fn carry_out(
   }
 
   sorted = kept.joined_with(books).on_new_pages(edit flash)
+
+  // Adding pages leaves both lists as they were.
   proof lists.all_pages_same(books, before, flash.pages())
   proof lists.all_pages_same(kept.sorted, before, flash.pages())
   carry_out_into(edit flash, edit memory, books, sorted, kept, passes) catch e {
@@ -548,7 +550,6 @@ fn prepare_runs(
 
   claim before Flash.write(device, _, _) { leaves_unread(books, spare, old flash, device) }
 
-  proof order.short_runs_are_sorted(given, 1)
   if passes.size == 1 { return books }
 
   scratch = books.on_new_pages(edit flash)
@@ -559,6 +560,7 @@ fn prepare_runs(
     invariant source
       == if number == 0 { books } else if (passes.size - number) % 2 == 0 { spare } else { scratch }
 
+    // Of the pages that the flash had, only the spare ones have been written.
     invariant flash.page_count() == blank.size and spare.is_only_change(before, flash.pages())
     invariant is_sorted_in_runs(
       source.on(flash.pages()),

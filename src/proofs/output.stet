@@ -155,7 +155,6 @@ proof fn add_book(before: Join, join: Join, book: Book, after: Join) {
   require after == Join { ..join, added: join.added + [book], written: join.written + [book] }
   claim after.is_valid() and after.has_waited()
 
-  unfold join.is_valid()
   kept = without(join.all[..join.passed], join.removals)
   order.ties_kept_in_parts(join.written, [book], kept + join.added, [book])
 }
