@@ -1,5 +1,5 @@
 # flashsort
-Sorts a book list on simulated flash for as little energy as it can. You give it the list, a few pages of memory, and the prices of reading and writing a page. It estimates each plan that fits, runs the cheapest, and returns the sorted list with the estimated and the actual energy. It can also update a list that's already sorted, without sorting it again.
+Sorts a book list on simulated flash for as little energy as it can. You give it the list, a few pages of memory, and the prices of reading and writing a page. It estimates each plan that fits, runs the cheapest, and returns the sorted list with the estimated and the actual energy. It can also update a list that's already sorted, without sorting it again, and put the result on pages that you already have.
 
 Add it to a Stet program with `stet add DIR local/flashsort`, where DIR is this folder.
 
@@ -38,7 +38,7 @@ demo/main.stet compares the plans on 12,000 books. Build it with `stet build dem
 An estimate is a ceiling. Its writes are exact, and so are the reads of `:merge`. For rereads it assumes the worst, which is that every key is different, as far as its size allows: a key of one byte has only 256 values. If you know better, as when you sort by genre, set the job's `distinct_keys`. Too low a number can cost energy, but can't spoil the order.
 
 ## Updating a sorted list
-An update takes a sorted list, a list of new books in any order, and the positions of the books to remove, counted from 0 and strictly rising. Any of the three may be empty. It writes the kept books and the new ones to new pages, and among equal keys the kept ones come first.
+An update takes a sorted list, a list of new books in any order, and the positions of the books to remove, counted from 0 and strictly rising. Any of the three may be empty. It writes the kept books and the new ones to new pages, or to a place that you give it, and among equal keys the kept ones come first.
 
 ```stet
 import local/flashsort { BookList, Flash, Layout, Prices, UpdateJob }
@@ -79,6 +79,50 @@ A refusal spends nothing, and the first of these that applies is given:
 
 If the sorted list isn't in order, the update fails with `NotSorted { position, spent }`. That's the first book with a smaller key than the one before it, even if either is being removed. It's only found in the last pass, so `spent` has the reads, writes and energy up to then. The update's pages are given back.
 
+## Giving an update a place
+The flash can only give up its latest pages, so `update` never frees the old list's. To reuse pages, call `update_into` with a `Place`, which is a first page and a number of pages. Two areas that take turns are enough for any number of syncs.
+
+```stet
+import local/flashsort { BookList, Flash, Layout, Place, Prices, UpdateJob }
+
+fn main() {
+  layout = Layout { record_size: 12, key_start: 0, key_size: 4 }
+  var flash = Flash.new(24), memory = List.filled(4 * 24, u8(0))
+  prices = Prices { per_read: 1, per_write: 50 }
+
+  // The areas are pages 0 to 3 and 4 to 7, and the list begins in the first.
+  var sorted = BookList.store(edit flash, layout, "1815 Emma   1897 Dracula1965 Dune   ")
+  _ = flash.add_pages(8 - flash.page_count())
+
+  for record in ["1847 Omoo   ", "1811 Undine ", "1901 Kim    "] {
+    new_books = BookList.store(edit flash, layout, record)
+    job = UpdateJob { sorted, new_books, prices }
+    place = Place { first_page: if sorted.first_page == 0 { 4 } else { 0 }, page_count: 4 }
+    sorted = flashsort.update_into(edit flash, edit memory, job, place).sorted
+    flash.keep_pages(new_books.first_page)
+  }
+
+  Console.print(sorted.load(edit flash).utf8_lossy())
+  Console.print("from page {sorted.first_page}, on a flash of {flash.page_count()}")
+}
+```
+```text
+1811 Undine 1815 Emma   1847 Omoo   1897 Dracula1901 Kim    1965 Dune
+from page 4, on a flash of 8
+```
+
+The result starts at the place's first page and takes as many pages as it needs, which is none if it's empty. It replaces what they held, and their wear counts on. The rest of the place is left as it was, and temporary pages are added and given back. The plan, the estimate, the least memory and the cost are the same as without a place.
+
+These refusals come after `too_many_books` and before `TooLittleMemory`, in this order, and spend nothing:
+
+| Failure | Why |
+|-|-|
+| `PlaceError.past_last_page` | The place reaches past the flash's last page. |
+| `PlaceError.too_few_pages(needed)` | The result needs this many pages, and the place has fewer. |
+| `PlaceError.overlaps_a_list` | The result would take a page of the sorted list or of the new books. So a list can't be updated where it lies. |
+
+After a `NotSorted`, the pages that the result would have taken may hold anything. All the others are as they were, including both lists'.
+
 ## The calls
 | Call | What it does |
 |-|-|
@@ -88,12 +132,14 @@ If the sorted list isn't in order, the update fails with `NotSorted { position, 
 | `job.cheapest(memory_size)` | The plan that `sort` would choose, and its estimate. |
 | `plan.least_memory(books)` | The fewest bytes that a plan fits in. |
 | `update(edit flash, edit memory, job)`, `update_with_plan(edit flash, edit memory, job, plan)` | Carry out an `UpdateJob`, by the cheapest plan or the one that you name, and return a Report. |
+| `update_into(edit flash, edit memory, job, place)`, `update_into_with_plan(edit flash, edit memory, job, place, plan)` | The same, with the result in a `Place`. |
 | An `UpdateJob`'s `estimate(memory_size, plan)`, `cheapest(memory_size)` and `least_memory(plan)` | As for a sort, and they cover the whole update. They're none if it would fail with an `UpdateError`. |
 | `BookList.store(edit flash, layout, records)`, `books.load(edit flash)` | Write a list to new pages, and read one back. The flash counts these too, but they're no part of a report. |
 | `flash.reads`, `flash.writes`, `flash.times_written(page)` | What the flash has counted. A page's own count is lost when the page is given up, as a sort's temporary pages are. |
+| `flash.add_pages(count)` | Adds erased pages, such as those for a place, and returns the number of the first. |
 | `flash.keep_pages(count)` | Gives up the later pages, such as those of a sorted list that you've finished with. |
 
-A `BookList` only says where its pages are. If you give them up and later add others, or use it with another flash, it refers to whatever those pages hold, and isn't refused.
+A `BookList` only says where its pages are. If you give them up and later add others, let an update's result replace them, or use it with another flash, it refers to whatever those pages hold, and isn't refused.
 
 Records all have one size, which is at most a page, and a list has at most 2^31 of them. A key is a range of a record's bytes, compared from the first, so pad text and store numbers big-endian. Prices are whole numbers, in any unit.
 
@@ -119,19 +165,27 @@ These hold for `update` and `update_with_plan`.
 - **A list that isn't sorted.** An update that isn't refused fails exactly when the sorted list is out of order. It gives the first such position and exactly what the flash counted, and leaves the flash with just the pages that it had, with the same bytes and wear.
 - **The memory.** Every pass works in the memory that you lend, and none allocates. No smaller region, longer run or wider merge would have fitted in what the pass has, which for the last is all but the sorted list's page and key.
 
+These hold for `update_into` and `update_into_with_plan`.
+- **The rest of the flash.** However the call ends, the flash has as many pages as it had. Every page outside the place has the same bytes and wear, and so has every page of the sorted list and of the new books.
+- **The place.** The result starts at the place's first page, and only the result's pages change. Each has more wear than it had. A scan adds exactly one to each, and makes no other write.
+- **The same update.** The loaded result, the plan, the estimate and the number of writes are those of the same update without a place. That the reads are the same is only tested.
+- **The order, the sorted list's pages, the report, the estimate, the choice, the refusals, the memory and ending** are as for `update`, with the place's refusals among the others. `too_few_pages` has the fewest pages that would hold the result.
+- **A list that isn't sorted** fails as for `update`, but for the pages that the result would have taken.
+
 The proofs are about the simulated flash, and take it that the machine has enough memory and stack for it. The claims are in flashsort.stet and proved.stet, src/order.stet says what a stable sort is, src/kept.stet says which books are kept, and the longer lemmas are in src/proofs/. `stet add` proves the ones that rule out panics, which can take two minutes.
 
 ## What's only tested
 - That an estimate isn't needlessly high: a `:merge` makes all of its estimated reads, and some lists cost a scan or a mixture its whole estimate, even with short keys.
 - That an update that finds its list out of order has spent no more than its estimate.
+- That an update makes as many reads with a place as without one, and wears each page of its result as much.
 - That the spare bytes of a list's pages are erased, and the wording of failures.
 - The built program, on lists of up to a million books (test/large.sh).
 
 ## What's checked at run time
 These panic:
-- A caller's mistake: a `Layout` whose key isn't inside the record, a `BookList` whose record is larger than its page, a negative price, or a page or a buffer that the flash doesn't have room for.
+- A caller's mistake: a `Layout` whose key isn't inside the record, a `BookList` whose record is larger than its page, a negative price, a `Place` with a negative number, or a page or a buffer that the flash doesn't have room for.
 - Adding more pages to a flash than the machine could hold. This is the one call of `panic` that `stet add` mentions.
 - A flash's 2^56th read or write, which overflows its counters. These are the three guards that it mentions.
 
 ## Speed
-bench/main.stet times the plans on 128-byte records and 4 KB pages. With eight pages of memory, each plan sorts 10,000 books in under 10 ms. A million take about a second by merging or by a mixture. They take up to a minute by scanning, whose reads grow as the square of the list. Replacing a tenth of a million sorted books takes about a quarter of a second by merging or by a mixture.
+bench/main.stet times the plans on 128-byte records and 4 KB pages. With eight pages of memory, each plan sorts 10,000 books in under 10 ms. A million take about a second by merging or by a mixture. They take up to a minute by scanning, whose reads grow as the square of the list. Replacing a tenth of a million sorted books takes about a quarter of a second by merging or by a mixture, with a place or without.
