@@ -146,10 +146,12 @@ Records all have one size, which is at most a page, and a list has at most 2^31 
 Every page buffer and every remembered key is in the memory that you lend. Each remembered key takes four bytes more than its size. Beyond that, a sort uses only its local variables and a list of at most 32 passes. An update's list has at most 33, and it reads your positions where they are. The simulated flash grows as needed, and both give back their temporary pages.
 
 ## What's proved
-These hold for `sort` and `sort_with_plan`, for every list, layout, memory and price.
-- **The order.** The sorted list has every book once, in order of key, with equal keys in the order that you gave them. Storing records, sorting them and loading the result gives the same bytes by any two plans that fit.
+The rules hold for every list, layout, memory and price. A list's books are whatever its pages hold when you make the call, so no rule protects a `BookList` whose pages you've given up or reused.
+
+These hold for `sort` and `sort_with_plan`.
+- **The order.** The result has every book once, in order of key, with equal keys in the order that you gave them. Storing records, sorting them and loading the result gives the same bytes by any two plans that fit.
 - **The scan's writes.** The scanning plan writes each output page exactly once, and makes no other write.
-- **The rest of the flash.** Every earlier page is still there afterward, with the same bytes and the same wear, and the sorted list's pages are the only new ones. A refusal leaves the flash as it was.
+- **The rest of the flash.** Every earlier page is still there afterward, with the same bytes and the same wear, and the result's pages are the only new ones. A refusal leaves the flash as it was.
 - **The report.** Its actual reads and writes are those that the flash counted during the sort, and its energy is exactly those at your prices.
 - **The estimate.** A sort makes exactly the estimated writes. Its reads and its energy are no higher than estimated, unless the list has more different keys than `distinct_keys`.
 - **The choice.** No plan that fits has a lower estimate than the one that `sort` chooses. A tie goes to the fewest writes, and then the fewest reads.
@@ -159,23 +161,27 @@ These hold for `sort` and `sort_with_plan`, for every list, layout, memory and p
 
 These hold for `update` and `update_with_plan`.
 - **The order.** The result is the stable sort of the kept books followed by the new ones. Storing, updating and loading by any plan gives the same bytes as sorting those records by any plan.
-- **The sorted list's pages.** An update that succeeds reads each of them exactly once. Once it has read any, it writes only the result's pages. Both leave aside a page that you also give as one of the new books'.
-- **The scan's writes, the rest of the flash, the report, the estimate, the choice and ending** are as for a sort, with the new books' keys for `distinct_keys`. `estimate`, `cheapest` and `least_memory` never panic.
+- **The sorted list's pages.** An update that succeeds reads each of them exactly once. After the first of those reads, it writes only the result's pages. Neither rule covers a page that's in both the sorted list and the new books.
+- **The estimate.** An update that succeeds makes exactly the estimated writes. Its reads and its energy are no higher than estimated, unless the new books have more different keys than the estimate allowed for. That it allows for your `distinct_keys` is only tested.
+- **The scan's writes, the rest of the flash, the report and the choice** are as for a sort.
+- **It ends,** as a sort does. `estimate`, `cheapest` and `least_memory` never panic.
 - **Refusals.** Each is given exactly when it's the first that applies, and leaves the flash as it was. `needed` is the least memory that would do.
 - **A list that isn't sorted.** An update that isn't refused fails exactly when the sorted list is out of order. It gives the first such position and exactly what the flash counted, and leaves the flash with just the pages that it had, with the same bytes and wear.
-- **The memory.** Every pass works in the memory that you lend, and none allocates. No smaller region, longer run or wider merge would have fitted in what the pass has, which for the last is all but the sorted list's page and key.
+- **The memory.** Every pass works in the memory that you lend, and none allocates. No smaller region, longer run or wider merge would have fitted, once the last pass has set aside a page and a key for the sorted list.
 
 These hold for `update_into` and `update_into_with_plan`.
 - **The rest of the flash.** However the call ends, the flash has as many pages as it had. Every page outside the place has the same bytes and wear, and so has every page of the sorted list and of the new books.
-- **The place.** The result starts at the place's first page, and only the result's pages change. Each has more wear than it had. A scan adds exactly one to each, and makes no other write.
-- **The same update.** The loaded result, the plan, the estimate and the number of writes are those of the same update without a place. That the reads are the same is only tested.
-- **The order, the sorted list's pages, the report, the estimate, the choice, the refusals, the memory and ending** are as for `update`, with the place's refusals among the others. `too_few_pages` has the fewest pages that would hold the result.
-- **A list that isn't sorted** fails as for `update`, but for the pages that the result would have taken.
+- **The place.** The result starts at the place's first page, and only the result's pages change. Each one's wear rises from what it was. A scan writes each exactly once, and makes no other write.
+- **The same update.** The loaded result, the plan, the estimate and the number of writes are those of the same update without a place. That the reads are the same, and so the actual energy, is only tested.
+- **The order, the sorted list's pages, the report, the estimate, the choice, the memory and that it ends** are as for `update`.
+- **Refusals** are as for `update`, and include those for the place. `too_few_pages` has the fewest pages that would hold the result.
+- **A list that isn't sorted** fails as for `update`, except that the pages that the result would have taken may hold anything.
 
 The proofs are about the simulated flash, and take it that the machine has enough memory and stack for it. The claims are in flashsort.stet and proved.stet, src/order.stet says what a stable sort is, src/kept.stet says which books are kept, and the longer lemmas are in src/proofs/. `stet add` proves the ones that rule out panics, which can take two minutes.
 
 ## What's only tested
 - That an estimate isn't needlessly high: a `:merge` makes all of its estimated reads, and some lists cost a scan or a mixture its whole estimate, even with short keys.
+- That an update's estimate allows for the `distinct_keys` that you give, or for any keys if you give none.
 - That an update that finds its list out of order has spent no more than its estimate.
 - That an update makes as many reads with a place as without one, and wears each page of its result as much.
 - That the spare bytes of a list's pages are erased, and the wording of failures.
