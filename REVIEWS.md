@@ -23,3 +23,20 @@ These follow README.md and NOTES.md, but could hurt a user. The worst is first.
 
 ### What's called proved
 The claim that an update keeps to its estimate gets `distinct_keys` from the same helper as the code, `sorting_of`. In a copy where that always gave 1, `stet prove` passed and six tests failed. So README.md now calls that step only tested.
+
+## 2027-01-07, again, at c9bcbb4
+No bug was found. This review looked where the one above didn't, and left out the check of what's called proved, as its issue asked.
+
+### What was tried
+All of it went through callers that aren't committed.
+- The largest list, run and not just estimated: 2^31 one-byte books with three different keys. It was sorted by `:scan`, `:mixed(0)` and `:merge` (27 to 97 seconds each), and then updated into a place. One more book was refused, by `store` and by the update.
+- 300,000 drawn sorts and as many updates into a place, by six named plans, against a plain sort. The lists were stretches of longer ones, some stored under another key. Keys had 1 to 26 bytes and often differed in just one or two, memory and places began dirty, and `distinct_keys` was exact. Every call kept to its estimate, including 67,000 that ended in `NotSorted`. A `:merge` that succeeded cost exactly its estimate, spare bytes were erased, and scaling both prices by 2^56 never changed a sort's choice.
+- Times, changing one argument at once. 100,000 small syncs take under a second, also on a 1 GB flash or with 500 MB of memory. Removing none, half or all of ten million books takes a quarter of a second. README's times for sorting and updating hold.
+- A program and a test that import the package after `stet add`, with numbers out of range for plans, positions, places and pages. Each was refused or stopped the program. (`add_pages(1 << 40)` stops it as out of memory, where README says that it panics.) `stet release` of the package passes.
+
+### For the owner to decide
+These follow SPEC.md, README.md and NOTES.md. They have 4 KB pages, 128-byte records with random 32-byte keys, and writes at 40 reads, unless they say otherwise. The worst is first.
+1. **Lending exactly the memory that a sort's refusal asks for can cost 50 to 100 times the energy of four bytes more.** 30,000 books in two pages are refused with "the sort needs at least 8260 bytes". In 8,260 bytes only a scan of one region fits, which costs 28,178,458 and takes 12 seconds. In 8,264, `:mixed(0)` costs 517,564 and takes 0.05. For 70,000 books it's 153,249,708 in 71 seconds, against 1,425,786 in 0.1. Trying again with `needed` is the natural thing to write. Should the refusal or README warn of this?
+2. **The pages' wear leaves out temporary pages.** README says so, but it can be a third of an update's writes. Adding 10,000 books to 30,000 by `:merge`, into a place and in four pages of memory, makes 3,754 writes, and the pages' counts rise by 2,502. By the cheapest plan it's 1,563 and 1,250. Nor does an estimate say how many temporary pages are needed, so a flash that's sized for two areas and the new books would be too small on a device.
+3. **A scan has no use for memory beyond one key for each page.** For 30,000 books it's chosen, and estimated at 68,458, in 48 KB and in 1 MB alike. NOTES.md's "a plan always makes use of all the memory" only means that regions are as small as they can be. Should spare memory hold pages, to save rereads?
+4. **The cheapest plan can be the slow one to simulate,** since the choice only weighs energy. With reads at 0, `sort` scans a million books in eight pages of memory, in 42 seconds. With 8-byte records that are all key, 128 KB pages, four pages of memory and writes at 100,000 reads, just 200,000 books take 29 seconds.
