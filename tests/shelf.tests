@@ -1,6 +1,6 @@
 // What the tests of particular updates share.
 
-import flashsort { BookList, Flash, Layout, Place, Plan, Prices, Report, UpdateJob }
+import flashsort { BookList, Flash, Job, Layout, Place, Plan, Prices, Report, UpdateJob }
 import random
 
 pub const by_year = Layout { record_size: 12, key_start: 0, key_size: 4 }
@@ -37,6 +37,15 @@ fn Shelf.job(self, removals: [Int]) -> UpdateJob {
   from removals
 
   UpdateJob { sorted: @sorted, new_books: @new_books, removals, prices: @prices }
+}
+
+// The job of sorting the new books alone.
+pub fn Shelf.sorting(self) -> Job { Job { books: @new_books, prices: @prices } }
+
+pub fn Shelf.sort(edit self, plan: Plan? = none) -> Report {
+  var memory = List.filled(@memory_size, u8(0))
+  named = plan else return flashsort.sort(edit @flash, edit memory, @sorting())
+  flashsort.sort_with_plan(edit @flash, edit memory, @sorting(), named)
 }
 
 pub fn Shelf.update(edit self, removals: [Int], plan: Plan? = none) -> Report {
