@@ -46,8 +46,10 @@ pub type PlaceError = places.PlaceError
 
 pub data Report { sorted: BookList, plan: Plan, estimated: Cost, actual: Cost }
 
-// `needed` is the fewest bytes with which the same call would succeed.
-pub data TooLittleMemory { needed: Int }
+// `needed` is the fewest bytes with which the same call wouldn't be refused, and `advised` is what
+// to try again with. If the call named a plan, they're the same. Otherwise `advised` is the fewest
+// that a mixture fits in, since less may leave only a scan of one region, at a far higher cost.
+pub data TooLittleMemory { needed: Int, advised: Int }
 
 TooLittleMemory is Shown {
   fn text(self) -> Text { "the sort needs at least {@needed} bytes of memory" }
@@ -70,8 +72,14 @@ pub fn sort(edit flash: Flash, edit memory: [u8], job: Job) -> Report
   claim terminates
   claim fails == (not job.books.is_on(old flash) or job.cheapest(memory.size) is none)
   claim (fails NotOnFlash) == not job.books.is_on(old flash)
-  claim if fails TooLittleMemory { needed } {
+  claim if fails TooLittleMemory { needed, .. } {
     every size: Size { (size >= needed) == any_plan_fits(job.books, size) }
+  }
+
+  claim if fails TooLittleMemory { advised, .. } {
+    every size: Size {
+      (size >= advised) == any passes: OrdinaryPasses { Plan.mixed(passes).fits(job.books, size) }
+    }
   }
 
   claim if fails { identical(flash, old flash) }
@@ -96,7 +104,7 @@ pub fn sort(edit flash: Flash, edit memory: [u8], job: Job) -> Report
   quote = job.cheapest(memory.size) else {
     // No mixture fits in less than both of these.
     needed = min(Plan.scan.least_memory(job.books), Plan.merge.least_memory(job.books))
-    fail TooLittleMemory { needed }
+    fail TooLittleMemory { needed, advised: needed }
   }
 
   sort_with_plan(edit flash, edit memory, job, quote.plan)
@@ -108,8 +116,8 @@ pub fn sort_with_plan(edit flash: Flash, edit memory: [u8], job: Job, plan: Plan
   claim terminates
   claim fails == (not job.books.is_on(old flash) or job.estimate(memory.size, plan) is none)
   claim (fails NotOnFlash) == not job.books.is_on(old flash)
-  claim if fails TooLittleMemory { needed } {
-    every size: Size { (size >= needed) == plan.fits(job.books, size) }
+  claim if fails TooLittleMemory { needed, advised } {
+    advised == needed and every size: Size { (size >= needed) == plan.fits(job.books, size) }
   }
 
   claim if fails { identical(flash, old flash) }
@@ -133,8 +141,10 @@ pub fn sort_with_plan(edit flash: Flash, edit memory: [u8], job: Job, plan: Plan
   }
 
   if not job.books.is_on(flash) { fail NotOnFlash {} }
-  passes = plans.schedule(job.books, memory.size, plan)
-    else fail TooLittleMemory { needed: plan.least_memory(job.books) }
+  passes = plans.schedule(job.books, memory.size, plan) else {
+    needed = plan.least_memory(job.books)
+    fail TooLittleMemory { needed, advised: needed }
+  }
 
   kept = Kept.nothing(job.books)
   (reads, writes) = (flash.reads, flash.writes)
@@ -158,9 +168,15 @@ pub fn update(edit flash: Flash, edit memory: [u8], job: UpdateJob) -> Report
   claim if fails UpdateError(mistake) { mistake_in(job) == mistake }
   claim (fails TooLittleMemory)
     == (is_on(job, old flash) and mistake_in(job) is none and not can_start)
-  claim if fails TooLittleMemory { needed } {
+  claim if fails TooLittleMemory { needed, .. } {
     every size: Size {
       (size >= needed) == any plan: Plan { can_run(job, size, plan) }
+    }
+  }
+
+  claim if fails TooLittleMemory { advised, .. } {
+    every size: Size {
+      (size >= advised) == any passes: OrdinaryPasses { can_run(job, size, :mixed(passes)) }
     }
   }
 
@@ -209,8 +225,8 @@ pub fn update_with_plan(edit flash: Flash, edit memory: [u8], job: UpdateJob, pl
   claim if fails UpdateError(mistake) { mistake_in(job) == mistake }
   claim (fails TooLittleMemory)
     == (is_on(job, old flash) and mistake_in(job) is none and not can_start)
-  claim if fails TooLittleMemory { needed } {
-    every size: Size { (size >= needed) == can_run(job, size, plan) }
+  claim if fails TooLittleMemory { needed, advised } {
+    advised == needed and every size: Size { (size >= needed) == can_run(job, size, plan) }
   }
 
   claim if not can_start { fails and identical(flash, old flash) }
@@ -266,9 +282,15 @@ pub fn update_into(edit flash: Flash, edit memory: [u8], job: UpdateJob, place: 
   }
 
   claim (fails TooLittleMemory) == (can_place and not can_start)
-  claim if fails TooLittleMemory { needed } {
+  claim if fails TooLittleMemory { needed, .. } {
     every size: Size {
       (size >= needed) == any plan: Plan { can_run(job, size, plan) }
+    }
+  }
+
+  claim if fails TooLittleMemory { advised, .. } {
+    every size: Size {
+      (size >= advised) == any passes: OrdinaryPasses { can_run(job, size, :mixed(passes)) }
     }
   }
 
@@ -323,8 +345,8 @@ pub fn update_into_with_plan(
   }
 
   claim (fails TooLittleMemory) == (can_place and not can_start)
-  claim if fails TooLittleMemory { needed } {
-    every size: Size { (size >= needed) == can_run(job, size, plan) }
+  claim if fails TooLittleMemory { needed, advised } {
+    advised == needed and every size: Size { (size >= needed) == can_run(job, size, plan) }
   }
 
   claim if not can_start { fails and identical(flash, old flash) }
@@ -360,7 +382,8 @@ fn choose_plan(job: UpdateJob, memory_size: Size) -> Plan fails TooLittleMemory 
     // No plan fits in less than both of these.
     to_scan = update_plan.least_memory(:scan, job.new_books, kept_by(job))
     to_mix = update_plan.least_memory(:mixed(0), job.new_books, kept_by(job))
-    fail TooLittleMemory { needed: min(to_scan, to_mix) }
+    needed = min(to_scan, to_mix)
+    fail TooLittleMemory { needed, advised: needed }
   }
 
   quote.plan
@@ -380,8 +403,10 @@ fn run_update(
   }
 
   (books, kept) = (job.new_books, kept_by(job))
-  passes = update_plan.schedule(books, kept, memory.size, plan)
-    else fail TooLittleMemory { needed: update_plan.least_memory(plan, books, kept) }
+  passes = update_plan.schedule(books, kept, memory.size, plan) else {
+    needed = update_plan.least_memory(plan, books, kept)
+    fail TooLittleMemory { needed, advised: needed }
+  }
 
   (reads, writes) = (flash.reads, flash.writes)
   sorted = {

@@ -185,7 +185,11 @@ test "an empty list takes no memory and no energy" {
 test "a plan that doesn't fit is refused, even if another would" {
   var flash = Flash.new(12), memory = dirty_memory(36)
   job = Job { books: BookList.store(edit flash, small, dirty_memory(90)), prices }
-  expect sort_with_plan(edit flash, edit memory, job, :merge) fails TooLittleMemory { needed: 46 }
+  expect sort_with_plan(edit flash, edit memory, job, :merge) fails TooLittleMemory {
+    needed: 46,
+    advised: 46,
+  }
+
   expect sort(edit flash, edit memory, job) succeeds
 }
 
@@ -197,7 +201,8 @@ test "a list that isn't on the flash is refused" {
 }
 
 test "a refusal says what's wrong" {
-  expect "{TooLittleMemory { needed: 46 }}" == "the sort needs at least 46 bytes of memory"
+  expect "{TooLittleMemory { needed: 46, advised: 46 }}"
+    == "the sort needs at least 46 bytes of memory"
   expect "{NotOnFlash {}}" == "the book list's pages aren't on this flash"
   expect "{StoreError.too_many_books}" == "a list can have at most 2147483648 books"
 }

@@ -1,6 +1,9 @@
 // Claims about several calls, in terms of the bytes that a caller stores and loads.
 
-import ./flashsort { BookList, Flash, Job, Layout, Place, Plan, Positive, Prices, UpdateJob }
+import ./flashsort {
+  BookList, Flash, Job, Layout, NotSorted, Place, Plan, Positive, Prices, Report, TooLittleMemory,
+  UpdateJob,
+}
 import ./src/books as lists
 import ./src/kept { without }
 import ./src/order { is_stable_sort }
@@ -148,6 +151,70 @@ pub fn place_only_moves_result(
     and placed.estimated == unplaced.estimated
     and has_same_writes
     and a == b
+}
+
+// A sort that's refused for memory succeeds in the advised memory, or in any more. If no plan is
+// named, a mixture fits there.
+pub fn advice_suits_sort(
+  edit flash: Flash,
+  edit memory: [u8],
+  edit more_memory: [u8],
+  job: Job,
+  plan: Plan?,
+) -> Bool {
+  claim if succeeds { result }
+
+  _ = sort_as_asked(edit flash, edit memory, job, plan) catch TooLittleMemory(refusal) {
+    if more_memory.size < refusal.advised { return true }
+    _ = sort_as_asked(edit flash, edit more_memory, job, plan) catch _ { return false }
+    return job.estimate(more_memory.size, plan else :mixed(0)) is not none
+  }
+
+  true
+}
+
+// The same for an update, with a place or without, though it may then find its list out of order.
+pub fn advice_suits_update(
+  edit flash: Flash,
+  edit memory: [u8],
+  edit more_memory: [u8],
+  job: UpdateJob,
+  place: Place?,
+  plan: Plan?,
+) -> Bool {
+  claim if succeeds { result }
+
+  _ = update_as_asked(edit flash, edit memory, job, place, plan) catch TooLittleMemory(refusal) {
+    if more_memory.size < refusal.advised { return true }
+    _ = update_as_asked(edit flash, edit more_memory, job, place, plan) catch e {
+      if e is not NotSorted(_) { return false }
+    }
+
+    return job.estimate(more_memory.size, plan else :mixed(0)) is not none
+  }
+
+  true
+}
+
+fn sort_as_asked(edit flash: Flash, edit memory: [u8], job: Job, plan: Plan?) -> Report {
+  named = plan else return flashsort.sort(edit flash, edit memory, job)
+  flashsort.sort_with_plan(edit flash, edit memory, job, named)
+}
+
+fn update_as_asked(
+  edit flash: Flash,
+  edit memory: [u8],
+  job: UpdateJob,
+  place: Place?,
+  plan: Plan?,
+) -> Report {
+  match (place, plan) {
+    (none, none) => flashsort.update(edit flash, edit memory, job)
+    (none, some(named)) => flashsort.update_with_plan(edit flash, edit memory, job, named)
+    (some(given), none) => flashsort.update_into(edit flash, edit memory, job, given)
+    (some(given), some(named)) =>
+      flashsort.update_into_with_plan(edit flash, edit memory, job, given, named)
+  }
 }
 
 // The books that claims speak of are the records themselves, and their keys are ordered as bytes.

@@ -92,7 +92,8 @@ test "a place is refused after the lists and before the memory, and nothing is s
   expect shelf.update_into(place, [3, 1], plan) fails UpdateError.bad_position(1)
 
   shelf.memory_size = 12
-  expect shelf.update_into(at(5, 4), [], plan) fails TooLittleMemory { needed }
+  expect shelf.update_into(at(5, 4), [], plan) fails TooLittleMemory { needed, advised }
+    and advised == needed
     and needed == if plan == :scan { 88 } else { 76 }
 
   shelf.sorted = BookList { ..shelf.sorted, first_page: 8 }

@@ -75,7 +75,9 @@ test "too little memory is refused with the least that would do" {
   least = if plan == :scan { 88 } else { 76 }
   for size in [12, least - 1] {
     shelf.memory_size = size
-    expect shelf.update([], plan) fails TooLittleMemory { needed } and needed == least
+    expect shelf.update([], plan) fails TooLittleMemory { needed, advised }
+      and needed == least
+      and advised == least
     expect counts_of(shelf.flash) == counts_of(before)
   }
 
