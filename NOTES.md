@@ -16,6 +16,7 @@
 10. An update fails at the first book of the sorted list whose key is smaller than the one before it, even if either is being removed.
 11. An update that succeeds makes as many reads and writes with a place as without one. Estimates, the choice of plan and the least memory don't depend on the place.
 12. An update never changes the sorted list or the new books, whatever place I give it.
+13. A call that's refused for memory isn't refused in its advised memory, and if I named no plan, a mixture fits there.
 
 ## Other rules
 - An estimate reads nothing, so a list that's nearly in order may get another plan than the one that would have cost least.
@@ -26,8 +27,7 @@
 - Two lists with different page sizes can't be on one flash, so there's no estimate for updating one with the other.
 - An empty list's layout and pages are checked like any other's.
 - The new books may be on the sorted list's own pages. Those are then read as new books too, besides the one reading of the sorted list.
-- An update of an empty sorted list is a sort of the new books, with the same estimates and least memory.
-- An update's `TooLittleMemory` is the sort's own, so its message says "the sort needs".
+- An update of an empty sorted list is a sort of the new books, with the same estimates, and the same least and advised memory.
 - A place of no pages may begin just after the flash's last page, but no later, even for an empty result.
 - An empty list has no pages, so it's never in a result's way, wherever it's said to begin.
 - A plan of three or more passes keeps runs on the result's pages before it writes the result, with a place as without one. Those pages' wear then rises by more than one.

@@ -37,6 +37,11 @@ demo/main.stet compares the plans on 12,000 books. Build it with `stet build dem
 
 An estimate is a ceiling. Its writes are exact, and so are the reads of `:merge`. For rereads it assumes the worst, which is that every key is different, as far as its size allows: a key of one byte has only 256 values. If you know better, as when you sort by genre, set the job's `distinct_keys`. Too low a number can cost energy, but can't spoil the order.
 
+## Too little memory
+A sort or an update that's refused for memory fails with `TooLittleMemory { needed, advised }`. **Try again with `advised`.**
+
+`needed` is the least memory that would do, but it may leave room only for a scan of one region, which rereads the whole list for every key. If you named no plan, `advised` is the least in which a mixture fits. With 128-byte records, 32-byte keys, 4 KB pages and writes at 40 reads, sorting 30,000 random books costs 28,178,458 in the 8,260 bytes that are needed, and at most 652,852 in the 8,264 that are advised. If you named a plan, the two figures are the same.
+
 ## Updating a sorted list
 An update takes a sorted list, a list of new books in any order, and the positions of the books to remove, counted from 0 and strictly rising. Any of the three may be empty. It writes the kept books and the new ones to new pages, or to a place that you give it, and among equal keys the kept ones come first.
 
@@ -75,7 +80,7 @@ A refusal spends nothing, and the first of these that applies is given:
 | `UpdateError.layouts_differ` | The lists have different layouts. |
 | `UpdateError.bad_position(position)` | This is the first position that's outside the sorted list, or isn't above the one before it. |
 | `UpdateError.too_many_books` | The result would have more than 2^31 books. |
-| `TooLittleMemory { needed }` | The memory is too small, and `needed` is the least that would do. |
+| `TooLittleMemory { needed, advised }` | The memory is too small, as above. |
 
 If the sorted list isn't in order, the update fails with `NotSorted { position, spent }`. That's the first book with a smaller key than the one before it, even if either is being removed. It's only found in the last pass, so `spent` has the reads, writes and energy up to then. The update's pages are given back.
 
@@ -126,7 +131,7 @@ After a `NotSorted`, the pages that the result would have taken may hold anythin
 ## The calls
 | Call | What it does |
 |-|-|
-| `sort(edit flash, edit memory, job)` | Sorts onto new pages by the cheapest plan, and returns a Report. It fails with `TooLittleMemory`, which says how much is needed, or `NotOnFlash`. |
+| `sort(edit flash, edit memory, job)` | Sorts onto new pages by the cheapest plan, and returns a Report. It fails with `TooLittleMemory`, which says how much is needed and advised, or `NotOnFlash`. |
 | `sort_with_plan(edit flash, edit memory, job, plan)` | The same, by the plan that you name. |
 | `job.estimate(memory_size, plan)` | A plan's reads, writes and energy, or none if it doesn't fit. |
 | `job.cheapest(memory_size)` | The plan that `sort` would choose, and its estimate. |
@@ -156,6 +161,7 @@ These hold for `sort` and `sort_with_plan`.
 - **The estimate.** A sort makes exactly the estimated writes. Its reads and its energy are no higher than estimated, unless the list has more different keys than `distinct_keys`.
 - **The choice.** No plan that fits has a lower estimate than the one that `sort` chooses. A tie goes to the fewest writes, and then the fewest reads.
 - **Refusals.** A sort is refused exactly when the flash has too few pages for the list or another page size, or the memory is too small. That's too small for the named plan, or for every plan if you name none, and `needed` is the least memory that would do. A plan fits exactly when there's room for its smallest passes: a scan of one region, the whole list as one run, or a merge of two runs.
+- **The advised memory.** It's the least in which any mixture fits, or `needed` if you named a plan. The same call isn't refused in that much memory, or in more.
 - **The memory.** Every pass works in the memory that you lend, and none allocates. No smaller region, longer run or wider merge would have fitted.
 - **It ends.** A sort always ends, and none of its indexes or sums can go out of range, apart from the flash's counters below. `estimate` and `cheapest` never panic, even for a list that's larger than any flash.
 
@@ -163,7 +169,7 @@ These hold for `update` and `update_with_plan`.
 - **The order.** The result is the stable sort of the kept books followed by the new ones. Storing, updating and loading by any plan gives the same bytes as sorting those records by any plan.
 - **The sorted list's pages.** An update that succeeds reads each of them exactly once. After the first of those reads, it writes only the result's pages. Neither rule covers a page that's in both the sorted list and the new books.
 - **The estimate.** An update that succeeds makes exactly the estimated writes. Its reads and its energy are no higher than estimated, unless the new books have more different keys than the estimate allowed for. That it allows for your `distinct_keys` is only tested.
-- **The scan's writes, the rest of the flash, the report and the choice** are as for a sort.
+- **The scan's writes, the rest of the flash, the report, the choice and the advised memory** are as for a sort.
 - **It ends,** as a sort does. `estimate`, `cheapest` and `least_memory` never panic.
 - **Refusals.** Each is given exactly when it's the first that applies, and leaves the flash as it was. `needed` is the least memory that would do.
 - **A list that isn't sorted.** An update that isn't refused fails exactly when the sorted list is out of order. It gives the first such position and exactly what the flash counted, and leaves the flash with just the pages that it had, with the same bytes and wear.
@@ -173,7 +179,7 @@ These hold for `update_into` and `update_into_with_plan`.
 - **The rest of the flash.** However the call ends, the flash has as many pages as it had. Every page outside the place has the same bytes and wear, and so has every page of the sorted list and of the new books.
 - **The place.** The result starts at the place's first page, and only the result's pages change. Each one's wear rises from what it was. A scan writes each exactly once, and makes no other write.
 - **The same update.** The loaded result, the plan, the estimate and the number of writes are those of the same update without a place. That the reads are the same, and so the actual energy, is only tested.
-- **The order, the sorted list's pages, the report, the estimate, the choice, the memory and that it ends** are as for `update`.
+- **The order, the sorted list's pages, the report, the estimate, the choice, the memory, the advised memory and that it ends** are as for `update`.
 - **Refusals** are as for `update`, and include those for the place. `too_few_pages` has the fewest pages that would hold the result.
 - **A list that isn't sorted** fails as for `update`, except that the pages that the result would have taken may hold anything.
 

@@ -52,7 +52,10 @@ pub data Report { sorted: BookList, plan: Plan, estimated: Cost, actual: Cost }
 pub data TooLittleMemory { needed: Int, advised: Int }
 
 TooLittleMemory is Shown {
-  fn text(self) -> Text { "the sort needs at least {@needed} bytes of memory" }
+  fn text(self) -> Text {
+    least = "at least {@needed} bytes of memory are needed"
+    if @advised > @needed { "{least}, and {@advised} for a mixture" } else { least }
+  }
 }
 
 // The book at this position of an update's sorted list is the first with a smaller key than the one
@@ -102,9 +105,10 @@ pub fn sort(edit flash: Flash, edit memory: [u8], job: Job) -> Report
 
   if not job.books.is_on(flash) { fail NotOnFlash {} }
   quote = job.cheapest(memory.size) else {
-    // No mixture fits in less than both of these.
-    needed = min(Plan.scan.least_memory(job.books), Plan.merge.least_memory(job.books))
-    fail TooLittleMemory { needed, advised: needed }
+    // No plan fits in less than both of these.
+    to_scan = Plan.scan.least_memory(job.books)
+    to_mix = Plan.mixed(0).least_memory(job.books)
+    fail TooLittleMemory { needed: min(to_scan, to_mix), advised: to_mix }
   }
 
   sort_with_plan(edit flash, edit memory, job, quote.plan)
@@ -382,8 +386,7 @@ fn choose_plan(job: UpdateJob, memory_size: Size) -> Plan fails TooLittleMemory 
     // No plan fits in less than both of these.
     to_scan = update_plan.least_memory(:scan, job.new_books, kept_by(job))
     to_mix = update_plan.least_memory(:mixed(0), job.new_books, kept_by(job))
-    needed = min(to_scan, to_mix)
-    fail TooLittleMemory { needed, advised: needed }
+    fail TooLittleMemory { needed: min(to_scan, to_mix), advised: to_mix }
   }
 
   quote.plan

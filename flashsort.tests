@@ -201,8 +201,9 @@ test "a list that isn't on the flash is refused" {
 }
 
 test "a refusal says what's wrong" {
-  expect "{TooLittleMemory { needed: 46, advised: 46 }}"
-    == "the sort needs at least 46 bytes of memory"
+  expect "{TooLittleMemory { needed: 46, advised: 46 }}" == "at least 46 bytes of memory are needed"
+  expect "{TooLittleMemory { needed: 46, advised: 47 }}"
+    == "at least 46 bytes of memory are needed, and 47 for a mixture"
   expect "{NotOnFlash {}}" == "the book list's pages aren't on this flash"
   expect "{StoreError.too_many_books}" == "a list can have at most 2147483648 books"
 }
