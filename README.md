@@ -158,7 +158,7 @@ These hold for `sort` and `sort_with_plan`.
 - **The scan's writes.** The scanning plan writes each output page exactly once, and makes no other write.
 - **The rest of the flash.** Every earlier page is still there afterward, with the same bytes and the same wear, and the result's pages are the only new ones. A refusal leaves the flash as it was.
 - **The report.** Its actual reads and writes are those that the flash counted during the sort, and its energy is exactly those at your prices.
-- **The estimate.** A sort makes exactly the estimated writes. Its reads and its energy are no higher than estimated, unless the list has more different keys than `distinct_keys`.
+- **The estimate.** A sort makes exactly the estimated writes. Its reads and its energy are no higher than estimated, unless you gave a `distinct_keys` and the list has more different keys than that.
 - **The choice.** No plan that fits has a lower estimate than the one that `sort` chooses. A tie goes to the fewest writes, and then the fewest reads.
 - **Refusals.** A sort is refused exactly when the flash has too few pages for the list or another page size, or the memory is too small. That's too small for the named plan, or for every plan if you name none, and `needed` is the least memory that would do. A plan fits exactly when there's room for its smallest passes: a scan of one region, the whole list as one run, or a merge of two runs.
 - **The advised memory.** It's the least in which any mixture fits, or `needed` if you named a plan. The same call isn't refused in that much memory, or in more.
@@ -168,7 +168,7 @@ These hold for `sort` and `sort_with_plan`.
 These hold for `update` and `update_with_plan`.
 - **The order.** The result is the stable sort of the kept books followed by the new ones. Storing, updating and loading by any plan gives the same bytes as sorting those records by any plan.
 - **The sorted list's pages.** An update that succeeds reads each of them exactly once. After the first of those reads, it writes only the result's pages. Neither rule covers a page that's in both the sorted list and the new books.
-- **The estimate.** An update that succeeds makes exactly the estimated writes. Its reads and its energy are no higher than estimated, unless the new books have more different keys than the estimate allowed for. That it allows for your `distinct_keys` is only tested.
+- **The estimate.** An update that succeeds makes exactly the estimated writes. Its reads and its energy are no higher than estimated, unless you gave a `distinct_keys` and the new books have more different keys than that.
 - **The scan's writes, the rest of the flash, the report, the choice and the advised memory** are as for a sort.
 - **It ends,** as a sort does. `estimate`, `cheapest` and `least_memory` never panic.
 - **Refusals.** Each is given exactly when it's the first that applies, and leaves the flash as it was. `needed` is the least memory that would do.
@@ -187,7 +187,6 @@ The proofs are about the simulated flash, and take it that the machine has enoug
 
 ## What's only tested
 - That an estimate isn't needlessly high: a `:merge` makes all of its estimated reads, and some lists cost a scan or a mixture its whole estimate, even with short keys.
-- That an update's estimate allows for the `distinct_keys` that you give, or for any keys if you give none.
 - That an update that finds its list out of order has spent no more than its estimate.
 - That an update makes as many reads with a place as without one, and wears each page of its result as much.
 - That the spare bytes of a list's pages are erased, and the wording of failures.

@@ -90,7 +90,10 @@ pub fn sort(edit flash: Flash, edit memory: [u8], job: Job) -> Report
   claim if succeeds { only_adds(result.sorted, old flash, flash) }
   claim if succeeds and result.plan is :scan { only_writes_once(result.sorted, old flash, flash) }
   claim if succeeds { is_exact(result.actual, old flash, flash, job.prices) }
-  claim if succeeds { keeps_to_estimate(result, job, old flash) }
+  claim if succeeds {
+    keeps_to_estimate(result, job.books, job.distinct_keys, old flash)
+  }
+
   claim if succeeds { job.estimate(memory.size, result.plan) == result.estimated }
   claim if succeeds {
     job.cheapest(memory.size) == Quote { plan: result.plan, cost: result.estimated }
@@ -129,7 +132,10 @@ pub fn sort_with_plan(edit flash: Flash, edit memory: [u8], job: Job, plan: Plan
   claim if succeeds { only_adds(result.sorted, old flash, flash) }
   claim if succeeds and result.plan is :scan { only_writes_once(result.sorted, old flash, flash) }
   claim if succeeds { is_exact(result.actual, old flash, flash, job.prices) }
-  claim if succeeds { keeps_to_estimate(result, job, old flash) }
+  claim if succeeds {
+    keeps_to_estimate(result, job.books, job.distinct_keys, old flash)
+  }
+
   claim if succeeds {
     result.plan == plan and job.estimate(memory.size, plan) == result.estimated
   }
@@ -197,7 +203,10 @@ pub fn update(edit flash: Flash, edit memory: [u8], job: UpdateJob) -> Report
   claim if succeeds { only_adds(result.sorted, old flash, flash) }
   claim if succeeds and result.plan is :scan { only_writes_once(result.sorted, old flash, flash) }
   claim if succeeds { is_exact(result.actual, old flash, flash, job.prices) }
-  claim if succeeds { keeps_to_estimate(result, sorting_of(job), old flash) }
+  claim if succeeds {
+    keeps_to_estimate(result, job.new_books, job.distinct_keys, old flash)
+  }
+
   claim if succeeds { job.estimate(memory.size, result.plan) == result.estimated }
   claim if succeeds {
     job.cheapest(memory.size) == Quote { plan: result.plan, cost: result.estimated }
@@ -246,7 +255,10 @@ pub fn update_with_plan(edit flash: Flash, edit memory: [u8], job: UpdateJob, pl
   claim if succeeds { only_adds(result.sorted, old flash, flash) }
   claim if succeeds and result.plan is :scan { only_writes_once(result.sorted, old flash, flash) }
   claim if succeeds { is_exact(result.actual, old flash, flash, job.prices) }
-  claim if succeeds { keeps_to_estimate(result, sorting_of(job), old flash) }
+  claim if succeeds {
+    keeps_to_estimate(result, job.new_books, job.distinct_keys, old flash)
+  }
+
   claim if succeeds {
     result.plan == plan and job.estimate(memory.size, plan) == result.estimated
   }
@@ -312,7 +324,10 @@ pub fn update_into(edit flash: Flash, edit memory: [u8], job: UpdateJob, place: 
   claim if succeeds { kept_by(job).is_read_once(job.new_books, old flash, flash) }
   claim if succeeds { only_replaces(result, place, old flash, flash) }
   claim if succeeds { is_exact(result.actual, old flash, flash, job.prices) }
-  claim if succeeds { keeps_to_estimate(result, sorting_of(job), old flash) }
+  claim if succeeds {
+    keeps_to_estimate(result, job.new_books, job.distinct_keys, old flash)
+  }
+
   claim if succeeds {
     job.cheapest(memory.size) == Quote { plan: result.plan, cost: result.estimated }
   }
@@ -367,7 +382,10 @@ pub fn update_into_with_plan(
   claim if succeeds { kept_by(job).is_read_once(job.new_books, old flash, flash) }
   claim if succeeds { only_replaces(result, place, old flash, flash) }
   claim if succeeds { is_exact(result.actual, old flash, flash, job.prices) }
-  claim if succeeds { keeps_to_estimate(result, sorting_of(job), old flash) }
+  claim if succeeds {
+    keeps_to_estimate(result, job.new_books, job.distinct_keys, old flash)
+  }
+
   claim if succeeds {
     result.plan == plan and job.estimate(memory.size, plan) == result.estimated
   }
@@ -528,11 +546,17 @@ spec fn is_exact(cost: Cost, before: Flash, after: Flash, prices: Prices) -> Boo
     and cost.energy == cost.reads * prices.per_read + cost.writes * prices.per_write
 }
 
-// Whether the writes are as estimated, and the reads and the energy are no higher, unless the job
-// understates the different keys.
-spec fn keeps_to_estimate(report: Report, job: Job, before: Flash) -> Bool {
+// Whether the writes are as estimated, and the reads and the energy are no higher, unless
+// `distinct_keys` understates the books' different keys. Give it the caller's own number, since one
+// that the code had worked out could be wrong in both.
+spec fn keeps_to_estimate(
+  report: Report,
+  books: BookList,
+  distinct_keys: Size,
+  before: Flash,
+) -> Bool {
   report.actual.writes == report.estimated.writes
-    and if key_count(job.books.on(before.pages())) <= job.distinct_keys {
+    and if key_count(books.on(before.pages())) <= distinct_keys {
       report.actual.reads <= report.estimated.reads
         and report.actual.energy <= report.estimated.energy
     }

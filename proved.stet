@@ -1,11 +1,12 @@
 // Claims about several calls, in terms of the bytes that a caller stores and loads.
 
 import ./flashsort {
-  BookList, Flash, Job, Layout, NotSorted, Place, Plan, Positive, Prices, Report, TooLittleMemory,
-  UpdateJob,
+  BookList, Flash, Job, Layout, NotSorted, Page, Place, Plan, Positive, Prices, Report,
+  TooLittleMemory, UpdateJob,
 }
 import ./src/books as lists
 import ./src/kept { without }
+import ./src/key_counts { key_count }
 import ./src/order { is_stable_sort }
 import ./src/update_job { kept_by }
 
@@ -215,6 +216,14 @@ fn update_as_asked(
     (some(given), some(named)) =>
       flashsort.update_into_with_plan(edit flash, edit memory, job, given, named)
   }
+}
+
+// A job that doesn't say how many different keys there are never understates them.
+pub proof fn any_keys_by_default(sorted: BookList, books: BookList, prices: Prices, pages: [Page]) {
+  spec keys = key_count(books.on(pages))
+
+  claim keys <= Job { books, prices }.distinct_keys
+  claim keys <= UpdateJob { sorted, new_books: books, prices }.distinct_keys
 }
 
 // The books that claims speak of are the records themselves, and their keys are ordered as bytes.

@@ -1,7 +1,8 @@
 // Updates that are given a place, as a caller sees them.
 
 import flashsort {
-  BookList, Cost, Flash, NotOnFlash, NotSorted, Place, PlaceError, TooLittleMemory, UpdateError,
+  BookList, Cost, Flash, NotOnFlash, NotSorted, Place, PlaceError, Plan, TooLittleMemory,
+  UpdateError,
 }
 import ./shelf as shelves { Shelf, counts_of, each_choice, five_books, large_shelf }
 
@@ -125,6 +126,16 @@ test "adding 10,000 books to 30,000 has the same list, plan and cost in a place"
   unplaced = shelf.update([])
   expect placed.plan == unplaced.plan and placed.actual == unplaced.actual
   expect placed.sorted.load(edit shelf.flash) == unplaced.sorted.load(edit shelf.flash)
+}
+
+test "an update goes by the number of keys that it's given, with a place or without" {
+  (distinct_keys, plan, energy) =
+    each<(Size?, Plan, Int)>((8, :scan, 53_755), (none, :mixed(0), 74_084))
+  var shelf = Shelf { ..large_shelf(10_000, unused_pages: 1250, key_choices: 8), distinct_keys }
+  for report in [shelf.update([]), shelf.update_into(at(0, 1250), [])] {
+    expect report.plan == plan and report.estimated.energy == energy
+    expect report.actual.energy <= energy
+  }
 }
 
 test "ten syncs between two areas never need more pages" {

@@ -13,6 +13,7 @@ pub data Shelf {
   new_books: BookList,
   prices: Prices,
   memory_size: Size,
+  distinct_keys: Size? = none,
 }
 
 fn records_of(titles: Str) -> Text {
@@ -36,7 +37,8 @@ pub fn Shelf.new(sorted_titles: Str, new_titles: Str) -> Shelf {
 fn Shelf.job(self, removals: [Int]) -> UpdateJob {
   from removals
 
-  UpdateJob { sorted: @sorted, new_books: @new_books, removals, prices: @prices }
+  job = UpdateJob { sorted: @sorted, new_books: @new_books, removals, prices: @prices }
+  UpdateJob { ..job, distinct_keys: @distinct_keys else job.distinct_keys }
 }
 
 // The job of sorting the new books alone.
@@ -72,15 +74,14 @@ pub fn counts_of(flash: Flash) -> (Int, Int, Int) {
 // Lets the update choose its plan, and names each one in turn.
 pub fn each_choice() -> Plan? { each<Plan?>(none, :scan, :merge, :mixed(0), :mixed(1)) }
 
-// Any unused pages, then a sorted list of 30,000 books, and then new ones in random order.
-pub fn large_shelf(new_count: Int, unused_pages: Size = 0) -> Shelf {
+// Any unused pages, then a sorted list of 30,000 books, and then new ones in random order. Their
+// keys are drawn from `key_choices` that are spread over the sorted list's.
+pub fn large_shelf(new_count: Int, unused_pages: Size = 0, key_choices: Int = 90_000) -> Shelf {
   layout = Layout { record_size: 128, key_start: 0, key_size: 32 }
   var rng = random.new(1), records = List.filled((30_000 + new_count) * 128, u8(0))
   for number in 0..30_000 + new_count {
-    records.store_be64(
-      number * 128,
-      u64(if number < 30_000 { 3 * number } else { rng.below(90_000) }),
-    )
+    key = if number < 30_000 { 3 * number } else { rng.below(key_choices) * 90_000 / key_choices }
+    records.store_be64(number * 128, u64(key))
     records.store_be64(number * 128 + 32, u64(number))
   }
 
