@@ -17,6 +17,7 @@
 11. An update that succeeds makes as many reads and writes with a place as without one. Estimates, the choice of plan and the least memory don't depend on the place.
 12. An update never changes the sorted list or the new books, whatever place I give it.
 13. A call that's refused for memory isn't refused in its advised memory, and if I named no plan, a mixture fits there.
+14. A sort or an update whose estimated writes are just its result's pages takes no temporary pages. Any other takes at most as many as the books being sorted have, which for an update are the new books. That holds at every moment, also of a call that fails.
 
 ## Other rules
 - An estimate reads nothing, so a list that's nearly in order may get another plan than the one that would have cost least.

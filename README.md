@@ -42,6 +42,11 @@ A sort or an update that's refused for memory fails with `TooLittleMemory { need
 
 `needed` is the least memory that would do, but it may leave room only for a scan of one region, which rereads the whole list for every key. If you named no plan, `advised` is the least in which a mixture fits. With 128-byte records, 32-byte keys, 4 KB pages and writes at 40 reads, sorting 30,000 random books costs 28,178,458 in the 8,260 bytes that are needed, and at most 652,852 in the 8,264 that are advised. If you named a plan, the two figures are the same.
 
+## Temporary pages
+A sort or an update whose estimated writes are just its result's pages takes no temporary pages. That's so of every `:scan`. Any other takes at most as many as the books being sorted have, which for an update are the new books. This holds at every moment of the call, even of one that fails.
+
+They're added at the end of the flash, and given back before the call ends. Allow for them besides your lists and the result, whose pages are added at the start of the call unless you give a place. So sorting a list of 938 pages takes a flash of 2,814, or of 1,876 if it's estimated at 938 writes.
+
 ## Updating a sorted list
 An update takes a sorted list, a list of new books in any order, and the positions of the books to remove, counted from 0 and strictly rising. Any of the three may be empty. It writes the kept books and the new ones to new pages, or to a place that you give it, and among equal keys the kept ones come first.
 
@@ -85,7 +90,9 @@ A refusal spends nothing, and the first of these that applies is given:
 If the sorted list isn't in order, the update fails with `NotSorted { position, spent }`. That's the first book with a smaller key than the one before it, even if either is being removed. It's only found in the last pass, so `spent` has the reads, writes and energy up to then. The update's pages are given back.
 
 ## Giving an update a place
-The flash can only give up its latest pages, so `update` never frees the old list's. To reuse pages, call `update_into` with a `Place`, which is a first page and a number of pages. Two areas that take turns are enough for any number of syncs.
+The flash can only give up its latest pages, so `update` never frees the old list's. To reuse pages, call `update_into` with a `Place`, which is a first page and a number of pages.
+
+Two areas can take turns for any number of syncs, if each has room for the longest list. The flash then needs **both areas, and twice the pages of the most new books in one sync:** once to store those, and once for [temporary pages](#temporary-pages). With 32 books to a page, adding 10,000 books to 30,000 takes two areas of 1,250 pages and twice 313 more, which is 3,126.
 
 ```stet
 import local/flashsort { BookList, Flash, Layout, Place, Prices, UpdateJob }
@@ -157,6 +164,7 @@ These hold for `sort` and `sort_with_plan`.
 - **The order.** The result has every book once, in order of key, with equal keys in the order that you gave them. Storing records, sorting them and loading the result gives the same bytes by any two plans that fit.
 - **The scan's writes.** The scanning plan writes each output page exactly once, and makes no other write.
 - **The rest of the flash.** Every earlier page is still there afterward, with the same bytes and the same wear, and the result's pages are the only new ones. A refusal leaves the flash as it was.
+- **Temporary pages.** At no moment has the flash grown by more than the result's pages and as many again, or by more than the result's alone if those are all of the estimated writes.
 - **The report.** Its actual reads and writes are those that the flash counted during the sort, and its energy is exactly those at your prices.
 - **The estimate.** A sort makes exactly the estimated writes. Its reads and its energy are no higher than estimated, unless you gave a `distinct_keys` and the list has more different keys than that.
 - **The choice.** No plan that fits has a lower estimate than the one that `sort` chooses. A tie goes to the fewest writes, and then the fewest reads.
@@ -170,6 +178,7 @@ These hold for `update` and `update_with_plan`.
 - **The sorted list's pages.** An update that succeeds reads each of them exactly once. After the first of those reads, it writes only the result's pages. Neither rule covers a page that's in both the sorted list and the new books.
 - **The estimate.** An update that succeeds makes exactly the estimated writes. Its reads and its energy are no higher than estimated, unless you gave a `distinct_keys` and the new books have more different keys than that.
 - **The scan's writes, the rest of the flash, the report, the choice and the advised memory** are as for a sort.
+- **Temporary pages.** However the call ends, at no moment has the flash grown by more than the result's pages and as many as the new books have, or by more than the result's alone if those are all of the estimated writes.
 - **It ends,** as a sort does. `estimate`, `cheapest` and `least_memory` never panic.
 - **Refusals.** Each is given exactly when it's the first that applies, and leaves the flash as it was. `needed` is the least memory that would do.
 - **A list that isn't sorted.** An update that isn't refused fails exactly when the sorted list is out of order. It gives the first such position and exactly what the flash counted, and leaves the flash with just the pages that it had, with the same bytes and wear.
@@ -178,6 +187,7 @@ These hold for `update` and `update_with_plan`.
 These hold for `update_into` and `update_into_with_plan`.
 - **The rest of the flash.** However the call ends, the flash has as many pages as it had. Every page outside the place has the same bytes and wear, and so has every page of the sorted list and of the new books.
 - **The place.** The result starts at the place's first page, and only the result's pages change. Each one's wear rises from what it was. A scan writes each exactly once, and makes no other write.
+- **Temporary pages.** However the call ends, at no moment has the flash grown by more pages than the new books have. It never grows if the estimated writes are just the result's pages.
 - **The same update.** The loaded result, the plan, the estimate and the number of writes are those of the same update without a place. That the reads are the same, and so the actual energy, is only tested.
 - **The order, the sorted list's pages, the report, the estimate, the choice, the memory, the advised memory and that it ends** are as for `update`.
 - **Refusals** are as for `update`, and include those for the place. `too_few_pages` has the fewest pages that would hold the result.

@@ -72,6 +72,9 @@ NotSorted is Shown {
 // in `memory`. Books with equal keys stay in their order. What `memory` holds is overwritten.
 pub fn sort(edit flash: Flash, edit memory: [u8], job: Job) -> Report
     fails TooLittleMemory | NotOnFlash {
+  spec temporary =
+    temporary_pages(job.books, job.books.page_count(), job.cheapest(old memory.size)?.cost)
+
   claim terminates
   claim fails == (not job.books.is_on(old flash) or job.cheapest(memory.size) is none)
   claim (fails NotOnFlash) == not job.books.is_on(old flash)
@@ -99,6 +102,10 @@ pub fn sort(edit flash: Flash, edit memory: [u8], job: Job) -> Report
     job.cheapest(memory.size) == Quote { plan: result.plan, cost: result.estimated }
   }
 
+  claim before storage.Flash.add_pages(device, count) {
+    device.page_count() + count <= old flash.page_count() + job.books.page_count() + temporary
+  }
+
   claim before storage.Flash.write(_, page, _) { page >= old flash.page_count() }
   claim if succeeds {
     every plan: Plan {
@@ -120,6 +127,9 @@ pub fn sort(edit flash: Flash, edit memory: [u8], job: Job) -> Report
 // Sorts as `sort` does, but by a plan of the caller's choice.
 pub fn sort_with_plan(edit flash: Flash, edit memory: [u8], job: Job, plan: Plan) -> Report
     fails TooLittleMemory | NotOnFlash {
+  spec temporary =
+    temporary_pages(job.books, job.books.page_count(), job.estimate(old memory.size, plan))
+
   claim terminates
   claim fails == (not job.books.is_on(old flash) or job.estimate(memory.size, plan) is none)
   claim (fails NotOnFlash) == not job.books.is_on(old flash)
@@ -138,6 +148,10 @@ pub fn sort_with_plan(edit flash: Flash, edit memory: [u8], job: Job, plan: Plan
 
   claim if succeeds {
     result.plan == plan and job.estimate(memory.size, plan) == result.estimated
+  }
+
+  claim before storage.Flash.add_pages(device, count) {
+    device.page_count() + count <= old flash.page_count() + job.books.page_count() + temporary
   }
 
   claim before storage.Flash.write(_, page, _) { page >= old flash.page_count() }
@@ -171,6 +185,8 @@ pub fn sort_with_plan(edit flash: Flash, edit memory: [u8], job: Job, plan: Plan
 pub fn update(edit flash: Flash, edit memory: [u8], job: UpdateJob) -> Report
     fails NotOnFlash | UpdateError | TooLittleMemory | NotSorted {
   spec can_start = is_on(job, old flash) and job.cheapest(memory.size) is not none
+  spec temporary =
+    temporary_pages(job.new_books, pages_of_result(job), job.cheapest(old memory.size)?.cost)
 
   claim terminates
   claim (fails NotOnFlash) == not is_on(job, old flash)
@@ -212,6 +228,10 @@ pub fn update(edit flash: Flash, edit memory: [u8], job: UpdateJob) -> Report
     job.cheapest(memory.size) == Quote { plan: result.plan, cost: result.estimated }
   }
 
+  claim before storage.Flash.add_pages(device, count) {
+    device.page_count() + count <= old flash.page_count() + pages_of_result(job) + temporary
+  }
+
   claim before storage.Flash.write(_, page, _) { page >= old flash.page_count() }
   claim before storage.Flash.write(device, page, _) {
     spares_sorted_books(job, old flash.page_count(), old flash, device, page)
@@ -231,6 +251,8 @@ pub fn update(edit flash: Flash, edit memory: [u8], job: UpdateJob) -> Report
 pub fn update_with_plan(edit flash: Flash, edit memory: [u8], job: UpdateJob, plan: Plan) -> Report
     fails NotOnFlash | UpdateError | TooLittleMemory | NotSorted {
   spec can_start = is_on(job, old flash) and can_run(job, memory.size, plan)
+  spec temporary =
+    temporary_pages(job.new_books, pages_of_result(job), job.estimate(old memory.size, plan))
 
   claim terminates
   claim (fails NotOnFlash) == not is_on(job, old flash)
@@ -263,6 +285,10 @@ pub fn update_with_plan(edit flash: Flash, edit memory: [u8], job: UpdateJob, pl
     result.plan == plan and job.estimate(memory.size, plan) == result.estimated
   }
 
+  claim before storage.Flash.add_pages(device, count) {
+    device.page_count() + count <= old flash.page_count() + pages_of_result(job) + temporary
+  }
+
   claim before storage.Flash.write(_, page, _) { page >= old flash.page_count() }
   claim before storage.Flash.write(device, page, _) {
     spares_sorted_books(job, old flash.page_count(), old flash, device, page)
@@ -287,6 +313,8 @@ pub fn update_into(edit flash: Flash, edit memory: [u8], job: UpdateJob, place: 
   spec can_place =
     has_good_lists and refusal_of(place, old flash, job.new_books, kept_by(job)) is none
   spec can_start = can_place and job.cheapest(memory.size) is not none
+  spec temporary =
+    temporary_pages(job.new_books, pages_of_result(job), job.cheapest(old memory.size)?.cost)
 
   claim terminates
   claim (fails NotOnFlash) == not is_on(job, old flash)
@@ -332,6 +360,10 @@ pub fn update_into(edit flash: Flash, edit memory: [u8], job: UpdateJob, place: 
     job.cheapest(memory.size) == Quote { plan: result.plan, cost: result.estimated }
   }
 
+  claim before storage.Flash.add_pages(device, count) {
+    device.page_count() + count <= old flash.page_count() + temporary
+  }
+
   claim before storage.Flash.write(device, page, _) {
     spares_sorted_books(job, place.first_page, old flash, device, page)
   }
@@ -353,6 +385,8 @@ pub fn update_into_with_plan(
   spec can_place =
     has_good_lists and refusal_of(place, old flash, job.new_books, kept_by(job)) is none
   spec can_start = can_place and can_run(job, memory.size, plan)
+  spec temporary =
+    temporary_pages(job.new_books, pages_of_result(job), job.estimate(old memory.size, plan))
 
   claim terminates
   claim (fails NotOnFlash) == not is_on(job, old flash)
@@ -388,6 +422,10 @@ pub fn update_into_with_plan(
 
   claim if succeeds {
     result.plan == plan and job.estimate(memory.size, plan) == result.estimated
+  }
+
+  claim before storage.Flash.add_pages(device, count) {
+    device.page_count() + count <= old flash.page_count() + temporary
   }
 
   claim before storage.Flash.write(device, page, _) {
@@ -429,6 +467,11 @@ fn run_update(
     fail TooLittleMemory { needed, advised: needed }
   }
 
+  // The passes only add pages for runs that the estimate has writes for.
+  prove kept.joined_with(books).page_count() == pages_of_result(job)
+  prove plans.scratch_pages(passes, books)
+    <= temporary_pages(books, pages_of_result(job), job.estimate(memory.size, plan))
+
   (reads, writes) = (flash.reads, flash.writes)
   sorted = {
     if place is some(given) {
@@ -463,6 +506,17 @@ fn check_place(flash: Flash, job: UpdateJob, place: Place) fails PlaceError {
 
 spec fn is_on(job: UpdateJob, flash: Flash) -> Bool {
   job.sorted.is_on(flash) and job.new_books.is_on(flash)
+}
+
+// The most pages that a call with this estimate may add besides its result's, as it puts `books` in
+// order.
+spec fn temporary_pages(books: BookList, result_pages: Int, estimate: Cost?) -> Int {
+  if estimate?.writes == result_pages { 0 } else { books.page_count() }
+}
+
+spec fn pages_of_result(job: UpdateJob) -> Int {
+  count = job.sorted.count - job.removals.size + job.new_books.count
+  count.ceil_div(job.new_books.books_per_page())
 }
 
 // Whether writing `page` now can't put a book of the sorted list outside the result, which begins

@@ -21,6 +21,9 @@ pub type Flash {
 }
   claim @bytes.size == @writes_by_page.size * @page_size
 
+  // So a limit on each call of add_pages is a limit at every moment.
+  claim every method except [add_pages] { @page_count() <= (old self).page_count() }
+
 pub spec data Page { bytes: [u8], times_written: Int }
 
 // All that the flash holds, as claims see it.

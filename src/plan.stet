@@ -373,6 +373,11 @@ pub spec fn most_reads(passes: [Pass], books: BookList, key_limit: Int) -> Int {
   passes.size * books.page_count() + passes.sum(pass => pass.most_rereads(books, key_limit))
 }
 
+// The pages that the passes add for their runs.
+pub spec fn scratch_pages(passes: [Pass], books: BookList) -> Int {
+  if passes.size <= 1 { 0 } else { books.page_count() }
+}
+
 // Whether the list's pages are the only new ones, and `page` is the next of them in order.
 pub spec fn is_next_new_page(list: BookList, start: Flash, now: Flash, page: Int) -> Bool {
   now.page_count() == start.page_count() + list.page_count()
@@ -419,6 +424,11 @@ pub fn carry_out(
   claim if succeeds { kept.is_read_once(books, old flash, flash) }
   claim if succeeds and passes.size <= 1 {
     every page in flash.pages()[before.size..] { page.times_written == 1 }
+  }
+
+  claim before Flash.add_pages(device, count) {
+    device.page_count() + count
+      <= before.size + kept.joined_with(books).page_count() + scratch_pages(passes, books)
   }
 
   claim before Flash.write(device, page, _) {
@@ -480,6 +490,10 @@ pub fn carry_out_into(
   claim if succeeds { kept.is_read_once(books, old flash, flash) }
   claim if succeeds {
     target.is_rewritten(before, flash.pages(), is_once: passes.size <= 1)
+  }
+
+  claim before Flash.add_pages(device, count) {
+    device.page_count() + count <= before.size + scratch_pages(passes, books)
   }
 
   claim before Flash.write(device, page, _) {

@@ -1,0 +1,72 @@
+// How many pages the flash has at its fullest, during some particular calls.
+//
+// A test can't watch a call from inside, so each limit is a claim on a function. Those have no
+// parameters, since they would then be tried on other shelves too.
+
+import flashsort { BookList, Flash, NotSorted, Place, Plan }
+import ./shelf as shelves { Shelf, large_shelf }
+
+fn writes_to_update(edit shelf: Shelf, plan: Plan?) -> Int {
+  shelf.update_into(Place { first_page: 0, page_count: 1250 }, [], plan).estimated.writes
+}
+
+fn update_by_runs() {
+  tested claim before Flash.add_pages(device, count) { device.page_count() + count <= 2814 }
+
+  var shelf = large_shelf(10_000, unused_pages: 1250)
+  expect shelf.flash.page_count() == 2501
+  expect writes_to_update(edit shelf, none) == 1563 and writes_to_update(edit shelf, :merge) == 3754
+
+  shelf.flash.write(shelf.sorted.first_page + 900, List.filled(4096, u8(0)))
+  expect writes_to_update(edit shelf, none) fails NotSorted { position: 28_800, .. }
+}
+
+fn update_by_scan() {
+  tested claim before Flash.add_pages(device, count) { device.page_count() + count <= 2501 }
+
+  var shelf = large_shelf(10_000, unused_pages: 1250)
+  expect writes_to_update(edit shelf, :scan) == 1250
+}
+
+fn update_in_memory() {
+  tested claim before Flash.add_pages(device, count) { device.page_count() + count <= 2189 }
+
+  var shelf = large_shelf(20, unused_pages: 1250)
+  expect shelf.flash.page_count() == 2189 and writes_to_update(edit shelf, none) == 939
+}
+
+test "an update that writes runs adds at most the new books' pages, even if it fails" {
+  update_by_runs()
+}
+
+test "an update that writes only its result adds no pages" {
+  update_by_scan()
+  update_in_memory()
+}
+
+// Sorts 30,000 books, on a flash that holds nothing else.
+fn writes_to_sort(memory_size: Size) -> Int {
+  var shelf = Shelf { ..large_shelf(30_000), memory_size }
+  records = shelf.new_books.load(edit shelf.flash)
+  shelf.flash.keep_pages(0)
+  shelf.new_books = BookList.store(edit shelf.flash, shelf.new_books.layout, records)
+  expect shelf.flash.page_count() == 938
+  shelf.sort().estimated.writes
+}
+
+fn sort_by_runs() {
+  tested claim before Flash.add_pages(device, count) { device.page_count() + count <= 2814 }
+
+  expect writes_to_sort(16_384) == 2814
+}
+
+fn sort_by_scan() {
+  tested claim before Flash.add_pages(device, count) { device.page_count() + count <= 1876 }
+
+  expect writes_to_sort(49_152) == 938
+}
+
+test "a sort adds its result's pages, and as many again only if it writes runs" {
+  sort_by_runs()
+  sort_by_scan()
+}
