@@ -205,8 +205,10 @@ The proofs are about the simulated flash, and take it that the machine has enoug
 ## What's checked at run time
 These panic:
 - A caller's mistake: a `Layout` whose key isn't inside the record, a `BookList` whose record is larger than its page, a negative price, a `Place` with a negative number, or a page or a buffer that the flash doesn't have room for.
-- Adding more pages to a flash than the machine could hold. This is the one call of `panic` that `stet add` mentions.
+- Adding pages that come to 2^63 bytes or more in one call. This is the one call of `panic` that `stet add` mentions.
 - A flash's 2^56th read or write, which overflows its counters. These are the three guards that it mentions.
+
+Adding fewer pages than that, but more than the machine can hold, doesn't panic. It stops the whole program as out of memory, as 2^40 pages of 4 KB do, since the simulated flash keeps all its pages in memory.
 
 ## Speed
 bench/main.stet times the plans on 128-byte records and 4 KB pages. With eight pages of memory, each plan sorts 10,000 books in under 10 ms. A million take about a second by merging or by a mixture. They take up to a minute by scanning, whose reads grow as the square of the list. Replacing a tenth of a million sorted books takes about a quarter of a second by merging or by a mixture, with a place or without.
