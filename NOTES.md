@@ -1,7 +1,7 @@
 # Notes
 
 ## Open questions
-- May a place share pages with the update's own lists? The ticket doesn't say. For now it's refused if the result would take a page of the sorted list or of the new books, since that could overwrite books before they're read, or lose them in a failure. So a list can't be updated where it lies. The rest of the place may hold either list.
+None.
 
 ## Rules that always hold
 1. Whichever plan runs, I get the same list: every book once, in order of key, with equal keys in the order that I gave them. An update gives the list that sorting the kept books followed by the new ones would give.
@@ -23,7 +23,7 @@
 - An estimate reads nothing, so a list that's nearly in order may get another plan than the one that would have cost least.
 - Erasing has no price. A page's share of an erase belongs in the price of a write.
 - Among plans with the same estimated energy, the one with the fewest writes is chosen, and then the one with the fewest reads.
-- A plan always makes use of all the memory: regions are as small, and runs and merges as large, as will fit.
+- Regions are as small, and runs and merges as large, as will fit, even where using less of the memory would cost a little less.
 - Records don't cross pages. Bytes of a page that hold no record read as 0xff, like erased flash.
 - Two lists with different page sizes can't be on one flash, so there's no estimate for updating one with the other.
 - An empty list's layout and pages are checked like any other's.

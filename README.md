@@ -35,6 +35,8 @@ demo/main.stet compares the plans on 12,000 books. Build it with `stet build dem
 | `:merge` | Writes sorted runs as large as the memory, and merges them with a page buffer for each. | Once, and again for each pass of merging |
 | `:mixed(n)` | Writes runs and makes n ordinary passes, for n up to 30. After that it remembers each run's smallest remaining key, and rereads pages in place of buffering them, so a pass takes many more runs. | The same, with fewer passes |
 
+A scan gains nothing from memory beyond one key for each page of the list, besides its two page buffers and the key that's next. Its regions are then single pages, and it doesn't keep pages in the rest.
+
 An estimate is a ceiling. Its writes are exact, and so are the reads of `:merge`. For rereads it assumes the worst, which is that every key is different, as far as its size allows: a key of one byte has only 256 values. If you know better, as when you sort by genre, set the job's `distinct_keys`. Too low a number can cost energy, but can't spoil the order.
 
 ## Too little memory
@@ -123,7 +125,11 @@ fn main() {
 from page 4, on a flash of 8
 ```
 
-The result starts at the place's first page and takes as many pages as it needs, which is none if it's empty. It replaces what they held, and their wear counts on. The rest of the place is left as it was, and temporary pages are added and given back. The plan, the estimate, the least memory and the cost are the same as without a place.
+Take care with the older of the two lists:
+- **A list is only good until its area is used again.** After that its `BookList` gives whatever those pages hold, and isn't refused.
+- **An update that fails with `NotSorted` can spoil the older list** in the area that it was writing to. It takes a third area to be sure of a list to go back to.
+
+The result starts at the place's first page and takes as many pages as it needs, which is none if it's empty. It replaces what they held, and their wear counts on. The rest of the place is left as it was, and may hold either list. Temporary pages never come from it. The plan, the estimate, the least memory and the cost are the same as without a place.
 
 These refusals come after `too_many_books` and before `TooLittleMemory`, in this order, and spend nothing:
 

@@ -1,4 +1,5 @@
 # Reviews
+The owner has settled every question below. A refusal for memory now gives an advised memory too, and README.md has a rule for temporary pages. The rest stay as the package behaves.
 
 ## 2027-01-07, at 0d79119
 No bug was found.

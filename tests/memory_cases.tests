@@ -1,4 +1,4 @@
-// Refusals for memory, as a caller sees them.
+// Refusals for memory, and what more of it gains, as a caller sees them.
 
 import flashsort { BookList, Place, Plan, TooLittleMemory }
 import ./shelf as shelves { Shelf, counts_of, large_shelf }
@@ -57,4 +57,11 @@ test "an update has the same figures with a place and without" {
   place = Place { first_page: 0, page_count: 1250 }
   expect shelf.update([], plan) fails TooLittleMemory(refusal) and refusal == expected
   expect shelf.update_into(place, [], plan) fails TooLittleMemory(refusal) and refusal == expected
+}
+
+test "a scan gains nothing from memory beyond one key for each page" {
+  job = large_shelf(30_000).sorting()
+  enough = 2 * 4096 + 32 + 938 * (32 + 4)
+  expect job.estimate(each(enough, 49_152, 1 << 20), :scan)?.energy == 68_458
+  expect (try job.estimate(enough - 1, :scan)).energy > 68_458
 }
