@@ -182,7 +182,7 @@ These hold for `sort` and `sort_with_plan`.
 These hold for `update` and `update_with_plan`.
 - **The order.** The result is the stable sort of the kept books followed by the new ones. Storing, updating and loading by any plan gives the same bytes as sorting those records by any plan.
 - **The sorted list's pages.** An update that succeeds reads each of them exactly once. After the first of those reads, it writes only the result's pages. Neither rule covers a page that's in both the sorted list and the new books.
-- **The estimate.** An update that succeeds makes exactly the estimated writes. Its reads and its energy are no higher than estimated, unless you gave a `distinct_keys` and the new books have more different keys than that.
+- **The estimate.** An update that succeeds makes exactly the estimated writes, and one that finds its list out of order makes no more. Either way, its reads and its energy are no higher than estimated, unless you gave a `distinct_keys` and the new books have more different keys than that.
 - **The scan's writes, the rest of the flash, the report, the choice and the advised memory** are as for a sort.
 - **Temporary pages.** However the call ends, at no moment has the flash grown by more than the result's pages and as many as the new books have, or by more than the result's alone if those are all of the estimated writes.
 - **It ends,** as a sort does. `estimate`, `cheapest` and `least_memory` never panic.
@@ -203,7 +203,6 @@ The proofs are about the simulated flash, and take it that the machine has enoug
 
 ## What's only tested
 - That an estimate isn't needlessly high: a `:merge` makes all of its estimated reads, and some lists cost a scan or a mixture its whole estimate, even with short keys.
-- That an update that finds its list out of order has spent no more than its estimate.
 - That an update makes as many reads with a place as without one, and wears each page of its result as much.
 - That the spare bytes of a list's pages are erased, and the wording of failures.
 - The built program, on lists of up to a million books (test/large.sh).

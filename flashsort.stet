@@ -208,6 +208,11 @@ pub fn update(edit flash: Flash, edit memory: [u8], job: UpdateJob) -> Report
 
   claim if not can_start { fails and identical(flash, old flash) }
   claim (fails NotSorted) == (can_start and not is_sorted(job.sorted.on((old flash).pages())))
+  claim if fails NotSorted { spent, .. } {
+    job.cheapest(memory.size)?.cost is some(ceiling)
+      and is_within(spent, ceiling, job.new_books, job.distinct_keys, old flash)
+  }
+
   claim if fails NotSorted { position, spent } {
     is_first_out_of_order(job.sorted.on((old flash).pages()), position)
       and is_exact(spent, old flash, flash, job.prices)
@@ -266,6 +271,11 @@ pub fn update_with_plan(edit flash: Flash, edit memory: [u8], job: UpdateJob, pl
 
   claim if not can_start { fails and identical(flash, old flash) }
   claim (fails NotSorted) == (can_start and not is_sorted(job.sorted.on((old flash).pages())))
+  claim if fails NotSorted { spent, .. } {
+    job.estimate(memory.size, plan) is some(ceiling)
+      and is_within(spent, ceiling, job.new_books, job.distinct_keys, old flash)
+  }
+
   claim if fails NotSorted { position, spent } {
     is_first_out_of_order(job.sorted.on((old flash).pages()), position)
       and is_exact(spent, old flash, flash, job.prices)
@@ -340,6 +350,11 @@ pub fn update_into(edit flash: Flash, edit memory: [u8], job: UpdateJob, place: 
 
   claim if not can_start { fails and identical(flash, old flash) }
   claim (fails NotSorted) == (can_start and not is_sorted(job.sorted.on((old flash).pages())))
+  claim if fails NotSorted { spent, .. } {
+    job.cheapest(memory.size)?.cost is some(ceiling)
+      and is_within(spent, ceiling, job.new_books, job.distinct_keys, old flash)
+  }
+
   claim if fails NotSorted { position, spent } {
     is_first_out_of_order(job.sorted.on((old flash).pages()), position)
       and is_exact(spent, old flash, flash, job.prices)
@@ -404,6 +419,11 @@ pub fn update_into_with_plan(
 
   claim if not can_start { fails and identical(flash, old flash) }
   claim (fails NotSorted) == (can_start and not is_sorted(job.sorted.on((old flash).pages())))
+  claim if fails NotSorted { spent, .. } {
+    job.estimate(memory.size, plan) is some(ceiling)
+      and is_within(spent, ceiling, job.new_books, job.distinct_keys, old flash)
+  }
+
   claim if fails NotSorted { position, spent } {
     is_first_out_of_order(job.sorted.on((old flash).pages()), position)
       and is_exact(spent, old flash, flash, job.prices)
@@ -472,6 +492,8 @@ fn run_update(
   prove plans.scratch_pages(passes, books)
     <= temporary_pages(books, pages_of_result(job), job.estimate(memory.size, plan))
 
+  proof energy.estimate_is_ceiling(sorting_of(job), passes, flash.pages())
+
   (reads, writes) = (flash.reads, flash.writes)
   sorted = {
     if place is some(given) {
@@ -485,8 +507,6 @@ fn run_update(
     spent = job.prices.cost(flash.reads - reads, flash.writes - writes)
     fail NotSorted { position: e.position, spent }
   }
-
-  proof energy.estimate_is_ceiling(sorting_of(job), passes, (old flash).pages())
 
   actual = job.prices.cost(flash.reads - reads, flash.writes - writes)
   Report { sorted, plan, estimated: energy.estimate_passes(sorting_of(job), kept, passes), actual }
@@ -600,9 +620,7 @@ spec fn is_exact(cost: Cost, before: Flash, after: Flash, prices: Prices) -> Boo
     and cost.energy == cost.reads * prices.per_read + cost.writes * prices.per_write
 }
 
-// Whether the writes are as estimated, and the reads and the energy are no higher, unless
-// `distinct_keys` understates the books' different keys. Give it the caller's own number, since one
-// that the code had worked out could be wrong in both.
+// Whether the writes are as estimated, and the cost is within the estimate.
 spec fn keeps_to_estimate(
   report: Report,
   books: BookList,
@@ -610,8 +628,21 @@ spec fn keeps_to_estimate(
   before: Flash,
 ) -> Bool {
   report.actual.writes == report.estimated.writes
+    and is_within(report.actual, report.estimated, books, distinct_keys, before)
+}
+
+// Whether the writes are no higher than estimated, and nor are the reads and the energy, unless
+// `distinct_keys` understates the books' different keys. Give it the caller's own number, since one
+// that the code had worked out could be wrong in both.
+spec fn is_within(
+  cost: Cost,
+  estimate: Cost,
+  books: BookList,
+  distinct_keys: Size,
+  before: Flash,
+) -> Bool {
+  cost.writes <= estimate.writes
     and if key_count(books.on(before.pages())) <= distinct_keys {
-      report.actual.reads <= report.estimated.reads
-        and report.actual.energy <= report.estimated.energy
+      cost.reads <= estimate.reads and cost.energy <= estimate.energy
     }
 }

@@ -93,8 +93,8 @@ pub spec fn Kept.is_read_once(self, new_books: BookList, before: Flash, after: F
   }
 }
 
-// Whether a pass stopped at the first book that's out of order, and changed no page but its
-// target's.
+// Whether a pass stopped at the first book that's out of order, changed no page but its
+// target's, and made no more writes than that has pages.
 pub spec fn Kept.has_stopped(
   self,
   position: Int,
@@ -106,7 +106,7 @@ pub spec fn Kept.has_stopped(
     and after.page_count() == before.page_count()
     and target.is_only_change(before.pages(), after.pages())
     and after.reads >= before.reads
-    and after.writes >= before.writes
+    and 0 <= after.writes - before.writes <= target.page_count()
 }
 
 // It takes a page to read the sorted list, and room for a key to check its order between pages.

@@ -98,11 +98,9 @@ pub fn merge(
   }
 
   claim if succeeds { flash.writes == old flash.writes + merged.page_count() }
-  claim if succeeds {
-    0
-      <= flash.reads - old flash.reads - kept.sorted.page_count()
-      <= runs.page_count() + pass.most_rereads(runs.count, runs.books_per_page(), key_count(given))
-  }
+  claim if succeeds { flash.reads >= old flash.reads + kept.sorted.page_count() }
+  claim flash.reads - old flash.reads - kept.sorted.page_count()
+    <= runs.page_count() + pass.most_rereads(runs.count, runs.books_per_page(), key_count(given))
 
   claim before Flash.write(device, page, _) { merged.is_next_page(old flash, device, page) }
   claim before Flash.write(device, _, _) {
@@ -164,9 +162,7 @@ fn Merger.run(
     @is_ready(flash, inputs, output) and is_sorted_in_runs(@output.added, given, group_size)
   }
 
-  claim if succeeds {
-    0 <= @output.other_reads(flash) - reads_before <= reads_from(runs, given, pass, 0)
-  }
+  claim 0 <= @output.other_reads(flash) - reads_before <= reads_from(runs, given, pass, 0)
 
   claim before Flash.write(device, page, _) { (old self).output.is_next_page(device, page) }
   claim before Flash.write(device, _, _) { (old self).has_only_read_runs(device) }
@@ -182,9 +178,9 @@ fn Merger.run(
 
     spec (group, done) = (@group(flash, first_page), @output.added[..])
     proof group_is_valid(group)
+    proof group_is_paid(group)
     @merge_group(edit flash, edit inputs, edit output, edit entries, first_page)
     proof add_group(group, done, @output.added)
-    proof group_is_paid(group)
     first_page += @pass.fan_in * @pass.run_pages
   }
 }
@@ -212,9 +208,7 @@ fn Merger.merge_group(
     done.is_prefix_of(@output.added) and is_stable_sort(@output.added[done.size..], group.books())
   }
 
-  claim if succeeds {
-    0 <= @output.other_reads(flash) - reads_before <= group.reads_from(0)
-  }
+  claim 0 <= @output.other_reads(flash) - reads_before <= group.reads_from(0)
 
   claim before Flash.write(device, page, _) { (old self).output.is_next_page(device, page) }
   claim before Flash.write(device, _, _) { (old self).has_only_read_runs(device) }
@@ -331,6 +325,10 @@ fn Merger.output_first(
       <= group.reads_owed(before.held) - group.reads_owed(index.held(entries))
   }
 
+  claim if fails {
+    0 <= @output.other_reads(flash) - reads_before <= group.reads_owed(before.held)
+  }
+
   claim before Flash.write(device, page, _) { (old self).output.is_next_page(device, page) }
   claim before Flash.write(device, _, _) { (old self).has_only_read_runs(device) }
 
@@ -344,6 +342,7 @@ fn Merger.output_first(
     first_has_page(group, before.held, before.buffers)
     first_has_shared_page(group, before.held, before.shared_page)
     locate(group, position)
+    reread_is_owed(group, before.held)
   }
 
   (page, slot) = (position / per_page, position % per_page)

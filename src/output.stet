@@ -81,6 +81,7 @@ pub spec fn Output.can_take(self, source: BookList, flash: Flash) -> Bool {
 
 pub spec fn Output.has_stopped(self, position: Int, flash: Flash) -> Bool {
   @kept.has_stopped(position, @writer.books, @writer.start, flash)
+    and @pages_read() <= @kept.sorted.page_count()
 }
 
 pub spec fn Output.is_next_page(self, flash: Flash, page: Int) -> Bool {
@@ -99,7 +100,7 @@ pub inline fn Output.add(edit self, edit flash: Flash, edit buffer: [u8], record
     @is_ready(flash, buffer) and @added == old @added + layout.books_in(record)
   }
 
-  claim if succeeds { @has_read_on(old self, old flash, flash) }
+  claim @has_read_on(old self, old flash, flash)
   claim if succeeds {
     @writer.books.changes_alone((old flash).pages(), flash.pages())
   }
@@ -139,9 +140,8 @@ pub fn Output.finish(edit self, edit flash: Flash, edit buffer: [u8]) fails OutO
 
   claim if succeeds and @kept.sorted.count == 0 { target.on(flash.pages()) == @added }
   claim if succeeds { flash.writes == @writer.start.writes + target.page_count() }
-  claim if succeeds {
-    @has_read_on(old self, old flash, flash) and @pages_read() == @kept.sorted.page_count()
-  }
+  claim @has_read_on(old self, old flash, flash)
+  claim if succeeds { @pages_read() == @kept.sorted.page_count() }
 
   claim before Flash.write(device, page, _) { (old self).is_next_page(device, page) }
   claim before Flash.write(device, _, _) {
@@ -166,7 +166,7 @@ fn Output.pass_up_to(edit self, edit flash: Flash, edit buffer: [u8], limit: [u8
   claim if fails OutOfOrder { position } { @has_stopped(position, flash) }
   claim if succeeds { @can_pass(flash, buffer) and @is_past(limit) }
   claim if succeeds { keeps_within(limit, old @writer.added, @writer.added) }
-  claim if succeeds { @has_read_on(old self, old flash, flash) }
+  claim @has_read_on(old self, old flash, flash)
   claim if succeeds {
     @writer.books.changes_alone((old flash).pages(), flash.pages())
   }
@@ -218,7 +218,7 @@ inline fn Output.pass_one(
   }
 
   claim if succeeds { keeps_within(limit, old @writer.added, @writer.added) }
-  claim if succeeds { @has_read_on(old self, old flash, flash) }
+  claim @has_read_on(old self, old flash, flash)
   claim if succeeds {
     @writer.books.changes_alone((old flash).pages(), flash.pages())
   }

@@ -82,6 +82,7 @@ pub spec fn Writer.holds_its_books(self, pages: [Page], buffer: [u8]) -> Bool {
 pub proof fn writes_only_its_own(writer: Writer, flash: Flash, buffer: [u8]) {
   require writer.is_ready(flash, buffer)
   claim writer.books.is_only_change(writer.start.pages(), flash.pages())
+  claim flash.writes <= writer.start.writes + writer.books.page_count()
 }
 
 pub inline fn Writer.add(edit self, edit flash: Flash, edit buffer: [u8], record: [u8]) {

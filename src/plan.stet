@@ -74,11 +74,9 @@ pub fn Pass.run(
   }
 
   claim if succeeds { flash.writes == old flash.writes + target.page_count() }
-  claim if succeeds {
-    0
-      <= flash.reads - old flash.reads - kept.sorted.page_count()
-      <= source.page_count() + @most_rereads(source, key_count(given))
-  }
+  claim if succeeds { flash.reads >= old flash.reads + kept.sorted.page_count() }
+  claim flash.reads - old flash.reads - kept.sorted.page_count()
+    <= source.page_count() + @most_rereads(source, key_count(given))
 
   match self {
     :scan(region_pages) => scan.scan(edit flash, edit memory, source, target, kept, region_pages)
@@ -412,14 +410,19 @@ pub fn carry_out(
   }
 
   claim if succeeds { kept.is_joined(result.on(flash.pages()), before, given) }
+  claim if fails {
+    flash.writes
+      <= old flash.writes
+        + (passes.size - 1) * books.page_count()
+        + kept.joined_with(books).page_count()
+  }
+
   claim if succeeds {
     flash.writes == old flash.writes + (passes.size - 1) * books.page_count() + result.page_count()
   }
 
-  claim if succeeds {
-    flash.reads - old flash.reads - kept.sorted.page_count()
-      <= most_reads(passes, books, key_count(given))
-  }
+  claim flash.reads - old flash.reads - kept.sorted.page_count()
+    <= most_reads(passes, books, key_count(given))
 
   claim if succeeds { kept.is_read_once(books, old flash, flash) }
   claim if succeeds and passes.size <= 1 {
@@ -478,14 +481,16 @@ pub fn carry_out_into(
   claim flash.reads >= old flash.reads and flash.writes >= old flash.writes
   claim flash.page_count() == before.size and target.is_only_change(before, flash.pages())
   claim if succeeds { kept.is_joined(target.on(flash.pages()), before, given) }
+  claim if fails {
+    flash.writes <= old flash.writes + (passes.size - 1) * books.page_count() + target.page_count()
+  }
+
   claim if succeeds {
     flash.writes == old flash.writes + (passes.size - 1) * books.page_count() + target.page_count()
   }
 
-  claim if succeeds {
-    flash.reads - old flash.reads - kept.sorted.page_count()
-      <= most_reads(passes, books, key_count(given))
-  }
+  claim flash.reads - old flash.reads - kept.sorted.page_count()
+    <= most_reads(passes, books, key_count(given))
 
   claim if succeeds { kept.is_read_once(books, old flash, flash) }
   claim if succeeds {
@@ -513,6 +518,13 @@ pub fn carry_out_into(
   source = prepare_runs(edit flash, edit memory, books, spare, passes)
   spec prepared = flash.pages()
   proof lists.changed_apart(spare, before, prepared, kept.sorted)
+  proof {
+    runs = source.on(prepared)
+    order.has_every_book_once(runs, given)
+    key_counts.fewer_keys(runs, given, -1)
+    more_keys_more_rereads(last, books, key_count(runs), key_count(given))
+  }
+
   last.run(edit flash, edit memory, source, target, kept) catch e {
     flash.keep_pages(pages_to_keep)
     fail e
@@ -523,9 +535,6 @@ pub fn carry_out_into(
     runs = source.on(prepared)
     lists.all_written(target, prepared, with_scratch, target.on(with_scratch))
     joined_after_sorting(kept, target.on(with_scratch), prepared, runs, given)
-    order.has_every_book_once(runs, given)
-    key_counts.fewer_keys(runs, given, -1)
-    more_keys_more_rereads(last, books, key_count(runs), key_count(given))
   }
 
   flash.keep_pages(pages_to_keep)

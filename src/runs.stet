@@ -98,6 +98,7 @@ pub fn sort_in_memory(
     is_stable_sort(updated.on(flash.pages()), books.on(before))
   }
 
+  claim flash.reads <= old flash.reads + books.page_count() + kept.sorted.page_count()
   claim if succeeds {
     flash.reads == old flash.reads + books.page_count() + kept.sorted.page_count()
   }
@@ -130,7 +131,7 @@ fn output_all(edit output: Output, edit flash: Flash, edit buffer: [u8], records
   proved require output.kept.count() + books.size == output.writer.books.count
   claim if fails OutOfOrder { position } { output.has_stopped(position, flash) }
   claim if succeeds { output.is_ready(flash, buffer) and output.added == books }
-  claim if succeeds { output.has_read_on(old output, old flash, flash) }
+  claim output.has_read_on(old output, old flash, flash)
 
   claim before Flash.write(device, page, _) { (old output).is_next_page(device, page) }
 

@@ -64,16 +64,10 @@ pub fn scan(
   }
 
   claim if succeeds { flash.writes == old flash.writes + sorted.page_count() }
-  claim if succeeds {
-    0
-      <= flash.reads - old flash.reads - kept.sorted.page_count()
-      <= books.page_count() + most_rereads(
-        books.count,
-        books.books_per_page(),
-        region_pages,
-        key_count(books.on(before)),
-      )
-  }
+  claim if succeeds { flash.reads >= old flash.reads + kept.sorted.page_count() }
+  claim flash.reads - old flash.reads - kept.sorted.page_count()
+    <= books.page_count()
+      + most_rereads(books.count, books.books_per_page(), region_pages, key_count(books.on(before)))
 
   claim before Flash.write(device, page, _) { sorted.is_next_page(old flash, device, page) }
 
@@ -128,9 +122,7 @@ fn Scanner.run(
     @is_ready(flash, input, output) and is_stable_sort(@output.added, regions.all)
   }
 
-  claim if succeeds {
-    0 <= @output.other_reads(flash) - reads_before <= regions.reads_from(0)
-  }
+  claim 0 <= @output.other_reads(flash) - reads_before <= regions.reads_from(0)
 
   claim before Flash.write(device, page, _) { (old self).output.is_next_page(device, page) }
 
@@ -173,6 +165,7 @@ fn Scanner.run(
     spec (held, added) = (index.held(entries), @output.added[..])
     proof first_is_least(index, entries)
     proof first_is_next(regions, last, held, added)
+    proof visit_is_owed(regions, last, held, added)
     if @visit(
       edit flash,
       edit input,
@@ -225,9 +218,7 @@ inline fn Scanner.visit(
 
   claim if succeeds and wanted is none { @output.added == old @output.added }
   claim if succeeds { is_found(result, next_key, regions.books_in(region), floor) }
-  claim if succeeds {
-    0 <= @output.other_reads(flash) - reads_before <= regions.end_of(region) - region
-  }
+  claim 0 <= @output.other_reads(flash) - reads_before <= regions.end_of(region) - region
 
   claim before Flash.write(device, page, _) { (old self).output.is_next_page(device, page) }
 

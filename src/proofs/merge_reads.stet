@@ -148,6 +148,13 @@ proof fn run_is_paid(group: Group, run: Int, held: [Entry], after: [Entry]) {
   key_counts.fewer_keys(group.run_books(run), group.all, -1)
 }
 
+proof fn reread_is_owed(group: Group, held: [Entry]) {
+  require held.size > 0
+  claim Int(group.may_reread(held[0].position)) <= group.reads_owed(held)
+
+  prove held == [held[0]] + held[1..]
+}
+
 proof fn book_is_paid(group: Group, held: [Entry], after: [Entry]) {
   spec position = held[0].position
   spec ends_page = position % group.list.books_per_page() + 1 == group.list.books_per_page()

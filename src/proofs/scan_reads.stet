@@ -58,6 +58,25 @@ proof fn first_visit_is_paid(regions: Regions, region: Int, before: [Entry], aft
   mul_monotonic(key_count(books), min(books.size, key_count(regions.all)), pages)
 }
 
+// The next visit is allowed for, even if it stops partway.
+proof fn visit_is_owed(regions: Regions, last: Entry, held: [Entry], output: [Book]) {
+  spec first = held[0]
+
+  require regions.is_at(last, held, output), held.size > 0
+
+  claim regions.end_of(first.position) - first.position <= regions.reads_owed(held)
+
+  prove every entry in held {
+    0 <= regions.end_of(entry.position) - entry.position <= regions.reads_for(entry)
+  } by {
+    prove held.count_of(entry) > 0
+    prove regions.has(entry.position) and regions.head(entry.position, last) == entry.key
+    key_counts.raise_floor(regions.books_in(entry.position), entry.key - 1, entry.key)
+  }
+
+  prove held == [first] + held[1..]
+}
+
 proof fn visit_is_paid(regions: Regions, held: [Entry], after: [Entry]) {
   spec first = held[0]
   spec books = regions.books_in(first.position)
