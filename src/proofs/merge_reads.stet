@@ -151,8 +151,6 @@ proof fn run_is_paid(group: Group, run: Int, held: [Entry], after: [Entry]) {
 proof fn reread_is_owed(group: Group, held: [Entry]) {
   require held.size > 0
   claim Int(group.may_reread(held[0].position)) <= group.reads_owed(held)
-
-  prove held == [held[0]] + held[1..]
 }
 
 proof fn book_is_paid(group: Group, held: [Entry], after: [Entry]) {

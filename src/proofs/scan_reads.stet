@@ -69,12 +69,8 @@ proof fn visit_is_owed(regions: Regions, last: Entry, held: [Entry], output: [Bo
   prove every entry in held {
     0 <= regions.end_of(entry.position) - entry.position <= regions.reads_for(entry)
   } by {
-    prove held.count_of(entry) > 0
-    prove regions.has(entry.position) and regions.head(entry.position, last) == entry.key
     key_counts.raise_floor(regions.books_in(entry.position), entry.key - 1, entry.key)
   }
-
-  prove held == [first] + held[1..]
 }
 
 proof fn visit_is_paid(regions: Regions, held: [Entry], after: [Entry]) {
