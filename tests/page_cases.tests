@@ -3,36 +3,36 @@
 // A test can't watch a call from inside, so each limit is a claim on a function. Those have no
 // parameters, since they would then be tried on other shelves too.
 
-import flashsort { BookList, Flash, NotSorted, Place, Plan }
+import flashsort { BookList, Flash, NotSorted, Place }
 import ./shelf as shelves { Shelf, large_shelf }
 
-fn writes_to_update(edit shelf: Shelf, plan: Plan?) -> Int {
-  shelf.update_into(Place { first_page: 0, page_count: 1250 }, [], plan).estimated.writes
-}
+const unused = Place { first_page: 0, page_count: 1250 }
 
 fn update_by_runs() {
   tested claim before Flash.add_pages(device, count) { device.page_count() + count <= 2814 }
 
   var shelf = large_shelf(10_000, unused_pages: 1250)
   expect shelf.flash.page_count() == 2501
-  expect writes_to_update(edit shelf, none) == 1563 and writes_to_update(edit shelf, :merge) == 3754
+  expect shelf.update_into(unused, []).estimated.writes == 1563
+  expect shelf.update_into(unused, [], :merge).estimated.writes == 3754
 
   shelf.flash.write(shelf.sorted.first_page + 900, List.filled(4096, u8(0)))
-  expect writes_to_update(edit shelf, none) fails NotSorted { position: 28_800, .. }
+  expect shelf.update_into(unused, []) fails NotSorted { position: 28_800, .. }
 }
 
 fn update_by_scan() {
   tested claim before Flash.add_pages(device, count) { device.page_count() + count <= 2501 }
 
   var shelf = large_shelf(10_000, unused_pages: 1250)
-  expect writes_to_update(edit shelf, :scan) == 1250
+  expect shelf.update_into(unused, [], :scan).estimated.writes == 1250
 }
 
 fn update_in_memory() {
   tested claim before Flash.add_pages(device, count) { device.page_count() + count <= 2189 }
 
   var shelf = large_shelf(20, unused_pages: 1250)
-  expect shelf.flash.page_count() == 2189 and writes_to_update(edit shelf, none) == 939
+  expect shelf.flash.page_count() == 2189
+  expect shelf.update_into(unused, []).estimated.writes == 939
 }
 
 test "an update that writes runs adds at most the new books' pages, even if it fails" {
