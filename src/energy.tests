@@ -1,17 +1,8 @@
 import ./books { Layout }
 import ./plan { carry_out }
-import ./samples { Bench, dirty_memory }
-
-type Few = Int where 1 <= it <= 5
+import ./samples { Bench, Few, dirty_memory, library }
 
 const prices = Prices { per_read: 2, per_write: 50 }
-
-// It has 100 pages of 400 bytes.
-const library = BookList {
-  layout: Layout { record_size: 100, key_start: 0, key_size: 16 },
-  count: 400,
-  page_size: 400,
-}
 
 fn Bench.cost_of(edit self, memory_size: Size, plan: Plan) -> Cost? {
   passes = try schedule(@books, Kept.nothing(@books), memory_size, plan)

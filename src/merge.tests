@@ -1,6 +1,4 @@
-import ./samples { Bench, dirty_memory, plain_sort, positions_in, small }
-
-type Few = Int where 1 <= it <= 5
+import ./samples { Bench, Few, dirty_memory, plain_sort, positions_in, small }
 
 // A bench whose list is already in sorted runs.
 fn bench_of_runs(keys: [u8], per_page: Int, run_pages: Int) -> Bench {

@@ -1,6 +1,4 @@
-import ./samples { dirty_memory, plain_remove, plain_sort, records_with, small }
-
-type Few = Int where 1 <= it <= 5
+import ./samples { Few, dirty_memory, plain_remove, plain_sort, records_with, small }
 
 // Stores `listed` as the sorted list, outputs the records `added`, and returns the result.
 fn join(edit flash: Flash, listed: [u8], removals: [Int], added: [u8]) -> BookList {

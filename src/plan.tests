@@ -1,18 +1,5 @@
-import ./books { Layout, max_books }
-import ./samples { Bench, dirty_memory, plain_sort, positions_in, small }
-
-type Few = Int where 1 <= it <= 5
-
-// It has 100 pages of 400 bytes, and an index entry takes 20.
-const library = BookList {
-  layout: Layout { record_size: 100, key_start: 0, key_size: 16 },
-  count: 400,
-  page_size: 400,
-}
-
-fn merging(run_pages: Positive, fan_in: Positive, buffers: Positive) -> Pass {
-  :merge(merge.Pass { run_pages, fan_in, buffers })
-}
+import ./books { max_books }
+import ./samples { Bench, Few, dirty_memory, library, merging, plain_sort, positions_in, small }
 
 test "a scan has as many regions as the index can hold" {
   expect schedule(library, 835, :scan) is none

@@ -1,6 +1,4 @@
-import ./samples { Bench, dirty_memory, plain_sort, records_with, small }
-
-type Few = Int where 1 <= it <= 5
+import ./samples { Bench, Few, dirty_memory, plain_sort, records_with, small }
 
 test "sorting in place is stable, for every list of up to seven books with three keys" {
   count = each(0..=7)

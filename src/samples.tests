@@ -1,11 +1,27 @@
 // Sample lists for the tests, and the plain sort that they're compared with.
 
 import ./books { BookList, Layout }
-import ./flash { Flash }
+import ./flash { Flash, Positive }
 import ./kept { Kept }
+import ./merge
+import ./plan { Pass }
+
+// A small count to generate, such as the books on a page or the pages in a run.
+pub type Few = Int where 1 <= it <= 5
 
 // A record is a byte, a key of one byte, and a byte that tells equal keys apart.
 pub const small = Layout { record_size: 3, key_start: 1, key_size: 1 }
+
+// A list to schedule and to estimate. It has 100 pages of 400 bytes, and an index entry takes 20.
+pub const library = BookList {
+  layout: Layout { record_size: 100, key_start: 0, key_size: 16 },
+  count: 400,
+  page_size: 400,
+}
+
+pub fn merging(run_pages: Positive, fan_in: Positive, buffers: Positive) -> Pass {
+  :merge(merge.Pass { run_pages, fan_in, buffers })
+}
 
 pub fn records_with(keys: [u8]) -> List<u8> {
   var records = List<u8>()

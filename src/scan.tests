@@ -1,6 +1,4 @@
-import ./samples { Bench, dirty_memory, plain_sort, positions_in, small }
-
-type Few = Int where 1 <= it <= 5
+import ./samples { Bench, Few, dirty_memory, plain_sort, positions_in, small }
 
 fn Bench.scan(edit self, region_pages: Positive) {
   regions = @books.page_count().ceil_div(region_pages)

@@ -1,20 +1,9 @@
-import ./books { Layout }
+import ./samples { library, merging }
 
-// It has 100 pages of 400 bytes, and an index entry takes 20. A sorted list takes 416 of the
-// memory.
-const library = BookList {
-  layout: Layout { record_size: 100, key_start: 0, key_size: 16 },
-  count: 400,
-  page_size: 400,
-}
-
+// The sorted list takes 416 bytes of the memory, for a page and a key.
 fn passes_for(new_books: Int, memory_size: Size, plan: Plan) -> List<Pass>? {
   kept = Kept { sorted: library, removals: [] }
   schedule(BookList { ..library, count: new_books }, kept, memory_size, plan)
-}
-
-fn merging(run_pages: Positive, fan_in: Positive, buffers: Positive) -> Pass {
-  :merge(merge.Pass { run_pages, fan_in, buffers })
 }
 
 test "a scan has as many regions as fit beside the sorted list" {
