@@ -1,15 +1,10 @@
 import random
+import ./src/as_asked { update_as_asked }
 import ./src/samples { dirty_memory, plain_remove, plain_sort, positions_in, records_with, small }
+import ./src/snapshots { changed_pages, counts_of, image_of }
 
 const prices = Prices { per_read: 3, per_write: 70 }
 const some_plans: List<Plan> = [:scan, :merge, :mixed(0), :mixed(1), :mixed(2)]
-
-// Everything that's on the flash. Reading it from a copy leaves the counts alone.
-fn image_of(flash: Flash) -> List<u8> {
-  var twin = copy flash, image = List.filled(flash.page_count() * flash.page_size, u8(0))
-  for page in 0..flash.page_count() { twin.read(page, edit image.chunk(page, flash.page_size)) }
-  image
-}
 
 // Expects all that a sort promises, given the flash before and after it. An update promises the
 // same, of the kept records followed by the new ones.
@@ -378,28 +373,12 @@ fn Sync.plain_refusal(self, place: Place, target: BookList) -> PlaceError? {
   if pages_of(target).any(page => in_use.has(page)) { :overlaps_a_list } else { none }
 }
 
-// Whether the flash has the same pages, with the same bytes and wear, leaving aside those listed.
-fn is_same_but_for(pages: [Int], before: Flash, after: Flash) -> Bool {
-  (was, now, size) = (image_of(before), image_of(after), before.page_size)
-  now.size == was.size and List.filled_by(before.page_count(), page => page).all(page => {
-    pages.has(page)
-      or (now.chunk(page, size) == was.chunk(page, size)
-        and after.times_written(page) == before.times_written(page))
-  })
-}
-
 // How an update ends, if it isn't refused.
 type Outcome = done(Report) | stopped(NotSorted)
 
 fn Sync.run(self, edit flash: Flash, memory_size: Size, place: Place?, plan: Plan?) -> Outcome {
   var memory = dirty_memory(memory_size)
-  report = match (place, plan) {
-    (none, none) => update(edit flash, edit memory, @job())
-    (none, some(named)) => update_with_plan(edit flash, edit memory, @job(), named)
-    (some(given), none) => update_into(edit flash, edit memory, @job(), given)
-    (some(given), some(named)) =>
-      update_into_with_plan(edit flash, edit memory, @job(), given, named)
-  } catch NotSorted(failure) {
+  report = update_as_asked(edit flash, edit memory, @job(), place, plan) catch NotSorted(failure) {
     return :stopped(failure)
   }
 
@@ -418,13 +397,13 @@ test "any place is refused for nothing, or changes only where the result goes" (
   size = (try sync.job().least_memory(plan else :scan)) + rng.below(4 * sync.flash.page_size)
   var flash = copy sync.flash, unplaced = copy sync.flash
   outcome = sync.run(edit flash, size, place, plan) catch PlaceError(reason) {
-    expect reason == sync.plain_refusal(place, target) and is_same_but_for([], sync.flash, flash)
-    expect flash.reads == sync.flash.reads and flash.writes == sync.flash.writes
+    expect reason == sync.plain_refusal(place, target)
+    expect changed_pages(sync.flash, flash).is_empty() and counts_of(flash) == counts_of(sync.flash)
     return
   }
 
   expect sync.plain_refusal(place, target) is none
-  expect is_same_but_for(pages_of(target), sync.flash, flash)
+  expect changed_pages(sync.flash, flash).all(page => pages_of(target).has(page))
 
   expected = sync.run(edit unplaced, size, none, plan)
   expect flash.reads == unplaced.reads and flash.writes == unplaced.writes

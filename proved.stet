@@ -1,9 +1,10 @@
 // Claims about several calls, in terms of the bytes that a caller stores and loads.
 
 import ./flashsort {
-  BookList, Flash, Job, Layout, NotSorted, Page, Place, Plan, Positive, Prices, Report,
-  TooLittleMemory, UpdateJob,
+  BookList, Flash, Job, Layout, NotSorted, Page, Place, Plan, Positive, Prices, TooLittleMemory,
+  UpdateJob,
 }
+import ./src/as_asked { sort_as_asked, update_as_asked }
 import ./src/books as lists
 import ./src/kept { without }
 import ./src/key_counts { key_count }
@@ -131,17 +132,8 @@ pub fn place_only_moves_result(
   claim if succeeds { result }
 
   var reused = copy flash, grown = copy flash
-  (placed, unplaced) = if plan is some(named) {
-    (
-      flashsort.update_into_with_plan(edit reused, edit memory, job, place, named),
-      flashsort.update_with_plan(edit grown, edit memory, job, named),
-    )
-  } else {
-    (
-      flashsort.update_into(edit reused, edit memory, job, place),
-      flashsort.update(edit grown, edit memory, job),
-    )
-  }
+  placed = update_as_asked(edit reused, edit memory, job, place, plan)
+  unplaced = update_as_asked(edit grown, edit memory, job, none, plan)
 
   has_same_writes = reused.writes == grown.writes
   (a, b) = (placed.sorted.load(edit reused), unplaced.sorted.load(edit grown))
@@ -195,27 +187,6 @@ pub fn advice_suits_update(
   }
 
   true
-}
-
-fn sort_as_asked(edit flash: Flash, edit memory: [u8], job: Job, plan: Plan?) -> Report {
-  named = plan else return flashsort.sort(edit flash, edit memory, job)
-  flashsort.sort_with_plan(edit flash, edit memory, job, named)
-}
-
-fn update_as_asked(
-  edit flash: Flash,
-  edit memory: [u8],
-  job: UpdateJob,
-  place: Place?,
-  plan: Plan?,
-) -> Report {
-  match (place, plan) {
-    (none, none) => flashsort.update(edit flash, edit memory, job)
-    (none, some(named)) => flashsort.update_with_plan(edit flash, edit memory, job, named)
-    (some(given), none) => flashsort.update_into(edit flash, edit memory, job, given)
-    (some(given), some(named)) =>
-      flashsort.update_into_with_plan(edit flash, edit memory, job, given, named)
-  }
 }
 
 // A job that doesn't say how many different keys there are never understates them.

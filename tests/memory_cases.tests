@@ -1,7 +1,8 @@
 // Refusals for memory, and what more of it gains, as a caller sees them.
 
 import flashsort { BookList, Place, Plan, TooLittleMemory }
-import ./shelf as shelves { Shelf, counts_of, large_shelf }
+import ../src/snapshots { counts_of }
+import ./shelf as shelves { Shelf, large_shelf }
 
 test "a refusal warns that a mixture needs more than the least memory" {
   var shelf = Shelf { ..large_shelf(30_000), memory_size: 8192 }

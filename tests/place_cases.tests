@@ -4,7 +4,8 @@ import flashsort {
   BookList, Cost, Flash, NotOnFlash, NotSorted, Place, PlaceError, Plan, TooLittleMemory,
   UpdateError,
 }
-import ./shelf as shelves { Shelf, counts_of, each_choice, five_books, large_shelf }
+import ../src/snapshots { changed_pages, counts_of }
+import ./shelf as shelves { Shelf, each_choice, five_books, large_shelf }
 
 const seven_books = "1811 Undine, {five_books}, 1965 Ariel"
 
@@ -20,20 +21,6 @@ fn at(first_page: Size, page_count: Size) -> Place { Place { first_page, page_co
 // Empties the list of new books, and has it begin at this page.
 fn add_nothing(edit shelf: Shelf, first_page: Size) {
   shelf.new_books = BookList { ..shelf.new_books, count: 0, first_page }
-}
-
-// The pages whose bytes or wear differ, between two flashes of the same size.
-fn changed_pages(before: Flash, after: Flash) -> List<Int> {
-  expect after.page_count() == before.page_count()
-  List
-    .filled_by(before.page_count(), page => page)
-    .filter(page => state_of(before, page) != state_of(after, page))
-}
-
-fn state_of(flash: Flash, page: Int) -> (List<u8>, Int) {
-  var twin = copy flash, bytes = List.filled(flash.page_size, u8(0))
-  twin.read(page, edit bytes)
-  (bytes, flash.times_written(page))
 }
 
 test "the result replaces the place's pages, and their wear counts on" {

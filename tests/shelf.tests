@@ -2,6 +2,7 @@
 
 import flashsort { BookList, Flash, Job, Layout, Place, Plan, Prices, Report, UpdateJob }
 import random
+import ../src/as_asked { sort_as_asked, update_as_asked }
 
 pub const by_year = Layout { record_size: 12, key_start: 0, key_size: 4 }
 pub const five_books = "1815 Emma, 1847 Omoo, 1897 Dracula, 1965 Dune, 1965 Stoner"
@@ -46,29 +47,20 @@ pub fn Shelf.sorting(self) -> Job { Job { books: @new_books, prices: @prices } }
 
 pub fn Shelf.sort(edit self, plan: Plan? = none) -> Report {
   var memory = List.filled(@memory_size, u8(0))
-  named = plan else return flashsort.sort(edit @flash, edit memory, @sorting())
-  flashsort.sort_with_plan(edit @flash, edit memory, @sorting(), named)
+  sort_as_asked(edit @flash, edit memory, @sorting(), plan)
 }
 
 pub fn Shelf.update(edit self, removals: [Int], plan: Plan? = none) -> Report {
-  var memory = List.filled(@memory_size, u8(0))
-  job = @job(removals)
-  named = plan else return flashsort.update(edit @flash, edit memory, job)
-  flashsort.update_with_plan(edit @flash, edit memory, job, named)
+  @update_into(none, removals, plan)
 }
 
-pub fn Shelf.update_into(edit self, place: Place, removals: [Int], plan: Plan? = none) -> Report {
+pub fn Shelf.update_into(edit self, place: Place?, removals: [Int], plan: Plan? = none) -> Report {
   var memory = List.filled(@memory_size, u8(0))
-  named = plan else return flashsort.update_into(edit @flash, edit memory, @job(removals), place)
-  flashsort.update_into_with_plan(edit @flash, edit memory, @job(removals), place, named)
+  update_as_asked(edit @flash, edit memory, @job(removals), place, plan)
 }
 
 pub fn Shelf.has(edit self, report: Report, titles: Str) -> Bool {
   report.sorted.load(edit @flash).utf8_lossy() == records_of(titles)
-}
-
-pub fn counts_of(flash: Flash) -> (Int, Int, Int) {
-  (flash.page_count(), flash.reads, flash.writes)
 }
 
 // Lets the update choose its plan, and names each one in turn.

@@ -1,7 +1,8 @@
 // Updates of some particular lists, as a caller sees them.
 
 import flashsort { BookList, Cost, Layout, NotOnFlash, NotSorted, TooLittleMemory, UpdateError }
-import ./shelf as shelves { Shelf, by_year, counts_of, each_choice, five_books, large_shelf }
+import ../src/snapshots { counts_of }
+import ./shelf as shelves { Shelf, by_year, each_choice, five_books, large_shelf }
 
 test "new books go after the kept ones with the same key" {
   var shelf = Shelf(five_books, "1965 Ariel, 1811 Undine")
