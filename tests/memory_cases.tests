@@ -2,14 +2,14 @@
 
 import flashsort { BookList, Place, Plan, TooLittleMemory }
 import ../src/snapshots { counts_of }
-import ./shelf as shelves { Shelf, large_shelf }
+import ./fixtures { Shelf, large_pile, large_shelf, random_keys }
 
 test "a refusal warns that a mixture needs more than the least memory" {
-  var shelf = Shelf { ..large_shelf(30_000), memory_size: 8192 }
-  before = counts_of(shelf.flash)
-  expect shelf.sort() fails TooLittleMemory(refusal)
+  var pile = large_pile(random_keys(30_000), memory_size: 8192)
+  before = counts_of(pile.flash)
+  expect pile.sort() fails TooLittleMemory(refusal)
     and "{refusal}" == "at least 8260 bytes of memory are needed, and 8264 for a mixture"
-  expect counts_of(shelf.flash) == before
+  expect counts_of(pile.flash) == before
 }
 
 test "an update's refusal doesn't speak of a sort" {
@@ -22,14 +22,14 @@ test "an update's refusal doesn't speak of a sort" {
 }
 
 test "the least memory leaves only a scan, and the advised one takes a mixture" {
-  var shelf = Shelf { ..large_shelf(30_000), memory_size: 8192 }
-  expect shelf.sort() fails TooLittleMemory { needed: 8260, advised: 8264 }
+  var pile = large_pile(random_keys(30_000), memory_size: 8192)
+  expect pile.sort() fails TooLittleMemory { needed: 8260, advised: 8264 }
 
-  in_least = try shelf.sorting().cheapest(8260)
+  in_least = try pile.job.cheapest(8260)
   expect in_least.plan == :scan and in_least.cost.energy == 28_178_458
 
-  shelf.memory_size = 8264
-  report = shelf.sort()
+  pile.memory_size = 8264
+  report = pile.sort()
   expect report.plan == :mixed(0) and report.estimated.energy == 652_852
   expect report.actual.energy <= report.estimated.energy
 }
@@ -42,8 +42,8 @@ test "a sort is advised its least memory if it names a plan, or the whole list f
     (65, none, TooLittleMemory { needed: 8260, advised: 8264 }),
   )
 
-  var shelf = Shelf { ..large_shelf(count), memory_size: if plan is none { 4096 } else { 8192 } }
-  expect shelf.sort(plan) fails TooLittleMemory(refusal) and refusal == expected
+  var pile = large_pile(random_keys(count), memory_size: if plan is none { 4096 } else { 8192 })
+  expect pile.sort(plan) fails TooLittleMemory(refusal) and refusal == expected
 }
 
 test "an update has the same figures with a place and without" {
@@ -61,7 +61,7 @@ test "an update has the same figures with a place and without" {
 }
 
 test "a scan gains nothing from memory beyond one key for each page" {
-  job = large_shelf(30_000).sorting()
+  job = large_pile(random_keys(30_000)).job
   enough = 2 * 4096 + 32 + 938 * (32 + 4)
   expect job.estimate(each(enough, 49_152, 1 << 20), :scan)?.energy == 68_458
   expect (try job.estimate(enough - 1, :scan)).energy > 68_458

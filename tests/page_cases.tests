@@ -1,10 +1,10 @@
 // How many pages the flash has at its fullest, during some particular calls.
 //
 // A test can't watch a call from inside, so each limit is a claim on a function. Those have no
-// parameters, since they would then be tried on other shelves too.
+// parameters, since they would then be tried on other lists too.
 
-import flashsort { BookList, Flash, NotSorted, Place }
-import ./shelf as shelves { Shelf, large_shelf }
+import flashsort { Flash, NotSorted, Place }
+import ./fixtures { large_pile, large_shelf, random_keys }
 
 const unused = Place { first_page: 0, page_count: 1250 }
 
@@ -44,26 +44,18 @@ test "an update that writes only its result adds no pages" {
   update_in_memory()
 }
 
-// Sorts 30,000 books, on a flash that holds nothing else.
-fn writes_to_sort(memory_size: Size) -> Int {
-  var shelf = Shelf { ..large_shelf(30_000), memory_size }
-  records = shelf.new_books.load(edit shelf.flash)
-  shelf.flash.keep_pages(0)
-  shelf.new_books = BookList.store(edit shelf.flash, shelf.new_books.layout, records)
-  expect shelf.flash.page_count() == 938
-  shelf.sort().estimated.writes
-}
-
 fn sort_by_runs() {
   tested claim before Flash.add_pages(device, count) { device.page_count() + count <= 2814 }
 
-  expect writes_to_sort(16_384) == 2814
+  var pile = large_pile(random_keys(30_000))
+  expect pile.flash.page_count() == 938 and pile.sort().estimated.writes == 2814
 }
 
 fn sort_by_scan() {
   tested claim before Flash.add_pages(device, count) { device.page_count() + count <= 1876 }
 
-  expect writes_to_sort(49_152) == 938
+  var pile = large_pile(random_keys(30_000), memory_size: 49_152)
+  expect pile.flash.page_count() == 938 and pile.sort().estimated.writes == 938
 }
 
 test "a sort adds its result's pages, and as many again only if it writes runs" {

@@ -5,7 +5,7 @@ import flashsort {
   UpdateError,
 }
 import ../src/snapshots { changed_pages, counts_of }
-import ./shelf as shelves { Shelf, each_choice, five_books, large_shelf }
+import ./fixtures { Shelf, each_choice, five_books, large_shelf }
 
 const seven_books = "1811 Undine, {five_books}, 1965 Ariel"
 

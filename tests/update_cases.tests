@@ -2,7 +2,7 @@
 
 import flashsort { BookList, Cost, Layout, NotOnFlash, NotSorted, TooLittleMemory, UpdateError }
 import ../src/snapshots { counts_of }
-import ./shelf as shelves { Shelf, by_year, each_choice, five_books, large_shelf }
+import ./fixtures { Shelf, by_year, each_choice, five_books, large_shelf }
 
 test "new books go after the kept ones with the same key" {
   var shelf = Shelf(five_books, "1965 Ariel, 1811 Undine")
