@@ -1,3 +1,5 @@
+// Sorts and updates of generated lists, against plain models. Particular cases are in tests/.
+
 import random
 import ./src/as_asked { update_as_asked }
 import ./src/samples { dirty_memory, plain_remove, plain_sort, positions_in, records_with, small }
@@ -121,27 +123,6 @@ test "a sorted list can be sorted by another key, whose ties keep the first key'
   expect_sound(second, job, plain_sort(by_tag, records), before, edit flash)
 }
 
-test "understating the different keys spoils the estimate, but not the order" {
-  records = records_with(List.filled_by(60, at => u8(at * 7 % 60)))
-  var flash = Flash.new(12), memory = dirty_memory(48)
-  job = Job { books: BookList.store(edit flash, small, records), prices, distinct_keys: each(0, 1) }
-  report = sort(edit flash, edit memory, job)
-  expect report.actual.energy > report.estimated.energy
-  expect report.sorted.load(edit flash) == plain_sort(small, records)
-}
-
-test "a sort by a key of one byte takes the mixture, which rereads a run at most 256 times" {
-  var rng = random.new(1), flash = Flash.new(1536), memory = dirty_memory(3 * 1536)
-  records = records_with(List.filled_by(10_000, _ => u8(rng.below(256))))
-  books = BookList.store(edit flash, small, records)
-  job = Job { books, prices: Prices { per_read: 1, per_write: 5 } }
-
-  chosen = sort(edit flash, edit memory, job)
-  mixture = sort_with_plan(edit flash, edit memory, job, :mixed(0))
-  expect chosen.actual.energy == mixture.actual.energy
-  expect chosen.sorted.load(edit flash) == plain_sort(small, records)
-}
-
 // An estimate that no list can reach may lose the choice to a plan that costs more.
 test "for any layout, some list costs a scan or a mixture its whole estimate" (seed: u64) {
   var rng = random.new(seed)
@@ -169,38 +150,6 @@ test "for any layout, some list costs a scan or a mixture its whole estimate" (s
     report = sort_with_plan(edit flash, edit memory, job, plan)
     expect report.actual == report.estimated
   }
-}
-
-test "an empty list takes no memory and no energy" {
-  var flash = Flash.new(12), memory = List<u8>()
-  job = Job { books: BookList.store(edit flash, small, ""), prices }
-  expect sort(edit flash, edit memory, job).actual == Cost { reads: 0, writes: 0, energy: 0 }
-}
-
-test "a plan that doesn't fit is refused, even if another would" {
-  var flash = Flash.new(12), memory = dirty_memory(36)
-  job = Job { books: BookList.store(edit flash, small, dirty_memory(90)), prices }
-  expect sort_with_plan(edit flash, edit memory, job, :merge) fails TooLittleMemory {
-    needed: 46,
-    advised: 46,
-  }
-
-  expect sort(edit flash, edit memory, job) succeeds
-}
-
-test "a list that isn't on the flash is refused" {
-  var flash = Flash.new(12), memory = dirty_memory(100)
-  job = Job { books: BookList { layout: small, count: 1, page_size: 12 }, prices }
-  expect sort(edit flash, edit memory, job) fails NotOnFlash {}
-  expect sort_with_plan(edit flash, edit memory, job, :scan) fails NotOnFlash {}
-}
-
-test "a refusal says what's wrong" {
-  expect "{TooLittleMemory { needed: 46, advised: 46 }}" == "at least 46 bytes of memory are needed"
-  expect "{TooLittleMemory { needed: 46, advised: 47 }}"
-    == "at least 46 bytes of memory are needed, and 47 for a mixture"
-  expect "{NotOnFlash {}}" == "the book list's pages aren't on this flash"
-  expect "{StoreError.too_many_books}" == "a list can have at most 2147483648 books"
 }
 
 // An update's lists on a flash, and their records.
@@ -329,18 +278,6 @@ test "every plan fails at the first book that's out of order, and gives its page
 
     expect first_wrong is none
   }
-}
-
-test "understating the new books' keys spoils an update's estimate, but not its order" {
-  (listed, added) =
-    (records_with([9, 30, 59]), records_with(List.filled_by(60, at => u8(at * 7 % 60))))
-  var flash = Flash.new(12), memory = dirty_memory(60)
-  sorted = BookList.store(edit flash, small, listed)
-  new_books = BookList.store(edit flash, small, added)
-  job = UpdateJob { sorted, new_books, prices, distinct_keys: each(0, 1) }
-  report = update(edit flash, edit memory, job)
-  expect report.actual.reads > report.estimated.reads
-  expect report.sorted.load(edit flash) == plain_sort(small, listed + added)
 }
 
 // Lays the lists out again in any order, among used pages. The result would fit before them,

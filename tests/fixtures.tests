@@ -6,6 +6,7 @@ import ../src/as_asked { sort_as_asked, update_as_asked }
 
 pub const by_year = Layout { record_size: 12, key_start: 0, key_size: 4 }
 pub const five_books = "1815 Emma, 1847 Omoo, 1897 Dracula, 1965 Dune, 1965 Stoner"
+pub const seven_books = "1811 Undine, {five_books}, 1965 Ariel"
 
 pub fn records_of(titles: Str) -> Text {
   if titles.is_empty() { return "" }
@@ -104,3 +105,12 @@ pub fn Shelf.update_into(edit self, place: Place?, removals: [Int], plan: Plan? 
 pub fn Shelf.has(edit self, report: Report, titles: Str) -> Bool {
   report.sorted.load(edit @flash).utf8_lossy() == records_of(titles)
 }
+
+// The sorted list is on pages 0 to 2, and the new books on page 3. Six pages hold other bytes.
+pub fn ten_pages(sorted_titles: Str = five_books) -> Shelf {
+  var shelf = Shelf(sorted_titles, "1965 Ariel, 1811 Undine")
+  for page in 4..10 { shelf.flash.write(shelf.flash.add_pages(1), "page {page}") }
+  shelf
+}
+
+pub fn at(first_page: Size, page_count: Size) -> Place { Place { first_page, page_count } }

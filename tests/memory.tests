@@ -1,8 +1,15 @@
 // Refusals for memory, and what more of it gains, as a caller sees them.
 
-import flashsort { BookList, Place, Plan, TooLittleMemory }
+import flashsort {
+  BookList, Cost, Flash, Job, Place, Plan, Prices, TooLittleMemory, sort, sort_with_plan,
+}
+import ../src/samples { dirty_memory, small }
 import ../src/snapshots { counts_of }
-import ./fixtures { Shelf, large_pile, large_shelf, random_keys }
+import ./fixtures {
+  Shelf, each_choice, five_books, large_pile, large_shelf, random_keys, seven_books,
+}
+
+const prices = Prices { per_read: 3, per_write: 70 }
 
 test "a refusal warns that a mixture needs more than the least memory" {
   var pile = large_pile(random_keys(30_000), memory_size: 8192)
@@ -65,4 +72,44 @@ test "a scan gains nothing from memory beyond one key for each page" {
   enough = 2 * 4096 + 32 + 938 * (32 + 4)
   expect job.estimate(each(enough, 49_152, 1 << 20), :scan)?.energy == 68_458
   expect (try job.estimate(enough - 1, :scan)).energy > 68_458
+}
+
+test "a plan that doesn't fit is refused, even if another would" {
+  var flash = Flash.new(12), memory = dirty_memory(36)
+  job = Job { books: BookList.store(edit flash, small, dirty_memory(90)), prices }
+  expect sort_with_plan(edit flash, edit memory, job, :merge) fails TooLittleMemory {
+    needed: 46,
+    advised: 46,
+  }
+
+  expect sort(edit flash, edit memory, job) succeeds
+}
+
+test "too little memory is refused with the least that would do" {
+  var shelf = Shelf { ..Shelf(five_books, "1965 Ariel, 1811 Undine"), memory_size: 12 }
+  (before, plan) = (copy shelf.flash, each_choice())
+
+  // It takes three pages and a key, and a scan also has its own key and an index entry.
+  least = if plan == :scan { 88 } else { 76 }
+  for size in [12, least - 1] {
+    shelf.memory_size = size
+    expect shelf.update([], plan) fails TooLittleMemory { needed, advised }
+      and needed == least
+      and advised == least
+    expect counts_of(shelf.flash) == counts_of(before)
+  }
+
+  shelf.memory_size = least
+  expect shelf.has(shelf.update([], plan), seven_books)
+}
+
+test "an empty list takes no memory and no energy" {
+  var flash = Flash.new(12), memory = List<u8>()
+  job = Job { books: BookList.store(edit flash, small, ""), prices }
+  expect sort(edit flash, edit memory, job).actual == Cost { reads: 0, writes: 0, energy: 0 }
+}
+
+test "an update of nothing takes no memory and no energy" {
+  var shelf = Shelf { ..Shelf("", ""), memory_size: 0 }
+  expect shelf.update([], each_choice()).actual == Cost { reads: 0, writes: 0, energy: 0 }
 }

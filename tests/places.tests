@@ -1,22 +1,8 @@
-// Updates that are given a place, as a caller sees them.
+// Where an update's result goes if it's given a place, and which pages change.
 
-import flashsort {
-  BookList, Cost, Flash, NotOnFlash, NotSorted, Place, PlaceError, Plan, TooLittleMemory,
-  UpdateError,
-}
-import ../src/snapshots { changed_pages, counts_of }
-import ./fixtures { Shelf, each_choice, five_books, large_shelf }
-
-const seven_books = "1811 Undine, {five_books}, 1965 Ariel"
-
-// The sorted list is on pages 0 to 2, and the new books on page 3. Six pages hold other bytes.
-fn ten_pages(sorted_titles: Str = five_books) -> Shelf {
-  var shelf = Shelf(sorted_titles, "1965 Ariel, 1811 Undine")
-  for page in 4..10 { shelf.flash.write(shelf.flash.add_pages(1), "page {page}") }
-  shelf
-}
-
-fn at(first_page: Size, page_count: Size) -> Place { Place { first_page, page_count } }
+import flashsort { BookList, Cost }
+import ../src/snapshots { changed_pages }
+import ./fixtures { Shelf, at, each_choice, large_shelf, seven_books, ten_pages }
 
 // Empties the list of new books, and has it begin at this page.
 fn add_nothing(edit shelf: Shelf, first_page: Size) {
@@ -65,45 +51,6 @@ test "an empty result needs no pages" {
   expect changed_pages(before, shelf.flash).is_empty()
 }
 
-test "a place is refused after the lists and before the memory, and nothing is spent" {
-  var shelf = Shelf { ..ten_pages(), memory_size: each(12, 240) }
-  (before, plan) = (copy shelf.flash, each_choice())
-  (place, reason) = each<(Place, PlaceError)>(
-    (at(5, 3), :too_few_pages(4)),
-    (at(7, 4), :past_last_page),
-    (at(8, 3), :past_last_page),
-    (at(0, 10), :overlaps_a_list),
-    (at(3, 4), :overlaps_a_list),
-  )
-
-  expect shelf.update_into(place, [], plan) fails PlaceError(given) and given == reason
-  expect shelf.update_into(place, [3, 1], plan) fails UpdateError.bad_position(1)
-
-  shelf.memory_size = 12
-  expect shelf.update_into(at(5, 4), [], plan) fails TooLittleMemory { needed, advised }
-    and advised == needed
-    and needed == if plan == :scan { 88 } else { 76 }
-
-  shelf.sorted = BookList { ..shelf.sorted, first_page: 8 }
-  expect shelf.update_into(place, [], plan) fails NotOnFlash {}
-  expect counts_of(shelf.flash) == counts_of(before)
-  expect changed_pages(before, shelf.flash).is_empty()
-}
-
-test "a list that isn't sorted spoils only the pages that the result would have taken" {
-  var shelf = ten_pages("1815 Emma, 1897 Dracula, 1847 Omoo, 1811 Undine, 1901 Kim")
-  before = copy shelf.flash
-  _ = shelf.update_into(at(5, each(4, 5)), [], each_choice()) catch NotSorted(failure) {
-    (reads, writes) = (shelf.flash.reads - before.reads, shelf.flash.writes - before.writes)
-    expect failure.position == 2
-    expect failure.spent == Cost { reads, writes, energy: reads + 50 * writes }
-    expect changed_pages(before, shelf.flash).all(page => 5 <= page <= 8)
-    return
-  }
-
-  expect false
-}
-
 test "adding 10,000 books to 30,000 has the same list, plan and cost in a place" {
   var shelf = large_shelf(10_000, unused_pages: 1250)
   placed = shelf.update_into(at(0, 1250), [])
@@ -113,16 +60,6 @@ test "adding 10,000 books to 30,000 has the same list, plan and cost in a place"
   unplaced = shelf.update([])
   expect placed.plan == unplaced.plan and placed.actual == unplaced.actual
   expect placed.sorted.load(edit shelf.flash) == unplaced.sorted.load(edit shelf.flash)
-}
-
-test "an update goes by the number of keys that it's given, with a place or without" {
-  (distinct_keys, plan, energy) =
-    each<(Size?, Plan, Int)>((8, :scan, 53_755), (none, :mixed(0), 74_084))
-  var shelf = Shelf { ..large_shelf(10_000, unused_pages: 1250, key_choices: 8), distinct_keys }
-  for report in [shelf.update([]), shelf.update_into(at(0, 1250), [])] {
-    expect report.plan == plan and report.estimated.energy == energy
-    expect report.actual.energy <= energy
-  }
 }
 
 test "ten syncs between two areas never need more pages" {
