@@ -3,7 +3,7 @@
 import flashsort { BookList, Flash, Job, Plan, Prices, UpdateJob, sort, sort_with_plan, update }
 import random
 import ../src/samples { dirty_memory, plain_sort, records_with, small }
-import ./fixtures { Shelf, at, large_shelf }
+import ./fixtures { Shelf, at, large_pile, large_shelf, rising_keys }
 
 const prices = Prices { per_read: 3, per_write: 70 }
 
@@ -48,4 +48,12 @@ test "understating the new books' keys spoils an update's estimate, but not its 
   report = update(edit flash, edit memory, job)
   expect report.actual.reads > report.estimated.reads
   expect report.sorted.load(edit flash) == plain_sort(small, listed + added)
+}
+
+test "a list that's already in order gets the lowest estimate, and not the lowest cost" {
+  var pile = large_pile(rising_keys(10_000))
+  (chosen, mixture) = (pile.sort(), pile.sort(:mixed(0)))
+  expect chosen.plan == :scan and chosen.estimated.energy == 32_817
+  expect chosen.actual.energy == 32_802
+  expect mixture.estimated.energy == 35_538 and mixture.actual.energy == 25_744
 }

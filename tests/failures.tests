@@ -1,4 +1,4 @@
-// Calls that are refused for their lists or their place, and lists that turn out not to be sorted.
+// Refusals, apart from those for memory, and lists that turn out not to be sorted.
 
 import flashsort {
   BookList, Cost, Flash, Job, Layout, NotOnFlash, NotSorted, Place, PlaceError, Prices, StoreError,
@@ -60,6 +60,23 @@ test "a place is refused after the lists and before the memory, and nothing is s
   expect shelf.update_into(place, [], plan) fails NotOnFlash {}
   expect counts_of(shelf.flash) == counts_of(before)
   expect changed_pages(before, shelf.flash).is_empty()
+}
+
+test "a place of no pages is too small for one book" {
+  var shelf = Shelf(five_books, "")
+  before = counts_of(shelf.flash)
+  expect shelf.update_into(at(0, 0), [0, 1, 2, 3]) fails PlaceError(reason)
+    and "{reason}" == "the updated list needs 1 page"
+  expect counts_of(shelf.flash) == before
+}
+
+test "storing a partial record is refused, after a record that's too large for a page" {
+  (page_size, message) =
+    each((24, "the bytes end partway through a record"), (8, "a record doesn't fit in a page"))
+  var flash = Flash.new(page_size)
+  expect BookList.store(edit flash, by_year, dirty_memory(13)) fails StoreError(reason)
+    and "{reason}" == message
+  expect counts_of(flash) == (0, 0, 0)
 }
 
 test "a list that isn't sorted fails at its first book out of order, even if that's removed" {

@@ -64,8 +64,10 @@ pub data Shelf {
   distinct_keys: Size? = none,
 }
 
-pub fn Shelf.new(sorted_titles: Str, new_titles: Str) -> Shelf {
+// Any unused pages, then the sorted list, and then the new books, with two books to a page.
+pub fn Shelf.new(sorted_titles: Str, new_titles: Str, unused_pages: Size = 0) -> Shelf {
   var flash = Flash.new(24)
+  _ = flash.add_pages(unused_pages)
   sorted = BookList.store(edit flash, by_year, records_of(sorted_titles))
   new_books = BookList.store(edit flash, by_year, records_of(new_titles))
   Shelf {

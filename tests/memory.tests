@@ -113,3 +113,11 @@ test "an update of nothing takes no memory and no energy" {
   var shelf = Shelf { ..Shelf("", ""), memory_size: 0 }
   expect shelf.update([], each_choice()).actual == Cost { reads: 0, writes: 0, energy: 0 }
 }
+
+test "removing a book takes two pages and a key, and rewrites the whole list" {
+  var shelf = Shelf { ..large_shelf(0), memory_size: 4096 }
+  expect shelf.update([5]) fails TooLittleMemory { needed: 8224, advised: 8224 }
+
+  shelf.memory_size = 8224
+  expect shelf.update([5]).actual == Cost { reads: 938, writes: 938, energy: 38_458 }
+}

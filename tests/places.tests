@@ -1,8 +1,10 @@
 // Where an update's result goes if it's given a place, and which pages change.
 
-import flashsort { BookList, Cost }
+import flashsort { BookList, Cost, TooLittleMemory }
 import ../src/snapshots { changed_pages }
-import ./fixtures { Shelf, at, each_choice, large_shelf, seven_books, ten_pages }
+import ./fixtures {
+  Shelf, at, each_choice, five_books, large_shelf, records_of, seven_books, ten_pages,
+}
 
 // Empties the list of new books, and has it begin at this page.
 fn add_nothing(edit shelf: Shelf, first_page: Size) {
@@ -83,4 +85,51 @@ test "ten syncs between two areas never need more pages" {
   expect shelf.sorted.count == 30_000
     and shelf.flash.times_written(0) == 6
     and shelf.flash.times_written(1000) == 5
+}
+
+test "a place may hold both lists, after the pages that the result takes" {
+  var shelf = Shelf(five_books, "1965 Ariel, 1811 Undine", unused_pages: 4)
+  before = copy shelf.flash
+  report = shelf.update_into(at(0, 8), [])
+  expect report.sorted.first_page == 0 and shelf.has(report, seven_books)
+  expect report.actual.energy == 204 and changed_pages(before, shelf.flash) == [0, 1, 2, 3]
+}
+
+test "a list whose pages are used again isn't refused, and loads what they now hold" {
+  var shelf = Shelf("1815 Emma, 1847 Omoo, 1897 Dracula, 1965 Dune", "")
+  _ = shelf.flash.add_pages(2)
+  (first_list, three_books) = (shelf.sorted, "1847 Omoo, 1897 Dracula, 1965 Dune")
+
+  there = shelf.update_into(at(2, 2), [0])
+  shelf.sorted = there.sorted
+  back = shelf.update_into(at(0, 2), [])
+  expect there.actual.energy == 102 and back.actual.energy == 102 and shelf.has(back, three_books)
+  expect first_list.load(edit shelf.flash)
+    == concat([records_of(three_books), List.filled(12, u8(0xff))])
+}
+
+// How often each of the first 1,250 pages has been written.
+fn wear_of_place(shelf: Shelf) -> List<Int> {
+  List.filled_by(1250, page => shelf.flash.times_written(page))
+}
+
+test "in the advised memory, a mixture keeps its runs on the start of the place once" {
+  var shelf = Shelf { ..large_shelf(10_000, unused_pages: 1250), memory_size: 12_356 }
+  expect shelf.update_into(at(0, 1250), [], :merge) fails TooLittleMemory {
+    needed: 12_360,
+    advised: 12_360,
+  }
+
+  report = shelf.update_into(at(0, 1250), [])
+  expect report.plan == :mixed(0)
+  expect report.estimated == Cost { reads: 11_877, writes: 1876, energy: 86_917 }
+  expect wear_of_place(shelf) == List.filled(313, 2) + List.filled(937, 1)
+}
+
+test "a merge of many passes wears the start of the place" {
+  var shelf = large_shelf(10_000, unused_pages: 1250)
+  report = shelf.update_into(at(0, 1250), [], :merge)
+  expect report.actual == Cost { reads: 3755, writes: 3754, energy: 153_915 }
+  expect report.estimated == report.actual
+  expect wear_of_place(shelf) == List.filled(313, 5) + List.filled(937, 1)
 }
