@@ -6,6 +6,7 @@ pub module
 must only panic explicitly
 
 import ./src/books as book_lists
+import ./src/carry_out { carry_out, carry_out_into, is_next_new_page, leaves_unread, scratch_pages }
 import ./src/energy
 import ./src/flash as storage
 import ./src/kept { Kept }
@@ -13,6 +14,7 @@ import ./src/key_counts { key_count }
 import ./src/order { is_first_out_of_order, is_sorted, is_stable_sort }
 import ./src/place as places { list_in, refusal_of }
 import ./src/plan as plans { any_plan_fits }
+import ./src/schedule { schedule }
 import ./src/update_job { can_run, kept_by, mistake_in, sorting_of }
 import ./src/update_plan
 
@@ -158,21 +160,18 @@ pub fn sort_with_plan(edit flash: Flash, edit memory: [u8], job: Job, plan: Plan
 
   // A scan has no pages but the output's, and writes them in order, so it writes none twice.
   claim before storage.Flash.write(device, page, _) {
-    if plan is :scan {
-      device.page_count() == old flash.page_count() + job.books.page_count()
-        and page == old flash.page_count() + device.writes - old flash.writes
-    }
+    if plan is :scan { is_next_new_page(job.books, old flash, device, page) }
   }
 
   if not job.books.is_on(flash) { fail NotOnFlash {} }
-  passes = plans.schedule(job.books, memory.size, plan) else {
+  passes = schedule(job.books, memory.size, plan) else {
     needed = plan.least_memory(job.books)
     fail TooLittleMemory { needed, advised: needed }
   }
 
   kept = Kept.nothing(job.books)
   (reads, writes) = (flash.reads, flash.writes)
-  sorted = plans.carry_out(edit flash, edit memory, job.books, kept, passes) catch _ { never }
+  sorted = carry_out(edit flash, edit memory, job.books, kept, passes) catch _ { never }
 
   proof energy.estimate_is_ceiling(job, passes, (old flash).pages())
   actual = job.prices.cost(flash.reads - reads, flash.writes - writes)
@@ -306,7 +305,7 @@ pub fn update_with_plan(edit flash: Flash, edit memory: [u8], job: UpdateJob, pl
 
   claim before storage.Flash.write(device, page, _) {
     if plan is :scan {
-      plans.is_next_new_page(kept_by(job).joined_with(job.new_books), old flash, device, page)
+      is_next_new_page(kept_by(job).joined_with(job.new_books), old flash, device, page)
     }
   }
 
@@ -489,7 +488,7 @@ fn run_update(
 
   // The passes only add pages for runs that the estimate has writes for.
   prove kept.joined_with(books).page_count() == pages_of_result(job)
-  prove plans.scratch_pages(passes, books)
+  prove scratch_pages(passes, books)
     <= temporary_pages(books, pages_of_result(job), job.estimate(memory.size, plan))
 
   proof energy.estimate_is_ceiling(sorting_of(job), passes, flash.pages())
@@ -498,10 +497,10 @@ fn run_update(
   sorted = {
     if place is some(given) {
       target = list_in(given, books, kept)
-      plans.carry_out_into(edit flash, edit memory, books, target, kept, passes)
+      carry_out_into(edit flash, edit memory, books, target, kept, passes)
       target
     } else {
-      plans.carry_out(edit flash, edit memory, books, kept, passes)
+      carry_out(edit flash, edit memory, books, kept, passes)
     }
   } catch e {
     spent = job.prices.cost(flash.reads - reads, flash.writes - writes)
@@ -553,7 +552,7 @@ spec fn spares_sorted_books(
   if not kept.can_take(job.new_books) { return false }
 
   updated = BookList { ..kept.joined_with(job.new_books), first_page }
-  updated.has_page(page) or plans.leaves_unread(job.new_books, updated, start, now)
+  updated.has_page(page) or leaves_unread(job.new_books, updated, start, now)
 }
 
 // Whether `updated` is the stable sort of the kept books followed by the new ones.

@@ -1,5 +1,5 @@
 import ./books { Layout }
-import ./plan { carry_out }
+import ./carry_out { carry_out }
 import ./samples { Bench, Few, dirty_memory, library }
 
 const prices = Prices { per_read: 2, per_write: 50 }

@@ -8,24 +8,25 @@ import ./flash { Count, Positive }
 import ./index { entry_size }
 import ./kept { Kept }
 import ./merge
-import ./plan as plans { Pass, Plan, is_update_schedule }
+import ./plan { Pass, Plan, is_update_schedule }
+import ./schedule as sorting
 
 // Returns the plan's passes, or none if it doesn't fit in the memory.
 pub fn schedule(books: BookList, kept: Kept, memory_size: Size, plan: Plan) -> List<Pass>? {
   claim (result is not none) == fits(plan, books, kept, memory_size)
   claim if result is some(passes) { is_update_schedule(passes, books, kept, memory_size) }
   claim if result is some(passes) and plan is :scan { passes.size <= 1 }
-  claim if kept.sorted.count == 0 { result == plans.schedule(books, memory_size, plan) }
+  claim if kept.sorted.count == 0 { result == sorting.schedule(books, memory_size, plan) }
   claim if result is some(passes) { fill_memory(passes, books, kept, memory_size, plan) }
 
-  if kept.sorted.count == 0 { return plans.schedule(books, memory_size, plan) }
+  if kept.sorted.count == 0 { return sorting.schedule(books, memory_size, plan) }
 
   last_room = try Size.of(memory_size - kept.memory_needed())
-  if plan is :scan and books.count > 0 { return plans.schedule(books, last_room, plan) }
+  if plan is :scan and books.count > 0 { return sorting.schedule(books, last_room, plan) }
   if books.byte_count() + books.buffer_size() <= last_room { return [:in_memory] }
 
   // The sort's passes are only made until the last one can take all the runs that are left.
-  passes = try plans.schedule(books, memory_size, plan)
+  passes = try sorting.schedule(books, memory_size, plan)
   for number, pass in passes {
     invariant number < passes.size or merge.memory_needed(books, 1, 1) > last_room
 

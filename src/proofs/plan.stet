@@ -11,7 +11,7 @@ pub proof fn more_keys_more_reads(passes: [Pass], books: BookList, fewer: Int, m
   }
 }
 
-proof fn more_keys_more_rereads(pass: Pass, books: BookList, fewer: Int, more: Int) {
+pub proof fn more_keys_more_rereads(pass: Pass, books: BookList, fewer: Int, more: Int) {
   require 0 <= fewer <= more
   claim pass.most_rereads(books, fewer) <= pass.most_rereads(books, more)
 
