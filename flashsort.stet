@@ -6,7 +6,9 @@ pub module
 must only panic explicitly
 
 import ./src/books as book_lists
-import ./src/carry_out { carry_out, carry_out_into, is_next_new_page, leaves_unread, scratch_pages }
+import ./src/carry_out {
+  carry_out, carry_out_into, is_next_new_page, leaves_unread, temporary_pages_of,
+}
 import ./src/energy
 import ./src/flash as storage
 import ./src/kept { Kept }
@@ -488,7 +490,7 @@ fn run_update(
 
   // The passes only add pages for runs that the estimate has writes for.
   prove kept.joined_with(books).page_count() == pages_of_result(job)
-  prove scratch_pages(passes, books)
+  prove temporary_pages_of(passes, books)
     <= temporary_pages(books, pages_of_result(job), job.estimate(memory.size, plan))
 
   proof energy.estimate_is_ceiling(sorting_of(job), passes, flash.pages())

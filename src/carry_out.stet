@@ -62,7 +62,7 @@ pub fn carry_out(
 
   claim before Flash.add_pages(device, count) {
     device.page_count() + count
-      <= before.size + kept.joined_with(books).page_count() + scratch_pages(passes, books)
+      <= before.size + kept.joined_with(books).page_count() + temporary_pages_of(passes, books)
   }
 
   claim before Flash.write(device, page, _) {
@@ -129,7 +129,7 @@ pub fn carry_out_into(
   }
 
   claim before Flash.add_pages(device, count) {
-    device.page_count() + count <= before.size + scratch_pages(passes, books)
+    device.page_count() + count <= before.size + temporary_pages_of(passes, books)
   }
 
   claim before Flash.write(device, page, _) {
@@ -161,19 +161,19 @@ pub fn carry_out_into(
     fail e
   }
 
-  spec with_scratch = flash.pages()
+  spec with_temporary = flash.pages()
   proof {
     runs = source.on(prepared)
-    lists.all_written(target, prepared, with_scratch, target.on(with_scratch))
-    joined_after_sorting(kept, target.on(with_scratch), prepared, runs, given)
+    lists.all_written(target, prepared, with_temporary, target.on(with_temporary))
+    joined_after_sorting(kept, target.on(with_temporary), prepared, runs, given)
   }
 
   flash.keep_pages(pages_to_keep)
-  proof lists.all_pages_same(target, flash.pages(), with_scratch)
+  proof lists.all_pages_same(target, flash.pages(), with_temporary)
 }
 
 // Makes all but the last pass, and returns the list for that to read. They write by turns to
-// `spare` and to new pages, and end on those, so that the last pass can write over `spare`.
+// `spare` and to temporary pages, and end on those, so that the last pass can write over `spare`.
 fn prepare_runs(
   edit flash: Flash,
   edit memory: [u8],
@@ -206,13 +206,19 @@ fn prepare_runs(
 
   if passes.size == 1 { return books }
 
-  scratch = books.on_new_pages(edit flash)
+  temporary = books.on_new_pages(edit flash)
   var source = books
   spec blank = flash.pages()
   proof lists.all_pages_same(books, before, blank)
   for number, pass in passes[..passes.size - 1] {
     invariant source
-      == if number == 0 { books } else if (passes.size - number) % 2 == 0 { spare } else { scratch }
+      == if number == 0 {
+        books
+      } else if (passes.size - number) % 2 == 0 {
+        spare
+      } else {
+        temporary
+      }
 
     // Of the pages that the flash had, only the spare ones have been written.
     invariant flash.page_count() == blank.size and spare.is_only_change(before, flash.pages())
@@ -228,7 +234,7 @@ fn prepare_runs(
       <= most_reads(passes[..number], books, key_count(given))
 
     spec so_far = flash.pages()
-    target = if (passes.size - number) % 2 == 1 { spare } else { scratch }
+    target = if (passes.size - number) % 2 == 1 { spare } else { temporary }
     make_pass(edit flash, edit memory, source, target, Kept.nothing(books), pass) catch _ { never }
     proof lists.all_written(target, so_far, flash.pages(), target.on(flash.pages()))
     proof order.ties_kept_in_turn(target.on(flash.pages()), source.on(so_far), given)
@@ -299,8 +305,8 @@ fn make_pass(
   }
 }
 
-// The pages that the passes add for their runs.
-pub spec fn scratch_pages(passes: [Pass], books: BookList) -> Int {
+// The temporary pages that the passes add for their runs.
+pub spec fn temporary_pages_of(passes: [Pass], books: BookList) -> Int {
   if passes.size <= 1 { 0 } else { books.page_count() }
 }
 

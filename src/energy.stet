@@ -12,7 +12,7 @@ import ./books as lists { BookList, max_books }
 import ./flash { Count, Page }
 import ./kept { Kept }
 import ./key_counts { key_count }
-import ./merge
+import ./merge { MergePass }
 import ./plan { Pass, Plan, any_plan_fits, can_follow, max_ordinary_passes, most_reads }
 import ./scan
 import ./update_plan { schedule }
@@ -185,7 +185,7 @@ fn Job.region_rereads(self, region_books: Int) -> Int {
   @visits(region_books) * region_books.ceil_div(@books.books_per_page())
 }
 
-fn Job.merge_rereads(self, pass: merge.Pass) -> Int {
+fn Job.merge_rereads(self, pass: MergePass) -> Int {
   proved require pass.suits(@books)
   claim result == pass.most_rereads(@books.count, @books.books_per_page(), @distinct_keys)
 
@@ -201,7 +201,7 @@ fn Job.merge_rereads(self, pass: merge.Pass) -> Int {
   )
 }
 
-fn Job.group_rereads(self, pass: merge.Pass, run_books: Int, group_books: Int) -> Int {
+fn Job.group_rereads(self, pass: MergePass, run_books: Int, group_books: Int) -> Int {
   proved require run_books >= 1, group_books >= 0, pass.buffers * run_books <= Int.max_value()
   claim result == pass.group_rereads(group_books, run_books, @distinct_keys)
 

@@ -17,18 +17,20 @@ import ./kept { Kept, joined_after_sorting }
 import ./order { Book, Entry, has_sorted_runs, is_sorted_in_runs, is_stable_sort }
 import ./output as outputs { OutOfOrder, Output }
 import ./pages { Reader }
-import ./progress { place_of, sorted_before }
+import ./progress { entry_at, sorted_before }
 
 // Merges each `fan_in` neighboring runs, of `run_pages` pages each, through `buffers` input pages.
-pub data Pass { run_pages: Positive, fan_in: Positive, buffers: Positive }
+pub data MergePass { run_pages: Positive, fan_in: Positive, buffers: Positive }
 
 // Whether the pass asks for no more than a list of this length can use.
-pub spec fn Pass.suits(self, books: BookList) -> Bool {
+pub spec fn MergePass.suits(self, books: BookList) -> Bool {
   @buffers <= @fan_in <= books.page_count() and @fan_in * @run_pages < 2 * books.page_count()
 }
 
 // The number of runs in a group that begins this many pages from the end of the list.
-fn Pass.run_count(self, pages_left: Int) -> Int { min(@fan_in, pages_left.ceil_div(@run_pages)) }
+fn MergePass.run_count(self, pages_left: Int) -> Int {
+  min(@fan_in, pages_left.ceil_div(@run_pages))
+}
 
 // The memory holds the input pages, an output page and then the index. An update's output takes
 // more.
@@ -37,7 +39,7 @@ pub fn memory_needed(books: BookList, fan_in: Size, buffers: Size) -> i128 {
 }
 
 // The most pages that are read again in merging `count` books with this many different keys.
-pub spec fn Pass.most_rereads(self, count: Int, per_page: Int, key_limit: Int) -> Int {
+pub spec fn MergePass.most_rereads(self, count: Int, per_page: Int, key_limit: Int) -> Int {
   require per_page >= 1, key_limit >= 0
   decreases count
   claim 0 <= result <= max(count, 0)
@@ -49,7 +51,7 @@ pub spec fn Pass.most_rereads(self, count: Int, per_page: Int, key_limit: Int) -
 }
 
 // Only the runs that share the last buffer are reread, and only if there are several.
-pub spec fn Pass.group_rereads(self, count: Int, run_size: Int, key_limit: Int) -> Int {
+pub spec fn MergePass.group_rereads(self, count: Int, run_size: Int, key_limit: Int) -> Int {
   require run_size >= 1, key_limit >= 0
   claim 0 <= result <= max(count, 0)
 
@@ -73,7 +75,7 @@ pub fn merge(
   runs: BookList,
   merged: BookList,
   kept: Kept,
-  pass: Pass,
+  pass: MergePass,
 ) fails OutOfOrder {
   spec before = (old flash).pages()
   spec given = runs.on(before)
@@ -134,7 +136,7 @@ pub fn merge(
 
 type Merger {
   runs: BookList,
-  pass: Pass,
+  pass: MergePass,
   shared_reader: Reader,
   output: Output,
   // The group's books that come before this have been output.

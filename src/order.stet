@@ -66,7 +66,7 @@ pub spec fn is_sorted_in_runs(runs: [Book], given: [Book], run_size: Int) -> Boo
   run_size >= 1 and has_sorted_runs(runs, run_size) and keeps_ties(runs, given)
 }
 
-// A place in the stable order: a key, and a position in the list that settles ties.
+// Where a book comes in the stable order: a key, and a position in the list that settles ties.
 pub spec data Entry { key: Int, position: Int }
 
 pub spec fn Entry.is_before(self, other: Entry) -> Bool {

@@ -1,4 +1,4 @@
-// Writes what a pass outputs, with an update's kept books in their places among it.
+// Writes what a pass outputs, with an update's kept books in order among it.
 //
 // The sorted list is read once, just ahead of the output, and its order is checked on the way.
 
@@ -112,14 +112,14 @@ pub inline fn Output.add(edit self, edit flash: Flash, edit buffer: [u8], record
 
   spec before = @join()
   spec book = layout.books_in(record)[0]
-  proof unfold @has_place(buffer[@page_end..])
+  proof unfold @holds_input(buffer[@page_end..])
   if @passed < @kept.sorted.count {
     @pass_up_to(edit flash, edit buffer, @writer.books.layout.key(record, 0))
   }
 
   spec join = @join()
   spec rest = buffer[@page_end..]
-  proof unfold @has_place(rest)
+  proof unfold @holds_input(rest)
   proof kept_books.removals_left(@kept, @removed, @passed)
   @writer.add(edit flash, edit buffer[..@page_end], record)
   @added = proof_only(@added + layout.books_in(record))
@@ -148,10 +148,10 @@ pub fn Output.finish(edit self, edit flash: Flash, edit buffer: [u8]) fails OutO
     (old self).kept.sorted.count > 0 or device.has_read(old flash, 0, 0)
   }
 
-  proof unfold @has_place(buffer[@page_end..])
+  proof unfold @holds_input(buffer[@page_end..])
   if @passed < @kept.sorted.count { @pass_up_to(edit flash, edit buffer, none) }
 
-  proof unfold @has_place(buffer[@page_end..])
+  proof unfold @holds_input(buffer[@page_end..])
   proof kept_books.removals_left(@kept, @removed, @passed)
   proof end_join(@join())
   @writer.finish(edit flash, buffer[..@page_end])
@@ -192,7 +192,7 @@ fn Output.pass_up_to(edit self, edit flash: Flash, edit buffer: [u8], limit: [u8
       limit,
     )
 
-    proof unfold @has_place(buffer[size..])
+    proof unfold @holds_input(buffer[size..])
     if not has_passed { return }
   }
 }

@@ -10,7 +10,7 @@ part proofs/plan
 import ./books { BookList }
 import ./flash { Count, Positive }
 import ./kept { Kept }
-import ./merge
+import ./merge { MergePass }
 import ./scan
 
 // Each pass at least halves the runs, so after this many the largest list has at most two left.
@@ -25,7 +25,7 @@ pub type Plan = scan | merge | mixed(OrdinaryPasses)
 
 // A pass writes the whole list once. A scan has the pages of a region, and write_runs those of a
 // run. Only an update uses in_memory, which is a single run with room beside it for an output page.
-pub type Pass = scan(Positive) | write_runs(Positive) | merge(merge.Pass) | in_memory
+pub type Pass = scan(Positive) | write_runs(Positive) | merge(MergePass) | in_memory
 
 // The most pages that the pass reads again, if the list has this many different keys.
 pub spec fn Pass.most_rereads(self, books: BookList, key_limit: Int) -> Int {
@@ -127,13 +127,13 @@ pub spec fn Pass.fills(self, books: BookList, memory_size: Size, may_reread: Boo
     :write_runs(pages) =>
       pages == books.page_count() or not Pass.write_runs(pages + 1).fits(books, memory_size)
     :merge(pass) => {
-      wider = merge.Pass {
+      wider = MergePass {
         ..pass,
         fan_in: pass.fan_in + 1,
         buffers: if may_reread { 1 } else { pass.fan_in + 1 },
       }
 
-      roomier = merge.Pass { ..pass, buffers: pass.buffers + 1 }
+      roomier = MergePass { ..pass, buffers: pass.buffers + 1 }
       (@sorted_pages(books) >= books.page_count() or not Pass.merge(wider).fits(books, memory_size))
         and (pass.buffers == pass.fan_in
           or (may_reread and not Pass.merge(roomier).fits(books, memory_size)))
@@ -149,7 +149,8 @@ pub spec fn Plan.fits(self, books: BookList, memory_size: Size) -> Bool {
     return Pass.scan(books.page_count()).fits(books, memory_size)
   }
 
-  narrowest = merge.Pass { run_pages: 1, fan_in: 2, buffers: if self is :mixed(0) { 1 } else { 2 } }
+  narrowest = MergePass { run_pages: 1, fan_in: 2, buffers: if self is :mixed(0) { 1 } else { 2 } }
+
   books.byte_count() <= memory_size or Pass.merge(narrowest).fits(books, memory_size)
 }
 

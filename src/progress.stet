@@ -5,7 +5,7 @@
 
 import ./order { Book, Entry, is_sorted, is_stable_sort, with_key }
 
-pub spec fn place_of(books: [Book], position: Int) -> Entry {
+pub spec fn entry_at(books: [Book], position: Int) -> Entry {
   require 0 <= position < books.size
 
   Entry { key: books[position].key, position }
@@ -43,7 +43,7 @@ pub proof fn pass_books(books: [Book], key: Int, start: Int, end: Int) {
 pub proof fn skip(books: [Book], from: Entry, to: Entry) {
   require 0 <= from.position <= books.size, 0 <= to.position <= books.size, not to.is_before(from)
   require every at in 0..books.size {
-    place_of(books, at).is_before(from) or not place_of(books, at).is_before(to)
+    entry_at(books, at).is_before(from) or not entry_at(books, at).is_before(to)
   }
 
   decreases to.key - from.key
@@ -60,7 +60,7 @@ pub proof fn skip(books: [Book], from: Entry, to: Entry) {
 
 pub proof fn all_are_passed(books: [Book], cursor: Entry) {
   require 0 <= cursor.position <= books.size
-  require every at in 0..books.size { place_of(books, at).is_before(cursor) }
+  require every at in 0..books.size { entry_at(books, at).is_before(cursor) }
   claim is_stable_sort(sorted_before(books, cursor), books)
 
   end = Entry { key: cursor.key + 1, position: 0 }

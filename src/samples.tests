@@ -3,7 +3,7 @@
 import ./books { BookList, Layout }
 import ./flash { Flash, Positive }
 import ./kept { Kept }
-import ./merge
+import ./merge { MergePass }
 import ./plan { Pass }
 
 // A small count to generate, such as the books on a page or the pages in a run.
@@ -20,7 +20,7 @@ pub const library = BookList {
 }
 
 pub fn merging(run_pages: Positive, fan_in: Positive, buffers: Positive) -> Pass {
-  :merge(merge.Pass { run_pages, fan_in, buffers })
+  :merge(MergePass { run_pages, fan_in, buffers })
 }
 
 pub fn records_with(keys: [u8]) -> List<u8> {

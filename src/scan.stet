@@ -17,7 +17,7 @@ import ./keys
 import ./order { Book, Entry, is_stable_sort, with_key }
 import ./output as outputs { OutOfOrder, Output }
 import ./pages { Reader }
-import ./progress { place_of, sorted_before }
+import ./progress { entry_at, sorted_before }
 
 // The memory holds an input page, an output page, a region's next key and then the index. An
 // update's output takes more.

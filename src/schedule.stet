@@ -5,7 +5,7 @@ must only panic explicitly
 import ./books { BookList }
 import ./flash { Positive }
 import ./index { entry_size }
-import ./merge
+import ./merge { MergePass }
 import ./plan { Pass, Plan, can_follow, is_schedule, max_ordinary_passes }
 import ./scan
 
@@ -113,7 +113,7 @@ fn widest_merge(
   memory_size: Size,
   run_pages: Positive,
   may_reread: Bool,
-) -> merge.Pass? {
+) -> MergePass? {
   proved require run_pages < books.page_count()
   claim (result is not none)
     == (merge.memory_needed(books, 2, if may_reread { 1 } else { 2 }) <= memory_size)
@@ -134,5 +134,5 @@ fn widest_merge(
   if fan_in < 2 { return none }
 
   // Whatever the index leaves goes to buffers, since each one saves rereading a run.
-  merge.Pass { run_pages, fan_in, buffers: min(fan_in, (room - fan_in * entry) / buffer_size) }
+  MergePass { run_pages, fan_in, buffers: min(fan_in, (room - fan_in * entry) / buffer_size) }
 }

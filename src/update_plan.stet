@@ -7,7 +7,7 @@ import ./books { BookList }
 import ./flash { Count, Positive }
 import ./index { entry_size }
 import ./kept { Kept }
-import ./merge
+import ./merge { MergePass }
 import ./plan { Pass, Plan, is_update_schedule }
 import ./schedule as sorting
 
@@ -55,7 +55,7 @@ pub spec fn fill_memory(
 }
 
 spec fn is_last_merge(
-  pass: merge.Pass,
+  pass: MergePass,
   books: BookList,
   memory_size: Size,
   may_reread: Bool,
@@ -83,7 +83,7 @@ fn last_merge(
   memory_size: Size,
   run_pages: Positive,
   may_reread: Bool,
-) -> merge.Pass? {
+) -> MergePass? {
   spec fits_one_run = merge.memory_needed(books, 1, 1) <= memory_size
 
   proved require run_pages < 2 * books.page_count()
@@ -97,7 +97,7 @@ fn last_merge(
   }
 
   room = memory_size - books.buffer_size() - fan_in * entry_size(books.layout.key_size)
-  merge.Pass { run_pages, fan_in, buffers: min(fan_in, room / books.buffer_size()) }
+  MergePass { run_pages, fan_in, buffers: min(fan_in, room / books.buffer_size()) }
 }
 
 // Whether the memory has room for the smallest passes that the plan could make. Beside the sorted
@@ -109,7 +109,7 @@ pub spec fn fits(plan: Plan, books: BookList, kept: Kept, memory_size: Size) -> 
     return Pass.scan(books.page_count()).fits_beside(books, kept, memory_size)
   }
 
-  one_run = merge.Pass { run_pages: 1, fan_in: 1, buffers: 1 }
+  one_run = MergePass { run_pages: 1, fan_in: 1, buffers: 1 }
   Pass.in_memory.fits_beside(books, kept, memory_size)
     or (plan.fits(books, memory_size) and Pass.merge(one_run).fits_beside(books, kept, memory_size))
 }

@@ -35,7 +35,7 @@ proof fn regions_add_up(count: Int, per_page: Int, region_pages: Int, key_limit:
   }
 }
 
-proof fn groups_add_up(pass: merge.Pass, count: Int, per_page: Int, key_limit: Int) {
+proof fn groups_add_up(pass: MergePass, count: Int, per_page: Int, key_limit: Int) {
   spec run_size = pass.run_pages * per_page
   spec size = pass.fan_in * run_size
 
@@ -61,7 +61,7 @@ proof fn turns_add_up(count: Int, size: Int, key_limit: Int) {
   if count >= size { turns_add_up(count - size, size, key_limit) }
 }
 
-proof fn group_is_small(pass: merge.Pass, books: BookList) {
+proof fn group_is_small(pass: MergePass, books: BookList) {
   spec per_page = books.books_per_page()
   spec run_size = pass.run_pages * per_page
 

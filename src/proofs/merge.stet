@@ -34,7 +34,7 @@ spec fn Merger.state(self, index: Index, inputs: [u8], entries: [u8]) -> State {
 }
 
 // The runs that are merged into one. Positions are in the whole list, which has the books `all`.
-spec data Group { list: BookList, all: [Book], pass: Pass, first_page: Int }
+spec data Group { list: BookList, all: [Book], pass: MergePass, first_page: Int }
   where all.size == list.count
 
 spec fn Merger.group(self, flash: Flash, first_page: Int) -> Group {
@@ -109,10 +109,10 @@ spec fn Group.buffer_of(self, position: Int) -> Int { min(@run_of(position), @pa
 // Whether this is the first book of its run that the cursor hasn't passed.
 spec fn Group.is_head(self, entry: Entry, cursor: Entry) -> Bool {
   0 <= @start() <= entry.position < @end() <= @all.size
-    and entry == place_of(@all, entry.position)
+    and entry == entry_at(@all, entry.position)
     and not entry.is_before(cursor)
     and (@starts_run(entry.position)
-      or (entry.position > 0 and place_of(@all, entry.position - 1).is_before(cursor)))
+      or (entry.position > 0 and entry_at(@all, entry.position - 1).is_before(cursor)))
 }
 
 // Whether the index has just the heads that are before position `limit`.
@@ -124,7 +124,7 @@ spec fn Group.has_heads(self, held: [Entry], cursor: Entry, limit: Int) -> Bool 
   }
 }
 
-// The same place, among the group's own books.
+// The same cursor, among the group's own books.
 spec fn Group.within(self, cursor: Entry) -> Entry {
   Entry { key: cursor.key, position: cursor.position - @start() }
 }
@@ -326,7 +326,7 @@ proof fn add_head(
 
   require group.is_valid(), group.start() <= position < group.end(), group.run_of(position) == run
   require group.has_heads(held, cursor, position), group.has_pages(held, buffers)
-  require is_permutation(after, held + [place_of(group.all, position)])
+  require is_permutation(after, held + [entry_at(group.all, position)])
   require differ_only_at(loaded, buffers, group.buffer_of(position)),
     group.has_book(loaded, position)
 
@@ -366,15 +366,15 @@ proof fn begin_output(group: Group, held: [Entry]) {
 
 // The index has an entry that's no later than any book that hasn't been output.
 proof fn book_has_head(group: Group, cursor: Entry, held: [Entry], position: Int) {
-  spec place = place_of(group.all, position)
+  spec book = entry_at(group.all, position)
 
   require group.is_valid(), group.has_heads(held, cursor, group.end())
-  require group.start() <= position < group.end(), not place.is_before(cursor)
+  require group.start() <= position < group.end(), not book.is_before(cursor)
   decreases position
 
-  claim any entry in held { not place.is_before(entry) }
+  claim any entry in held { not book.is_before(entry) }
 
-  if group.is_head(place, cursor) {} else {
+  if group.is_head(book, cursor) {} else {
     run_has_order(group, position - 1, position)
     book_has_head(group, cursor, held, position - 1)
   }
@@ -400,7 +400,7 @@ proof fn first_is_next(group: Group, cursor: Entry, held: [Entry], output: [Book
 
   (books, from, to) = (group.books(), group.within(cursor), group.within(first))
   prove every at in 0..books.size {
-    place_of(books, at).is_before(from) or not place_of(books, at).is_before(to)
+    entry_at(books, at).is_before(from) or not entry_at(books, at).is_before(to)
   } by {
     book_has_head(group, cursor, held, group.start() + at)
   }
@@ -421,7 +421,7 @@ spec fn Group.is_advanced(self, after: [Entry], held: [Entry]) -> Bool {
 
   next = held[0].position + 1
   if @ends_run(held[0].position) { return is_permutation(after, held[1..]) }
-  0 <= next < @all.size and is_permutation(after, held.with_item_at(0, place_of(@all, next)))
+  0 <= next < @all.size and is_permutation(after, held.with_item_at(0, entry_at(@all, next)))
 }
 
 proof fn take_first(group: Group, cursor: Entry, held: [Entry], output: [Book], after: [Entry]) {
@@ -440,7 +440,7 @@ proof fn take_first(group: Group, cursor: Entry, held: [Entry], output: [Book], 
     after.count_of(entry) == Int(group.is_head(entry, moved) and entry.position < group.end())
   } by {
     if group.is_head(entry, moved) and not group.starts_run(entry.position) {
-      if not place_of(group.all, entry.position - 1).is_before(cursor) {
+      if not entry_at(group.all, entry.position - 1).is_before(cursor) {
         book_has_head(group, cursor, held, entry.position - 1)
       }
     }
@@ -493,7 +493,7 @@ proof fn all_are_taken(group: Group, cursor: Entry, held: [Entry], output: [Book
 
   if held.size > 0 { first_is_next(group, cursor, held, output) }
   prove every at in 0..group.books().size {
-    place_of(group.books(), at).is_before(group.within(cursor))
+    entry_at(group.books(), at).is_before(group.within(cursor))
   } by {
     book_has_head(group, cursor, held, group.start() + at)
   }

@@ -4,7 +4,7 @@
 part of merge
 
 // The reads that are allowed for the groups from this page on.
-spec fn reads_from(list: BookList, all: [Book], pass: Pass, page: Int) -> Int {
+spec fn reads_from(list: BookList, all: [Book], pass: MergePass, page: Int) -> Int {
   max(list.page_count() - page, 0)
     + pass.most_rereads(list.count - list.start_of(page), list.books_per_page(), key_count(all))
 }
@@ -136,7 +136,7 @@ proof fn run_is_paid(group: Group, run: Int, held: [Entry], after: [Entry]) {
   spec position = group.run_start(run)
 
   require group.is_valid(), 0 <= run < group.run_count(), 0 <= position < group.all.size
-  require is_permutation(after, held + [place_of(group.all, position)])
+  require is_permutation(after, held + [entry_at(group.all, position)])
 
   claim 1 + group.reads_owed(after) - group.reads_owed(held)
     <= group.reads_from(run) - group.reads_from(run + 1)
@@ -184,7 +184,7 @@ proof fn share_new_run(
 
   require group.is_valid(), group.start() <= position < group.end(), group.run_of(position) == run
   require group.has_heads(held, cursor, position), group.has_shared_page(held, shared_page)
-  require is_permutation(after, held + [place_of(group.all, position)])
+  require is_permutation(after, held + [entry_at(group.all, position)])
   require if group.is_shared(run) {
     new_page == position / group.list.books_per_page()
   } else {

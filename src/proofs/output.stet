@@ -63,7 +63,7 @@ spec fn Output.has_counted(self) -> Bool {
 
 // Whether `rest` has the sorted list's page that was last read, and then the key that was last
 // passed.
-spec fn Output.has_place(self, rest: [u8]) -> Bool {
+spec fn Output.holds_input(self, rest: [u8]) -> Bool {
   opaque
 
   size = @kept.sorted.buffer_size()
@@ -91,7 +91,7 @@ spec fn Output.can_pass(self, flash: Flash, buffer: [u8]) -> Bool {
   @page_end == size
     and buffer.size == size + @kept.memory_needed()
     and @can_write(flash, buffer[..size])
-    and @has_place(buffer[size..])
+    and @holds_input(buffer[size..])
 }
 
 spec fn Output.has_room_for(self, limit: [u8]?) -> Bool {

@@ -36,7 +36,7 @@ proof fn more_keys_in_scan(count: Int, per_page: Int, region_pages: Int, fewer: 
   }
 }
 
-proof fn more_keys_in_merge(pass: merge.Pass, count: Int, per_page: Int, fewer: Int, more: Int) {
+proof fn more_keys_in_merge(pass: MergePass, count: Int, per_page: Int, fewer: Int, more: Int) {
   require per_page >= 1, 0 <= fewer <= more
   decreases count
   claim pass.most_rereads(count, per_page, fewer) <= pass.most_rereads(count, per_page, more)

@@ -122,7 +122,7 @@ proof fn book_has_head(
   spec region = regions.region_of(position)
 
   require regions.is_at(last, held, output), 0 <= position < regions.all.size, last.position >= 0
-  require not place_of(regions.all, position).is_before(regions.cursor_after(last))
+  require not entry_at(regions.all, position).is_before(regions.cursor_after(last))
 
   claim any entry in held {
     entry.position == region and entry.key <= regions.all[position].key
@@ -150,7 +150,7 @@ proof fn first_is_next(regions: Regions, last: Entry, held: [Entry], output: [Bo
     Entry { key: first.key, position: regions.list.start_of(first.position) },
   )
   prove every at in 0..regions.all.size {
-    place_of(regions.all, at).is_before(from) or not place_of(regions.all, at).is_before(to)
+    entry_at(regions.all, at).is_before(from) or not entry_at(regions.all, at).is_before(to)
   } by {
     book_has_head(regions, last, held, output, at)
   }
@@ -189,7 +189,7 @@ proof fn all_are_visited(regions: Regions, last: Entry, held: [Entry], output: [
 
   if held.size > 0 { first_is_next(regions, last, held, output) }
   prove every at in 0..regions.all.size {
-    place_of(regions.all, at).is_before(regions.cursor_after(last))
+    entry_at(regions.all, at).is_before(regions.cursor_after(last))
   } by {
     book_has_head(regions, last, held, output, at)
   }
