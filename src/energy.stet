@@ -9,7 +9,7 @@ must only panic explicitly
 part proofs/energy
 
 import ./books as lists { BookList, max_books }
-import ./flash { Count, Page }
+import ./flash { Count, Page, Positive }
 import ./kept { Kept }
 import ./key_counts { key_count }
 import ./merge { MergePass }
@@ -71,18 +71,17 @@ pub fn estimate_passes(job: Job, kept: Kept, passes: [Pass]) -> Cost {
     == (passes.size - 1) * job.books.page_count() + kept.joined_with(job.books).page_count()
   claim result.is_at(job.prices)
 
-  limited = Job { ..job, distinct_keys: key_limit(job) }
+  keys = key_limit(job)
 
   // Every pass reads and writes each page once, besides what it rereads.
   pages = passes.size * job.books.page_count()
   var reads = pages
   for number, pass in passes {
     // The rereads of the passes so far have been added.
-    invariant reads
-      == pages + passes[..number].sum(done => done.most_rereads(job.books, limited.distinct_keys))
+    invariant reads == pages + passes[..number].sum(done => done.most_rereads(job.books, keys))
     invariant 0 <= reads <= pages + number * if passes.size == 1 { 1 << 62 } else { max_books }
 
-    reads += limited.rereads(pass)
+    reads += rereads(pass, job.books, keys)
   }
 
   // The last pass also reads the sorted list, and what it writes is the whole result.
@@ -151,69 +150,69 @@ fn cheaper(best: Quote?, plan: Plan, estimate: Cost?) -> Quote? {
 
 fn Cost.rank(self) -> (i128, Int, Int) { (@energy, @writes, @reads) }
 
-fn Job.rereads(self, pass: Pass) -> Int {
-  proved require pass.suits(@books)
-  claim result == pass.most_rereads(@books, @distinct_keys)
+// The most pages that a pass reads again, if the list has at most `keys` different keys.
+fn rereads(pass: Pass, books: BookList, keys: Size) -> Int {
+  proved require pass.suits(books)
+  claim result == pass.most_rereads(books, keys)
   claim 0 <= result <= if pass is :scan(_) { 1 << 62 } else { max_books }
 
   match pass {
-    :scan(region_pages) => @scan_rereads(region_pages)
+    :scan(region_pages) => scan_rereads(books, region_pages, keys)
     :write_runs(_) | :in_memory => 0
-    :merge(merging) => @merge_rereads(merging)
+    :merge(merging) => merge_rereads(merging, books, keys)
   }
 }
 
-fn Job.scan_rereads(self, region_pages: Int) -> Int {
-  proved require 1 <= region_pages <= @books.page_count()
-  claim result
-    == scan.most_rereads(@books.count, @books.books_per_page(), region_pages, @distinct_keys)
+fn scan_rereads(books: BookList, region_pages: Int, keys: Size) -> Int {
+  proved require 1 <= region_pages <= books.page_count()
+  claim result == scan.most_rereads(books.count, books.books_per_page(), region_pages, keys)
   claim 0 <= result <= 1 << 62
 
-  per_page = @books.books_per_page()
+  per_page = books.books_per_page()
 
   // A region is hardly larger than the list, so nothing here overflows.
-  proof lists.page_range(@books, 0, region_pages)
-  proof regions_add_up(@books.count, per_page, region_pages, @distinct_keys)
-  proof product_grows(@books.count, @books.count, max_books, max_books)
-  sum_parts(@books.count, region_pages * per_page, region_books => @region_rereads(region_books))
+  proof lists.page_range(books, 0, region_pages)
+  proof regions_add_up(books.count, per_page, region_pages, keys)
+  proof product_grows(books.count, books.count, max_books, max_books)
+  sum_parts(books.count, region_pages * per_page, count => rereads_in_region(count, per_page, keys))
 }
 
-fn Job.region_rereads(self, region_books: Int) -> Int {
-  proved require 0 <= region_books <= max_books
-  claim result == region_rereads(region_books, @books.books_per_page(), @distinct_keys)
+fn rereads_in_region(count: Int, per_page: Positive, keys: Size) -> Int {
+  proved require 0 <= count <= max_books
+  claim result == region_rereads(count, per_page, keys)
 
-  @visits(region_books) * region_books.ceil_div(@books.books_per_page())
+  visits(count, keys) * count.ceil_div(per_page)
 }
 
-fn Job.merge_rereads(self, pass: MergePass) -> Int {
-  proved require pass.suits(@books)
-  claim result == pass.most_rereads(@books.count, @books.books_per_page(), @distinct_keys)
+fn merge_rereads(pass: MergePass, books: BookList, keys: Size) -> Int {
+  proved require pass.suits(books)
+  claim result == pass.most_rereads(books.count, books.books_per_page(), keys)
 
-  run_books = pass.run_pages * @books.books_per_page()
+  run_books = pass.run_pages * books.books_per_page()
 
   // A group is at most about twice the list, so nothing here overflows.
-  proof group_is_small(pass, @books)
-  proof groups_add_up(pass, @books.count, @books.books_per_page(), @distinct_keys)
+  proof group_is_small(pass, books)
+  proof groups_add_up(pass, books.count, books.books_per_page(), keys)
   sum_parts(
-    @books.count,
+    books.count,
     pass.fan_in * run_books,
-    group_books => @group_rereads(pass, run_books, group_books),
+    group_books => rereads_in_group(pass, run_books, group_books, keys),
   )
 }
 
-fn Job.group_rereads(self, pass: MergePass, run_books: Int, group_books: Int) -> Int {
+fn rereads_in_group(pass: MergePass, run_books: Int, group_books: Int, keys: Size) -> Int {
   proved require run_books >= 1, group_books >= 0, pass.buffers * run_books <= Int.max_value()
-  claim result == pass.group_rereads(group_books, run_books, @distinct_keys)
+  claim result == pass.group_rereads(group_books, run_books, keys)
 
   // A run that's alone in the last buffer keeps its page there.
   sharing_books = group_books - (pass.buffers - 1) * run_books
   if sharing_books <= run_books { return 0 }
-  proof turns_add_up(sharing_books, run_books, @distinct_keys)
-  sum_parts(sharing_books, run_books, books => @visits(books))
+  proof turns_add_up(sharing_books, run_books, keys)
+  sum_parts(sharing_books, run_books, count => visits(count, keys))
 }
 
-// A region or a run is visited at most once for each different key that it has.
-fn Job.visits(self, books: Int) -> Int { min(books, @distinct_keys) }
+// A region or a run of `count` books is visited at most once for each different key that it has.
+fn visits(count: Int, keys: Size) -> Int { min(count, keys) }
 
 // Divides `total` into parts of `part_size` and a remainder, and adds up what each one costs.
 inline fn sum_parts(total: Int, part_size: Int, cost_of: fn(Int) -> Int) -> Int {

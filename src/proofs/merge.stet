@@ -280,7 +280,7 @@ proof fn locate(group: Group, position: Int) {
   if run >= group.pass.fan_in { runs_in_order(group, group.pass.fan_in, run) }
 
   next_in_run(group, position)
-  if slot + 1 == per_page {} else { index_splits(page, slot + 1, per_page) }
+  if slot + 1 != per_page { index_splits(page, slot + 1, per_page) }
 }
 
 proof fn next_in_run(group: Group, position: Int) {
@@ -374,7 +374,7 @@ proof fn book_has_head(group: Group, cursor: Entry, held: [Entry], position: Int
 
   claim any entry in held { not book.is_before(entry) }
 
-  if group.is_head(book, cursor) {} else {
+  if not group.is_head(book, cursor) {
     run_has_order(group, position - 1, position)
     book_has_head(group, cursor, held, position - 1)
   }
