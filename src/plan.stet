@@ -141,6 +141,11 @@ pub spec fn Pass.fills(self, books: BookList, memory_size: Size, may_reread: Boo
   }
 }
 
+// Whether the plan lets its pass with this number reread. Pass 0 writes the runs.
+pub spec fn allows_rereads(plan: Plan, number: Int) -> Bool {
+  plan is :mixed(ordinary) and number > ordinary
+}
+
 // Whether the memory has room for the smallest passes that the plan could make: a scan of one
 // region, a single run, or merges of two runs. Only `mixed(0)` may share a buffer from the start.
 pub spec fn Plan.fits(self, books: BookList, memory_size: Size) -> Bool {

@@ -6,7 +6,7 @@ import ./books { BookList }
 import ./flash { Positive }
 import ./index { entry_size }
 import ./merge { MergePass }
-import ./plan { Pass, Plan, can_follow, is_schedule, max_ordinary_passes }
+import ./plan { Pass, Plan, allows_rereads, can_follow, is_schedule, max_ordinary_passes }
 import ./scan
 
 // Returns the plan's passes, or none if it doesn't fit in the memory.
@@ -18,11 +18,7 @@ pub fn schedule(books: BookList, memory_size: Size, plan: Plan) -> List<Pass>? {
     every number, pass in passes {
       (pass is :scan(_)) == (plan is :scan)
         and pass is not :in_memory
-        and pass.fills(
-          books,
-          memory_size,
-          may_reread: plan is :mixed(ordinary) and number > ordinary,
-        )
+        and pass.fills(books, memory_size, allows_rereads(plan, number))
     }
   }
 
@@ -30,21 +26,20 @@ pub fn schedule(books: BookList, memory_size: Size, plan: Plan) -> List<Pass>? {
 
   match plan {
     :scan => [:scan(try smallest_region(books, memory_size))]
-    :merge => merge_schedule(books, memory_size, none)
-    :mixed(ordinary_passes) => merge_schedule(books, memory_size, ordinary_passes)
+    :merge | :mixed(_) => merge_schedule(books, memory_size, plan)
   }
 }
 
-fn merge_schedule(books: BookList, memory_size: Size, ordinary_passes: Int?) -> List<Pass>? {
-  spec least_buffers = if ordinary_passes == 0 { 1 } else { 2 }
+fn merge_schedule(books: BookList, memory_size: Size, plan: Plan) -> List<Pass>? {
+  spec least_buffers = if plan is :mixed(0) { 1 } else { 2 }
 
-  proved require books.count > 0, (ordinary_passes else 0) >= 0
+  proved require books.count > 0
   claim (result is not none)
     == (books.byte_count() <= memory_size
       or merge.memory_needed(books, 2, least_buffers) <= memory_size)
   claim if result is some(passes) { is_schedule(passes, books, memory_size) }
   claim if result is some(passes) { passes.size <= max_ordinary_passes + 2 }
-  claim if result is some(passes) { are_merges(passes, books, memory_size, ordinary_passes) }
+  claim if result is some(passes) { are_merges(passes, books, memory_size, plan) }
 
   var run_pages = try longest_run(books, memory_size)
   var passes: List<Pass> = [:write_runs(run_pages)]
@@ -58,8 +53,7 @@ fn merge_schedule(books: BookList, memory_size: Size, ordinary_passes: Int?) -> 
       merge.memory_needed(books, 2, least_buffers) <= memory_size
     }
 
-    may_reread = ordinary_passes is some(limit) and passes.size > limit
-    pass = try widest_merge(books, memory_size, run_pages, may_reread)
+    pass = try widest_merge(books, memory_size, run_pages, may_reread_after(passes, plan))
     passes.push(:merge(pass))
     run_pages *= pass.fan_in
   }
@@ -67,19 +61,16 @@ fn merge_schedule(books: BookList, memory_size: Size, ordinary_passes: Int?) -> 
   passes
 }
 
-spec fn are_merges(
-  passes: [Pass],
-  books: BookList,
-  memory_size: Size,
-  ordinary_passes: Int?,
-) -> Bool {
+// Whether the merge that follows these passes may reread. They begin by writing the runs, and the
+// rest are merges, of which a mixture's first few are ordinary.
+pub fn may_reread_after(passes: [Pass], plan: Plan) -> Bool {
+  plan is :mixed(ordinary_passes) and passes.size - 1 >= ordinary_passes
+}
+
+spec fn are_merges(passes: [Pass], books: BookList, memory_size: Size, plan: Plan) -> Bool {
   every number, pass in passes {
     pass is :write_runs(_) | :merge(_)
-      and pass.fills(
-        books,
-        memory_size,
-        may_reread: ordinary_passes is some(limit) and number > limit,
-      )
+      and pass.fills(books, memory_size, allows_rereads(plan, number))
   }
 }
 
@@ -132,7 +123,19 @@ fn widest_merge(
   most_runs = if may_reread { (room - buffer_size) / entry } else { room / (buffer_size + entry) }
   fan_in = min(most_runs, books.page_count().ceil_div(run_pages))
   if fan_in < 2 { return none }
+  merge_of(books, memory_size, run_pages, fan_in)
+}
 
-  // Whatever the index leaves goes to buffers, since each one saves rereading a run.
-  MergePass { run_pages, fan_in, buffers: min(fan_in, (room - fan_in * entry) / buffer_size) }
+// A merge of this many runs. Whatever its index and its output page leave of the memory goes to
+// buffers, since each one saves rereading a run.
+pub fn merge_of(
+  books: BookList,
+  memory_size: Size,
+  run_pages: Positive,
+  fan_in: Positive,
+) -> MergePass {
+  proved require merge.memory_needed(books, fan_in, 1) <= memory_size
+
+  room = memory_size - books.buffer_size() - fan_in * entry_size(books.layout.key_size)
+  MergePass { run_pages, fan_in, buffers: min(fan_in, room / books.buffer_size()) }
 }

@@ -5,11 +5,10 @@ must only panic explicitly
 
 import ./books { BookList }
 import ./flash { Count, Positive }
-import ./index { entry_size }
 import ./kept { Kept }
 import ./merge { MergePass }
-import ./plan { Pass, Plan, is_update_schedule }
-import ./schedule as sorting
+import ./plan { Pass, Plan, allows_rereads, is_update_schedule }
+import ./schedule as sorting { may_reread_after, merge_of }
 
 // Returns the plan's passes, or none if it doesn't fit in the memory.
 pub fn schedule(books: BookList, kept: Kept, memory_size: Size, plan: Plan) -> List<Pass>? {
@@ -30,7 +29,7 @@ pub fn schedule(books: BookList, kept: Kept, memory_size: Size, plan: Plan) -> L
   for number, pass in passes {
     invariant number < passes.size or merge.memory_needed(books, 1, 1) > last_room
 
-    may_reread = plan is :mixed(ordinary) and number >= ordinary
+    may_reread = may_reread_after(passes[..number + 1], plan)
     if last_merge(books, last_room, run_pages_after(pass, books), may_reread) is some(last) {
       return passes[..number + 1] + [Pass.merge(last)]
     }
@@ -49,8 +48,7 @@ pub spec fn fill_memory(
 ) -> Bool {
   every number, pass in passes {
     room = memory_size - if number == passes.size - 1 { kept.memory_needed() } else { 0 }
-    room >= 0
-      and pass.fills(books, room, may_reread: plan is :mixed(ordinary) and number > ordinary)
+    room >= 0 and pass.fills(books, room, allows_rereads(plan, number))
   }
 }
 
@@ -96,8 +94,7 @@ fn last_merge(
     return none
   }
 
-  room = memory_size - books.buffer_size() - fan_in * entry_size(books.layout.key_size)
-  MergePass { run_pages, fan_in, buffers: min(fan_in, room / books.buffer_size()) }
+  merge_of(books, memory_size, run_pages, fan_in)
 }
 
 // Whether the memory has room for the smallest passes that the plan could make. Beside the sorted
