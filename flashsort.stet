@@ -6,9 +6,7 @@ pub module
 must only panic explicitly
 
 import ./src/books as book_lists
-import ./src/carry_out {
-  carry_out, carry_out_into, is_next_new_page, leaves_unread, temporary_pages_of,
-}
+import ./src/carry_out { is_next_new_page, leaves_unread }
 import ./src/energy
 import ./src/flash as storage
 import ./src/kept { Kept }
@@ -16,9 +14,9 @@ import ./src/key_counts { key_count }
 import ./src/order { is_first_out_of_order, is_sorted, is_stable_sort }
 import ./src/place as places { list_in, refusal_of }
 import ./src/plan as plans { any_plan_fits }
-import ./src/schedule { schedule }
+import ./src/report
+import ./src/runner { check_lists, check_place, choose_plan, run }
 import ./src/update_job { can_run, kept_by, mistake_in, sorting_of }
-import ./src/update_plan
 
 pub type Book = order.Book
 
@@ -48,29 +46,9 @@ pub type UpdateError = update_job.UpdateError
 pub type Place = places.Place
 pub type PlaceError = places.PlaceError
 
-pub data Report { sorted: BookList, plan: Plan, estimated: Cost, actual: Cost }
-
-// `needed` is the fewest bytes with which the same call wouldn't be refused, and `advised` is what
-// to try again with. If the call named a plan, they're the same. Otherwise `advised` is the fewest
-// that a mixture fits in, since less may leave only a scan of one region, at a far higher cost.
-pub data TooLittleMemory { needed: Int, advised: Int }
-
-TooLittleMemory is Shown {
-  fn text(self) -> Text {
-    least = "at least {@needed} bytes of memory are needed"
-    if @advised > @needed { "{least}, and {@advised} for a mixture" } else { least }
-  }
-}
-
-// The book at this position of an update's sorted list is the first with a smaller key than the one
-// before it. Finding that out cost `spent`.
-pub data NotSorted { position: Int, spent: Cost }
-
-NotSorted is Shown {
-  fn text(self) -> Text {
-    "the book at position {@position} of the sorted list is out of order"
-  }
-}
+pub type Report = report.Report
+pub type TooLittleMemory = report.TooLittleMemory
+pub type NotSorted = report.NotSorted
 
 // Sorts the job's books onto new pages, by the plan with the lowest estimate among those that fit
 // in `memory`. Books with equal keys stay in their order. What `memory` holds is overwritten.
@@ -118,14 +96,8 @@ pub fn sort(edit flash: Flash, edit memory: [u8], job: Job) -> Report
   }
 
   if not job.books.is_on(flash) { fail NotOnFlash {} }
-  quote = job.cheapest(memory.size) else {
-    // No plan fits in less than both of these.
-    to_scan = Plan.scan.least_memory(job.books)
-    to_mix = Plan.mixed(0).least_memory(job.books)
-    fail TooLittleMemory { needed: min(to_scan, to_mix), advised: to_mix }
-  }
-
-  sort_with_plan(edit flash, edit memory, job, quote.plan)
+  plan = choose_plan(job, Kept.nothing(job.books), memory.size)
+  sort_with_plan(edit flash, edit memory, job, plan)
 }
 
 // Sorts as `sort` does, but by a plan of the caller's choice.
@@ -166,18 +138,8 @@ pub fn sort_with_plan(edit flash: Flash, edit memory: [u8], job: Job, plan: Plan
   }
 
   if not job.books.is_on(flash) { fail NotOnFlash {} }
-  passes = schedule(job.books, memory.size, plan) else {
-    needed = plan.least_memory(job.books)
-    fail TooLittleMemory { needed, advised: needed }
-  }
-
   kept = Kept.nothing(job.books)
-  (reads, writes) = (flash.reads, flash.writes)
-  sorted = carry_out(edit flash, edit memory, job.books, kept, passes) catch _ { never }
-
-  proof energy.estimate_is_ceiling(job, passes, (old flash).pages())
-  actual = job.prices.cost(flash.reads - reads, flash.writes - writes)
-  Report { sorted, plan, estimated: energy.estimate_passes(job, kept, passes), actual }
+  run(edit flash, edit memory, job, kept, none, plan) catch NotSorted(_) { never }
 }
 
 // Writes the sorted list's kept books and the new ones to new pages, in order of key, by the plan
@@ -250,7 +212,8 @@ pub fn update(edit flash: Flash, edit memory: [u8], job: UpdateJob) -> Report
   }
 
   check_lists(flash, job)
-  update_with_plan(edit flash, edit memory, job, choose_plan(job, memory.size))
+  plan = choose_plan(sorting_of(job), kept_by(job), memory.size)
+  update_with_plan(edit flash, edit memory, job, plan)
 }
 
 // Updates as `update` does, but by a plan of the caller's choice.
@@ -312,7 +275,7 @@ pub fn update_with_plan(edit flash: Flash, edit memory: [u8], job: UpdateJob, pl
   }
 
   check_lists(flash, job)
-  run_update(edit flash, edit memory, job, none, plan)
+  run(edit flash, edit memory, sorting_of(job), kept_by(job), none, plan)
 }
 
 // Updates as `update` does, but writes the result over the first pages of `place`, and leaves the
@@ -386,7 +349,8 @@ pub fn update_into(edit flash: Flash, edit memory: [u8], job: UpdateJob, place: 
 
   check_lists(flash, job)
   check_place(flash, job, place)
-  update_into_with_plan(edit flash, edit memory, job, place, choose_plan(job, memory.size))
+  plan = choose_plan(sorting_of(job), kept_by(job), memory.size)
+  update_into_with_plan(edit flash, edit memory, job, place, plan)
 }
 
 // Updates as `update_into` does, but by a plan of the caller's choice.
@@ -455,74 +419,7 @@ pub fn update_into_with_plan(
 
   check_lists(flash, job)
   check_place(flash, job, place)
-  run_update(edit flash, edit memory, job, place, plan)
-}
-
-fn choose_plan(job: UpdateJob, memory_size: Size) -> Plan fails TooLittleMemory {
-  quote = job.cheapest(memory_size) else {
-    // No plan fits in less than both of these.
-    to_scan = update_plan.least_memory(:scan, job.new_books, kept_by(job))
-    to_mix = update_plan.least_memory(:mixed(0), job.new_books, kept_by(job))
-    fail TooLittleMemory { needed: min(to_scan, to_mix), advised: to_mix }
-  }
-
-  quote.plan
-}
-
-// Carries out an update that can now only be refused for memory.
-fn run_update(
-  edit flash: Flash,
-  edit memory: [u8],
-  job: UpdateJob,
-  place: Place?,
-  plan: Plan,
-) -> Report fails TooLittleMemory | NotSorted {
-  proved require is_on(job, flash), kept_by(job).can_take(job.new_books)
-  proved require if place is some(given) {
-    refusal_of(given, flash, job.new_books, kept_by(job)) is none
-  }
-
-  (books, kept) = (job.new_books, kept_by(job))
-  passes = update_plan.schedule(books, kept, memory.size, plan) else {
-    needed = update_plan.least_memory(plan, books, kept)
-    fail TooLittleMemory { needed, advised: needed }
-  }
-
-  // The passes only add pages for runs that the estimate has writes for.
-  prove kept.joined_with(books).page_count() == pages_of_result(job)
-  prove temporary_pages_of(passes, books)
-    <= temporary_pages(books, pages_of_result(job), job.estimate(memory.size, plan))
-
-  proof energy.estimate_is_ceiling(sorting_of(job), passes, flash.pages())
-
-  (reads, writes) = (flash.reads, flash.writes)
-  sorted = {
-    if place is some(given) {
-      target = list_in(given, books, kept)
-      carry_out_into(edit flash, edit memory, books, target, kept, passes)
-      target
-    } else {
-      carry_out(edit flash, edit memory, books, kept, passes)
-    }
-  } catch e {
-    spent = job.prices.cost(flash.reads - reads, flash.writes - writes)
-    fail NotSorted { position: e.position, spent }
-  }
-
-  actual = job.prices.cost(flash.reads - reads, flash.writes - writes)
-  Report { sorted, plan, estimated: energy.estimate_passes(sorting_of(job), kept, passes), actual }
-}
-
-// Makes the refusals that come before those for a place and for memory.
-fn check_lists(flash: Flash, job: UpdateJob) fails NotOnFlash | UpdateError {
-  if not job.sorted.is_on(flash) or not job.new_books.is_on(flash) { fail NotOnFlash {} }
-  if mistake_in(job) is some(mistake) { fail mistake }
-}
-
-fn check_place(flash: Flash, job: UpdateJob, place: Place) fails PlaceError {
-  proved require kept_by(job).can_take(job.new_books)
-
-  if refusal_of(place, flash, job.new_books, kept_by(job)) is some(reason) { fail reason }
+  run(edit flash, edit memory, sorting_of(job), kept_by(job), place, plan)
 }
 
 spec fn is_on(job: UpdateJob, flash: Flash) -> Bool {

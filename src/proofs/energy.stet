@@ -87,3 +87,10 @@ pub proof fn estimate_is_ceiling(job: Job, passes: [Pass], pages: [Page]) {
     plan.more_keys_more_reads(passes, job.books, distinct_keys, key_limit(job))
   }
 }
+
+pub proof fn less_costs_less(cost: Cost, ceiling: Cost, prices: Prices) {
+  require cost.is_at(prices), ceiling.is_at(prices)
+  claim if cost.reads <= ceiling.reads and cost.writes <= ceiling.writes {
+    cost.energy <= ceiling.energy
+  }
+}
