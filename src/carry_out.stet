@@ -68,7 +68,7 @@ pub fn carry_out(
   claim before Flash.write(device, page, _) {
     page >= before.size
       and if passes.size <= 1 {
-        is_next_new_page(kept.joined_with(books), old flash, device, page)
+        is_next_new_page(kept.joined_with(books).page_count(), old flash, device, page)
       }
   }
 
@@ -310,9 +310,9 @@ pub spec fn temporary_pages_of(passes: [Pass], books: BookList) -> Int {
   if passes.size <= 1 { 0 } else { books.page_count() }
 }
 
-// Whether the list's pages are the only new ones, and `page` is the next of them in order.
-pub spec fn is_next_new_page(list: BookList, start: Flash, now: Flash, page: Int) -> Bool {
-  now.page_count() == start.page_count() + list.page_count()
+// Whether the flash has grown by just `count` pages, and `page` is the next of them in order.
+pub spec fn is_next_new_page(count: Int, start: Flash, now: Flash, page: Int) -> Bool {
+  now.page_count() == start.page_count() + count
     and page == start.page_count() + now.writes - start.writes
 }
 

@@ -8,9 +8,9 @@ import ./carry_out { carry_out, carry_out_into, temporary_pages_of }
 import ./energy { Job, cheapest_beside, estimate_beside, estimate_passes }
 import ./flash { Flash }
 import ./kept { Kept }
-import ./key_counts { key_count }
 import ./place { Place, PlaceError, list_in, refusal_of }
 import ./plan { Plan }
+import ./promises { is_within, most_temporary_pages }
 import ./report { NotSorted, Report, TooLittleMemory }
 import ./update_job { UpdateError, UpdateJob, kept_by, mistake_in }
 import ./update_plan { least_memory, schedule }
@@ -52,20 +52,17 @@ pub fn run(
   spec estimate = estimate_beside(job, kept, old memory.size, plan)
   spec result_pages = (kept.count() + job.books.count).ceil_div(job.books.books_per_page())
   spec added = if place is none { result_pages } else { 0 }
-  spec temporary = if estimate?.writes == result_pages { 0 } else { job.books.page_count() }
+  spec temporary = most_temporary_pages(job.books, result_pages, estimate)
 
   proved require job.books.is_on(flash), kept.sorted.is_on(flash), kept.can_take(job.books)
   proved require if place is some(given) { refusal_of(given, flash, job.books, kept) is none }
 
-  // The public calls' claims about estimates and temporary pages rest on these. For the others,
-  // the prover reads the body.
+  // The public calls' claims about estimates and temporary pages rest on these, and so on the
+  // steps below. For their other claims, the prover reads the body.
   claim if succeeds { estimate == result.estimated }
   claim if fails NotSorted { spent, .. } {
     estimate is some(ceiling)
-      and spent.writes <= ceiling.writes
-      and if key_count(job.books.on((old flash).pages())) <= job.distinct_keys {
-        spent.reads <= ceiling.reads and spent.energy <= ceiling.energy
-      }
+      and is_within(spent, ceiling, job.books.on((old flash).pages()), job.distinct_keys)
   }
 
   claim before Flash.add_pages(device, count) {
