@@ -63,7 +63,9 @@ fn merge_schedule(books: BookList, memory_size: Size, plan: Plan) -> List<Pass>?
 
 // Whether the merge that follows these passes may reread. They begin by writing the runs, and the
 // rest are merges, of which a mixture's first few are ordinary.
-pub fn may_reread_after(passes: [Pass], plan: Plan) -> Bool {
+//
+// This and `merge_of` are inline, since choosing a plan runs them for every pass of 32 schedules.
+pub inline fn may_reread_after(passes: [Pass], plan: Plan) -> Bool {
   plan is :mixed(ordinary_passes) and passes.size - 1 >= ordinary_passes
 }
 
@@ -128,7 +130,7 @@ fn widest_merge(
 
 // A merge of this many runs. Whatever its index and its output page leave of the memory goes to
 // buffers, since each one saves rereading a run.
-pub fn merge_of(
+pub inline fn merge_of(
   books: BookList,
   memory_size: Size,
   run_pages: Positive,
