@@ -57,7 +57,7 @@ pub spec fn Call.has_stopped(self, failure: NotSorted, after: Flash) -> Bool {
 
   @first_refusal() is none
     and is_first_out_of_order(job.sorted.on(@flash.pages()), failure.position)
-    and @is_counted(failure.spent, after)
+    and is_exact(failure.spent, @flash, after, @work.prices())
     and @estimate() is some(ceiling)
     and @keeps_to(ceiling, failure.spent)
     and if @place is some(place) {
@@ -73,7 +73,7 @@ pub spec fn Call.is_done(self, report: Report, after: Flash) -> Bool {
     and @has_stable_order(report.sorted, after)
     and @has_read_sorted_list(after)
     and @has_right_plan(report)
-    and @is_counted(report.actual, after)
+    and is_exact(report.actual, @flash, after, @work.prices())
     and @keeps_to(report.estimated, report.actual)
     and report.actual.writes == report.estimated.writes
     and if @place is some(place) {
@@ -162,16 +162,18 @@ spec fn Call.has_read_sorted_list(self, after: Flash) -> Bool {
     and kept_by(job).is_read_once(job.new_books, @flash, after)
 }
 
-// Whether a cost is what the flash counted during the call, at the caller's prices.
-spec fn Call.is_counted(self, cost: Cost, after: Flash) -> Bool {
-  prices = @work.prices()
-  cost.reads == after.reads - @flash.reads
-    and cost.writes == after.writes - @flash.writes
-    and cost.energy == cost.reads * prices.per_read + cost.writes * prices.per_write
-}
-
 spec fn Call.keeps_to(self, estimate: Cost, cost: Cost) -> Bool {
   is_within(cost, estimate, @work.books().on(@flash.pages()), @work.distinct_keys())
+}
+
+// Whether a cost is what the flash counted between two moments, at these prices. It's opaque, since
+// its products slow the public calls' proofs, which get it from `run`.
+pub spec fn is_exact(cost: Cost, before: Flash, after: Flash, prices: Prices) -> Bool {
+  opaque
+
+  cost.reads == after.reads - before.reads
+    and cost.writes == after.writes - before.writes
+    and cost.energy == cost.reads * prices.per_read + cost.writes * prices.per_write
 }
 
 // Whether the writes are no higher than estimated, and nor are the reads and the energy, unless

@@ -10,7 +10,7 @@ import ./flash { Flash }
 import ./kept { Kept }
 import ./place { Place, PlaceError, list_in, refusal_of }
 import ./plan { Plan }
-import ./promises { is_within, most_temporary_pages }
+import ./promises { is_exact, is_within, most_temporary_pages }
 import ./report { NotSorted, Report, TooLittleMemory }
 import ./update_job { UpdateError, UpdateJob, kept_by, mistake_in }
 import ./update_plan { least_memory, schedule }
@@ -49,6 +49,7 @@ pub fn run(
   place: Place?,
   plan: Plan,
 ) -> Report fails TooLittleMemory | NotSorted {
+  spec unsorted = job.books.on((old flash).pages())
   spec estimate = estimate_beside(job, kept, old memory.size, plan)
   spec result_pages = (kept.count() + job.books.count).ceil_div(job.books.books_per_page())
   spec added = if place is none { result_pages } else { 0 }
@@ -57,12 +58,18 @@ pub fn run(
   proved require job.books.is_on(flash), kept.sorted.is_on(flash), kept.can_take(job.books)
   proved require if place is some(given) { refusal_of(given, flash, job.books, kept) is none }
 
-  // The public calls' claims about estimates and temporary pages rest on these, and so on the
-  // steps below. For their other claims, the prover reads the body.
-  claim if succeeds { estimate == result.estimated }
+  // The public calls' claims about costs and temporary pages rest on these, and so on the steps
+  // below. For their other claims, the prover reads the body.
+  claim if succeeds {
+    estimate == result.estimated
+      and is_exact(result.actual, old flash, flash, job.prices)
+      and is_within(result.actual, result.estimated, unsorted, job.distinct_keys)
+  }
+
   claim if fails NotSorted { spent, .. } {
     estimate is some(ceiling)
-      and is_within(spent, ceiling, job.books.on((old flash).pages()), job.distinct_keys)
+      and is_exact(spent, old flash, flash, job.prices)
+      and is_within(spent, ceiling, unsorted, job.distinct_keys)
   }
 
   claim before Flash.add_pages(device, count) {
@@ -99,5 +106,6 @@ pub fn run(
   }
 
   actual = job.prices.cost(flash.reads - reads, flash.writes - writes)
+  proof energy.less_costs_less(actual, estimated, job.prices)
   Report { sorted, plan, estimated, actual }
 }
