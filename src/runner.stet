@@ -101,7 +101,6 @@ pub fn run(
     }
   } catch e {
     spent = job.prices.cost(flash.reads - reads, flash.writes - writes)
-    proof energy.less_costs_less(spent, estimated, job.prices)
     fail NotSorted { position: e.position, spent }
   }
 
